@@ -1,0 +1,145 @@
+// Reads the entries of MT940 statements, and refuses a statement that has lost some of them.
+import scan
+import time
+import ./fields { Field }
+import ./input { Mistake }
+import ./money { Amount, Euros }
+import ./tokens { seam }
+
+// A reversal undoes an earlier entry, as when a payment is returned.
+pub table Kind    | mark: Str | is_money_in: Bool {
+  credit_reversal | "RC"      | false
+  debit_reversal  | "RD"      | true
+  credit          | "C"       | true
+  debit           | "D"       | false
+}
+
+pub data Entry {
+  line: Int,
+  date: time.Date,
+  kind: Kind,
+  amount: Amount,         // never negative
+  reference: Text,        // the account owner's reference and the supplementary details, from :61:
+  details: Text = "",     // the lines of :86:, joined by seams
+  balance_before: Euros,  // counted from 0 if the statement has no opening balance
+}
+
+pub data Statement { account: Text = "", entries: List<Entry> = [] }
+
+// A statement as it's being read. `opened_at` is the line of an opening balance that's still
+// waiting for its closing one.
+type Draft { statement: Statement = Statement {}, balance: Euros = 0, opened_at: Int? = none }
+
+pub fn parse(text: Str) -> List<Statement> {
+  var statements = List<Statement>(), draft = Draft {}, is_in_entry = false
+  for field in fields.split(text) {
+    match field.tag {
+      "20" => statements.push(replace(edit draft, Draft {}).finish())
+      "25" | "25P" => draft.statement.account = field.first_line()
+      "60F" | "60M" => draft.open(field)
+      "61" => draft.add_entry(field)
+      "86" if is_in_entry => draft.add_details(field)
+      "62F" | "62M" => draft.close(field)
+      else => {}
+    }
+
+    // After any other tag, :86: is about the whole statement.
+    is_in_entry = field.tag == "61" or (is_in_entry and field.tag is "86" | "NS")
+  }
+
+  statements.push(draft.finish())
+  statements.filter(statement => not statement.entries.is_empty())
+}
+
+fn Draft.open(edit self, field: Field) {
+  @check_closed()
+  @balance = parse_balance(field)
+  @opened_at = field.line
+}
+
+fn Draft.add_entry(edit self, field: Field) {
+  entry = parse_entry(field, @balance) else fail Mistake {
+    line: field.line,
+    message: "this isn't an entry like :61:270105C150,00NTRF",
+  }
+
+  @balance = @balance.checked_add(if entry.kind.is_money_in { entry.amount } else { -entry.amount })
+    else fail Mistake { line: field.line, message: "the balance is too large" }
+  @statement.entries.push(entry)
+}
+
+fn Draft.add_details(edit self, field: Field) {
+  edit details = @statement.entries[@statement.entries.size - 1].details
+  if not details.is_empty() { details.add(seam) }
+  details.add(field.value)
+}
+
+fn Draft.close(edit self, field: Field) {
+  closing = parse_balance(field)
+  if @opened_at.take() is not none and closing != @balance {
+    message = "the closing balance is {closing}, but the entries lead to {@balance}"
+    fail Mistake { line: field.line, message }
+  }
+}
+
+fn Draft.check_closed(self) {
+  if @opened_at is some(line) {
+    fail Mistake { line, message: "this statement has no closing balance, so it may be cut short" }
+  }
+}
+
+fn Draft.finish(self) -> Statement {
+  @check_closed()
+  @statement
+}
+
+const digits = ascii_set("0123456789")
+const amount_characters = ascii_set("0123456789,.")
+const letters = ascii_set_where(c => c is 'A'..='Z')
+
+// Reads a balance such as C270104EUR1200,50.
+fn parse_balance(field: Field) -> Euros {
+  malformed = Mistake { line: field.line, message: "this isn't a balance like C270104EUR1200,50" }
+  var scanner = scan.new(field.first_line())
+  sign = scanner.eat_while(letters)
+  _ = parse_date(scanner.eat_while(digits)) else fail malformed
+  currency = scanner.eat_while(letters)
+  amount = parse_amount(scanner.eat_while(amount_characters)) else fail malformed
+  if sign is not "C" | "D" or currency.size != 3 or not scanner.is_at_end() { fail malformed }
+  if currency != "EUR" {
+    message = "the currency is {currency}, and only EUR is supported"
+    fail Mistake { line: field.line, message }
+  }
+
+  if sign == "C" { amount } else { -amount }
+}
+
+// Reads an entry such as 2701050105CR150,00NTRFREFERENCE//BANK'S REFERENCE. The second date, and
+// the letter after the mark, are optional.
+fn parse_entry(field: Field, balance_before: Euros) -> Entry? {
+  var scanner = scan.new(field.value)
+  dates = scanner.eat_while(digits)
+  if dates.size is not 6 | 10 { return none }
+  date = try parse_date(dates[..6])
+
+  marks = scanner.eat_while(letters)
+  kind = try Kind.all.first_where(kind => marks.starts_with(kind.mark))
+  if marks.size > kind.mark.size + 1 { return none }
+  amount = try parse_amount(scanner.eat_while(amount_characters))
+
+  (rest, supplement) = field.value[scanner.offset()..].cut('\n')
+  transaction_type = rest.first_bytes(4)
+  if transaction_type.size < 4 or not letters.has(transaction_type[0]) { return none }
+  owner_reference = rest[4..].cut_text("//").0.trim().trim_prefix("NONREF")
+  reference = "{owner_reference}  {supplement else ""}".trim()
+  Entry { line: field.line, date, kind, amount, reference, balance_before }
+}
+
+fn parse_date(yymmdd: Str) -> time.Date? {
+  if yymmdd.size != 6 { return none }
+  number = try yymmdd.to_int()
+  time.Date.of(2000 + number / 10_000, number / 100 % 100, number % 100)
+}
+
+// MT940 writes a whole amount as "150,".
+fn parse_amount(text: Str) -> Amount? { money.parse(text.trim_suffix(",")) }

@@ -1,0 +1,60 @@
+const two_days = """
+  :20:DAY1
+  :25:ES7921000813610123456789
+  :28C:1/1
+  :60F:D270104EUR100,
+  :61:2701050105CR150,5NTRFF-12//BANK1
+  FORN GRACIA
+  :86:FRA F2026-00
+  12
+  :86:GRACIES
+  :61:270105D20,00NMSCNONREF
+  :62F:C270105EUR30,50
+  :86:ABOUT THE STATEMENT
+  -
+  :20:DAY2
+  :61:270106RC10,00NRTINONREF//BANK2
+  :61:270106RD0,01NRTINONREF
+  """
+
+fn refusal(text: Str) -> Text {
+  _ = parse(text) catch e { return "{e.line}: {e.message}" }
+  "accepted"
+}
+
+test "reads each entry with its chopped details" {
+  [first, second] = parse(two_days) else panic("there are two statements")
+  expect first.account == "ES7921000813610123456789"
+  expect (first.entries + second.entries).map(e => "{e.line} {e.date} {e.kind.name} {e.amount}")
+    == [
+      "5 2027-01-05 credit 150.50",
+      "10 2027-01-05 debit 20.00",
+      "15 2027-01-06 credit_reversal 10.00",
+      "16 2027-01-06 debit_reversal 0.01",
+    ]
+
+  expect first.entries.map(entry => entry.details) == ["FRA F2026-00\n12\nGRACIES", ""]
+  expect first.entries.map(entry => entry.reference) == ["F-12  FORN GRACIA", ""]
+}
+
+test "a statement that has lost lines is refused" {
+  expect refusal(two_days.replace(":61:270105D20,00NMSCNONREF\n", ""))
+    == "10: the closing balance is 30.50, but the entries lead to 50.50"
+  expect refusal(each(two_days.replace(":62F:", ":64:"), two_days.cut_text("\n12").0))
+    == "4: this statement has no closing balance, so it may be cut short"
+}
+
+test "a malformed entry or balance is refused" {
+  entry = each("270230C1,NTRF", "2701C1,NTRF", "270105X1,NTRF", "270105C1,005NTRF", "270105C1,0")
+  expect refusal(":61:{entry}") == "1: this isn't an entry like :61:270105C150,00NTRF"
+  expect refusal(":60F:{each("270104EUR1,", "C270104EUR", "C270104EUR1,x")}")
+    == "1: this isn't a balance like C270104EUR1200,50"
+  expect refusal(":60F:C270104USD1,") == "1: the currency is USD, and only EUR is supported"
+}
+
+test "damage is read or refused, and never panics" (position: u16, new_byte: u8?) {
+  var bytes = copy two_days.bytes
+  at = Int(position) % bytes.size
+  if new_byte is some(byte) { bytes[at] = byte } else { bytes.truncate(at) }
+  _ = refusal(input.decode(bytes))
+}
