@@ -1,0 +1,25 @@
+const numbered = "166?00SEPA?101043?20FRA F2026-00?2112 GRÀCIES?30CAIX?31ES91?32FORN GRA?33CIA"
+const coded = "/TRTP/SEPA/IBAN/ES91/NAME/FORN GRACIA/REMI/FRA 12/13/EREF/99"
+
+test "free text is all message" {
+  expect parse("QUE TAL?20 EUR\nF/12") == Details { message: "QUE TAL?20 EUR\nF/12" }
+  expect parse("") == Details {}
+}
+
+test "numbered subfields are joined by seams" {
+  expect parse(each(numbered, numbered[3..]))
+    == Details { message: "FRA F2026-00\n12 GRÀCIES", payer: "ES91; FORN GRA\nCIA" }
+}
+
+test "coded subfields are kept apart" {
+  expect parse(coded) == Details { message: "FRA 12/13; 99", payer: "ES91; FORN GRACIA" }
+}
+
+test "a line may be chopped anywhere, even in a marker" {
+  field = each(numbered, coded)
+  chars = field.char_list()
+  width = each(1..70)
+  chopped = parse(chars.chunks(width).map(line => line.map(c => "{c}").join("")).join("\n"))
+  expect chopped.message.replace("\n", "") == parse(field).message.replace("\n", "")
+  expect chopped.payer.replace("\n", "") == parse(field).payer.replace("\n", "")
+}
