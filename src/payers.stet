@@ -1,0 +1,79 @@
+// Recognizes which customer made a payment.
+import ./documents { Customer, CustomerId }
+import ./tokens { Token, squeeze, tokenize }
+
+// Banks and payers often leave these off the end of a name.
+const legal_forms = [
+  "sl", "slu", "sll", "slp", "sa", "sau", "sal", "scp", "cb", "sccl", "scoop", "coop",
+]
+
+pub type Payers { ibans: Directory, names: Directory }
+
+// Its keys are squeezed, so they're found however the text was spaced or chopped.
+type Directory { customers: Map<Text, List<CustomerId>> = Map(), longest_key: Size = 0 }
+
+pub fn Payers.new(customers: [Customer]) -> Payers {
+  var payers = Payers { ibans: Directory {}, names: Directory {} }
+  for id, customer in customers {
+    for iban in customer.ibans { payers.ibans.add(iban, id) }
+    name = tokenize(customer.name)
+    payers.names.add(squeeze(name), id)
+    payers.names.add(squeeze(without_legal_form(name)), id)
+  }
+
+  payers
+}
+
+fn without_legal_form(name: [Token]) -> [Token] {
+  for end in 1..name.size {
+    if legal_forms.has(squeeze(name[end..])) { return name[..end] }
+  }
+
+  name
+}
+
+// Tries the texts in order, and the first that points to any customer decides. An IBAN outranks a
+// name. Returns none if no customer fits, or if several do.
+pub fn Payers.recognize(self, texts: [Str]) -> CustomerId? {
+  for text in texts {
+    words = tokenize(text)
+    owners = @ibans.search(words)
+    named = @names.search(words)
+    if owners.is_empty() and named.is_empty() { continue }
+    if owners is [owner] { return owner }
+
+    [payer] = named.filter(id => owners.is_empty() or owners.has(id)) else return none
+    return payer
+  }
+
+  none
+}
+
+fn Directory.add(edit self, key: Str, customer: CustomerId) {
+  @customers.get_or_insert(key, []).push_unique(customer)
+  @longest_key = max(@longest_key, key.size)
+}
+
+// A key inside a longer one doesn't count, so "Bar Sol Nou" isn't also Bar Sol.
+fn Directory.search(self, words: [Token]) -> List<CustomerId> {
+  var found = Set<CustomerId>(), covered = 0
+  for start in 0..words.size {
+    (end, customers) = @longest_match(words, start) else continue
+    if end <= covered { continue }
+    found.extend(customers)
+    covered = end
+  }
+
+  found.keys()
+}
+
+fn Directory.longest_match(self, words: [Token], start: Size) -> (Size, List<CustomerId>)? {
+  var key = "", longest: (Size, List<CustomerId>)? = none
+  for at in start..words.size {
+    key.add(words[at].text)
+    if key.size > @longest_key { break }
+    if @customers.get(key) is some(customers) { longest = (at + 1, customers) }
+  }
+
+  longest
+}

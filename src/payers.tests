@@ -1,0 +1,40 @@
+const customers: List<Customer> = [
+  Customer { name: "Forn Gràcia, S.C.C.L.", ibans: ["es9121000418450200051332"] },
+  Customer { name: "Bar Sol", ibans: ["es11"] },
+  Customer { name: "Bar Sol Nou", ibans: ["es11"] },
+  Customer { name: "Vila SL", ibans: [] },
+  Customer { name: "Vila SA", ibans: [] },
+]
+
+fn payer(texts: [Str]) -> Text {
+  id = Payers(customers).recognize(texts) else return "nobody"
+  customers[id].name
+}
+
+test "a name is found however it's written or chopped" {
+  text = each("TRANSF FORN GRACIA SCCL", "de forn gràcia.", "FORN GR\nACIA", "DE\nFORN\nGRACIA\nPA")
+  expect payer([text]) == "Forn Gràcia, S.C.C.L."
+}
+
+test "part of a word isn't a name" {
+  expect payer([each("BAR SOLER", "MINIBAR SOL", "FORN", "")]) == "nobody"
+}
+
+test "the longer name wins" {
+  expect payer(["BAR SOL NOU"]) == "Bar Sol Nou"
+  expect payer(["VILA S.A."]) == "Vila SA"
+}
+
+test "when two customers fit, neither is the payer" {
+  expect payer([each("VILA", "BAR SOL I FORN GRACIA", "ES11", "ES11 VILA SL")]) == "nobody"
+}
+
+test "an IBAN outranks a name, and a name settles a shared IBAN" {
+  expect payer(["BAR SOL ES91 2100 04\n18 4502 0005 1332"]) == "Forn Gràcia, S.C.C.L."
+  expect payer(["ES11 BAR SOL"]) == "Bar Sol"
+}
+
+test "a later text counts only if the earlier ones name nobody" {
+  expect payer(["BAR SOL", "VILA SL"]) == "Bar Sol"
+  expect payer(["JOAN PUIG", "VILA SL"]) == "Vila SL"
+}
