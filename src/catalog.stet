@@ -1,0 +1,111 @@
+// Looks up a stretch of a message among the numbers of the open documents.
+import ./documents { CustomerId, Document }
+import ./ledger { DocumentId }
+import ./numbers { Number, digit_count, serial_positions }
+import ./tokens { Token, number_key, parts, squeeze, tokenize }
+
+// A shorter number isn't looked for with other separators, since F1/2 is hardly F12.
+const shortest_respaced = 5
+
+pub type Form =
+  | exact     // as it's listed, apart from case and the choice of separators
+  | repadded  // with other leading zeros
+  | respaced  // with separators added or left out
+  | unlisted  // like a listed number, but it isn't one
+
+pub data Match {
+  form: Form,
+  candidates: List<DocumentId>,  // empty if it's unlisted
+  number: Number,  // as it's listed if there's one candidate, and otherwise as it's written
+  is_too_wide: Bool,  // whether it has more digits than expected, as when two numbers run together
+}
+
+pub type Catalog {
+  pub readonly documents: List<Document>,
+  pub readonly numbers: List<Number> = [],
+  pub readonly longest_number: Size = 0,
+  by_key: Map<Text, DocumentId> = Map(),
+  by_squeezed: Map<Text, List<DocumentId>> = Map(),
+  widest_serials: Map<Text, Size> = Map(),  // by pattern
+}
+
+pub fn Catalog.new(documents: [Document]) -> Catalog {
+  var catalog = Catalog { documents }
+  for id, document in documents { catalog.add(id, document) }
+  catalog
+}
+
+fn Catalog.add(edit self, id: DocumentId, document: Document) {
+  number = Number.issued_in(parts(tokenize(document.number)), document.date.year)
+  squeezed = number.parts.join("")
+  @by_key[number.key()] = id
+  @by_squeezed.get_or_insert(squeezed, []).push(id)
+  @longest_number = max(@longest_number, squeezed.size)
+  @add_patterns(number, document)
+  @add_patterns(Number.issued_in(parts(tokenize(squeezed)), document.date.year), document)
+  @numbers.push(number)
+}
+
+fn Catalog.add_patterns(edit self, number: Number, document: Document) {
+  for variant in [number] + number.in_nearby_years(document.date.year) {
+    for pattern in [variant.pattern(), variant.strict_pattern()] {
+      edit widest = @widest_serials.get_or_insert(pattern, 0)
+      widest = max(widest, number.serial().size)
+    }
+  }
+}
+
+// Returns none if the tokens don't look like a document's number at all.
+pub fn Catalog.look_up(self, span: [Token], payer: CustomerId?) -> Match? {
+  written = parts(span)
+  serial_at = try serial_positions(written).first()
+  number = Number { parts: written, serial_at }
+  if @by_key.get(number_key(written)) is some(id) {
+    return @listed(if written == @numbers[id].parts { :exact } else { :repadded }, [id], number)
+  }
+
+  @respaced(span, number, payer) else @unlisted(written)
+}
+
+fn Catalog.respaced(self, span: [Token], written: Number, payer: CustomerId?) -> Match? {
+  squeezed = squeeze(span)
+  if squeezed.size < shortest_respaced { return none }
+
+  // Added separators could as well be a list of numbers, so those only count for the payer's own.
+  candidates = (try @by_squeezed.get(squeezed)).filter(id => {
+    written.parts.size < @numbers[id].parts.size or @may_belong_to(id, payer)
+  })
+
+  @listed(:respaced, candidates, written)
+}
+
+fn Catalog.listed(self, form: Form, candidates: [DocumentId], written: Number) -> Match? {
+  if candidates.is_empty() { return none }
+  digits = digit_count(written.parts)
+  Match {
+    form,
+    candidates,
+    number: if candidates is [id] { @numbers[id] } else { written },
+    is_too_wide: candidates.all(id => digits > digit_count(@numbers[id].parts)),
+  }
+}
+
+fn Catalog.unlisted(self, written: [Text]) -> Match? {
+  for serial_at in serial_positions(written) {
+    number = Number { parts: written, serial_at }
+    widest = @widest_serials.get(number.strict_pattern()) else continue
+    return Match {
+      form: :unlisted,
+      candidates: [],
+      number,
+      is_too_wide: number.serial().size > widest,
+    }
+  }
+
+  none
+}
+
+// Any document may belong to a customer who isn't known.
+pub fn Catalog.may_belong_to(self, id: DocumentId, customer: CustomerId?) -> Bool {
+  customer is none or customer == @documents[id].customer
+}

@@ -1,0 +1,71 @@
+import ./helpers { chop, document }
+
+// Customer 0 has the documents in `own`, and customer 1 those in `others`.
+data Book { own: Str, others: Str = "" }
+
+const padded = Book {
+  own: "F2026-0001 F2026-0012 F2026-0123 F2026-0124 F2026-0126 F2026-0199 F2026-0200 R2026-0003",
+  others: "F2026-0125 F2026-0500",
+}
+
+const unpadded = Book { own: "A-1 A-7 A-12 A-30 A-99 A-100", others: "A-123" }
+
+// Shows an unlisted number as ?NUMBER, and an ambiguous one as ?NUMBER=ONE|OTHER.
+fn Book.find(self, text: Str, payer: CustomerId? = 0) -> Text {
+  documents = @own.words().map(n => document(n, 0)) + @others.words().map(n => document(n, 1))
+  references = find(Catalog(documents), text, payer)
+  var shown = references.documents.map(id => documents[id].number)
+  for unresolved in references.unresolved {
+    candidates = unresolved.candidates.map(id => documents[id].number).join("|")
+    shown.push("?{unresolved.written}={candidates}".trim_suffix("="))
+  }
+
+  shown.join(" ")
+}
+
+test "a number is found in any usual spelling" {
+  text = each("F2026-0123", "pago f2026/123.", "F 2026 0123", "F20260123", "(F.2026_00123)")
+  expect padded.find(text, each(0, 1, none)) == "F2026-0123"
+}
+
+test "a number that's stated twice counts once" {
+  expect padded.find("F2026-0123 F2026-0012 F2026-123") == "F2026-0123 F2026-0012"
+}
+
+test "numbers are found wherever the lines are chopped" {
+  text = chop("PAGO F2026-0123, F2026-0012 F2026-0013 GRACIES", each(0..46), each(1, 2, 7, 65))
+  expect padded.find(text) == "F2026-0123 F2026-0012 ?F2026-0013"
+}
+
+test "a line break may have taken the place of a space" {
+  expect padded.find("PAGO\nF2026-0123\nF2026-0012\n150 EUR") == "F2026-0123 F2026-0012"
+  expect padded.find("F2026-0001\n2 CAIXES") == "F2026-0001"
+}
+
+test "a space that the bank put inside a number is ignored" {
+  expect padded.find(each("F2026-01 23", "F20 26-0123", "F2026-01\n  23")) == "F2026-0123"
+  expect Book { own: "F2026-1 F2026-12" }.find("F2026-1 2 CAIXES") == "F2026-1"
+}
+
+test "the first piece of a chopped number isn't taken for another invoice" {
+  expect unpadded.find("A-1\n2") == "A-12"
+  expect unpadded.find("A-1\n3") == "?A-13"
+  expect unpadded.find("A-12\n3") == "A-123"
+  expect padded.find("F2026-001\n3") == "?F2026-0013"
+}
+
+test "a number that isn't open is reported, even from another year" {
+  expect padded.find("F2026-0777 F2025-0123 F20260778") == "?F2026-0777 ?F2025-0123 ?F20260778"
+  expect Book { own: "FV26/014" }.find("FV25/014") == "?FV25/014"
+}
+
+test "a tax id isn't an invoice number" {
+  expect padded.find("NIF F08123456") == ""
+  expect unpadded.find("CIF A08123456") == ""
+}
+
+test "a number that fits two documents is left open" {
+  expect Book { own: "F11-234 F112-34" }.find("F11234") == "?F11234=F11-234|F112-34"
+}
+
+test "no message makes it panic" (text: Text) { _ = padded.find(text) }
