@@ -8,10 +8,11 @@ import ./tokens { Token, number_key, parts, squeeze, tokenize }
 const shortest_respaced = 5
 
 pub type Form =
-  | exact     // as it's listed, apart from case and the choice of separators
-  | repadded  // with other leading zeros
-  | respaced  // with separators added or left out
-  | unlisted  // like a listed number, but it isn't one
+  | exact        // as it's listed, apart from case and the choice of separators
+  | repadded     // with other leading zeros
+  | respaced     // with separators added or left out
+  | abbreviated  // without its series or its year
+  | unlisted     // like a listed number, but it isn't one
 
 pub data Match {
   form: Form,
@@ -26,6 +27,7 @@ pub type Catalog {
   pub readonly longest_number: Size = 0,
   by_key: Map<Text, DocumentId> = Map(),
   by_squeezed: Map<Text, List<DocumentId>> = Map(),
+  by_abbreviation: Map<Text, List<DocumentId>> = Map(),
   widest_serials: Map<Text, Size> = Map(),  // by pattern
 }
 
@@ -43,6 +45,11 @@ fn Catalog.add(edit self, id: DocumentId, document: Document) {
   @longest_number = max(@longest_number, squeezed.size)
   @add_patterns(number, document)
   @add_patterns(Number.issued_in(parts(tokenize(squeezed)), document.date.year), document)
+  for abbreviation in number.abbreviations() {
+    @by_abbreviation.get_or_insert(abbreviation.key(), []).push_unique(id)
+    @add_patterns(abbreviation, document)
+  }
+
   @numbers.push(number)
 }
 
@@ -60,11 +67,22 @@ pub fn Catalog.look_up(self, span: [Token], payer: CustomerId?) -> Match? {
   written = parts(span)
   serial_at = try serial_positions(written).first()
   number = Number { parts: written, serial_at }
-  if @by_key.get(number_key(written)) is some(id) {
-    return @listed(if written == @numbers[id].parts { :exact } else { :repadded }, [id], number)
+  abbreviated = @listed(:abbreviated, @abbreviated(number_key(written), payer), number)
+  id = @by_key.get(number_key(written))
+    else return @respaced(span, number, payer) else abbreviated else @unlisted(written)
+
+  // A plain 12 means the payer's own F-12, rather than another customer's invoice 12.
+  if written.size == 1 and not @may_belong_to(id, payer) and abbreviated is not none {
+    return abbreviated
   }
 
-  @respaced(span, number, payer) else @unlisted(written)
+  @listed(if written == @numbers[id].parts { :exact } else { :repadded }, [id], number)
+}
+
+// An abbreviation is too little to go on for another customer's document.
+pub fn Catalog.abbreviated(self, key: Str, customer: CustomerId?) -> List<DocumentId> {
+  candidates = @by_abbreviation.get(key) else return []
+  candidates.filter(id => @may_belong_to(id, customer))
 }
 
 fn Catalog.respaced(self, span: [Token], written: Number, payer: CustomerId?) -> Match? {
@@ -81,13 +99,18 @@ fn Catalog.respaced(self, span: [Token], written: Number, payer: CustomerId?) ->
 
 fn Catalog.listed(self, form: Form, candidates: [DocumentId], written: Number) -> Match? {
   if candidates.is_empty() { return none }
-  digits = digit_count(written.parts)
   Match {
     form,
     candidates,
     number: if candidates is [id] { @numbers[id] } else { written },
-    is_too_wide: candidates.all(id => digits > digit_count(@numbers[id].parts)),
+    is_too_wide: candidates.all(id => is_wider(written, @numbers[id], form)),
   }
+}
+
+fn is_wider(written: Number, listed: Number, form: Form) -> Bool {
+  is_padded_serial = form is :abbreviated and written.serial().starts_with("0")
+  digit_count(written.parts) > digit_count(listed.parts)
+    or (is_padded_serial and written.serial().size > listed.serial().size)
 }
 
 fn Catalog.unlisted(self, written: [Text]) -> Match? {

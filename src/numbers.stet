@@ -49,6 +49,23 @@ pub fn Number.with_serial(self, serial: Str) -> Number {
   Number { parts, serial_at: @serial_at }
 }
 
+// The shorter ways that people write F2026-0012, which are 12, F12, 2026-12 and 20260012.
+pub fn Number.abbreviations(self) -> List<Number> {
+  var shorter: List<Number> = [Number { parts: [@serial()], serial_at: 0 }]
+  if not is_digits(@parts[0]) {
+    shorter.push(Number { parts: [@parts[0], @serial()], serial_at: 1 })
+  }
+
+  digits = @parts.filter(part => is_digits(part))
+  serial_at = @parts[..@serial_at].count(part => is_digits(part))
+  shorter.push_unique(Number { parts: digits, serial_at })
+  if digit_count(digits) >= long_serial {
+    shorter.push_unique(Number { parts: [digits.join("")], serial_at: 0 })
+  }
+
+  shorter.filter(number => number != self)
+}
+
 // What the numbers of one series have in common from year to year, such as "f yyyy #".
 pub fn Number.pattern(self) -> Text {
   @with_serial("#").parts

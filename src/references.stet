@@ -2,7 +2,10 @@
 import ./catalog { Catalog, Match }
 import ./documents { CustomerId }
 import ./ledger { DocumentId }
-import ./tokens { Token, is_cut, tokenize }
+import ./money { Euros, is_digits }
+import ./numbers { Number, digit_count, is_year, serial_positions }
+import ./tokens { Token, is_cut, parts, tokenize }
+import ./words
 
 // A number that doesn't lead to one open document. It has no candidates if it isn't listed.
 pub data Unresolved { written: Text, candidates: List<DocumentId> }
@@ -19,25 +22,114 @@ pub fn References.is_empty(self) -> Bool { @documents.is_empty() and @unresolved
 // How many characters a payer may add to a number, such as leading zeros.
 const extra_characters = 8
 
-type Message { catalog: read Catalog, tokens: List<Token>, payer: CustomerId? }
+// With this many digits, a number is unlikely to match an invoice's by chance.
+const distinctive_digits = 7
+
+// With fewer, a number that nothing announces is taken for a count or a day.
+const fewest_bare_digits = 3
+
+// These series letters are also words, as in "pago a 30 días".
+const one_letter_words = ["a", "e", "i", "o", "y"]
+
+type Message { catalog: read Catalog, tokens: List<Token>, payer: CustomerId?, paid: Euros }
 
 // The tokens from `start` up to `end`, read as a document's number.
 data Reading { start: Size, end: Size, found: Match }
 
-pub fn find(catalog: Catalog, text: Str, payer: CustomerId?) -> References {
-  message = Message { catalog, tokens: tokenize(text), payer }
+pub fn find(catalog: Catalog, text: Str, payer: CustomerId?, paid: Euros) -> References {
+  message = Message { catalog, tokens: tokenize(text), payer, paid }
   var references = References {}, at: Size = 0
-  while at < message.tokens.size {
-    if message.best_reading(at) is some(reading) {
-      message.record(reading, edit references)
-      at = reading.end
-    } else {
-      at += 1
-    }
-  }
-
+  while at < message.tokens.size { at = message.read_from(at, edit references) }
   references
 }
+
+// Records whatever is stated at `at`, and returns where to go on from.
+fn Message.read_from(self, at: Size, edit references: References) -> Size {
+  announced_at = if @best_reading(at) is none { words.announcement_end(@tokens, at) } else { none }
+  start = announced_at else at
+  if start == @tokens.size { return start }
+
+  is_announced = announced_at is not none
+  best = @best_reading(start)
+  if @other_number_end(start, best, is_announced) is some(end) { return end }
+
+  reading = (if is_announced { best else @foreign_number(start) } else { best })
+    else return max(start, at + 1)
+  if not is_announced and not @is_convincing(reading) {
+    // Skipping all of a chopped number keeps its tail from being read as another.
+    return if parts(@span(reading)).size == 1 { reading.end } else { at + 1 }
+  }
+
+  @record(reading, edit references)
+  reading.end
+}
+
+// A listed number wins over a date or an amount that's written the same way, such as 2026.12.
+fn Message.other_number_end(self, start: Size, best: Reading?, expects_list: Bool) -> Size? {
+  end = try words.other_number_end(@tokens, start, expects_list)
+  is_listed = best is some(reading)
+    and reading.end >= end
+    and reading.found.form is :exact
+    and reading.found.number.parts.size > 1
+  if is_listed { none } else { end }
+}
+
+// After "factura", a number such as X-12 is an invoice's even if the list has none like it.
+fn Message.foreign_number(self, start: Size) -> Reading? {
+  var end = start + 1
+  while end < @tokens.size and @tokens[end].gap is "" | "-" | "/" { end += 1 }
+  written = parts(@tokens[start..end])
+  if not is_digits(written[0]) and written[0].size > 3 { return none }
+
+  number = Number { parts: written, serial_at: try serial_positions(written).first() }
+  Reading {
+    start,
+    end,
+    found: Match { form: :unlisted, candidates: [], number, is_too_wide: false },
+  }
+}
+
+// Whether a reading counts even though no word such as "factura" comes before it. A plain number
+// does only if the payer or the amount bears it out.
+fn Message.is_convincing(self, reading: Reading) -> Bool {
+  if @is_distinctive(reading) { return true }
+  written = parts(@span(reading))
+  if reading.found.is_too_wide or not @stands_alone(reading) { return false }
+  if digit_count(written) < fewest_bare_digits or (written is [only] and is_year(only)) {
+    return false
+  }
+
+  reading.found.candidates.any(id => {
+    document = @catalog.documents[id]
+    @payer == document.customer or @paid == document.amount
+  })
+}
+
+fn Message.is_distinctive(self, reading: Reading) -> Bool {
+  span = @span(reading)
+  written = parts(span)
+  is_long = digit_count(written) >= distinctive_digits
+  if span[0].is_number {
+    return is_long and not reading.found.is_too_wide and span[1..].all(t => not t.gap.has(' '))
+  }
+
+  is_stray_letter = span[0].text.size == 1
+    and span[1].gap.has(' ')
+    and (one_letter_words.has(written[0]) or is_cut(@tokens, reading.start))
+  is_long or not is_stray_letter
+}
+
+// Whether the reading isn't part of a longer code or a measure, such as PED-1043 or 500ml.
+fn Message.stands_alone(self, reading: Reading) -> Bool {
+  not @is_attached(reading.start, ["", "-", "/", ".", "_"]) and not @is_attached(reading.end, [""])
+}
+
+fn Message.is_attached(self, at: Size, gaps: [Str]) -> Bool {
+  token = @tokens.get(at) else return false
+  at > 0 and gaps.has(token.gap) and not (token.gap.is_empty() and token.follows_seam)
+}
+
+fn Message.span(self, reading: Reading) -> [Token] { @tokens[reading.start..reading.end] }
 
 // Tries each stretch of tokens from `start` that could be one number.
 fn Message.best_reading(self, start: Size) -> Reading? {

@@ -10,10 +10,13 @@ const padded = Book {
 
 const unpadded = Book { own: "A-1 A-7 A-12 A-30 A-99 A-100", others: "A-123" }
 
+const plain = Book { own: "1043 1044 1045 150 2027 2100", others: "1046" }
+const year_last = Book { own: "12/2026 13/2026 14/2026" }
+
 // Shows an unlisted number as ?NUMBER, and an ambiguous one as ?NUMBER=ONE|OTHER.
-fn Book.find(self, text: Str, payer: CustomerId? = 0) -> Text {
+fn Book.find(self, text: Str, payer: CustomerId? = 0, paid: Euros = 1) -> Text {
   documents = @own.words().map(n => document(n, 0)) + @others.words().map(n => document(n, 1))
-  references = find(Catalog(documents), text, payer)
+  references = find(Catalog(documents), text, payer, paid)
   var shown = references.documents.map(id => documents[id].number)
   for unresolved in references.unresolved {
     candidates = unresolved.candidates.map(id => documents[id].number).join("|")
@@ -66,6 +69,58 @@ test "a tax id isn't an invoice number" {
 
 test "a number that fits two documents is left open" {
   expect Book { own: "F11-234 F112-34" }.find("F11234") == "?F11234=F11-234|F112-34"
+}
+
+test "after a word for invoice, the serial alone is enough" {
+  text =
+    each("FRA 123", "Factura nº 0123", "fra.123", "FACT\nURA NUM 1\n23", "FRA 2026/123", "F123")
+  expect padded.find(text, each(0, none)) == "F2026-0123"
+  expect year_last.find(each("FRA 12", "FRA 12/2026", "FRA 012-2026")) == "12/2026"
+  expect plain.find("FRA 1043 EUR 150,00") == "1043"
+}
+
+test "a serial alone is never another customer's" {
+  expect padded.find("FRA 125") == "?125"
+  expect Book { own: "F-12", others: "12" }.find("FRA 12") == "F-12"
+}
+
+test "a serial that's in two series is left open" {
+  expect Book { own: "F-3 R-3" }.find("FRA 3") == "?3=F-3|R-3"
+  expect Book { own: "F-3", others: "R-3" }.find("FRA 3") == "F-3"
+}
+
+test "an announced number that isn't open is reported" {
+  expect padded.find("FRA 1\n3") == "?13"
+  expect padded.find("FRA X-123") == "?X-123"
+  expect year_last.find("FRA 12/2025") == "?12/2025"
+  expect padded.find(each("FACTURA", "FACTURA DE GENER", "FACTURA GENER-27")) == ""
+}
+
+test "a plain number counts if the payer or the amount bears it out" {
+  expect plain.find(each("PAGO 1043", "PAGO\n10\n43")) == "1043"
+  expect plain.find("PAGO 1043", each(1, none)) == ""
+  expect plain.find("PAGO 1043", none, paid: 100) == "1043"
+  expect padded.find("PAGO 20260123", none) == "F2026-0123"
+}
+
+test "dates, amounts, account numbers and codes aren't invoice numbers" {
+  text = each(
+    "PAGO 150,00",
+    "FACTURA 150 EUR",
+    "FACTURA 1.150,00 €",
+    "15\n0,00",
+    "FRA 12/01/2027",
+    "QUOTA GENER 2027",
+    "ES91 2100 0418 4502 0005 1332",
+    "PED-1043",
+    "150ml",
+    "REF 00001043",
+    "PAGO A 30 DIAS",
+    "TRANSFERENCI\nA 12",
+    "MALLORCA 12",
+  )
+
+  expect each(plain, padded, unpadded, year_last).find(text) == ""
 }
 
 test "no message makes it panic" (text: Text) { _ = padded.find(text) }

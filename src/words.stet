@@ -1,0 +1,109 @@
+// The words around an invoice number, in Catalan, Spanish and English, and the numbers in a message
+// that are something else: dates, amounts and account numbers.
+import ./numbers { is_year }
+import ./tokens { Token, is_cut }
+
+// "Abono" isn't here, since Spanish banks put it on every incoming payment.
+const keywords = [
+  "factura", "facturas", "factures", "fra", "fras", "fres", "fact", "facts", "fac", "facs", "ftra",
+  "ftras", "fctra", "invoice", "invoices", "inv", "rectificativa", "nc",
+]
+
+const number_signs = ["n", "no", "nos", "nr", "num", "nums", "numero", "numeros"]
+const units = ["eur", "euro", "euros", "€", "%"]
+
+// No word that this module looks for is longer, and nor is a date or an amount.
+const longest_phrase = 32
+
+// If one of the words starts at `start`, returns where it ends. It may be chopped, and may end at a
+// seam.
+pub fn word_end(tokens: [Token], start: Size, words: [Str]) -> Size? {
+  var word = "", end: Size? = none
+  for at in start..tokens.size {
+    if (at > start and not is_cut(tokens, at)) or word.size > longest_phrase { break }
+    word.add(tokens[at].text)
+    if words.has(word) { end = at + 1 }
+  }
+
+  end
+}
+
+// If words such as "factura nº" start at `start`, returns where they end.
+pub fn announcement_end(tokens: [Token], start: Size) -> Size? {
+  end = try word_end(tokens, start, keywords)
+  word_end(tokens, end, number_signs) else end
+}
+
+// A whole word or number, and the position of the token after it.
+data Word { text: Text, gap: Text, is_number: Bool, end: Size }
+
+fn words_from(tokens: [Token], start: Size) -> List<Word> {
+  var words = List<Word>()
+  for at in start..min(start + longest_phrase, tokens.size) {
+    token = tokens[at]
+    if at == start or not is_cut(tokens, at) {
+      words.push(Word { text: "", gap: token.gap, is_number: token.is_number, end: at })
+    }
+
+    edit word = words[words.size - 1]
+    word.text.add(token.text)
+    word.end = at + 1
+  }
+
+  words
+}
+
+// If a date, an amount or an IBAN starts at `start`, returns where it ends. Where a list of invoice
+// numbers is expected, 10/11/12 isn't a date and 12,13 isn't an amount.
+pub fn other_number_end(tokens: [Token], start: Size, expects_list: Bool) -> Size? {
+  if not tokens[start].is_number { return spanish_iban_end(tokens, start) }
+  words = words_from(tokens, start)
+  date_end(words, expects_list) else amount_end(words, expects_list)
+}
+
+fn spanish_iban_end(tokens: [Token], start: Size) -> Size? {
+  var digits = 0
+  for at in (try word_end(tokens, start, ["es"]))..tokens.size {
+    if not tokens[at].is_number or tokens[at].gap is not "" | " " | "-" or digits > 22 { break }
+    digits += tokens[at].text.size
+    if digits == 22 { return at + 1 }
+  }
+
+  none
+}
+
+fn date_end(words: [Word], expects_list: Bool) -> Size? {
+  [first, month, last, ..] = words else return none
+  if month.gap is not "/" | "-" | "." or last.gap != month.gap or not month.is_up_to(12) {
+    return none
+  }
+
+  has_short_year = last.is_number and last.text.size == 2 and not expects_list
+  is_day_first = first.is_up_to(31) and (is_year(last.text) or has_short_year)
+  is_year_first = is_year(first.text) and last.is_up_to(31) and not expects_list
+  if is_day_first or is_year_first { last.end } else { none }
+}
+
+fn Word.is_up_to(self, highest: Int) -> Bool {
+  @text.size <= 2 and @text.to_int() is some(number) and 1 <= number <= highest
+}
+
+fn amount_end(words: [Word], expects_list: Bool) -> Size? {
+  var next = 1
+  while words.get(next) is some(thousands) and thousands.is_group(3) { next += 1 }
+  has_cents = words.get(next) is some(cents) and cents.is_group(2)
+  if has_cents { next += 1 }
+
+  end = words[next - 1].end
+  match words[next..] {
+    // In "1043 EUR 150,00", the unit belongs to the second number.
+    [unit, amount, ..] if unit.text == "eur" and amount.is_number and not has_cents => none
+    [unit, ..] if units.has(unit.text) => end
+    [more, ..] if more.is_number and more.gap == "," => none
+    else => if has_cents and not expects_list { end } else { none }
+  }
+}
+
+fn Word.is_group(self, digits: Int) -> Bool {
+  @is_number and @text.size == digits and @gap is "." | ","
+}
