@@ -1,7 +1,7 @@
 // Looks up a stretch of a message among the numbers of the open documents.
 import ./documents { CustomerId, Document }
 import ./ledger { DocumentId }
-import ./numbers { Number, digit_count, serial_positions }
+import ./numbers { Number, digit_count, is_before, serial_positions }
 import ./tokens { Token, number_key, parts, squeeze, tokenize }
 
 // A shorter number isn't looked for with other separators, since F1/2 is hardly F12.
@@ -28,6 +28,7 @@ pub type Catalog {
   by_key: Map<Text, DocumentId> = Map(),
   by_squeezed: Map<Text, List<DocumentId>> = Map(),
   by_abbreviation: Map<Text, List<DocumentId>> = Map(),
+  by_series: Map<(CustomerId, Text), List<DocumentId>> = Map(),
   widest_serials: Map<Text, Size> = Map(),  // by pattern
 }
 
@@ -42,6 +43,7 @@ fn Catalog.add(edit self, id: DocumentId, document: Document) {
   squeezed = number.parts.join("")
   @by_key[number.key()] = id
   @by_squeezed.get_or_insert(squeezed, []).push(id)
+  @by_series.get_or_insert((document.customer, number.series()), []).push(id)
   @longest_number = max(@longest_number, squeezed.size)
   @add_patterns(number, document)
   @add_patterns(Number.issued_in(parts(tokenize(squeezed)), document.date.year), document)
@@ -80,7 +82,7 @@ pub fn Catalog.look_up(self, span: [Token], payer: CustomerId?) -> Match? {
 }
 
 // An abbreviation is too little to go on for another customer's document.
-pub fn Catalog.abbreviated(self, key: Str, customer: CustomerId?) -> List<DocumentId> {
+fn Catalog.abbreviated(self, key: Str, customer: CustomerId?) -> List<DocumentId> {
   candidates = @by_abbreviation.get(key) else return []
   candidates.filter(id => @may_belong_to(id, customer))
 }
@@ -128,7 +130,34 @@ fn Catalog.unlisted(self, written: [Text]) -> Match? {
   none
 }
 
+// Looks for the customer's document that `digits` stands for after `previous`, first in its series.
+pub fn Catalog.complete(self, previous: Number, digits: Str, customer: CustomerId?) -> Match {
+  completions = previous.completions(digits)
+  var candidates = List<DocumentId>()
+  for number in completions {
+    id = @by_key.get(number.key()) else continue
+    if @may_belong_to(id, customer) { candidates.push_unique(id) }
+  }
+
+  if candidates.is_empty() { candidates = @abbreviated(number_key([digits]), customer) }
+  @listed(:abbreviated, candidates, completions[0])
+    else Match { form: :unlisted, candidates: [], number: completions[0], is_too_wide: false }
+}
+
+// The documents with the same customer and series as `id`, whose serials are strictly between
+// these.
+pub fn Catalog.between(self, id: DocumentId, low: Str, high: Str) -> List<DocumentId> {
+  @by_series[(@documents[id].customer, @numbers[id].series())].filter(other => {
+    is_before(low, @numbers[other].serial()) and is_before(@numbers[other].serial(), high)
+  })
+}
+
+// Returns 0 for a series that isn't listed.
+pub fn Catalog.widest_serial(self, number: Number) -> Size {
+  @widest_serials.get(number.strict_pattern()) else 0
+}
+
 // Any document may belong to a customer who isn't known.
-pub fn Catalog.may_belong_to(self, id: DocumentId, customer: CustomerId?) -> Bool {
+fn Catalog.may_belong_to(self, id: DocumentId, customer: CustomerId?) -> Bool {
   customer is none or customer == @documents[id].customer
 }

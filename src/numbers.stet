@@ -49,6 +49,30 @@ pub fn Number.with_serial(self, serial: Str) -> Number {
   Number { parts, serial_at: @serial_at }
 }
 
+// What the numbers of one series have in common, such as "f 2026 #".
+pub fn Number.series(self) -> Text { @with_serial("#").key() }
+
+// The serials that `digits` can stand for after this number. After 0198, "02" is 0102, 0202 or
+// 0002.
+pub fn Number.completions(self, digits: Str) -> List<Number> {
+  serial = @serial()
+  if digits.size >= serial.size { return [@with_serial(digits)] }
+
+  head = serial[..serial.size - digits.size]
+  var serials: List<Text> = [head + digits, digits]
+  if digits < serial[head.size..] and head.to_int()?.checked_add(1) is some(next_head) {
+    serials.push("{next_head}{digits}")
+  }
+
+  serials.map(completed => @with_serial(completed))
+}
+
+// Compares two serials as numbers, however long they are.
+pub fn is_before(serial: Str, other: Str) -> Bool {
+  (left, right) = (without_leading_zeros(serial), without_leading_zeros(other))
+  (left.size, left) < (right.size, right)
+}
+
 // The shorter ways that people write F2026-0012, which are 12, F12, 2026-12 and 20260012.
 pub fn Number.abbreviations(self) -> List<Number> {
   var shorter: List<Number> = [Number { parts: [@serial()], serial_at: 0 }]

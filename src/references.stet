@@ -1,10 +1,12 @@
 // Recovers the invoice numbers that a payer's message states.
+part runs
+
 import ./catalog { Catalog, Match }
 import ./documents { CustomerId }
 import ./ledger { DocumentId }
 import ./money { Euros, is_digits }
-import ./numbers { Number, digit_count, is_year, serial_positions }
-import ./tokens { Token, is_cut, parts, tokenize }
+import ./numbers { Number, digit_count, is_year, is_year_of, serial_positions }
+import ./tokens { Token, is_cut, parts, squeeze, tokenize, without_leading_zeros }
 import ./words
 
 // A number that doesn't lead to one open document. It has no candidates if it isn't listed.
@@ -61,7 +63,7 @@ fn Message.read_from(self, at: Size, edit references: References) -> Size {
   }
 
   @record(reading, edit references)
-  reading.end
+  @follow_run(reading, edit references)
 }
 
 // A listed number wins over a date or an amount that's written the same way, such as 2026.12.

@@ -123,4 +123,77 @@ test "dates, amounts, account numbers and codes aren't invoice numbers" {
   expect each(plain, padded, unpadded, year_last).find(text) == ""
 }
 
+const shorthand_lists = [
+  "F2026-0123/24/26",
+  "F2026-0123,24,26 GRACIES",
+  "F2026-0123, 0124 i 0126",
+  "F2026-0123/4/6",
+  "F2026-0123-124-126",
+  "F2026-0123+24 & F2026-0126",
+  "FRAS 123 124 126",
+  "FACTURES 123, 4 Y LA 6 DE DESEMBRE",
+]
+
+const shorthand_ranges = [
+  "F2026-0123 a 0126",
+  "F2026-0123 AL F2026-0126",
+  "F2026-0123-26",
+  "F2026-0123..6",
+  "FRAS 123 FINS A LA 126",
+]
+
+test "a run lists its numbers, and a range covers the customer's own, wherever it's chopped" {
+  run = each(shorthand_lists[..] + shorthand_ranges)
+  text = chop(run, each(0..=run.size), each(3, 65))
+  expect padded.find(text, each(0, none)) == "F2026-0123 F2026-0124 F2026-0126"
+}
+
+test "a list doesn't cover the numbers between" {
+  expect padded.find(each("F2026-0123/26", "F2026-0123 - F2026-0126")) == "F2026-0123 F2026-0126"
+  expect padded.find("F2026-0123-126-199") == "F2026-0123 F2026-0126 F2026-0199"
+}
+
+test "a run may carry over into the next hundred" {
+  expect padded.find(each("F2026-0199/00", "F2026-0199/200")) == "F2026-0199 F2026-0200"
+  expect unpadded.find("A-99, 100") == "A-99 A-100"
+}
+
+test "runs work in every style of numbering" {
+  expect plain.find(each("PAGO 1043/44/45", "1043 1044 1045", "FRA 1043-45")) == "1043 1044 1045"
+  expect year_last.find(each("FRAS 12, 13 Y 14/2026", "FRAS 12/2026 A 14/2026"))
+    == "12/2026 13/2026 14/2026"
+  expect Book { own: "F260123 F260124" }.find("F260123/24") == "F260123 F260124"
+  expect unpadded.find("A-7 A-30") == "A-7 A-30"
+  expect unpadded.find("A-7 a 30") == "A-7 A-12 A-30"
+}
+
+test "shorthand never reaches another customer's invoice" {
+  expect padded.find("F2026-0124/25/26", each(0, none)) == "F2026-0124 F2026-0126 ?25"
+}
+
+test "a range may start at a number that's no longer open" {
+  expect padded.find("FRAS 120 A 124") == "F2026-0123 F2026-0124 ?120"
+}
+
+test "shorthand that fits two invoices is left open" {
+  expect Book { own: "F-024 F-123 F-124" }.find("F-123/24") == "F-123 ?24=F-124|F-024"
+}
+
+test "what follows a number isn't always a run" {
+  rest =
+    each(" 24 GENER", ", 124,00", " 24/01/27", "/2026", ", 4 CAIXES", "/4a PART", " 777", " - 24%")
+  expect padded.find("F2026-0123{rest}") == "F2026-0123"
+}
+
+// Random text seldom has a number in it, so this builds messages from the pieces that matter.
+const pieces = [
+  "F", "a", "y", "fra", "eur", "es", "2026", "0123", "12", "9", "0", "99999999999999999999", " ",
+  "-", "/", ",", ".", "\n",
+]
+
+test "no mix of numbers and separators makes it panic" (choices: List<u8>) {
+  text = choices.map(choice => pieces[Int(choice) % pieces.size]).join("")
+  for book in [padded, unpadded, plain, year_last] { _ = book.find(text) }
+}
+
 test "no message makes it panic" (text: Text) { _ = padded.find(text) }

@@ -1,0 +1,130 @@
+// Shorthand runs of numbers, such as F2026-0123/24/26 and "factures 123 a 126".
+part of references
+
+// What stands between two numbers of a run.
+type Link = list | range | hyphen | space
+
+const list_words = ["y", "i", "e", "and"]
+const range_words = ["a", "al", "hasta", "fins", "to"]
+const articles = ["a", "la", "el"]
+
+// Records the rest of the run that `first` begins, and returns where it ends.
+fn Message.follow_run(self, first: Reading, edit references: References) -> Size {
+  var previous = copy first, follows_hyphen = false
+  loop {
+    (link, start) = @link_at(previous.end) else break
+    next = @next_in_run(previous, link, start) else break
+
+    // 123-126 is a range, while 123-124-126 and F-123 - F-126 are lists.
+    is_lone_hyphen = link is :hyphen
+      and not follows_hyphen
+      and parts(@span(next)).size == 1
+      and not @has_hyphen_link(next.end)
+    if link is :range or is_lone_hyphen {
+      @record_between(previous.found, next.found, edit references)
+    }
+
+    @record(next, edit references)
+    follows_hyphen = link is :hyphen
+    previous = next
+  }
+
+  previous.end
+}
+
+// Returns the link at `at`, and where the number after it would start.
+fn Message.link_at(self, at: Size) -> (Link, Size)? {
+  token = try @tokens.get(at)
+  if @after_word(at, list_words) is some(next) {
+    return (:list, @after_word(next, articles) else next)
+  }
+
+  if @after_word(at, range_words) is some(after) {
+    next = @after_word(after, articles) else after
+    return (:range, @after_word(next, articles) else next)
+  }
+
+  match token.gap.trim() {
+    "," | ";" | "/" | "+" | "&" => (:list, at)
+    ".." | "..." => (:range, at)
+    "-" => (:hyphen, at)
+    "" => (:space, at)
+    else => none
+  }
+}
+
+// Like `word_end`, but a space has to follow, so that the A of A-12 isn't taken for a word.
+fn Message.after_word(self, at: Size, choices: [Str]) -> Size? {
+  end = try words.word_end(@tokens, at, choices)
+  next = try @tokens.get(end)
+  if next.gap.is_blank() and not @is_attached(end, [""]) { end } else { none }
+}
+
+fn Message.has_hyphen_link(self, at: Size) -> Bool {
+  @link_at(at) is some((:hyphen, next)) and @tokens[next].is_number
+}
+
+fn Message.next_in_run(self, previous: Reading, link: Link, start: Size) -> Reading? {
+  best = @best_reading(start)
+  expects_list = link is not :space and not @tokens[start].gap.has(' ')
+  if @other_number_end(start, best, expects_list) is not none { return none }
+  if best is some(whole) and parts(@span(whole)).size > 1 {
+    return if link is not :space or @is_convincing(whole) { whole } else { none }
+  }
+
+  shorthand = try @shorthand(previous.found, start)
+  if @is_something_else(previous.found, link, shorthand) { none } else { shorthand }
+}
+
+// Reads the digits at `start` as the last digits of a number in the same series as `previous`.
+fn Message.shorthand(self, previous: Match, start: Size) -> Reading? {
+  if not @tokens[start].is_number { return none }
+
+  // One more digit lets 99 be followed by 100.
+  grows = previous.number.serial().starts_with("9")
+  widest = max(@catalog.widest_serial(previous.number), previous.number.serial().size + Int(grows))
+  var digits = copy @tokens[start].text, end = start + 1
+  while is_cut(@tokens, end) and digits.size + @tokens[end].text.size <= widest {
+    digits.add(@tokens[end].text)
+    end += 1
+  }
+
+  if digits.size > widest { return none }
+  Reading { start, end, found: @catalog.complete(previous.number, digits, @customer_of(previous)) }
+}
+
+fn Message.customer_of(self, found: Match) -> CustomerId? {
+  if found.candidates is [id] { @catalog.documents[id].customer } else { @payer }
+}
+
+// Whether digits that could continue a run are more likely a count, a day or a year.
+fn Message.is_something_else(self, previous: Match, link: Link, shorthand: Reading) -> Bool {
+  digits = squeeze(@span(shorthand))
+  is_shorter = digits.size < without_leading_zeros(previous.number.serial()).size
+  is_listed = not shorthand.found.candidates.is_empty()
+  if link is :space and (is_shorter or not is_listed) { return true }
+
+  // This is the year in "fra 123/2026".
+  if not is_listed and previous.candidates is [id] {
+    if is_year_of(digits, @catalog.documents[id].date.year) { return true }
+  }
+
+  if digits.size > 1 or not is_shorter { return false }
+
+  // These are the digits in "F-123/2o pago" and "F-123, 2 cajas".
+  is_ordinal = @is_attached(shorthand.end, [""])
+  follows_punctuation =
+    @tokens[shorthand.start].gap.has(' ') and not @tokens[shorthand.start].gap.is_blank()
+  is_before_word = @link_at(shorthand.end) is some((:space, next)) and not @tokens[next].is_number
+  is_ordinal or (follows_punctuation and is_before_word)
+}
+
+// A range covers only one customer's documents, since the others in it went to other customers.
+fn Message.record_between(self, first: Match, last: Match, edit references: References) {
+  ends = [first, last].filter(end => end.candidates.size == 1)
+  listed = ends.first() else return
+  if ends.any(end => end.number.series() != listed.number.series()) { return }
+  for id in @catalog.between(listed.candidates[0], first.number.serial(), last.number.serial()) {
+    references.documents.push_unique(id)
+  }
+}
