@@ -1,0 +1,140 @@
+// Decides which documents one payment goes to, and what a person should know about that choice.
+import time
+import ./combinations { Combination, Fit }
+import ./documents { CustomerId, Document }
+import ./ledger { DocumentId }
+import ./money { Euros }
+import ./references { References, Unresolved }
+
+pub data Payment {
+  position: Size,  // among the entries of all the statements
+  date: time.Date,
+  amount: Euros,
+  payer: CustomerId?,
+  references: References,
+} where amount > 0
+
+pub type Doubt =
+  | unresolved(Unresolved)
+  | already_settled(List<DocumentId>)
+  | several_customers(List<DocumentId>)
+  | other_customer(CustomerId)  // the stated documents are this customer's, who isn't the payer
+  | only_credit_notes
+  | left_out(List<DocumentId>)      // stated, but the others add up to the payment without them
+  | different_total(Euros)          // what's open on the stated documents
+  | amount_matches(DocumentId)      // not stated, and open for just what was paid
+  | difference_matches(DocumentId)  // not stated, and would make up the difference
+  | tie(Combination, Combination)
+  | stated_elsewhere(List<DocumentId>)  // they fit, but an unassigned payment states one of them
+  | no_combination
+
+// With no documents, the whole payment stays unassigned.
+pub data Plan { documents: List<DocumentId> = [], doubts: List<Doubt> = [] }
+
+// The documents, and what's open on them at the moment.
+pub data Books { documents: [Document], open: [Euros], by_customer: [List<DocumentId>] }
+
+// The plan for a payment that states numbers. It never falls back on a matching amount, even if
+// none of those numbers is open, since the payer may be paying an old invoice twice.
+pub fn by_reference(books: Books, payment: Payment) -> Plan {
+  stated = payment.references.documents
+  var doubts = payment.references.unresolved.map(unresolved => Doubt.unresolved(unresolved))
+  settled = stated.filter(id => books.open[id] == 0)
+  if not settled.is_empty() { doubts.push(:already_settled(settled)) }
+
+  unsettled =
+    stated.filter(id => books.open[id] != 0).sorted_by(id => (books.documents[id].date, id))
+  oldest = unsettled.first() else return Plan { doubts }
+  customer = books.documents[oldest].customer
+  if unsettled.any(id => books.documents[id].customer != customer) {
+    return Plan { doubts: doubts + [:several_customers(unsettled)] }
+  }
+
+  if payment.payer is some(payer) and payer != customer { doubts.push(:other_customer(customer)) }
+  plan = among_stated(books, payment, unsettled, customer)
+  Plan { documents: plan.documents, doubts: doubts + plan.doubts }
+}
+
+fn among_stated(
+  books: Books,
+  payment: Payment,
+  stated: [DocumentId],
+  customer: CustomerId,
+) -> Plan {
+  if stated.all(id => books.open[id] < 0) { return Plan { doubts: [:only_credit_notes] } }
+  total = stated.sum(id => books.open[id])
+  if total == payment.amount { return Plan { documents: stated } }
+
+  // The payment may be for a few of them, or for all but a few.
+  few = combinations.find(stated, books.open, payment.amount)
+  all_but_few = combinations.find(stated, books.open, total - payment.amount)
+    .map(omitted => without(stated, omitted).sorted())
+
+  match Fit.of(few + all_but_few) {
+    :one(chosen) => Plan {
+      documents: stated.filter(id => chosen.has(id)),
+      doubts: [:left_out(without(stated, chosen))],
+    }
+    :tie(first, second) => Plan { doubts: [:tie(first, second)] }
+    :nothing => Plan { documents: stated, doubts: mismatch(books, payment, stated, customer) }
+  }
+}
+
+// An installment of one clearly stated invoice isn't doubtful, unless another document explains it.
+fn mismatch(
+  books: Books,
+  payment: Payment,
+  stated: [DocumentId],
+  customer: CustomerId,
+) -> List<Doubt> {
+  total = stated.sum(id => books.open[id])
+  var hints = List<Doubt>()
+  if books.unstated_with(customer, stated, payment.amount) is some(id) {
+    hints.push(:amount_matches(id))
+  }
+
+  if books.unstated_with(customer, stated, payment.amount - total) is some(id) {
+    hints.push(:difference_matches(id))
+  }
+
+  is_installment =
+    stated.size == 1 and payment.amount < total and not payment.references.is_inferred
+  if is_installment and hints.is_empty() { return [] }
+  [Doubt.different_total(total)] + hints
+}
+
+fn Books.unstated_with(
+  self,
+  customer: CustomerId,
+  stated: [DocumentId],
+  open: Euros,
+) -> DocumentId? {
+  @by_customer[customer].first_where(id => @open[id] == open and not stated.has(id))
+}
+
+fn without(ids: [DocumentId], omitted: [DocumentId]) -> List<DocumentId> {
+  ids.filter(id => not omitted.has(id))
+}
+
+// The plan for a known customer's payment that states no number. The `reserved` documents are
+// stated by payments that are still unassigned. They stay in the search, so that they can't hide a
+// tie.
+pub fn by_amount(
+  books: Books,
+  payment: Payment,
+  payer: CustomerId,
+  reserved: Set<DocumentId>,
+) -> Plan {
+  candidates = books.by_customer[payer].filter(
+    id => books.open[id] != 0 and books.documents[id].date <= payment.date
+  )
+
+  match Fit.of(combinations.find(candidates, books.open, payment.amount)) {
+    :one(chosen) if chosen.any(id => reserved.has(id)) => Plan {
+      doubts: [:stated_elsewhere(chosen)],
+    }
+    :one(chosen) => Plan { documents: chosen }
+    :tie(first, second) => Plan { doubts: [:tie(first, second)] }
+    :nothing => Plan { doubts: [:no_combination] }
+  }
+}

@@ -1,0 +1,95 @@
+import ./helpers { december, document }
+
+// Documents 0 to 5 are customer 0's, and 0 is the newest of them. Document 6 is customer 1's.
+const open: List<Euros> = [100, 100, 55, -30, 0, 7, 200]
+
+const listed: List<Document> = [
+  Document { ..document("F-0", 0), date: time.Date { year: 2026, month: 12, day: 20 } },
+  document("F-1", 0),
+  document("F-2", 0),
+  document("R-3", 0),
+  document("F-4", 0),
+  document("F-5", 0),
+  document("F-6", 1),
+]
+
+const by_customer: List<List<DocumentId>> = [[0, 1, 2, 3, 4, 5], [6]]
+
+fn payment_of(amount: Euros, references: References = References {}) -> Payment {
+  Payment { position: 0, date: listed[0].date, amount, payer: 0, references }
+}
+
+fn plan_for(amount: Euros, references: References) -> Plan {
+  by_reference(Books { documents: listed, open, by_customer }, payment_of(amount, references))
+}
+
+fn stating(documents: [DocumentId], amount: Euros) -> Plan {
+  plan_for(amount, References { documents })
+}
+
+fn unstated(payment: Payment, reserved: [DocumentId] = []) -> Plan {
+  by_amount(Books { documents: listed, open, by_customer }, payment, 0, Set.of(reserved))
+}
+
+test "stated documents that add up, and a plain installment, raise no doubt" {
+  expect stating([0, 2, 3], 125) == Plan { documents: [2, 3, 0] }
+  expect stating([0], 40) == Plan { documents: [0] }
+}
+
+test "an installment is doubtful if its number was inferred, or a credit note explains it" {
+  expect plan_for(40, References { documents: [0], is_inferred: true })
+    == Plan { documents: [0], doubts: [:different_total(100)] }
+  expect stating([0], 70)
+    == Plan { documents: [0], doubts: [:different_total(100), :difference_matches(3)] }
+}
+
+test "a stated number outranks a matching amount" {
+  expect stating([0], 55)
+    == Plan { documents: [0], doubts: [:different_total(100), :amount_matches(2)] }
+  expect stating([4], 55) == Plan { doubts: [:already_settled([4])] }
+
+  closed = Unresolved { written: "F-9", candidates: [] }
+  expect plan_for(55, References { unresolved: [closed] }) == Plan { doubts: [:unresolved(closed)] }
+}
+
+test "a payment for some of the stated documents goes to those, unless there's a tie" {
+  expect stating([1, 2], 55) == Plan { documents: [2], doubts: [:left_out([1])] }
+  expect stating([1, 3], 100) == Plan { documents: [1], doubts: [:left_out([3])] }
+  expect stating([0, 1], 100) == Plan { doubts: [:tie([1], [0])] }
+}
+
+test "a payment may leave out one of many stated invoices" {
+  amounts: List<Euros> = [1, 2, 4, 8, 16, 32]
+  books = Books { documents: listed, open: amounts, by_customer }
+  plan = by_reference(books, payment_of(59, References { documents: by_customer[0] }))
+  expect plan == Plan { documents: [1, 3, 4, 5, 0], doubts: [:left_out([2])] }
+}
+
+test "otherwise the oldest come first" {
+  expect stating([0, 1], 120) == Plan { documents: [1, 0], doubts: [:different_total(200)] }
+  expect stating([2], 56) == Plan { documents: [2], doubts: [:different_total(55)] }
+}
+
+test "one may pay for another customer, but not for two" {
+  expect stating([6], 200) == Plan { documents: [6], doubts: [:other_customer(1)] }
+  expect stating([1, 6], 300) == Plan { doubts: [:several_customers([1, 6])] }
+}
+
+test "a credit note alone takes no money" {
+  expect stating([3], 30) == Plan { doubts: [:only_credit_notes] }
+}
+
+test "with no number, only a single fit among the payer's documents is chosen" {
+  expect unstated(payment_of(32)) == Plan { documents: [2, 3, 5] }
+  expect unstated(payment_of(100)) == Plan { doubts: [:tie([0], [1])] }
+  expect unstated(payment_of(300)) == Plan { doubts: [:no_combination] }
+}
+
+test "an amount doesn't match an invoice that's issued later" {
+  expect unstated(Payment { ..payment_of(100), date: december }) == Plan { documents: [1] }
+}
+
+test "an amount doesn't take an invoice that an unassigned payment states" {
+  expect unstated(payment_of(55), reserved: [2]) == Plan { doubts: [:stated_elsewhere([2])] }
+  expect unstated(payment_of(100), reserved: [0]) == Plan { doubts: [:tie([0], [1])] }
+}
