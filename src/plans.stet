@@ -27,6 +27,7 @@ pub type Doubt =
   | tie(Combination, Combination)
   | stated_elsewhere(List<DocumentId>)  // they fit, but an unassigned payment states one of them
   | no_combination
+  | unknown_payer(List<DocumentId>)  // a few invoices of the same amount
 
 // With no documents, the whole payment stays unassigned.
 pub data Plan { documents: List<DocumentId> = [], doubts: List<Doubt> = [] }

@@ -1,0 +1,66 @@
+// Matches all the payments of a run, in an order that lets stated numbers go first.
+import ./documents { OpenItems }
+import ./ledger { DocumentId, Ledger }
+import ./money { Euros }
+import ./plans { Books, Doubt, Payment, Plan }
+
+const max_suggestions = 3
+
+// The payments, their doubts and the ledger's settlements are in the same order.
+pub data Matching { payments: List<Payment>, doubts: List<List<Doubt>>, ledger: Ledger }
+
+pub fn match_all(items: OpenItems, received: [Payment]) -> Matching {
+  payments = received.sorted_by(payment => (payment.references.is_empty(), payment.date))
+  by_customer = group_by_customer(items)
+  by_amount = group_by_amount(items)
+
+  var ledger = Ledger(items.documents.map(document => document.amount))
+  var doubts = List<List<Doubt>>(), reserved = Set<DocumentId>()
+  for at, payment in payments {
+    books = Books { documents: items.documents, open: ledger.open, by_customer }
+    plan = if not payment.references.is_empty() {
+      plans.by_reference(books, payment)
+    } else if payment.payer is some(payer) {
+      plans.by_amount(books, payment, payer, reserved)
+    } else {
+      Plan { doubts: [:unknown_payer(suggestions(by_amount, ledger.open, payment.amount))] }
+    }
+
+    ledger.settle(payment.amount, plan.documents)
+    doubts.push(plan.doubts)
+    if ledger.settlements[at].unassigned > 0 { reserve(edit reserved, payment) }
+  }
+
+  Matching { payments, doubts, ledger }
+}
+
+fn reserve(edit reserved: Set<DocumentId>, payment: Payment) {
+  reserved.extend(payment.references.documents)
+  for unresolved in payment.references.unresolved { reserved.extend(unresolved.candidates) }
+}
+
+fn group_by_customer(items: OpenItems) -> List<List<DocumentId>> {
+  var groups = List.filled(items.customers.size, List<DocumentId>())
+  for id, document in items.documents { groups[document.customer].push(id) }
+  groups
+}
+
+fn group_by_amount(items: OpenItems) -> Map<Euros, List<DocumentId>> {
+  var groups = Map<Euros, List<DocumentId>>()
+  for id, document in items.documents { groups.get_or_insert(document.amount, []).push(id) }
+  groups
+}
+
+fn suggestions(
+  by_amount: Map<Euros, List<DocumentId>>,
+  open: [Euros],
+  amount: Euros,
+) -> List<DocumentId> {
+  var unpaid = List<DocumentId>()
+  for id in (by_amount.get(amount) else return unpaid) {
+    if open[id] == amount { unpaid.push(id) }
+    if unpaid.size == max_suggestions { break }
+  }
+
+  unpaid
+}

@@ -1,0 +1,98 @@
+import time
+import ./documents { Customer, CustomerId, Document }
+import ./helpers { december, document }
+import ./references { References, Unresolved }
+
+fn items_of(documents: [Document]) -> OpenItems {
+  OpenItems { documents, customers: ["Sol", "Mar"].map(name => Customer { name, ibans: [] }) }
+}
+
+fn paying(amount: Euros, day: Int, stated: [DocumentId] = [], payer: CustomerId? = 0) -> Payment {
+  date = december.plus_days(day) else panic("the day is small")
+  Payment { position: day, date, amount, payer, references: References { documents: stated } }
+}
+
+// Shows each payment in the order of its position, with what it paid and what's left of it.
+fn outcome(documents: [Document], payments: [Payment]) -> List<Text> {
+  matching = match_all(items_of(documents), payments)
+  List
+    .filled_by(payments.size, at => at)
+    .sorted_by(at => matching.payments[at].position)
+    .map(at => {
+      settlement = matching.ledger.settlements[at]
+      shares = settlement.allocations.map(a => "{documents[a.document].number}={a.amount} ")
+      "{shares.join("")}left={settlement.unassigned}"
+    })
+}
+
+test "a later payment that states a number outranks an earlier one that only matches its amount" {
+  expect outcome([document("F-1", 0)], [paying(100, day: 1), paying(100, day: 2, stated: [0])])
+    == ["left=100.00", "F-1=100.00 left=0.00"]
+}
+
+test "a stated number settles what would have been a tie" {
+  documents = [document("F-1", 0), document("F-2", 0)]
+  expect outcome(documents, [paying(100, day: 1), paying(100, day: 2, stated: [0])])
+    == ["F-2=100.00 left=0.00", "F-1=100.00 left=0.00"]
+}
+
+test "installments are taken by date, and the rest of an invoice can match by amount" {
+  payments = [paying(70, day: 2, stated: [0]), paying(60, day: 1, stated: [0])]
+  expect outcome([document("F-1", 0)], payments) == ["F-1=60.00 left=0.00", "F-1=40.00 left=30.00"]
+  expect outcome([document("F-1", 0)], [payments[0], paying(30, day: 3)])
+    == ["F-1=70.00 left=0.00", "F-1=30.00 left=0.00"]
+}
+
+test "the invoices of an undecided payment aren't given to another by amount" {
+  documents = [document("F-1", 0, 100), document("F-2", 0, 100), document("F-3", 0, 5)]
+  expect outcome(documents, [paying(100, day: 1, stated: [0, 1]), paying(200, day: 2)])
+    == ["left=100.00", "left=200.00"]
+}
+
+test "an unknown payer gets suggestions, and no allocation" {
+  documents = List.filled_by(5, n => document("F-{n}", 0))
+  payments = [paying(100, day: 1, stated: [0]), paying(100, day: 2, payer: none)]
+  matching = match_all(items_of(documents), payments)
+  expect matching.doubts == [[], [:unknown_payer([1, 2, 3])]]
+  expect matching.ledger.settlements[1].unassigned == 100
+}
+
+// Few customers and amounts, so that payments often compete and combinations often tie.
+type Small = Int where -3 <= it <= 8
+type Positive = Int where 1 <= it <= 12
+data Drawn { amount: Positive, day: u8, stated: List<u8>, payer: Bool?, has_unlisted: Bool }
+
+test "the rules hold for any payments" (listed: List<(Bool, Small)>, drawn: List<Drawn>) {
+  documents = [document("F-0", 0, 4)]
+    + listed.map(((customer, amount)) => document("F", Int(customer), Euros(amount)))
+  payments = drawn.map(each_drawn => {
+    stated = Set.of(each_drawn.stated.first_items(3).map(n => Size(Int(n) % documents.size))).keys()
+    var payment = paying(
+      Euros(each_drawn.amount),
+      each_drawn.day,
+      stated,
+      each_drawn.payer.map(p => Size(Int(p))),
+    )
+    if each_drawn.has_unlisted {
+      payment.references.unresolved = [Unresolved { written: "X", candidates: [] }]
+    }
+
+    payment
+  })
+
+  matching = match_all(items_of(documents), payments)
+  for at, payment in matching.payments {
+    settlement = matching.ledger.settlements[at]
+    paid = settlement.allocations.map(allocation => allocation.document)
+    expect settlement.unassigned == 0 or not matching.doubts[at].is_empty()
+    expect settlement.unassigned <= payment.amount
+    expect paid.all(id => documents[id].customer == documents[paid[0]].customer)
+    if not payment.references.is_empty() {
+      expect paid.all(id => payment.references.documents.has(id))
+    } else if not paid.is_empty() {
+      // A match by amount is exact, and leaves nothing open on what it pays.
+      expect settlement.unassigned == 0 and payment.payer == documents[paid[0]].customer
+      expect paid.all(id => matching.ledger.open[id] == 0)
+    }
+  }
+}
