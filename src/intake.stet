@@ -1,0 +1,74 @@
+// Collects the entries of all the statement files, and works out who paid and what they stated.
+import ./catalog { Catalog }
+import ./details
+import ./documents { OpenItems }
+import ./input { Mistake }
+import ./payers { Payers }
+import ./plans { Payment }
+import ./references
+import ./statements { Entry }
+
+// An entry, with its account and its place, such as "january.sta:12".
+pub data Posting { source: Text, account: Text, entry: Entry }
+
+pub type Intake { pub readonly postings: List<Posting>, sources: Map<Text, Text> }
+
+pub fn Intake.new() -> Intake { Intake { postings: [], sources: Map() } }
+
+// Refuses a payment that an earlier statement already had, as when two downloads overlap.
+pub fn Intake.add(edit self, file: Str, text: Str) {
+  for statement in statements.parse(text) {
+    postings = statement.entries.map(entry => {
+      Posting { source: "{file}:{entry.line}", account: statement.account, entry }
+    })
+
+    payments = postings.filter(posting => posting.is_payment())
+    for payment in payments {
+      source = @sources.get(payment.fingerprint()) else continue
+      fail Mistake {
+        line: payment.entry.line,
+        message: "this payment was already read at {source}",
+      }
+    }
+
+    for payment in payments { @sources[payment.fingerprint()] = payment.source }
+    @postings.append(postings)
+  }
+}
+
+fn Posting.is_payment(self) -> Bool { @entry.kind is :credit and @entry.amount > 0 }
+
+// The balance tells apart two real payments that look the same.
+fn Posting.fingerprint(self) -> Text {
+  entry = @entry
+  "{@account}|{entry.balance_before}|{entry.date}|{entry.amount}|{entry.reference}|{entry.details}"
+}
+
+// Each payment's position is that of its posting.
+pub fn Intake.payments(self, items: OpenItems) -> List<Payment> {
+  catalog = Catalog(items.documents)
+  payers = Payers(items.customers)
+  var payments = List<Payment>()
+  for position, posting in @postings {
+    if not posting.is_payment() { continue }
+    entry = posting.entry
+    written = details.parse(entry.details)
+    payer = payers.recognize([written.payer, written.message, entry.reference])
+
+    // The reference in :61: is cut off at 16 characters, so it's only a fallback.
+    var stated = references.find(catalog, written.message, payer, entry.amount)
+    if stated.is_empty() {
+      stated = references.find(catalog, entry.reference, payer, entry.amount)
+    }
+
+    payments.push(Payment {
+      position,
+      date: entry.date,
+      amount: entry.amount,
+      payer,
+      references: stated,
+    })
+  }
+
+  payments
+}

@@ -1,0 +1,41 @@
+const invoices = "number,customer,date,amount\nF-11,Sol,2026-12-01,10\nF-12,Mar,2026-12-01,10"
+
+fn payments_in(text: Str) -> List<Payment> {
+  var intake = Intake()
+  intake.add("a", text)
+  intake.payments(documents.parse(invoices))
+}
+
+test "only money from a payer is a payment" {
+  payments =
+    payments_in(":61:270105D5,NTRF\n:61:270105C0,NTRF\n:61:270105RD5,NTRF\n:61:270105C7,NTRF")
+  expect payments.map(payment => (payment.position, payment.amount)) == [(3, 7)]
+}
+
+test "the payer and the numbers come from :86:, or else from :61:" {
+  payments = payments_in("""
+    :61:270105C10,NTRFF-11
+    :86:166?20PER SOL F-1?212?32MAR
+    :61:270105C10,NTRFF-11//F-12
+    SOL
+    :86:GRACIES
+    """)
+
+  expect payments.map(payment => (payment.payer, payment.references.documents))
+    == [(1, [1]), (0, [0])]
+}
+
+fn statement(opening: Int, payment_count: Int) -> Text {
+  entries = ":61:270105C10,NTRF\n:86:SOL\n".repeat(payment_count)
+  ":20:X\n:60F:C270105EUR{opening},\n{entries}:62F:C270105EUR{opening + 10 * payment_count},\n"
+}
+
+test "overlapping statements are refused, and payments that only look alike aren't" {
+  var intake = Intake()
+  intake.add("a", statement(0, 2))
+  intake.add("b", statement(20, 1))
+  expect intake.add("c", statement(10, 3)) fails Mistake {
+    line: 3,
+    message: "this payment was already read at a:5",
+  }
+}
