@@ -9,6 +9,11 @@ const max_suggestions = 3
 // The payments, their doubts and the ledger's settlements are in the same order.
 pub data Matching { payments: List<Payment>, doubts: List<List<Doubt>>, ledger: Ledger }
 
+// Indexes into `payments`, in the order that the statements have them.
+pub fn Matching.in_statement_order(self) -> List<Int> {
+  List.filled_by(@payments.size, at => at).sorted_by(at => @payments[at].position)
+}
+
 pub fn match_all(items: OpenItems, received: [Payment]) -> Matching {
   payments = received.sorted_by(payment => (payment.references.is_empty(), payment.date))
   by_customer = group_by_customer(items)

@@ -1,4 +1,3 @@
-import time
 import ./documents { Customer, CustomerId, Document }
 import ./helpers { december, document }
 import ./references { References, Unresolved }
