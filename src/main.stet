@@ -4,6 +4,7 @@ import io
 import system
 import ./allocations
 import ./documents
+import ./doubts
 import ./input { Mistake }
 import ./intake { Intake }
 import ./matching
@@ -12,7 +13,7 @@ import ./matching
 data Options {
   statements: Statements,  // the bank's MT940 files
   invoices: cli.File,  // the open items, as CSV with the columns number, customer, date and amount
-  out: cli.File,  // where to write allocations.csv
+  out: cli.File,  // where to write allocations.csv and doubts.txt
 }
 
 type Statements = List<cli.File> where it.size > 0
@@ -42,14 +43,25 @@ fn run(options: Options) {
 
   matched = matching.match_all(items, received.payments(items))
   sheet = allocations.write(items, received.postings, matched, allocations.Style.like(invoice_list))
-  save(options, sheet) catch io.Error(e) { fail Failure.write_failed(e.unquoted()) }
+  cases = doubts.describe(items, received.postings, matched)
+  save(options, sheet, cases) catch io.Error(e) { fail Failure.write_failed(e.unquoted()) }
+
+  assigned = matched.ledger.settlements.count(settlement => settlement.unassigned == 0)
+  Console.print(
+    "Payments: {matched.payments.size}. Fully allocated: {assigned}. Doubtful cases: {cases.size}."
+  )
 }
 
-fn save(options: Options, sheet: Str) {
+fn save(options: Options, sheet: Str, cases: [Text]) {
   folder = options.out.path()
   sheet_path: Path = "{folder}/allocations.csv"
+  doubts_path: Path = "{folder}/doubts.txt"
   io.make_folders(folder)
   check_not_input(options, sheet_path)
+  check_not_input(options, doubts_path)
+
+  // In this order, a failure can't leave new allocations beside an old list of doubts.
+  io.save(doubts_path, if cases.is_empty() { "No doubtful cases.\n" } else { cases.join("\n") })
   io.save(sheet_path, sheet)
 }
 

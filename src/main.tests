@@ -29,7 +29,8 @@ fn with_tool(scene: fn()) {
 // The CSV writer quotes a row that has a cell with a leading sign.
 test "writes the allocations in the statement's order" with scenarios {
   with_tool(() => {
-    expect run_command(command) == CommandResult {}
+    expect run_command(command)
+      == CommandResult { stdout: "Payments: 3. Fully allocated: 2. Doubtful cases: 1.\n" }
     expect read_file("out/allocations.csv") == """
       date,source,payer,payment,basis,document,customer,amount,still_open
       2027-01-05,bank.sta:2,Vila,80.00,amount,F-103,Vila,80.00,0.00
@@ -58,6 +59,14 @@ test "a name can't run as a formula" with scenarios {
     write_file("open.csv", invoices.replace("Vila", "=Vila"))
     expect run_command(command).exit_code == 0
     expect read_file("out/allocations.csv")?.count("'=Vila") == 2
+  })
+}
+
+test "says so when nothing is doubtful" with scenarios {
+  with_tool(() => {
+    write_file("bank.sta", ":20:EMPTY\n")
+    expect run_command(command).exit_code == 0
+    expect read_file("out/doubts.txt") == "No doubtful cases.\n"
   })
 }
 

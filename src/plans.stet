@@ -22,6 +22,7 @@ pub type Doubt =
   | only_credit_notes
   | left_out(List<DocumentId>)      // stated, but the others add up to the payment without them
   | different_total(Euros)          // what's open on the stated documents
+  | inferred_number                 // and the amount doesn't confirm it
   | amount_matches(DocumentId)      // not stated, and open for just what was paid
   | difference_matches(DocumentId)  // not stated, and would make up the difference
   | tie(Combination, Combination)
@@ -98,8 +99,8 @@ fn mismatch(
     hints.push(:difference_matches(id))
   }
 
-  is_installment =
-    stated.size == 1 and payment.amount < total and not payment.references.is_inferred
+  is_installment = stated.size == 1 and payment.amount < total
+  if is_installment and payment.references.is_inferred { hints.push(:inferred_number) }
   if is_installment and hints.is_empty() { return [] }
   [Doubt.different_total(total)] + hints
 }

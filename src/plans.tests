@@ -38,7 +38,7 @@ test "stated documents that add up, and a plain installment, raise no doubt" {
 
 test "an installment is doubtful if its number was inferred, or a credit note explains it" {
   expect plan_for(40, References { documents: [0], is_inferred: true })
-    == Plan { documents: [0], doubts: [:different_total(100)] }
+    == Plan { documents: [0], doubts: [:different_total(100), :inferred_number] }
   expect stating([0], 70)
     == Plan { documents: [0], doubts: [:different_total(100), :difference_matches(3)] }
 }

@@ -1,0 +1,69 @@
+import ./intake { Intake }
+
+const invoices = """
+  number,customer,date,amount
+  F-1,Sol,2026-12-01,100
+  F-2,Sol,2026-12-01,100
+  F-3,Sol,2026-12-01,45
+  R-3,Sol,2026-12-01,-30
+  F-4,Mar,2026-12-01,80
+  F-5,Mar,2026-12-01,0
+  """
+
+fn cases(statement: Str) -> List<Text> {
+  items = documents.parse(invoices)
+  var received = Intake()
+  received.add("bank", statement)
+  describe(items, received.postings, matching.match_all(items, received.payments(items)))
+}
+
+fn credit(amount: Int, message: Str) -> Text { ":61:270105C{amount},NTRF\n:86:{message}\n" }
+
+// What the last case says, after its heading and its message.
+fn notes(statement: Str) -> Text {
+  last = cases(statement).last() else return "no doubt"
+  last.lines()[2..].map(line => line.trim()).join(" ")
+}
+
+test "a case shows the payment, its rejoined message, what was done and why" {
+  expect cases(credit(60, "SOL F-\n3 \u{1b}[0m")) == [
+    """
+      2027-01-05  60.00 from Sol  (bank:1)
+        "SOL F-3 \u{fffd}[0m"
+        Allocated 45.00 to F-3, and left 15.00 unassigned.
+        The open amount of what it states was 45.00.
+
+      """,
+  ]
+}
+
+test "clear payments aren't listed" {
+  expect cases(credit(100, "F-1") + credit(10, "F-2") + credit(80, "MAR")).is_empty()
+}
+
+table Case   | amount: Int | message: Str | expected: Str {
+  unlisted   | 5           | "F-9"        | "It states F-9, which isn't among the customer's open documents."
+  ambiguous  | 5           | "FRA 3"      | "It states 3, which could be F-3 (Sol) or R-3 (Sol)."
+  settled    | 5           | "F-5"        | "Nothing was left open on F-5."
+  several    | 180         | "F-1 F-4"    | "It states documents of several customers: F-1 (Sol), F-4 (Mar)."
+  other      | 80          | "SOL F-4"    | "What it states was issued to Mar, not to the payer."
+  credit     | 30          | "R-3"        | "It states a credit note, but no open invoice."
+  left_out   | 45          | "F-1, 3"     | "It also states F-1, but adds up only without that."
+  inferred   | 5           | "FRA 1"      | "plainly written in full, and the amount doesn't confirm it."
+  lookalike  | 45          | "F-1"        | "The amount is that of F-3, which it doesn't state."
+  difference | 70          | "F-1"        | "The difference is that of R-3, which it doesn't state."
+  tie        | 70          | "SOL"        | "Both F-2 + R-3 and F-1 + R-3 fit the amount."
+  no_fit     | 5           | "SOL"        | "no small combination of the customer's documents fits."
+  stranger   | 5           | "PUIG"       | "It states no number, and doesn't point to one customer."
+  suggested  | 80          | "PUIG"       | "It states no number. The amount is that of F-4 (Mar)."
+}
+
+test "each doubt is put in words" {
+  case = each(Case.all)
+  expect notes(credit(case.amount, case.message)).ends_with(case.expected)
+}
+
+test "says why a fitting amount wasn't taken" {
+  expect notes(credit(5, "FRA 3") + credit(45, "SOL"))
+    == "Left unassigned. The amount fits F-3, but an unassigned payment states some of that."
+}
