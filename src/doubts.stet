@@ -6,21 +6,33 @@ import ./intake { Posting }
 import ./ledger { DocumentId, Settlement }
 import ./matching { Matching }
 import ./plans { Doubt, Payment }
+import ./statements { Kind }
 import ./tokens { seam }
 
 // Returns a paragraph for each doubtful case, in the order of the statements.
 pub fn describe(items: OpenItems, postings: [Posting], matching: Matching) -> List<Text> {
+  payment_at = Map.of(matching.in_statement_order(), at => (matching.payments[at].position, at))
   var cases = List<Text>()
-  for at in matching.in_statement_order() {
-    payment = matching.payments[at]
+  for position, posting in postings {
+    if reversal_note(posting.entry.kind) is some(note) {
+      cases.push(paragraph(posting, "{posting.entry.amount} reversed", [note]))
+    }
+
+    at = payment_at.get(position) else continue
     settlement = matching.ledger.settlements[at]
     if settlement.unassigned == 0 and matching.doubts[at].is_empty() { continue }
 
     notes = [outcome(items, settlement)] + matching.doubts[at].map(doubt => reason(items, doubt))
-    cases.push(paragraph(postings[payment.position], heading(items, payment), notes))
+    cases.push(paragraph(posting, heading(items, matching.payments[at]), notes))
   }
 
   cases
+}
+
+table reversal_note(kind: Kind) -> Text? {
+  :credit_reversal  => "The bank took back a payment. If it was booked earlier, reopen its invoices."
+  :debit_reversal   => "The bank gave back a debit, which isn't taken for a customer's payment."
+  :credit or :debit => none
 }
 
 fn heading(items: OpenItems, payment: Payment) -> Text {
@@ -56,6 +68,7 @@ fn outcome(items: OpenItems, settlement: Settlement) -> Text {
 
 fn reason(items: OpenItems, doubt: Doubt) -> Text {
   match doubt {
+    :may_be_returned => "The bank later took back a payment of this amount, which may be this one."
     :unresolved(number) if number.candidates.is_empty() =>
       "It states {number.written}, which isn't among the customer's open documents."
     :unresolved(number) => "It states {number.written}, which could be {with_customers(items, number.candidates, " or ")}."

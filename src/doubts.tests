@@ -67,3 +67,19 @@ test "says why a fitting amount wasn't taken" {
   expect notes(credit(5, "FRA 3") + credit(45, "SOL"))
     == "Left unassigned. The amount fits F-3, but an unassigned payment states some of that."
 }
+
+test "a returned payment pays nothing, so its invoice is still open for the next try" {
+  listed =
+    cases(credit(80, "F-4") + ":61:270105RC80,NRTI\n" + credit(80, "F-4") + ":61:270105RD9,NRTI")
+  expect listed.join("") == """
+    2027-01-05  80.00 from an unknown payer  (bank:1)
+      "F-4"
+      Left unassigned.
+      The bank later took back a payment of this amount, which may be this one.
+    2027-01-05  80.00 reversed  (bank:3)
+      The bank took back a payment. If it was booked earlier, reopen its invoices.
+    2027-01-05  9.00 reversed  (bank:6)
+      The bank gave back a debit, which isn't taken for a customer's payment.
+
+    """
+}

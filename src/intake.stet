@@ -1,8 +1,10 @@
 // Collects the entries of all the statement files, and works out who paid and what they stated.
+import time
 import ./catalog { Catalog }
-import ./details
-import ./documents { OpenItems }
+import ./details { Details }
+import ./documents { CustomerId, OpenItems }
 import ./input { Mistake }
+import ./money { Euros }
 import ./payers { Payers }
 import ./plans { Payment }
 import ./references
@@ -48,12 +50,13 @@ fn Posting.fingerprint(self) -> Text {
 pub fn Intake.payments(self, items: OpenItems) -> List<Payment> {
   catalog = Catalog(items.documents)
   payers = Payers(items.customers)
+  reversals = @reversals(payers)
   var payments = List<Payment>()
   for position, posting in @postings {
     if not posting.is_payment() { continue }
     entry = posting.entry
     written = details.parse(entry.details)
-    payer = payers.recognize([written.payer, written.message, entry.reference])
+    payer = payer_of(payers, written, entry)
 
     // The reference in :61: is cut off at 16 characters, so it's only a fallback.
     var stated = references.find(catalog, written.message, payer, entry.amount)
@@ -61,14 +64,42 @@ pub fn Intake.payments(self, items: OpenItems) -> List<Payment> {
       stated = references.find(catalog, entry.reference, payer, entry.amount)
     }
 
+    may_be_returned = reversals.get((posting.account, entry.amount)) is some(same_amount)
+      and same_amount.any(reversal => reversal.may_undo(entry.date, position, payer))
     payments.push(Payment {
       position,
       date: entry.date,
       amount: entry.amount,
       payer,
       references: stated,
+      may_be_returned,
     })
   }
 
   payments
+}
+
+fn payer_of(payers: Payers, written: Details, entry: Entry) -> CustomerId? {
+  payers.recognize([written.payer, written.message, entry.reference])
+}
+
+// A payment that the bank took back. Nothing in MT940 says which one it was.
+data Reversal { date: time.Date, position: Size, payer: CustomerId? }
+
+// Groups them by account and amount.
+fn Intake.reversals(self, payers: Payers) -> Map<(Text, Euros), List<Reversal>> {
+  var reversals = Map<(Text, Euros), List<Reversal>>()
+  for position, posting in @postings {
+    entry = posting.entry
+    if entry.kind is not :credit_reversal { continue }
+    payer = payer_of(payers, details.parse(entry.details), entry)
+    reversals.get_or_insert((posting.account, entry.amount), [])
+      .push(Reversal { date: entry.date, position, payer })
+  }
+
+  reversals
+}
+
+fn Reversal.may_undo(self, date: time.Date, position: Size, payer: CustomerId?) -> Bool {
+  (date, position) < (@date, @position) and (@payer is none or payer is none or @payer == payer)
 }

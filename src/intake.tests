@@ -39,3 +39,21 @@ test "overlapping statements are refused, and payments that only look alike aren
     message: "this payment was already read at a:5",
   }
 }
+
+test "a reversal casts doubt on earlier payments of its amount, unless they're someone else's" {
+  payments = payments_in("""
+    :61:270105C10,NTRF
+    :86:SOL
+    :61:270105C10,NTRF
+    :86:MAR
+    :61:270105C10,NTRF
+    :61:270105C11,NTRF
+    :86:SOL
+    :61:270105RC10,NRTI
+    :86:DEVOLUCIO SOL
+    :61:270105C10,NTRF
+    :86:SOL
+    """)
+
+  expect payments.map(payment => payment.may_be_returned) == [true, false, true, false, false]
+}

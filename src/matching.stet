@@ -23,7 +23,9 @@ pub fn match_all(items: OpenItems, received: [Payment]) -> Matching {
   var doubts = List<List<Doubt>>(), reserved = Set<DocumentId>()
   for at, payment in payments {
     books = Books { documents: items.documents, open: ledger.open, by_customer }
-    plan = if not payment.references.is_empty() {
+    plan = if payment.may_be_returned {
+      Plan { doubts: [:may_be_returned] }
+    } else if not payment.references.is_empty() {
       plans.by_reference(books, payment)
     } else if payment.payer is some(payer) {
       plans.by_amount(books, payment, payer, reserved)

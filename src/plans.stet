@@ -12,9 +12,11 @@ pub data Payment {
   amount: Euros,
   payer: CustomerId?,
   references: References,
+  may_be_returned: Bool = false,  // whether a later reversal could be of this payment
 } where amount > 0
 
 pub type Doubt =
+  | may_be_returned
   | unresolved(Unresolved)
   | already_settled(List<DocumentId>)
   | several_customers(List<DocumentId>)
