@@ -1,0 +1,78 @@
+#!/usr/bin/env python3
+"""Runs $PROGRAM on a large made-up year, and compares its allocations with what the payers meant."""
+import collections
+import csv
+import os
+import random
+import subprocess
+import sys
+
+CUSTOMERS = int(sys.argv[1]) if len(sys.argv) > 1 else 2000
+rng = random.Random(1)
+
+
+def euros(cents):
+    return f"{cents // 100},{cents % 100:02}"
+
+
+def name(customer):
+    return "Botiga " + "".join(chr(97 + int(digit)) for digit in f"{customer:06}")
+
+
+def full(serial):
+    return f"F2026-{serial:07}"
+
+
+def stated(serials):
+    first, *rest = serials
+    return rng.choice([
+        " ".join(map(full, serials)),
+        "FRAS " + ", ".join(map(str, serials)),
+        "/".join([full(first)] + [f"{serial % 100:02}" for serial in rest]),
+        f"{full(first)} A {serials[-1]}",
+    ])
+
+
+# Each customer has ten invoices. The amounts double, so no two combinations of them tie.
+invoices, payments = {}, []
+for customer in range(CUSTOMERS):
+    serials = [1000 + 10 * customer + n for n in range(10)]
+    base = rng.randrange(100, 5000)
+    invoices.update({serial: (customer, base << n) for n, serial in enumerate(serials)})
+    owed = lambda some: {full(serial): invoices[serial][1] for serial in some}
+    payments.append((customer, stated(serials[:3]), owed(serials[:3])))
+    payments.append((customer, f"A COMPTE {full(serials[3])}", {full(serials[3]): base * 8 - 1}))
+    payments.append((customer, "GRACIES", owed(rng.sample(serials[4:], rng.randint(1, 4)))))
+
+# The slowest search is one through many invoices that finds nothing: even amounts, an odd payment.
+big_serials = range(1000 + 10 * CUSTOMERS, 2000 + 10 * CUSTOMERS)
+invoices.update({serial: (CUSTOMERS, 2 * rng.randrange(100, 50_000)) for serial in big_serials})
+payments.append((CUSTOMERS, "GRACIES", {"": 200_001}))
+rng.shuffle(payments)
+
+with open("open.csv", "w") as out:
+    out.write("number;customer;date;amount\n")
+    for serial, (customer, cents) in invoices.items():
+        out.write(f"{full(serial)};{name(customer)} SL;01/12/2026;{euros(cents)}\n")
+
+lines, meant = [":20:YEAR", ":60F:C270101EUR0,"], {}
+for customer, message, shares in payments:
+    lines.append(f":61:270105C{euros(sum(shares.values()))}NTRFNONREF")
+    meant[f"bank.sta:{len(lines)}"] = shares
+    text, width = f":86:TRANSF DE {name(customer).upper()} {message}", rng.randint(5, 65)
+    lines += [text[at:at + width] for at in range(0, len(text), width)]
+lines.append(f":62F:C270105EUR{euros(sum(sum(shares.values()) for shares in meant.values()))}")
+with open("bank.sta", "w") as out:
+    out.write("\r\n".join(lines))
+
+subprocess.run([os.environ["PROGRAM"], "bank.sta", "--invoices", "open.csv", "--out", "out"], check=True)
+
+allocated = collections.defaultdict(dict)
+with open("out/allocations.csv", encoding="utf-8-sig") as sheet:
+    for row in csv.DictReader(sheet, delimiter=";"):
+        assert row["document"] not in allocated[row["source"]], row
+        allocated[row["source"]][row["document"]] = int(row["amount"].replace(",", ""))
+
+wrong = [(source, shares, allocated[source]) for source, shares in meant.items() if allocated[source] != shares]
+assert not wrong, f"{len(wrong)} payments differ, such as {wrong[:3]}"
+assert len(allocated) == len(meant)
