@@ -197,3 +197,8 @@ test "no mix of numbers and separators makes it panic" (choices: List<u8>) {
 }
 
 test "no message makes it panic" (text: Text) { _ = padded.find(text) }
+
+test "payment terms, days and school years aren't invoice numbers" {
+  expect unpadded.find(each("A-12 A 30 DIAS", "A-12 30 GENER", "A-12 30 DE ENERO")) == "A-12"
+  expect Book { own: "2026/0027" }.find(each("CURS 2026/2027", "CURS 2026-27")) == ""
+}

@@ -102,7 +102,8 @@ fn Message.is_something_else(self, previous: Match, link: Link, shorthand: Readi
   digits = squeeze(@span(shorthand))
   is_shorter = digits.size < without_leading_zeros(previous.number.serial()).size
   is_listed = not shorthand.found.candidates.is_empty()
-  if link is :space and (is_shorter or not is_listed) { return true }
+  is_day = digits.size <= 2 and words.is_month(@tokens, shorthand.end)
+  if link is :space and (is_shorter or is_day or not is_listed) { return true }
 
   // This is the year in "fra 123/2026".
   if not is_listed and previous.candidates is [id] {

@@ -1,6 +1,6 @@
 // The words around an invoice number, in Catalan, Spanish and English, and the numbers in a message
 // that are something else: dates, amounts and account numbers.
-import ./numbers { is_year }
+import ./numbers { is_year, is_year_of }
 import ./tokens { Token, is_cut }
 
 // "Abono" isn't here, since Spanish banks put it on every incoming payment.
@@ -10,7 +10,13 @@ const keywords = [
 ]
 
 const number_signs = ["n", "no", "nos", "nr", "num", "nums", "numero", "numeros"]
-const units = ["eur", "euro", "euros", "€", "%"]
+const units = ["eur", "euro", "euros", "€", "%", "dies", "dias", "days"]
+
+const months = [
+  "gener", "febrer", "marc", "abril", "maig", "juny", "juliol", "agost", "setembre", "octubre",
+  "novembre", "desembre", "enero", "febrero", "marzo", "mayo", "junio", "julio", "agosto",
+  "septiembre", "noviembre", "diciembre",
+]
 
 // No word that this module looks for is longer, and nor is a date or an amount.
 const longest_phrase = 32
@@ -32,6 +38,13 @@ pub fn word_end(tokens: [Token], start: Size, words: [Str]) -> Size? {
 pub fn announcement_end(tokens: [Token], start: Size) -> Size? {
   end = try word_end(tokens, start, keywords)
   word_end(tokens, end, number_signs) else end
+}
+
+// Whether a month's name starts at `start`, as in "gener" or "de gener".
+pub fn is_month(tokens: [Token], start: Size) -> Bool {
+  [start, word_end(tokens, start, ["de", "d"]) else start].any(
+    at => word_end(tokens, at, months) is not none
+  )
 }
 
 // A whole word or number, and the position of the token after it.
@@ -58,7 +71,9 @@ fn words_from(tokens: [Token], start: Size) -> List<Word> {
 pub fn other_number_end(tokens: [Token], start: Size, expects_list: Bool) -> Size? {
   if not tokens[start].is_number { return spanish_iban_end(tokens, start) }
   words = words_from(tokens, start)
-  date_end(words, expects_list) else amount_end(words, expects_list)
+  date_end(words, expects_list)
+    else season_end(words, expects_list)
+    else amount_end(words, expects_list)
 }
 
 fn spanish_iban_end(tokens: [Token], start: Size) -> Size? {
@@ -82,6 +97,13 @@ fn date_end(words: [Word], expects_list: Bool) -> Size? {
   is_day_first = first.is_up_to(31) and (is_year(last.text) or has_short_year)
   is_year_first = is_year(first.text) and last.is_up_to(31) and not expects_list
   if is_day_first or is_year_first { last.end } else { none }
+}
+
+// Two years in a row, as in "curs 2026/27".
+fn season_end(words: [Word], expects_list: Bool) -> Size? {
+  [first, second, ..] = words else return none
+  if expects_list or not is_year(first.text) or second.gap is not "/" | "-" { return none }
+  if is_year_of(second.text, (try first.text.to_int()) + 1) { second.end } else { none }
 }
 
 fn Word.is_up_to(self, highest: Int) -> Bool {
