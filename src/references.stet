@@ -47,6 +47,11 @@ pub fn find(catalog: Catalog, text: Str, payer: CustomerId?, paid: Euros) -> Ref
 
 // Records whatever is stated at `at`, and returns where to go on from.
 fn Message.read_from(self, at: Size, edit references: References) -> Size {
+  if @credit_note_after(at) is some(note) {
+    @record(note, edit references)
+    return @follow_run(note, edit references)
+  }
+
   announced_at = if @best_reading(at) is none { words.announcement_end(@tokens, at) } else { none }
   start = announced_at else at
   if start == @tokens.size { return start }
@@ -64,6 +69,17 @@ fn Message.read_from(self, at: Size, edit references: References) -> Size {
 
   @record(reading, edit references)
   @follow_run(reading, edit references)
+}
+
+// In "menos abono 3", the 3 is a credit note, even if there's an invoice 3 too.
+fn Message.credit_note_after(self, at: Size) -> Reading? {
+  reading = try @best_reading(try words.credit_announcement_end(@tokens, at))
+  if @other_number_end(reading.start, reading, false) is not none { return none }
+  [id] = reading.found.candidates.filter(id => @catalog.documents[id].amount < 0) else return none
+  Reading {
+    ..reading,
+    found: Match { ..reading.found, candidates: [id], number: @catalog.numbers[id] },
+  }
 }
 
 // A listed number wins over a date or an amount that's written the same way, such as 2026.12.

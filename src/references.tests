@@ -1,6 +1,7 @@
 import ./helpers { chop, document }
 
-// Customer 0 has the documents in `own`, and customer 1 those in `others`.
+// Customer 0 has the documents in `own`, and customer 1 those in `others`. The series R is
+// for credit notes.
 data Book { own: Str, others: Str = "" }
 
 const padded = Book {
@@ -15,7 +16,8 @@ const year_last = Book { own: "12/2026 13/2026 14/2026" }
 
 // Shows an unlisted number as ?NUMBER, and an ambiguous one as ?NUMBER=ONE|OTHER.
 fn Book.find(self, text: Str, payer: CustomerId? = 0, paid: Euros = 1) -> Text {
-  documents = @own.words().map(n => document(n, 0)) + @others.words().map(n => document(n, 1))
+  documents = @own.words().map(n => document(n, 0, if n.starts_with("R") { -30 } else { 100 }))
+    + @others.words().map(n => document(n, 1))
   references = find(Catalog(documents), text, payer, paid)
   var shown = references.documents.map(id => documents[id].number)
   for unresolved in references.unresolved {
@@ -201,4 +203,10 @@ test "no message makes it panic" (text: Text) { _ = padded.find(text) }
 test "payment terms, days and school years aren't invoice numbers" {
   expect unpadded.find(each("A-12 A 30 DIAS", "A-12 30 GENER", "A-12 30 DE ENERO")) == "A-12"
   expect Book { own: "2026/0027" }.find(each("CURS 2026/2027", "CURS 2026-27")) == ""
+}
+
+test "abono announces a credit note, and nothing else" {
+  book = Book { own: "F-3 F-12 R-3" }
+  expect book.find(each("FRA 12 MENOS ABONO 3", "FRA 12 - ABONAMENT Nº 3")) == "F-12 R-3"
+  expect book.find(each("ABONO 12", "ABONO 4711", "ABONO 3,00 EUR", "ABONO")) == ""
 }

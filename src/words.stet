@@ -3,11 +3,13 @@
 import ./numbers { is_year, is_year_of }
 import ./tokens { Token, is_cut }
 
-// "Abono" isn't here, since Spanish banks put it on every incoming payment.
 const keywords = [
   "factura", "facturas", "factures", "fra", "fras", "fres", "fact", "facts", "fac", "facs", "ftra",
   "ftras", "fctra", "invoice", "invoices", "inv", "rectificativa", "nc",
 ]
+
+// Spanish banks also put "abono" on any incoming payment, so these announce only what's listed.
+const credit_words = ["abono", "abonos", "abonament", "abonaments", "credito", "credit", "note"]
 
 const number_signs = ["n", "no", "nos", "nr", "num", "nums", "numero", "numeros"]
 const units = ["eur", "euro", "euros", "€", "%", "dies", "dias", "days"]
@@ -37,6 +39,12 @@ pub fn word_end(tokens: [Token], start: Size, words: [Str]) -> Size? {
 // If words such as "factura nº" start at `start`, returns where they end.
 pub fn announcement_end(tokens: [Token], start: Size) -> Size? {
   end = try word_end(tokens, start, keywords)
+  word_end(tokens, end, number_signs) else end
+}
+
+// The same for words such as "abono nº".
+pub fn credit_announcement_end(tokens: [Token], start: Size) -> Size? {
+  end = try word_end(tokens, start, credit_words)
   word_end(tokens, end, number_signs) else end
 }
 
