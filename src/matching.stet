@@ -1,6 +1,6 @@
 // Matches all the payments of a run, in an order that lets stated numbers go first.
 import ./documents { OpenItems }
-import ./ledger { DocumentId, Ledger }
+import ./ledger { DocumentId, Ledger, Settlement }
 import ./money { Euros }
 import ./plans { Books, Doubt, Payment, Plan }
 
@@ -14,7 +14,39 @@ pub fn Matching.in_statement_order(self) -> List<Int> {
   List.filled_by(@payments.size, at => at).sorted_by(at => @payments[at].position)
 }
 
+spec fn states_numbers(payment: Payment) -> Bool {
+  payment.references.documents.size + payment.references.unresolved.size > 0
+}
+
+spec fn keeps_to_references(payment: Payment, settlement: Settlement) -> Bool {
+  if states_numbers(payment) {
+    every allocation in settlement.allocations {
+      payment.references.documents.has(allocation.document)
+    }
+  }
+}
+
 pub fn match_all(items: OpenItems, received: [Payment]) -> Matching {
+  // The ledger's claims are about these very documents and payments, each taken once.
+  claim result.ledger.listed.size == items.documents.size
+  claim every id, document in items.documents { result.ledger.listed[id] == document.amount }
+  claim is_permutation(result.payments, received)
+  claim result.ledger.settlements.size == result.payments.size
+  claim every at, payment in result.payments {
+    result.ledger.settlements[at].paid == payment.amount
+  }
+
+  // A payment that states numbers goes to nothing else, and comes before any that states none.
+  claim every at, payment in result.payments {
+    keeps_to_references(payment, result.ledger.settlements[at])
+  }
+
+  claim every later, payment in result.payments {
+    every earlier in 0..later {
+      if states_numbers(payment) { states_numbers(result.payments[earlier]) }
+    }
+  }
+
   payments = received.sorted_by(payment => (payment.references.is_empty(), payment.date))
   by_customer = group_by_customer(items)
   by_amount = group_by_amount(items)

@@ -41,6 +41,11 @@ pub data Books { documents: [Document], open: [Euros], by_customer: [List<Docume
 // The plan for a payment that states numbers. It never falls back on a matching amount, even if
 // none of those numbers is open, since the payer may be paying an old invoice twice.
 pub fn by_reference(books: Books, payment: Payment) -> Plan {
+  claim every id in result.documents { payment.references.documents.has(id) }
+  claim every id in result.documents {
+    books.documents.get(id)?.customer == books.documents.get(result.documents[0])?.customer
+  }
+
   stated = payment.references.documents
   var doubts = payment.references.unresolved.map(unresolved => Doubt.unresolved(unresolved))
   settled = stated.filter(id => books.open[id] == 0)
@@ -65,6 +70,8 @@ fn among_stated(
   stated: [DocumentId],
   customer: CustomerId,
 ) -> Plan {
+  claim every id in result.documents { stated.has(id) }
+
   if stated.all(id => books.open[id] < 0) { return Plan { doubts: [:only_credit_notes] } }
   total = stated.sum(id => books.open[id])
   if total == payment.amount { return Plan { documents: stated } }
