@@ -28,16 +28,31 @@ type Search { items: List<Item>, chosen: List<Item> = [], found: List<Combinatio
 // Returns the combinations of `candidates` whose open amounts add up to `target`, but stops at two,
 // which is enough to show a tie. Documents that cancel each other out don't make a new combination.
 pub fn find(candidates: [DocumentId], open: [Euros], target: Euros) -> List<Combination> {
+  claim every combination in result {
+    every id in combination { candidates.has(id) }
+  }
+
   items = candidates.map(id => Item { id, amount: open[id] }).sorted_by(item => item.amount)
   var search = Search { items }
   for size in 1..=max_size { search.add_items(0, size, target) }
   search.found
 }
 
+spec fn Search.keeps_to_items(self) -> Bool {
+  (every item in @chosen { @items.has(item) }) and every combination in @found {
+    every id in combination {
+      any item in @items { item.id == id }
+    }
+  }
+}
+
 fn Search.has_tie(self) -> Bool { @found.size >= 2 }
 
 // Tries each way of adding `count` more items, from position `start` on, that come to `target`.
 fn Search.add_items(edit self, start: Size, count: Int, target: Euros) {
+  claim @items == old @items and @chosen == old @chosen
+  claim if (old self).keeps_to_items() { @keeps_to_items() }
+
   if count == 2 { return @add_pair(start, target) }
   for at in start..@items.size {
     item = @items[at]

@@ -26,6 +26,14 @@ spec fn keeps_to_references(payment: Payment, settlement: Settlement) -> Bool {
   }
 }
 
+spec fn has_one_customer(items: OpenItems, settlement: Settlement) -> Bool {
+  every one in settlement.allocations {
+    every other in settlement.allocations {
+      items.documents.get(one.document)?.customer == items.documents.get(other.document)?.customer
+    }
+  }
+}
+
 pub fn match_all(items: OpenItems, received: [Payment]) -> Matching {
   // The ledger's claims are about these very documents and payments, each taken once.
   claim result.ledger.listed.size == items.documents.size
@@ -46,6 +54,9 @@ pub fn match_all(items: OpenItems, received: [Payment]) -> Matching {
       if states_numbers(payment) { states_numbers(result.payments[earlier]) }
     }
   }
+
+  // No payment is spread over two customers.
+  claim every settlement in result.ledger.settlements { has_one_customer(items, settlement) }
 
   payments = received.sorted_by(payment => (payment.references.is_empty(), payment.date))
   by_customer = group_by_customer(items)
@@ -79,6 +90,10 @@ fn reserve(edit reserved: Set<DocumentId>, payment: Payment) {
 }
 
 fn group_by_customer(items: OpenItems) -> List<List<DocumentId>> {
+  claim every customer, group in result {
+    every id in group { items.documents.get(id)?.customer == customer }
+  }
+
   var groups = List.filled(items.customers.size, List<DocumentId>())
   for id, document in items.documents { groups[document.customer].push(id) }
   groups

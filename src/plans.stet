@@ -136,6 +136,8 @@ pub fn by_amount(
   payer: CustomerId,
   reserved: Set<DocumentId>,
 ) -> Plan {
+  claim every id in result.documents { books.by_customer[payer].has(id) }
+
   candidates = books.by_customer[payer].filter(
     id => books.open[id] != 0 and books.documents[id].date <= payment.date
   )
