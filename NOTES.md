@@ -18,3 +18,45 @@
 5. A payment is never spread over the invoices of two customers.
 6. An invoice number is found wherever the bank chopped it.
 7. Money that's left unassigned is always on the list of doubtful cases.
+
+## Other rules
+Reading the files:
+- A statement is refused if it has an opening balance and its entries don't lead to a closing one.
+- A payment that's in two statements, with the same balance before it, is refused as an overlap.
+- A payment's date is its value date. Debits and entries of 0 are ignored.
+- Two documents whose numbers differ only in case, separators or leading zeros are refused, and so
+  is a number with no digit.
+- An amount such as 1.234 is refused as unclear, and so is a list that passes 999,999,999,999.99.
+- A `currency` column in the list has to say EUR. Other extra columns are ignored.
+
+Recognizing the payer:
+- Names are compared without case, accents, spaces or punctuation, and S.L. and the like may be left
+  off. The whole name has to be there, in order.
+- An IBAN outranks a name, and a longer name outranks one inside it. If two customers fit, the payer
+  is unknown.
+
+Finding numbers:
+- A line break inside digits joins them, unless that makes the number too long for its series.
+- A number counts by itself if it has its series letters or at least seven digits. Otherwise it needs
+  a word such as "factura" before it, or else three digits and the right payer or amount.
+- Dates, amounts, payment terms and Spanish IBANs aren't taken for numbers.
+- An abbreviation stands only for the payer's documents, if the payer is known. Shorthand and ranges
+  stay with the customer whose number they follow.
+- 123-126 is a range, and 123-124-126 is a list.
+- A number that could be two documents is given to neither.
+- The reference in `:61:` is used only if the message states no number.
+
+Allocating:
+- A payment that states a number that isn't open is never matched by amount.
+- If a payment is exactly for some of the documents that it states, it goes to those. That's looked
+  for among up to four of them, and all but up to four.
+- A stated credit note is used only for what the payment leaves uncovered. An unstated one is only
+  mentioned, if it explains the difference.
+- A payment that states another customer's invoice goes to that invoice, and is listed as doubtful.
+- A partial payment of one invoice isn't doubtful, unless its number was abbreviated or unclear, or
+  another of the customer's documents matches the amount or the difference.
+- An amount never matches a document that's dated after the payment, or one that's stated by a
+  payment with money still unassigned.
+- An invoice and a credit note that cancel each other don't make a second combination.
+- Reversals are listed as doubtful. An earlier payment of the same amount, to the same account, stays
+  unassigned unless it's known to be from another payer.

@@ -1,4 +1,5 @@
 // These tests run the real main on a simulated machine.
+import csv
 import server/scenarios { CommandResult, read_file, run_command, write_file }
 
 const invoices = """
@@ -95,5 +96,32 @@ test "an input is never overwritten" with scenarios {
       == refusal(2, "allocations.csv is an input, and the output would replace it")
     expect run_command("bank.sta --invoices open.csv --out bank.sta").exit_code == 3
     expect read_file("allocations.csv") == invoices and read_file("bank.sta") == statement
+  })
+}
+
+const example_invoices: [u8] = embed "../example/open.csv"
+const example_statement: [u8] = embed "../example/january.sta"
+
+test "the example in the README" with scenarios {
+  with_tool(() => {
+    write_file("open.csv", example_invoices)
+    write_file("bank.sta", example_statement)
+    expect run_command(command).stdout == "Payments: 6. Fully allocated: 3. Doubtful cases: 4.\n"
+
+    rows = csv.rows(read_file("out/allocations.csv") else panic("it was written"), ',')
+    expect rows[1..].map(row => "{row[4]} {row[5]} {row[7]}") == [
+      "reference F2026-0121 242.00",
+      "reference F2026-0123 121.00",
+      "reference F2026-0124 96.80",
+      "amount R2026-0007 -36.30",
+      "amount F2026-0122 363.00",
+      "amount F2026-0126 84.70",
+      "reference F2026-0125 600.00",
+      "unassigned  60.50",
+      "unassigned  125.00",
+      "unassigned  175.45",
+    ]
+
+    expect read_file("out/doubts.txt")?.contains("Both F2026-0127 and F2026-0128 fit") == true
   })
 }
