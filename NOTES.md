@@ -1,14 +1,7 @@
 # Notes
 
 ## Open questions about the spec
-- **What fits "equally well"?** Any two combinations that add up to the cent are taken to tie, even
-  if one has fewer or older invoices.
-- **How small is a small combination?** It's taken to be up to four invoices and credit notes.
-- **Who is short-paid when a payment names several invoices and no choice of them fits?** The oldest
-  are paid first, and the case is listed as doubtful.
-- **May the amount alone choose the customer?** It's taken not to. A payment with no number and no
-  recognized payer stays unassigned.
-- **Are there other currencies?** Everything is taken to be in euros, and any other is refused.
+None.
 
 ## Rules that must always hold
 1. Every cent of a payment is accounted for: its allocations plus its unassigned remainder equal it.
@@ -21,6 +14,7 @@
 
 ## Other rules
 Reading the files:
+- Everything is in euros, and any other currency is refused.
 - A statement is refused if it has an opening balance and its entries don't lead to a closing one.
 - A payment that's in two statements, with the same balance before it, is refused as an overlap.
 - A payment's date is its value date. Debits and entries of 0 are ignored.
@@ -47,9 +41,14 @@ Finding numbers:
 - The reference in `:61:` is used only if the message states no number.
 
 Allocating:
+- Any two combinations that add up to the cent tie, even if one has fewer or older invoices.
+- A small combination is up to four invoices and credit notes.
+- The amount alone never chooses the customer. A payment with no number and no recognized payer stays
+  unassigned.
 - A payment that states a number that isn't open is never matched by amount.
 - If a payment is exactly for some of the documents that it states, it goes to those. That's looked
-  for among up to four of them, and all but up to four.
+  for among up to four of them, and all but up to four. If no choice of them fits, the oldest are
+  paid first, and the case is listed as doubtful.
 - A stated credit note is used only for what the payment leaves uncovered. An unstated one is only
   mentioned, if it explains the difference.
 - A payment that states another customer's invoice goes to that invoice, and is listed as doubtful.
