@@ -125,3 +125,47 @@ test "the example in the README" with scenarios {
     expect read_file("out/doubts.txt")?.contains("Both F2026-0127 and F2026-0128 fit") == true
   })
 }
+
+// Runs the command on one payment. Returns its allocations, and then its list of doubts.
+fn results_of(rows: Str, paid: Str, message: Str) -> (List<Text>, Text) {
+  write_file("open.csv", "number,customer,date,amount\n{rows}")
+  write_file("bank.sta", ":20:A\n:61:270105C{paid}NTRFNONREF\n:86:{message}\n")
+  expect run_command(command).exit_code == 0
+
+  sheet = csv.rows(read_file("out/allocations.csv") else panic("it was written"), ',')
+  listed = read_file("out/doubts.txt") else panic("it was written")
+  (sheet[1..].map(row => "{row[4]} {row[5]} {row[7]}"), listed)
+}
+
+const no_doubts = "No doubtful cases.\n"
+
+const members = """
+  F2026-0124,Joan Vila Mas,2026-12-01,45.00
+  F2026-0131,Maria Puig Soler,2026-12-01,45.00
+  F2026-0140,Taller Roca,2026-12-01,175.45
+  """
+
+test "a member's number doesn't pay another member's invoice for the same fee" with scenarios {
+  with_tool(() => {
+    (shares, listed) = results_of(members, "45,00", "TRANSF DE PUIG SOLER MARIA QUOTA SOCI 124")
+    expect shares == ["unassigned  45.00"]
+    expect listed.contains("It states no number.")
+  })
+}
+
+test "a member's number doesn't keep a known payer from her own invoice" with scenarios {
+  with_tool(() => {
+    plain = members.replace("F2026-0", "")
+    expect results_of(plain, "45,00", "TRANSF DE MARIA PUIG SOLER QUOTA SOCI 124")
+      == (["amount 131 45.00"], no_doubts)
+  })
+}
+
+test "an amount that only one customer owes, or a word for invoice, is enough" with scenarios {
+  with_tool(() => {
+    expect results_of(members, "175,45", "TRANSF DE PERE FONT 140")
+      == (["reference F2026-0140 175.45"], no_doubts)
+    expect results_of(members, "45,00", "TRANSF DE VILA MAS JOAN FRA 124")
+      == (["reference F2026-0124 45.00"], no_doubts)
+  })
+}
