@@ -117,10 +117,20 @@ fn Message.is_convincing(self, reading: Reading) -> Bool {
     return false
   }
 
-  reading.found.candidates.any(id => {
-    document = @catalog.documents[id]
-    @payer == document.customer or @paid == document.amount
-  })
+  reading.found.candidates.any(id => @bears_out(id))
+}
+
+fn Message.bears_out(self, id: DocumentId) -> Bool {
+  // An amount that several customers owe never speaks for one of them.
+  spec named = @catalog.documents[id]
+  spec is_only_debtor = every other in @catalog.documents {
+    if other.amount == @paid { other.customer == named.customer }
+  }
+
+  claim result == (@payer == named.customer or (@paid == named.amount and is_only_debtor))
+
+  document = @catalog.documents[id]
+  @payer == document.customer or @paid == document.amount
 }
 
 fn Message.is_distinctive(self, reading: Reading) -> Bool {

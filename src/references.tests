@@ -1,4 +1,5 @@
-import ./helpers { chop, document }
+import ./documents { Document }
+import ./helpers { chop, december, document }
 
 // Customer 0 has the documents in `own`, and customer 1 those in `others`. The series R is
 // for credit notes.
@@ -103,6 +104,41 @@ test "a plain number counts if the payer or the amount bears it out" {
   expect plain.find("PAGO 1043", each(1, none)) == ""
   expect plain.find("PAGO 1043", none, paid: 100) == "1043"
   expect padded.find("PAGO 20260123", none) == "F2026-0123"
+}
+
+// Few customers and fees, so that they often coincide.
+type Member = CustomerId where it <= 2
+type Fee = Int where -1 <= it <= 3
+data Billed { member: Member, fee: Fee, day: u8 }
+
+test "a plain number needs its payer, or an amount that no other customer owes" (
+  named: Billed,
+  rest: List<Billed>,
+  payer: Member?,
+) {
+  series = each("", "F2026-0", "A-")
+  var documents = List<Document>()
+  for at, billed in [named] + rest.first_items(4) {
+    date = december.plus_days(billed.day) else panic("the day is small")
+    documents.push(Document {
+      ..document("{series}{124 + at}", billed.member, Euros(billed.fee)),
+      date,
+    })
+  }
+
+  catalog = Catalog(documents)
+  for paid in 1..=3 {
+    debtors = Set.of(documents.filter(d => d.amount == Euros(paid)).map(d => d.customer)).keys()
+    is_theirs = payer == named.member
+    is_only_debtor = named.fee == paid and debtors == [named.member]
+
+    // An abbreviation never stands for the invoice of someone other than a known payer.
+    counts = is_theirs or (is_only_debtor and (payer is none or series == ""))
+    for text in ["QUOTA SOCI 124", "C/ MALLORCA 1\n24, BAIXOS", "124"] {
+      found = find(catalog, text, payer, Euros(paid))
+      expect if counts { found.documents == [0] } else { found.is_empty() }
+    }
+  }
 }
 
 test "dates, amounts, account numbers and codes aren't invoice numbers" {
