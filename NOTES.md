@@ -11,6 +11,7 @@ None.
 5. A payment is never spread over the invoices of two customers.
 6. An invoice number is found wherever the bank chopped it.
 7. Money that's left unassigned is always on the list of doubtful cases.
+8. An amount that several customers owe never turns a plain, unannounced number into a stated invoice.
 
 ## Other rules
 Reading the files:

@@ -50,6 +50,13 @@ argument or a file that can't be read, and 3 if the results couldn't be written.
 2. **The rest are matched by amount,** if the payer's name or IBAN is a customer's. The payment goes
    to up to four of that customer's documents, if they're the only ones that add up to the cent.
 
+**A plain number,** such as the 124 of `QUOTA SOCI 124`, may be a member's number or an address. With
+no word such as `fra` before it, it counts only if the document is the payer's, or if the payment is
+for just its amount and no other customer has an invoice for that amount in the list, whatever its
+date. Otherwise the payment is treated as if the number weren't there. The limit of this rule is that
+a member's number is still taken for an invoice's, with no doubt listed, if it happens to be that of
+the payer's own invoice, or of one for the very amount paid that no other customer owes.
+
 NOTES.md has the finer rules.
 
 ## What's proved, and what's tested
@@ -60,6 +67,8 @@ Proved of the matching, for any payments and documents:
   matched by amount.
 - No payment is spread over two customers.
 - The step that picks among the combinations found picks one only if it has no rival.
+- The step that weighs a plain number accepts it just when it's the payer's, or when the amount is
+  its document's and no other customer's. That a message's numbers go through it is only tested.
 
 Only tested:
 - That the search finds a rival when there is one, and that its combinations add up. It's compared

@@ -1,6 +1,7 @@
 // Looks up a stretch of a message among the numbers of the open documents.
 import ./documents { CustomerId, Document }
 import ./ledger { DocumentId }
+import ./money { Euros }
 import ./numbers { Number, digit_count, is_before, serial_positions }
 import ./tokens { Token, number_key, parts, squeeze, tokenize }
 
@@ -23,6 +24,7 @@ pub data Match {
 
 pub type Catalog {
   pub readonly documents: List<Document>,
+  pub readonly shared_amounts: Set<Euros>,  // those that several customers have a document for
   pub readonly numbers: List<Number> = [],
   pub readonly longest_number: Size = 0,
   by_key: Map<Text, DocumentId> = Map(),
@@ -31,11 +33,36 @@ pub type Catalog {
   by_series: Map<(CustomerId, Text), List<DocumentId>> = Map(),
   widest_serials: Map<Text, Size> = Map(),  // by pattern
 }
+  claim every one in @documents {
+    @shared_amounts.has(one.amount) == has_rival(@documents, one)
+  }
+
+spec fn has_rival(documents: [Document], one: Document) -> Bool {
+  any other in documents {
+    other.amount == one.amount and other.customer != one.customer
+  }
+}
 
 pub fn Catalog.new(documents: [Document]) -> Catalog {
-  var catalog = Catalog { documents }
+  var catalog = Catalog { documents, shared_amounts: shared_amounts(documents) }
   for id, document in documents { catalog.add(id, document) }
   catalog
+}
+
+fn shared_amounts(documents: [Document]) -> Set<Euros> {
+  claim every one in documents { result.has(one.amount) == has_rival(documents, one) }
+
+  customers = Map.of(documents, document => (document.amount, document.customer))
+  var shared = Set<Euros>()
+  for at, document in documents {
+    invariant every done in documents[..at] {
+      shared.has(done.amount) or customers.get(done.amount) == done.customer
+    }
+
+    if customers[document.amount] != document.customer { shared.add(document.amount) }
+  }
+
+  shared
 }
 
 fn Catalog.add(edit self, id: DocumentId, document: Document) {

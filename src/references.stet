@@ -130,7 +130,8 @@ fn Message.bears_out(self, id: DocumentId) -> Bool {
   claim result == (@payer == named.customer or (@paid == named.amount and is_only_debtor))
 
   document = @catalog.documents[id]
-  @payer == document.customer or @paid == document.amount
+  @payer == document.customer
+    or (@paid == document.amount and not @catalog.shared_amounts.has(@paid))
 }
 
 fn Message.is_distinctive(self, reading: Reading) -> Bool {

@@ -102,7 +102,8 @@ test "an announced number that isn't open is reported" {
 test "a plain number counts if the payer or the amount bears it out" {
   expect plain.find(each("PAGO 1043", "PAGO\n10\n43")) == "1043"
   expect plain.find("PAGO 1043", each(1, none)) == ""
-  expect plain.find("PAGO 1043", none, paid: 100) == "1043"
+  expect Book { own: plain.own }.find("PAGO 1043", none, paid: 100) == "1043"
+  expect plain.find("PAGO 1043", none, paid: 100) == ""  // Another customer owes 100 too.
   expect padded.find("PAGO 20260123", none) == "F2026-0123"
 }
 
