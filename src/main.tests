@@ -169,3 +169,50 @@ test "an amount that only one customer owes, or a word for invoice, is enough" w
       == (["reference F2026-0124 45.00"], no_doubts)
   })
 }
+
+const bar_sol = """
+  1043,Bar Sol,2026-12-02,121.00
+  1044,Bar Sol,2026-12-03,96.80
+  R-0012,Bar Sol,2026-12-04,-36.30
+  R-0013,Bar Sol,2026-12-05,-10.00
+  """
+
+test "an invoice is paid whether it's stated before a credit note or after it" with scenarios {
+  with_tool(() => {
+    shares: List<Text> = [
+      "reference R-0012 -36.30",
+      "reference 1043 121.00",
+      "reference 1044 96.80",
+    ]
+    for stated in ["1043, 1044, R-0012", "1043, R-0012, 1044", "1043, R-0012, 10\n44"] {
+      expect results_of(bar_sol, "181,50", "BAR SOL FRAS {stated}") == (shares, no_doubts)
+    }
+  })
+}
+
+test "a long invoice number is found after a credit note's" with scenarios {
+  rows = """
+    20260139,Bar Sol,2026-12-02,121.00
+    20260140,Bar Sol,2026-12-03,84.70
+    R20260007,Bar Sol,2026-12-04,-36.30
+    """
+
+  with_tool(() => {
+    expect results_of(rows, "84,70", "BAR SOL FRA R20260007 I 20260139")
+      == (["reference R20260007 -36.30", "reference 20260139 121.00"], no_doubts)
+  })
+}
+
+test "shorthand after a credit note is another credit note, even beside an invoice 13"
+    with scenarios {
+  with_tool(() => {
+    shares: List<Text> = [
+      "reference R-0012 -36.30",
+      "reference R-0013 -10.00",
+      "reference 1043 121.00",
+    ]
+    for rows in [bar_sol, "{bar_sol}\n13,Bar Sol,2026-12-01,5.00"] {
+      expect results_of(rows, "74,70", "BAR SOL FRA 1043, R-0012/13") == (shares, no_doubts)
+    }
+  })
+}
