@@ -247,3 +247,43 @@ test "abono announces a credit note, and nothing else" {
   expect book.find(each("FRA 12 MENOS ABONO 3", "FRA 12 - ABONAMENT Nº 3")) == "F-12 R-3"
   expect book.find(each("ABONO 12", "ABONO 4711", "ABONO 3,00 EUR", "ABONO")) == ""
 }
+
+// A document's number is a series with a serial in place of the #.
+const all_series = ["#", "R-#", "R-00#", "R2026#", "F2026-#", "#/2026", "25/#", "B#"]
+const serial_heads = ["", "1", "12", "104", "2026013"]
+const separators = [", ", ",", " ", " I ", " Y LA ", "; ", " + "]
+
+data Listed { series: u8, serial_head: u8, separator: u8 }
+
+fn pick(choices: [Str], choice: u8) -> Str { choices[Int(choice) % choices.size] }
+
+// Half of the numbers are plain. Each serial ends in a digit of its own, so that none is shorthand
+// for another.
+fn numbers_of(drawn: [Listed]) -> List<Text> {
+  List.filled_by(min(drawn.size, 5), at => {
+    series = if drawn[at].series % 2 == 0 { "#" } else { pick(all_series, drawn[at].series / 2) }
+    series.replace("#", "{pick(serial_heads, drawn[at].serial_head)}{at + 1}")
+  })
+}
+
+// Every rotation of the numbers, forward and backward. For up to three, that's every order.
+fn orders_of(numbers: [Text]) -> List<List<Text>> {
+  List
+    .filled_by(numbers.size, at => numbers[at..] + numbers[..at])
+    .flat_map(order => [order, order.reversed()])
+}
+
+test "an announced list of numbers in full is found in any order, wherever it's chopped" (
+  drawn: List<Listed>,
+  first_line: u8,
+) {
+  payer: CustomerId? = each(0, none)
+  numbers = numbers_of(drawn)
+  book = Book { own: numbers.join(" "), others: "Z-9" }
+  for order in orders_of(numbers) {
+    list = order.join(pick(separators, drawn[0].separator))
+    for text in ["FRAS {list}", chop("FRAS {list} GRACIES", Int(first_line) % 40, 27)] {
+      expect (text, book.find(text, payer)) == (text, order.join(" "))
+    }
+  }
+}
