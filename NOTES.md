@@ -12,6 +12,8 @@ None.
 6. An invoice number is found wherever the bank chopped it.
 7. Money that's left unassigned is always on the list of doubtful cases.
 8. An amount that several customers owe never turns a plain, unannounced number into a stated invoice.
+9. Shorthand and ranges aside, the order in which a payer lists their own documents, each written in
+   full, doesn't change where the money goes.
 
 ## Other rules
 Reading the files:
@@ -37,6 +39,8 @@ Finding numbers:
 - Dates, amounts, payment terms and Spanish IBANs aren't taken for numbers.
 - An abbreviation stands only for the payer's documents, if the payer is known. Shorthand and ranges
   stay with the customer whose number they follow.
+- In a list, the same customer's open document is found by its full number, whichever series comes
+  before it. Digits that find a document as shorthand, such as the 13 of R-0012/13, keep that meaning.
 - 123-126 is a range, and 123-124-126 is a list.
 - A number that could be two documents is given to neither.
 - The reference in `:61:` is used only if the message states no number.

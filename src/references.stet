@@ -49,7 +49,7 @@ pub fn find(catalog: Catalog, text: Str, payer: CustomerId?, paid: Euros) -> Ref
 fn Message.read_from(self, at: Size, edit references: References) -> Size {
   if @credit_note_after(at) is some(note) {
     @record(note, edit references)
-    return @follow_run(note, edit references)
+    return @follow_run(note, true, edit references)
   }
 
   announced_at = if @best_reading(at) is none { words.announcement_end(@tokens, at) } else { none }
@@ -68,7 +68,7 @@ fn Message.read_from(self, at: Size, edit references: References) -> Size {
   }
 
   @record(reading, edit references)
-  @follow_run(reading, edit references)
+  @follow_run(reading, is_announced, edit references)
 }
 
 // In "menos abono 3", the 3 is a credit note, even if there's an invoice 3 too.

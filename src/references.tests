@@ -287,3 +287,30 @@ test "an announced list of numbers in full is found in any order, wherever it's 
     }
   }
 }
+
+const mixed = Book { own: "1043 1044 13 7 R-0012 R-0013", others: "1046" }
+
+test "a number in full stays with the customer whose list it's in" {
+  payer: CustomerId? = each(0, none)
+  expect mixed.find("FRAS R-0012, 1046, 1044", payer) == "R-0012 1044 ?1046"
+  expect mixed.find("FRAS 1043, R-0099, 1044", payer) == "1043 1044 ?R-0099"
+  expect mixed.find("FRAS R-0099, 1044", payer) == "1044 ?R-0099"
+  expect mixed.find("R-0099 1046", payer) == "?R-0099"
+}
+
+test "digits that find a document as shorthand keep that meaning" {
+  expect mixed.find(each("R-0012/13", "R-0012, 13", "R-0012 13")) == "R-0012 R-0013"
+  expect mixed.find("R-0012, 1043/44") == "R-0012 1043 1044"
+  expect Book { own: "1043 1044 44" }.find("FRAS 1043, 44") == "1043 ?44=1044|44"
+  expect Book { own: "F-120 F-122 124" }.find("F-120 A 124") == "F-120 F-122 ?124"
+}
+
+test "a piece of a chopped number is neither shorthand nor a number in full" {
+  expect Book { own: "R-10 R-12 1044" }.find("R-12, 10\n44") == "R-12 1044"
+  expect Book { own: "R-0012 2" }.find("R-0012/2\n5") == "R-0012 ?25"
+}
+
+test "a date, an amount or an ordinal after a number isn't a number in full" {
+  rest = each(" 7 GENER", ", 7 DE GENER", " 7/01/27", ", 7,00", " 7 EUR", " A 7 DIAS", "/7a PART")
+  expect mixed.find("FRA 1043{rest}") == "1043"
+}

@@ -8,12 +8,23 @@ const list_words = ["y", "i", "e", "and"]
 const range_words = ["a", "al", "hasta", "fins", "to"]
 const articles = ["a", "la", "el"]
 
+// Whose documents a run lists. That's the customer of its latest open document, or else the payer.
+data Owner { customer: CustomerId?, is_announced: Bool }
+
 // Records the rest of the run that `first` begins, and returns where it ends.
-fn Message.follow_run(self, first: Reading, edit references: References) -> Size {
-  var previous = copy first, follows_hyphen = false
+fn Message.follow_run(
+  self,
+  first: Reading,
+  is_announced: Bool,
+  edit references: References,
+) -> Size {
+  var previous = copy first
+  var follows_hyphen = false
+  var owner = Owner { customer: @payer, is_announced }
   loop {
+    owner.customer = @customer_of(previous.found) else owner.customer
     (link, start) = @link_at(previous.end) else break
-    next = @next_in_run(previous, link, start) else break
+    next = @next_in_run(previous, link, start, owner) else break
 
     // 123-126 is a range, while 123-124-126 and F-123 - F-126 are lists.
     is_lone_hyphen = link is :hyphen
@@ -64,16 +75,43 @@ fn Message.has_hyphen_link(self, at: Size) -> Bool {
   @link_at(at) is some((:hyphen, next)) and @tokens[next].is_number
 }
 
-fn Message.next_in_run(self, previous: Reading, link: Link, start: Size) -> Reading? {
+fn Message.next_in_run(self, previous: Reading, link: Link, start: Size, owner: Owner) -> Reading? {
   best = @best_reading(start)
   expects_list = link is not :space and not @tokens[start].gap.has(' ')
   if @other_number_end(start, best, expects_list) is not none { return none }
-  if best is some(whole) and parts(@span(whole)).size > 1 {
-    return if link is not :space or @is_convincing(whole) { whole } else { none }
+
+  whole = best else return @shorthand_in_run(previous.found, link, start)
+  is_listed_in_full = link is not :range and @is_in_full(whole, owner)
+  if parts(@span(whole)).size > 1 {
+    return if link is not :space or is_listed_in_full or @is_convincing(whole) {
+      whole
+    } else {
+      none
+    }
   }
 
-  shorthand = try @shorthand(previous.found, start)
-  if @is_something_else(previous.found, link, shorthand) { none } else { shorthand }
+  shorthand = @shorthand_in_run(previous.found, link, start)
+  if is_listed_in_full and @outranks(whole, shorthand) { whole } else { shorthand }
+}
+
+// Whether the reading is the whole number of one of the owner's documents. If nothing shows whose
+// the run is, it takes a word such as "factura" to choose a customer.
+fn Message.is_in_full(self, reading: Reading, owner: Owner) -> Bool {
+  customer = @customer_of(reading.found) else return false
+  reading.found.form is not :abbreviated
+    and if owner.customer is none { owner.is_announced } else { owner.customer == customer }
+}
+
+// Digits that find a document as shorthand keep that meaning, even if they're a whole number too.
+// If the two readings differ in where a chopped number ends, the longer one wins.
+fn Message.outranks(self, whole: Reading, shorthand: Reading?) -> Bool {
+  other = shorthand else return not @is_day(whole) and not @is_attached(whole.end, [""])
+  if whole.end == other.end { other.found.candidates.is_empty() } else { whole.end > other.end }
+}
+
+fn Message.shorthand_in_run(self, previous: Match, link: Link, start: Size) -> Reading? {
+  shorthand = try @shorthand(previous, start)
+  if @is_something_else(previous, link, shorthand) { none } else { shorthand }
 }
 
 // Reads the digits at `start` as the last digits of a number in the same series as `previous`.
@@ -90,11 +128,12 @@ fn Message.shorthand(self, previous: Match, start: Size) -> Reading? {
   }
 
   if digits.size > widest { return none }
-  Reading { start, end, found: @catalog.complete(previous.number, digits, @customer_of(previous)) }
+  customer = @customer_of(previous) else @payer
+  Reading { start, end, found: @catalog.complete(previous.number, digits, customer) }
 }
 
 fn Message.customer_of(self, found: Match) -> CustomerId? {
-  if found.candidates is [id] { @catalog.documents[id].customer } else { @payer }
+  if found.candidates is [id] { @catalog.documents[id].customer } else { none }
 }
 
 // Whether digits that could continue a run are more likely a count, a day or a year.
@@ -102,8 +141,7 @@ fn Message.is_something_else(self, previous: Match, link: Link, shorthand: Readi
   digits = squeeze(@span(shorthand))
   is_shorter = digits.size < without_leading_zeros(previous.number.serial()).size
   is_listed = not shorthand.found.candidates.is_empty()
-  is_day = digits.size <= 2 and words.is_month(@tokens, shorthand.end)
-  if link is :space and (is_shorter or is_day or not is_listed) { return true }
+  if link is :space and (is_shorter or @is_day(shorthand) or not is_listed) { return true }
 
   // This is the year in "fra 123/2026".
   if not is_listed and previous.candidates is [id] {
@@ -118,6 +156,10 @@ fn Message.is_something_else(self, previous: Match, link: Link, shorthand: Readi
     @tokens[shorthand.start].gap.has(' ') and not @tokens[shorthand.start].gap.is_blank()
   is_before_word = @link_at(shorthand.end) is some((:space, next)) and not @tokens[next].is_number
   is_ordinal or (follows_punctuation and is_before_word)
+}
+
+fn Message.is_day(self, reading: Reading) -> Bool {
+  squeeze(@span(reading)).size <= 2 and words.is_month(@tokens, reading.end)
 }
 
 // A range covers only one customer's documents, since the others in it went to other customers.
