@@ -314,3 +314,10 @@ test "a date, an amount or an ordinal after a number isn't a number in full" {
   rest = each(" 7 GENER", ", 7 DE GENER", " 7/01/27", ", 7,00", " 7 EUR", " A 7 DIAS", "/7a PART")
   expect mixed.find("FRA 1043{rest}") == "1043"
 }
+
+test "two numbers in full aren't joined into one that isn't open" {
+  book = Book { own: "2043 2044 R2026-0007" }
+  expect book.find(each("FRAS 2043 2044", "FRAS 2043/2044"), each(0, none)) == "2043 2044"
+  expect book.find("FRA 2026/2044") == "?2026/2044"
+  expect book.find("FRA 2043/0008") == "?2043/0008"
+}
