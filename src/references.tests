@@ -250,7 +250,7 @@ test "abono announces a credit note, and nothing else" {
 
 // A document's number is a series with a serial in place of the #.
 const all_series = ["#", "R-#", "R-00#", "R2026#", "F2026-#", "#/2026", "25/#", "B#"]
-const serial_heads = ["", "1", "12", "104", "2026013"]
+const serial_heads = ["", "1", "12", "104", "204", "2026013"]
 const separators = [", ", ",", " ", " I ", " Y LA ", "; ", " + "]
 
 data Listed { series: u8, serial_head: u8, separator: u8 }
