@@ -160,16 +160,25 @@ fn Message.is_attached(self, at: Size, gaps: [Str]) -> Bool {
 
 fn Message.span(self, reading: Reading) -> [Token] { @tokens[reading.start..reading.end] }
 
-// Tries each stretch of tokens from `start` that could be one number.
-fn Message.best_reading(self, start: Size) -> Reading? {
-  var best: Reading? = none, size = 0
+// Each stretch of tokens from `start` that could be one number, the shortest first.
+fn Message.readings(self, start: Size) -> List<Reading> {
+  var readings = List<Reading>(), size = 0
   for last in start..@tokens.size {
     size += @tokens[last].text.size
     if size > @catalog.longest_number + extra_characters { break }
     if last > start and not may_join_parts(@tokens[last].gap) { break }
     found = @catalog.look_up(@tokens[start..last + 1], @payer) else continue
-    if best is some(shorter) and not @replaces(found, shorter) { continue }
-    best = Reading { start, end: last + 1, found }
+    readings.push(Reading { start, end: last + 1, found })
+  }
+
+  readings
+}
+
+fn Message.best_reading(self, start: Size) -> Reading? {
+  var best: Reading? = none
+  for reading in take @readings(start) {
+    if best is some(shorter) and not @replaces(reading.found, shorter) { continue }
+    best = reading
   }
 
   best
@@ -184,7 +193,20 @@ fn Message.replaces(self, longer: Match, shorter: Reading) -> Bool {
     return false
   }
 
+  if longer.form is :unlisted and @is_first_of_two(shorter) { return false }
   not (longer.form is :respaced and shorter.found.form is :exact)
+}
+
+// "2043 2044" is two numbers if both are one customer's, though it looks like a year and a serial.
+fn Message.is_first_of_two(self, reading: Reading) -> Bool {
+  customer = @customer_in_full(reading) else return false
+  not is_cut(@tokens, reading.end)
+    and @readings(reading.end).any(next => @customer_in_full(next) == customer)
+}
+
+// If the reading is the whole number of one open document, returns whose that is.
+fn Message.customer_in_full(self, reading: Reading) -> CustomerId? {
+  if reading.found.form is :abbreviated { none } else { @customer_of(reading.found) }
 }
 
 fn Message.record(self, reading: Reading, edit references: References) {

@@ -97,9 +97,8 @@ fn Message.next_in_run(self, previous: Reading, link: Link, start: Size, owner: 
 // Whether the reading is the whole number of one of the owner's documents. If nothing shows whose
 // the run is, it takes a word such as "factura" to choose a customer.
 fn Message.is_in_full(self, reading: Reading, owner: Owner) -> Bool {
-  customer = @customer_of(reading.found) else return false
-  reading.found.form is not :abbreviated
-    and if owner.customer is none { owner.is_announced } else { owner.customer == customer }
+  customer = @customer_in_full(reading) else return false
+  if owner.customer is none { owner.is_announced } else { owner.customer == customer }
 }
 
 // Digits that find a document as shorthand keep that meaning, even if they're a whole number too.
