@@ -216,3 +216,18 @@ test "shorthand after a credit note is another credit note, even beside an invoi
     }
   })
 }
+
+test "a plain number that begins a list is paid as it would be further on" with scenarios {
+  rows = "{bar_sol}\n98,Bar Sol,2026-12-06,96.80"
+  with_tool(() => {
+    for message in ["PERE FONT R-0012, 1044", "PERE FONT 1044, R-0012"] {
+      expect results_of(rows, "60,50", message)
+        == (["reference R-0012 -36.30", "reference 1044 96.80"], no_doubts)
+    }
+
+    for message in ["BAR SOL 1043 I 98", "BAR SOL 98 I 1043"] {
+      expect results_of(rows, "217,80", message)
+        == (["reference 1043 121.00", "reference 98 96.80"], no_doubts)
+    }
+  })
+}
