@@ -321,3 +321,18 @@ test "two numbers in full aren't joined into one that isn't open" {
   expect book.find("FRA 2026/2044") == "?2026/2044"
   expect book.find("FRA 2043/0008") == "?2043/0008"
 }
+
+// A bare comma is left out, since without a word such as "factura", 1,12 is an amount.
+test "an unannounced list is found whole in any order, if any of its numbers counts alone" (
+  drawn: List<Listed>,
+) {
+  payer: CustomerId? = each(0, none)
+  paid: Euros = each(1, 100)
+  numbers = numbers_of(drawn)
+  book = Book { own: numbers.join(" ") }
+  counts = numbers.any(number => book.find("PAGO {number}", payer, paid) == number)
+  for order in orders_of(numbers) {
+    text = "PAGO {order.join(pick(separators.filter(s => s != ","), drawn[0].separator))} GRACIES"
+    expect (text, book.find(text, payer, paid)) == (text, if counts { order.join(" ") } else { "" })
+  }
+}
