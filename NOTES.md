@@ -35,7 +35,8 @@ Recognizing the payer:
 Finding numbers:
 - A line break inside digits joins them, unless that makes the number too long for its series.
 - A number counts by itself if it has its series letters or at least seven digits. Otherwise it needs
-  a word such as "factura" before it, or else three digits and the right payer or amount.
+  a word such as "factura" before it, or else three digits and the right payer or amount, as
+  README.md says. A full number also counts if it's listed with one of that customer's that does.
 - Dates, amounts, payment terms and Spanish IBANs aren't taken for numbers.
 - An abbreviation stands only for the payer's documents, if the payer is known. Shorthand and ranges
   stay with the customer whose number they follow.

@@ -64,7 +64,13 @@ fn Message.read_from(self, at: Size, edit references: References) -> Size {
     else return max(start, at + 1)
   if not is_announced and not @is_convincing(reading) {
     // Skipping all of a chopped number keeps its tail from being read as another.
-    return if parts(@span(reading)).size == 1 { reading.end } else { at + 1 }
+    after = if parts(@span(reading)).size == 1 { reading.end } else { at + 1 }
+
+    // A number counts at the head of a list if it would count further on.
+    rest = @rest_of_list(reading)
+    if not rest.any(next => @is_distinctive(next) or @is_borne_out(next)) {
+      return rest.last()?.start else after
+    }
   }
 
   @record(reading, edit references)
@@ -110,9 +116,12 @@ fn Message.foreign_number(self, start: Size) -> Reading? {
 // Whether a reading counts even though no word such as "factura" comes before it. A plain number
 // does only if the payer or the amount bears it out.
 fn Message.is_convincing(self, reading: Reading) -> Bool {
-  if @is_distinctive(reading) { return true }
+  @is_distinctive(reading) or (@stands_alone(reading) and @is_borne_out(reading))
+}
+
+fn Message.is_borne_out(self, reading: Reading) -> Bool {
   written = parts(@span(reading))
-  if reading.found.is_too_wide or not @stands_alone(reading) { return false }
+  if reading.found.is_too_wide { return false }
   if digit_count(written) < fewest_bare_digits or (written is [only] and is_year(only)) {
     return false
   }

@@ -336,3 +336,15 @@ test "an unannounced list is found whole in any order, if any of its numbers cou
     expect (text, book.find(text, payer, paid)) == (text, if counts { order.join(" ") } else { "" })
   }
 }
+
+test "a list bears out only its own customer's number, and not a date or a code" {
+  expect mixed.find("SOCI 1046, 1043", paid: each(1, 100)) == "1043"
+  expect mixed.find("SOCI 1046 R-0012", each(0, none), each(1, 100)) == "R-0012"
+  expect mixed.find(each("PED-7, R-0012", "7 CAIXES R-0012")) == "R-0012"
+  expect mixed.find(each("7, 1043 EUR", "7 1043ml")) == ""
+  expect plain.find(each("QUOTA GENER 2027 1043", "GEN\nER DE 2027, 1043")) == "1043"
+}
+
+test "an amount that several customers owe doesn't bear out a list" {
+  expect mixed.find(each("1043, 1044", "1043/1044", "7 1044"), none, paid: 100) == ""
+}

@@ -43,6 +43,23 @@ fn Message.follow_run(
   previous.end
 }
 
+// The numbers that are listed right after `first`, as long as all are one customer's and in full.
+fn Message.rest_of_list(self, first: Reading) -> List<Reading> {
+  customer = @customer_in_full(first) else return []
+  if not @stands_alone(first) or @is_year_of_date(first) { return [] }
+
+  var rest = List<Reading>(), end = first.end
+  while @link_at(end) is some((link, start)) and link is not :range {
+    next = @best_reading(start) else break
+    if @customer_in_full(next) != customer or @is_attached(next.end, [""]) { break }
+    if @other_number_end(start, next, false) is not none { break }
+    end = next.end
+    rest.push(next)
+  }
+
+  rest
+}
+
 // Returns the link at `at`, and where the number after it would start.
 fn Message.link_at(self, at: Size) -> (Link, Size)? {
   token = try @tokens.get(at)
@@ -159,6 +176,10 @@ fn Message.is_something_else(self, previous: Match, link: Link, shorthand: Readi
 
 fn Message.is_day(self, reading: Reading) -> Bool {
   squeeze(@span(reading)).size <= 2 and words.is_month(@tokens, reading.end)
+}
+
+fn Message.is_year_of_date(self, reading: Reading) -> Bool {
+  is_year(squeeze(@span(reading))) and words.follows_month(@tokens, reading.start)
 }
 
 // A range covers only one customer's documents, since the others in it went to other customers.

@@ -55,6 +55,16 @@ pub fn is_month(tokens: [Token], start: Size) -> Bool {
   )
 }
 
+// Whether a month's name comes right before `at`, as in "gener" or "gener de".
+pub fn follows_month(tokens: [Token], at: Size) -> Bool {
+  for start in max(at - longest_phrase, 0)..at {
+    end = word_end(tokens, start, months) else continue
+    if (word_end(tokens, end, ["de", "del"]) else end) == at { return true }
+  }
+
+  false
+}
+
 // A whole word or number, and the position of the token after it.
 data Word { text: Text, gap: Text, is_number: Bool, end: Size }
 
