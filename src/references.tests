@@ -348,3 +348,11 @@ test "a list bears out only its own customer's number, and not a date or a code"
 test "an amount that several customers owe doesn't bear out a list" {
   expect mixed.find(each("1043, 1044", "1043/1044", "7 1044"), none, paid: 100) == ""
 }
+
+test "a series letter that's also a word stays with its number in a list, wherever it's chopped" {
+  series = each("A", "E", "I", "Y")
+  book = Book { own: "R-1 {series}7 {series}9 {series}12" }
+  first = each("R-1", "{series}7")
+  text = "FRAS {first}{each(", ", "; ", " I ")}{series}{each("", " ")}12"
+  expect book.find(chop(text, each(0..=text.size), 65), each(0, none)) == "{first} {series}12"
+}
