@@ -356,3 +356,8 @@ test "a series letter that's also a word stays with its number in a list, wherev
   text = "FRAS {first}{each(", ", "; ", " I ")}{series}{each("", " ")}12"
   expect book.find(chop(text, each(0..=text.size), 65), each(0, none)) == "{first} {series}12"
 }
+
+test "a word that's also a series is still a word before payment terms, or without a comma" {
+  expect unpadded.find("A-12, A 30 DIAS") == "A-12"
+  expect unpadded.find("FRAS A 7 A 30") == "A-7 A-12 A-30"
+}

@@ -4,6 +4,7 @@ part of references
 // What stands between two numbers of a run.
 type Link = list | range | hyphen | space
 
+const list_marks = [",", ";", "/", "+", "&"]
 const list_words = ["y", "i", "e", "and"]
 const range_words = ["a", "al", "hasta", "fins", "to"]
 const articles = ["a", "la", "el"]
@@ -23,7 +24,7 @@ fn Message.follow_run(
   var owner = Owner { customer: @payer, is_announced }
   loop {
     owner.customer = @customer_of(previous.found) else owner.customer
-    (link, start) = @link_at(previous.end) else break
+    (link, start) = @link_in_run(previous.end, owner) else break
     next = @next_in_run(previous, link, start, owner) else break
 
     // 123-126 is a range, while 123-124-126 and F-123 - F-126 are lists.
@@ -48,16 +49,32 @@ fn Message.rest_of_list(self, first: Reading) -> List<Reading> {
   customer = @customer_in_full(first) else return []
   if not @stands_alone(first) or @is_year_of_date(first) { return [] }
 
+  owner = Owner { customer, is_announced: false }
   var rest = List<Reading>(), end = first.end
-  while @link_at(end) is some((link, start)) and link is not :range {
+  while @link_in_run(end, owner) is some((link, start)) and link is not :range {
     next = @best_reading(start) else break
-    if @customer_in_full(next) != customer or @is_attached(next.end, [""]) { break }
+    if not @is_in_full(next, owner) or @is_attached(next.end, [""]) { break }
     if @other_number_end(start, next, false) is not none { break }
     end = next.end
     rest.push(next)
   }
 
   rest
+}
+
+// Like `link_at`, but in "A 7, A 12" and "A 7 i A 12" the last A is a series, and no part of the
+// link.
+fn Message.link_in_run(self, at: Size, owner: Owner) -> (Link, Size)? {
+  (link, start) = try @link_at(at)
+  last = start - 1
+  follows_link = if last == at { list_marks.has(@tokens[at].gap.trim()) } else { link is :list }
+  is_series = start > at
+    and follows_link
+    and not is_cut(@tokens, last)
+    and @best_reading(last) is some(reading)
+    and @is_in_full(reading, owner)
+    and words.other_number_end(@tokens, start, false) is none
+  if is_series { (:list, last) } else { (link, start) }
 }
 
 // Returns the link at `at`, and where the number after it would start.
@@ -73,7 +90,7 @@ fn Message.link_at(self, at: Size) -> (Link, Size)? {
   }
 
   match token.gap.trim() {
-    "," | ";" | "/" | "+" | "&" => (:list, at)
+    mark if list_marks.has(mark) => (:list, at)
     ".." | "..." => (:range, at)
     "-" => (:hyphen, at)
     "" => (:space, at)
