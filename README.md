@@ -45,17 +45,21 @@ argument or a file that can't be read, and 3 if the results couldn't be written.
 ## How it matches
 1. **Payments that state numbers go first,** by date, and only to what they state. It understands
    `F2026-0123`, `f2026/123`, `fra 123`, `F2026-0123/24/26`, `factures 123, 124 i 126`,
-   `fras 123 a 126` and `fra 123 menos abono 7`. A smaller payment is a partial one, and the excess
-   of a larger one stays unassigned.
+   `fras 123 a 126`, `fra 123 menos abono 7` and `fras 1043, R-0012, 1044`, whose full numbers may
+   come in any order. A smaller payment is a partial one, and the excess of a larger one stays
+   unassigned.
 2. **The rest are matched by amount,** if the payer's name or IBAN is a customer's. The payment goes
    to up to four of that customer's documents, if they're the only ones that add up to the cent.
 
 **A plain number,** such as the 124 of `QUOTA SOCI 124`, may be a member's number or an address. With
 no word such as `fra` before it, it counts only if the document is the payer's, or if the payment is
 for just its amount and no other customer has an invoice for that amount in the list, whatever its
-date. Otherwise the payment is treated as if the number weren't there. The limit of this rule is that
-a member's number is still taken for an invoice's, with no doubt listed, if it happens to be that of
-the payer's own invoice, or of one for the very amount paid that no other customer owes.
+date. Otherwise the payment is treated as if the number weren't there, unless it's listed together
+with a number of that same customer that does count.
+
+This rule has a limit. A member's number is still taken for an invoice's if it happens to be that of
+the payer's own invoice, or of one for the very amount paid that no other customer owes. Such a case
+may not be listed as doubtful.
 
 NOTES.md has the finer rules.
 
@@ -67,14 +71,15 @@ Proved of the matching, for any payments and documents:
   matched by amount.
 - No payment is spread over two customers.
 - The step that picks among the combinations found picks one only if it has no rival.
-- The step that weighs a plain number accepts it just when it's the payer's, or when the amount is
-  its document's and no other customer's. That a message's numbers go through it is only tested.
+- The step that weighs a plain number's document accepts it just when it's the payer's, or when it's
+  for the amount paid and no other customer has one for that amount.
 
 Only tested:
 - That the search finds a rival when there is one, and that its combinations add up. It's compared
   with trying every subset. That a tie then leaves the payment unassigned is only tested too.
 - Reading the files, finding the numbers and the payer, and that a payment does reach the invoices
-  that it states.
+  that it states. That includes which numbers are weighed as plain ones, and that the order of a
+  list doesn't matter, both of which are tried on drawn lists.
 - Writing the two results, and that unassigned money is always listed with a reason.
 
 A run of 150,000 payments and 500,000 invoices takes about 4 seconds and 700 MB. The search grows
