@@ -23,17 +23,28 @@ pub fn Fit.of(found: [Combination]) -> Fit {
 data Item { id: DocumentId, amount: Euros }
 
 // The items are sorted by amount.
-type Search { items: List<Item>, chosen: List<Item> = [], found: List<Combination> = [] }
+type Search {
+  items: List<Item>,
+  overlapping: Combination?,
+  chosen: List<Item> = [],
+  found: List<Combination> = [],
+}
 
 // Returns the combinations of `candidates` whose open amounts add up to `target`, but stops at two,
 // which is enough to show a tie. Documents that cancel each other out don't make a new combination.
-pub fn find(candidates: [DocumentId], open: [Euros], target: Euros) -> List<Combination> {
+// With `overlapping`, only those that share a document with it count.
+pub fn find(
+  candidates: [DocumentId],
+  open: [Euros],
+  target: Euros,
+  overlapping: Combination? = none,
+) -> List<Combination> {
   claim every combination in result {
     every id in combination { candidates.has(id) }
   }
 
   items = candidates.map(id => Item { id, amount: open[id] }).sorted_by(item => item.amount)
-  var search = Search { items }
+  var search = Search { items, overlapping }
   for size in 1..=max_size { search.add_items(0, size, target) }
   search.found
 }
@@ -88,6 +99,7 @@ fn Search.add_pair(edit self, start: Size, target: Euros) {
 
 fn Search.record(edit self, last_items: [Item]) {
   items = @chosen + last_items
+  if @overlapping is some(other) and not items.any(item => other.has(item.id)) { return }
   if not has_canceling_part(items) { @found.push(items.map(item => item.id).sorted()) }
 }
 

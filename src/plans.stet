@@ -76,9 +76,10 @@ fn among_stated(
   total = stated.sum(id => books.open[id])
   if total == payment.amount { return Plan { documents: stated } }
 
-  // The payment may be for a few of them, or for all but a few.
+  // The payment may be for a few of them, or for all but a few. A choice that keeps all of those
+  // few is no rival to them, since it only adds documents that cancel each other.
   few = combinations.find(stated, books.open, payment.amount)
-  all_but_few = combinations.find(stated, books.open, total - payment.amount)
+  all_but_few = combinations.find(stated, books.open, total - payment.amount, few.first())
     .map(omitted => without(stated, omitted).sorted())
 
   match Fit.of(few + all_but_few) {

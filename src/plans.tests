@@ -65,6 +65,20 @@ test "a payment may leave out one of many stated invoices" {
   expect plan == Plan { documents: [1, 3, 4, 5, 0], doubts: [:left_out([2])] }
 }
 
+test "stated documents that cancel each other don't make a tie" {
+  amounts: List<Euros> = [100, 30, each(7, 30), -30]
+  books = Books { documents: listed, open: amounts, by_customer }
+  plan = by_reference(books, payment_of(100, References { documents: [0, 1, 2, 3] }))
+  expect plan == Plan { documents: [0], doubts: [:left_out([1, 2, 3])] }
+}
+
+test "a few stated invoices tie with all the others" {
+  amounts: List<Euros> = [31, 1, 2, 4, 8, 16]
+  books = Books { documents: listed, open: amounts, by_customer }
+  plan = by_reference(books, payment_of(31, References { documents: by_customer[0] }))
+  expect plan == Plan { doubts: [:tie([0], [1, 2, 3, 4, 5])] }
+}
+
 test "otherwise the oldest come first" {
   expect stating([0, 1], 120) == Plan { documents: [1, 0], doubts: [:different_total(200)] }
   expect stating([2], 56) == Plan { documents: [2], doubts: [:different_total(55)] }
