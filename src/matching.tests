@@ -1,5 +1,7 @@
+import random
 import ./documents { Customer, CustomerId, Document }
 import ./helpers { december, document }
+import ./model
 import ./references { References, Unresolved }
 
 fn items_of(documents: [Document]) -> OpenItems {
@@ -93,5 +95,21 @@ test "the rules hold for any payments" (listed: List<(Bool, Small)>, drawn: List
       expect settlement.unassigned == 0 and payment.payer == documents[paid[0]].customer
       expect paid.all(id => matching.ledger.open[id] == 0)
     }
+  }
+}
+
+test "a run gives each document what a plain version does" (seed: u64) {
+  var rng = random.new(seed)
+  for _ in 0..20 {
+    world = model.draw_world(edit rng)
+    matching = match_all(world.items, world.payments)
+    var shares = List.filled(world.payments.size, List.filled(world.items.documents.size, Euros(0)))
+    for at, payment in matching.payments {
+      for allocation in matching.ledger.settlements[at].allocations {
+        shares[payment.position][allocation.document] += allocation.amount
+      }
+    }
+
+    expect shares == world.shares()
   }
 }

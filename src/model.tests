@@ -1,0 +1,152 @@
+// A slow, plain version of a run, written from NOTES.md. It tries every subset, and calls none of
+// the code that it checks.
+import random
+import ./documents { Customer, Document, OpenItems }
+import ./helpers { december }
+import ./money { Euros }
+import ./plans { Payment }
+import ./references { References, Unresolved }
+
+type Ids = List<Size>
+
+pub data World { items: OpenItems, payments: List<Payment> }
+
+// Has few customers, days and amounts, so that payments often compete and combinations often tie.
+// Each payment's position is its index.
+pub fn draw_world(edit rng: random.Rng) -> World {
+  customers = ["Sol", "Mar"].map(name => Customer { name, ibans: [] })
+  largest = if rng.below(2) == 0 { 5 } else { 40 }
+  var documents = List<Document>(), payments = List<Payment>()
+  for id in 0..1 + rng.below(9) {
+    is_credit_note = rng.below(5) == 0
+    amount = Euros.units(rng.below(largest))
+    documents.push(Document {
+      number: "F2026-{(101 + id).zero_pad(4)}",
+      customer: Int(rng.below(6) == 0),
+      date: december.plus_days(rng.below(3)) else panic("the day is small"),
+      amount: if is_credit_note { -amount } else { amount },
+    })
+  }
+
+  for position in 0..rng.below(5) { payments.push(draw_payment(edit rng, documents, position)) }
+  World { items: OpenItems { documents, customers }, payments }
+}
+
+fn draw_payment(edit rng: random.Rng, documents: [Document], position: Size) -> Payment {
+  var ids = List.filled_by(documents.size, id => Size(id))
+  rng.shuffle(edit ids)
+  if rng.below(4) > 0 { ids.retain(id => documents[id].customer == 0) }
+  meant = ids.first_items(rng.below(7))
+  slip = if rng.below(3) == 0 { rng.below(7) - 3 } else { 0 }
+  amount = meant.sum(id => documents[id].amount) + Euros.units(slip)
+
+  var references = References {}
+  if rng.below(2) == 0 {
+    references.documents = ids.first_items(meant.size + rng.below(4))
+  }
+
+  if rng.below(10) == 0 {
+    references.unresolved = [Unresolved { written: "F2026-0999", candidates: ids.last_items(2) }]
+  }
+
+  Payment {
+    position,
+    date: december.plus_days(1 + rng.below(3)) else panic("the day is small"),
+    amount: max(amount, 0.01),
+    payer: if rng.below(8) == 0 { none } else { Size(Int(rng.below(8) == 0)) },
+    references,
+    may_be_returned: rng.below(12) == 0,
+  }
+}
+
+// Returns what each payment gives to each document.
+pub fn World.shares(self) -> List<List<Euros>> {
+  documents = @items.documents
+  var open = documents.map(document => Euros(document.amount)), reserved = Ids()
+  var shares = List.filled(@payments.size, List.filled(documents.size, Euros(0)))
+  by_date = @payments.sorted_by(payment => (payment.date, payment.position))
+  for payment in by_date.filter(p => is_stating(p)) + by_date.filter(p => not is_stating(p)) {
+    before = copy open
+    if not payment.may_be_returned {
+      if is_stating(payment) {
+        pay_stated(documents, edit open, payment)
+      } else {
+        pay_by_amount(documents, edit open, payment, reserved)
+      }
+    }
+
+    shares[payment.position] = List.filled_by(open.size, id => before[id] - open[id])
+    if shares[payment.position].sum() < payment.amount {
+      reserved += payment.references.documents
+      for number in payment.references.unresolved { reserved += number.candidates }
+    }
+  }
+
+  shares
+}
+
+fn is_stating(payment: Payment) -> Bool {
+  payment.references.documents.size + payment.references.unresolved.size > 0
+}
+
+fn pay_by_amount(documents: [Document], edit open: List<Euros>, payment: Payment, reserved: Ids) {
+  own = List
+    .filled_by(documents.size, id => Size(id))
+    .filter(id => payment.payer == documents[id].customer and documents[id].date <= payment.date)
+  [only] = subsets(own).filter(ids => total(ids, open) == payment.amount and is_small(ids, open))
+    else return
+  if only.any(id => reserved.has(id)) { return }
+  for id in only { open[id] = 0 }
+}
+
+fn pay_stated(documents: [Document], edit open: List<Euros>, payment: Payment) {
+  stated = payment.references.documents
+    .filter(id => open[id] != 0)
+    .sorted_by(id => (documents[id].date, id))
+  if stated.any(id => documents[id].customer != documents[stated[0]].customer) { return }
+
+  match exact_choices(stated, open, payment.amount) {
+    [] => pay_oldest_first(stated, edit open, payment.amount)
+    [only] => for id in only { open[id] = 0 }
+    else => {}
+  }
+}
+
+fn exact_choices(stated: Ids, open: [Euros], amount: Euros) -> List<Ids> {
+  if total(stated, open) == amount { return [stated] }
+  choices = subsets(stated).filter(ids => {
+    total(ids, open) == amount
+      and (is_small(ids, open) or is_small(stated.filter(id => not ids.has(id)), open))
+  })
+
+  // One that has all of another only adds documents that cancel each other.
+  choices.filter(ids => not choices.any(other => other != ids and other.all(id => ids.has(id))))
+}
+
+// Moves one cent at a time: first the payment's, and then those of the credit notes.
+fn pay_oldest_first(stated: Ids, edit open: List<Euros>, amount: Euros) {
+  var left = amount
+  while stated.find_where(id => open[id] > 0) is some(invoice) {
+    if left > 0 {
+      left -= 0.01
+    } else {
+      note = stated.find_where(id => open[id] < 0) else return
+      open[stated[note]] += 0.01
+    }
+
+    open[stated[invoice]] -= 0.01
+  }
+}
+
+fn is_small(ids: Ids, open: [Euros]) -> Bool {
+  1 <= ids.size <= 4 and subsets(ids)[1..].all(part => total(part, open) != 0)
+}
+
+fn total(ids: Ids, open: [Euros]) -> Euros { ids.sum(id => open[id]) }
+
+// The empty one is first.
+fn subsets(ids: [Size]) -> List<Ids> {
+  last = ids.last() else return [[]]
+  without = subsets(ids[..ids.size - 1])
+  without + without.map(subset => subset + [last])
+}
