@@ -29,6 +29,70 @@ pub spec fn is_within(part: Euros, whole: Euros) -> Bool {
   0 <= part <= whole or whole <= part <= 0
 }
 
+pub spec fn is_distinct(documents: [DocumentId]) -> Bool { documents.all_distinct(id => id) }
+
+pub spec fn open_on(open: [Euros], id: Int) -> Euros { open.get(id) else 0 }
+
+// What's open on the documents, with the credit notes taken off.
+pub spec fn total(documents: [DocumentId], open: [Euros]) -> Euros {
+  documents.sum(id => open_on(open, id))
+}
+
+// What's open on the invoices alone.
+pub spec fn owed(documents: [DocumentId], open: [Euros]) -> Euros {
+  documents.sum(id => max(open_on(open, id), 0))
+}
+
+spec fn credit_on(documents: [DocumentId], open: [Euros]) -> Euros {
+  documents.sum(id => max(-open_on(open, id), 0))
+}
+
+// Whether the settlement takes all that was open on the document.
+pub spec fn clears(settlement: Settlement, id: Int, open: [Euros]) -> Bool {
+  share(settlement.allocations, id) == open_on(open, id)
+}
+
+// The payment goes to these documents and no others, settles each in full, and leaves nothing over.
+pub spec fn pays_exactly(settlement: Settlement, documents: [DocumentId], open: [Euros]) -> Bool {
+  settlement.unassigned == 0
+    and (every id in documents { clears(settlement, id, open) })
+    and every allocation in settlement.allocations { documents.has(allocation.document) }
+}
+
+// Only what's beyond all the invoices stays unassigned, and none of them gets a cent until those
+// before it are paid in full.
+pub spec fn pays_in_order(settlement: Settlement, documents: [DocumentId], open: [Euros]) -> Bool {
+  settlement.unassigned == max(settlement.paid - owed(documents, open), 0)
+    and every at, id in documents {
+      if open_on(open, id) > 0 and not clears(settlement, id, open) {
+        settlement.unassigned == 0 and every later in at + 1..documents.size {
+          share(settlement.allocations, documents[later]) <= 0
+        }
+      }
+    }
+}
+
+spec fn credit_used(allocations: [Allocation]) -> Euros {
+  allocations.sum(allocation => max(-allocation.amount, 0))
+}
+
+// The credit notes make up what the payment lacks, as far as they go, and no more.
+pub spec fn uses_credit_as_needed(
+  settlement: Settlement,
+  documents: [DocumentId],
+  open: [Euros],
+) -> Bool {
+  lacking = max(owed(documents, open) - settlement.paid, 0)
+  credit_used(settlement.allocations) == min(lacking, credit_on(documents, open))
+}
+
+pub spec fn is_spread_over(settlement: Settlement, documents: [DocumentId], open: [Euros]) -> Bool {
+  (every allocation in settlement.allocations { documents.has(allocation.document) })
+    and pays_in_order(settlement, documents, open)
+    and uses_credit_as_needed(settlement, documents, open)
+    and if total(documents, open) == settlement.paid { pays_exactly(settlement, documents, open) }
+}
+
 pub type Ledger {
   pub readonly listed: List<Euros>,
   pub readonly open: List<Euros>,
@@ -57,6 +121,10 @@ pub fn Ledger.settle(edit self, paid: Euros, documents: [DocumentId]) {
     documents.has(allocation.document)
   }
 
+  claim if is_distinct(documents) {
+    is_spread_over(@settlements[@settlements.size - 1], documents, old @open)
+  }
+
   @settlements.push(spread(edit @open, paid, documents))
 }
 
@@ -66,18 +134,68 @@ fn spread(edit open: List<Euros>, paid: Euros, documents: [DocumentId]) -> Settl
   claim every id in 0..open.size { open[id] == (old open)[id] - share(result.allocations, id) }
   claim every id in 0..open.size { is_within(open[id], (old open)[id]) }
   claim every allocation in result.allocations { documents.has(allocation.document) }
+  claim if is_distinct(documents) { is_spread_over(result, documents, old open) }
 
-  owed = documents.sum(id => max(open[id], 0))
+  due = documents.sum(id => max(open[id], 0))
+  prove due == owed(documents, old open)
   var allocations = List<Allocation>(), available = paid
-  for document in documents {
-    credit = min(-open[document], owed - available)
+  for at, document in documents {
+    invariant every id in 0..open.size { is_within(open[id], (old open)[id]) }
+    invariant every id in 0..open.size {
+      if (old open)[id] >= 0 { open[id] == (old open)[id] }
+    }
+
+    invariant available == paid + credit_used(allocations)
+    invariant if is_distinct(documents) {
+      every later in at..documents.size {
+        open_on(open, documents[later]) == open_on(old open, documents[later])
+      }
+    }
+
+    invariant if is_distinct(documents) {
+      available == paid + min(max(due - paid, 0), credit_on(documents[..at], old open))
+    }
+
+    invariant if is_distinct(documents) and paid + credit_on(documents[..at], old open) <= due {
+      every done in 0..at { open_on(open, documents[done]) >= 0 }
+    }
+
+    credit = min(-open[document], due - available)
     if credit <= 0 { continue }
     allocations.push(Allocation { document, amount: -credit })
     open[document] += credit
     available += credit
   }
 
-  for document in documents {
+  spec funds = available
+  spec credited = open
+  for at, document in documents {
+    invariant every id in 0..open.size { is_within(open[id], credited[id]) }
+
+    invariant if is_distinct(documents) {
+      every later in at..documents.size {
+        open_on(open, documents[later]) == open_on(credited, documents[later])
+      }
+    }
+
+    invariant if is_distinct(documents) {
+      available == max(funds - owed(documents[..at], old open), 0)
+    }
+
+    invariant if is_distinct(documents) and funds >= owed(documents[..at], old open) {
+      every done in 0..at { open_on(open, documents[done]) <= 0 }
+    }
+
+    invariant if is_distinct(documents) {
+      every done in 0..at {
+        if open_on(open, documents[done]) > 0 {
+          available == 0 and every later in done + 1..documents.size {
+            open_on(open, documents[later]) == open_on(credited, documents[later])
+          }
+        }
+      }
+    }
+
     amount = min(open[document], available)
     if amount <= 0 { continue }
     allocations.push(Allocation { document, amount })
@@ -85,5 +203,6 @@ fn spread(edit open: List<Euros>, paid: Euros, documents: [DocumentId]) -> Settl
     available -= amount
   }
 
+  prove total(documents, old open) == due - credit_on(documents, old open)
   Settlement { paid, allocations, unassigned: available }
 }
