@@ -4,6 +4,7 @@ import ./catalog { Catalog }
 import ./details { Details }
 import ./documents { CustomerId, OpenItems }
 import ./input { Mistake }
+import ./ledger { is_distinct }
 import ./money { Euros }
 import ./payers { Payers }
 import ./plans { Payment }
@@ -46,8 +47,29 @@ fn Posting.fingerprint(self) -> Text {
   "{@account}|{entry.balance_before}|{entry.date}|{entry.amount}|{entry.reference}|{entry.details}"
 }
 
+spec fn is_read_from(payment: Payment, entry: Entry) -> Bool {
+  entry.kind is :credit and payment.amount == entry.amount and payment.date == entry.date
+}
+
 // Each payment's position is that of its posting.
 pub fn Intake.payments(self, items: OpenItems) -> List<Payment> {
+  // Each credit becomes one payment, for its amount, and nothing else does.
+  claim every later, payment in result {
+    every earlier in 0..later { result[earlier].position < payment.position }
+  }
+
+  claim every payment in result {
+    @postings.get(payment.position) is some(posting) and is_read_from(payment, posting.entry)
+  }
+
+  claim every position, posting in @postings {
+    if posting.entry.kind is :credit and posting.entry.amount > 0 {
+      any payment in result { payment.position == position }
+    }
+  }
+
+  claim every payment in result { is_distinct(payment.references.documents) }
+
   catalog = Catalog(items.documents)
   payers = Payers(items.customers)
   reversals = @reversals(payers)

@@ -3,7 +3,7 @@ part runs
 
 import ./catalog { Catalog, Match }
 import ./documents { CustomerId }
-import ./ledger { DocumentId }
+import ./ledger { DocumentId, is_distinct }
 import ./money { Euros, is_digits }
 import ./numbers { Number, digit_count, is_year, is_year_of, serial_positions }
 import ./tokens { Token, is_cut, parts, squeeze, tokenize, without_leading_zeros }
@@ -39,6 +39,8 @@ type Message { catalog: read Catalog, tokens: List<Token>, payer: CustomerId?, p
 data Reading { start: Size, end: Size, found: Match }
 
 pub fn find(catalog: Catalog, text: Str, payer: CustomerId?, paid: Euros) -> References {
+  claim is_distinct(result.documents)
+
   message = Message { catalog, tokens: tokenize(text), payer, paid }
   var references = References {}, at: Size = 0
   while at < message.tokens.size { at = message.read_from(at, edit references) }
