@@ -1,5 +1,5 @@
 // Searches for a few invoices and credit notes that add up to a payment.
-import ./ledger { DocumentId }
+import ./ledger { DocumentId, is_distinct, open_on, total }
 import ./money { Euros }
 
 // Larger combinations would mostly fit by chance.
@@ -7,6 +7,37 @@ pub const max_size = 4
 
 // Its documents are in ascending order.
 pub type Combination = List<DocumentId>
+
+pub spec fn is_ascending(ids: [Size]) -> Bool {
+  every later in 0..ids.size {
+    every earlier in 0..later { ids[earlier] < ids[later] }
+  }
+}
+
+// What each nonempty part of the documents adds up to.
+spec fn part_totals(ids: [DocumentId], open: [Euros]) -> [Euros] {
+  last = ids.last() else return []
+  without = part_totals(ids[..ids.size - 1], open)
+  without + (without.map(sum => sum + open_on(open, last)) + [open_on(open, last)])
+}
+
+// Up to four different documents that come to `target`, of which none cancel each other.
+pub spec fn adds_up(ids: [DocumentId], open: [Euros], target: Euros) -> Bool {
+  1 <= ids.size <= 4
+    and is_ascending(ids)
+    and total(ids, open) == target
+    and not part_totals(ids, open).has(0)
+}
+
+pub spec fn is_among(ids: [DocumentId], others: [DocumentId]) -> Bool {
+  every id in ids { others.has(id) }
+}
+
+pub spec fn overlaps(ids: [DocumentId], other: Combination?) -> Bool {
+  if other is some(others) {
+    any id in ids { others.has(id) }
+  }
+}
 
 pub type Fit = nothing | one(Combination) | tie(Combination, Combination)
 
@@ -22,12 +53,32 @@ pub fn Fit.of(found: [Combination]) -> Fit {
 
 data Item { id: DocumentId, amount: Euros }
 
-// The items are sorted by amount.
 type Search {
   items: List<Item>,
+  open: [Euros],
+  target: ProofOnly<Euros>,
   overlapping: Combination?,
-  chosen: List<Item> = [],
+  chosen: List<DocumentId> = [],
   found: List<Combination> = [],
+}
+  claim @items.all_distinct(item => item.id)
+  claim every item in @items { item.amount == open_on(@open, item.id) }
+  claim every later in 0..@items.size {
+    every earlier in 0..later { @items[earlier].amount <= @items[later].amount }
+  }
+
+  claim @found.all_distinct(ids => ids)
+  claim every ids in @found {
+    adds_up(ids, @open, @target)
+      and overlaps(ids, @overlapping)
+      and is_drawn_from(ids, @items, @items.size)
+  }
+
+// Whether they're all among the items before `end`.
+spec fn is_drawn_from(ids: [DocumentId], items: [Item], end: Int) -> Bool {
+  every id in ids {
+    any at, item in items { at < end and item.id == id }
+  }
 }
 
 // Returns the combinations of `candidates` whose open amounts add up to `target`, but stops at two,
@@ -39,41 +90,54 @@ pub fn find(
   target: Euros,
   overlapping: Combination? = none,
 ) -> List<Combination> {
-  claim every combination in result {
-    every id in combination { candidates.has(id) }
+  proved require is_distinct(candidates)
+  claim result.all_distinct(ids => ids)
+  claim every ids in result {
+    is_among(ids, candidates) and adds_up(ids, open, target) and overlaps(ids, overlapping)
   }
 
   items = candidates.map(id => Item { id, amount: open[id] }).sorted_by(item => item.amount)
-  var search = Search { items, overlapping }
+  var search = Search { items, open, target: proof_only(target), overlapping }
   for size in 1..=max_size { search.add_items(0, size, target) }
   search.found
 }
 
-spec fn Search.keeps_to_items(self) -> Bool {
-  (every item in @chosen { @items.has(item) }) and every combination in @found {
-    every id in combination {
-      any item in @items { item.id == id }
-    }
-  }
-}
-
 fn Search.has_tie(self) -> Bool { @found.size >= 2 }
 
-// Tries each way of adding `count` more items, from position `start` on, that come to `target`.
-fn Search.add_items(edit self, start: Size, count: Int, target: Euros) {
-  claim @items == old @items and @chosen == old @chosen
-  claim if (old self).keeps_to_items() { @keeps_to_items() }
+// Whether `count` more items from `start` on, which come to `rest`, would complete what's chosen.
+spec fn Search.needs(self, start: Int, count: Int, rest: Euros) -> Bool {
+  is_distinct(@chosen)
+    and is_drawn_from(@chosen, @items, start)
+    and 1 <= count <= 4 - @chosen.size
+    and total(@chosen, @open) + rest == @target
+}
 
-  if count == 2 { return @add_pair(start, target) }
+spec fn Search.only_adds_to(self, before: Search) -> Bool {
+  @items == before.items
+    and @open == before.open
+    and @target == before.target
+    and @overlapping == before.overlapping
+    and @chosen == before.chosen
+    and before.found.is_prefix_of(@found)
+}
+
+// Tries each way of adding `count` more items, from position `start` on, that come to `rest`.
+fn Search.add_items(edit self, start: Size, count: Int, rest: Euros) {
+  proved require @needs(start, count, rest)
+  claim @only_adds_to(old self)
+
+  if count == 2 { return @add_pair(start, rest) }
   for at in start..@items.size {
+    invariant @only_adds_to(old self)
+
     item = @items[at]
-    if @has_tie() or item.amount * count > target { return }
-    if item.amount + @items[@items.size - 1].amount * (count - 1) < target { continue }
+    if @has_tie() or item.amount * count > rest { return }
+    if item.amount + @items[@items.size - 1].amount * (count - 1) < rest { continue }
     if count == 1 {
-      @record([item])
+      @record([item.id])
     } else {
-      @chosen.push(item)
-      @add_items(at + 1, count - 1, target - item.amount)
+      @chosen.push(item.id)
+      @add_items(at + 1, count - 1, rest - item.amount)
       _ = @chosen.pop()
     }
   }
@@ -81,30 +145,50 @@ fn Search.add_items(edit self, start: Size, count: Int, target: Euros) {
 
 // Walks inward from both ends, which takes one pass where a third loop would take one for each
 // item.
-fn Search.add_pair(edit self, start: Size, target: Euros) {
+fn Search.add_pair(edit self, start: Size, rest: Euros) {
+  proved require @needs(start, 2, rest)
+  claim @only_adds_to(old self)
+
   var high = @items.size - 1
   for low in start..@items.size {
-    needed = target - @items[low].amount
+    invariant @only_adds_to(old self)
+
+    needed = rest - @items[low].amount
     while high > low and @items[high].amount > needed { high -= 1 }
     if high <= low { return }
 
     var partner = high
     while partner > low and @items[partner].amount == needed {
+      invariant @only_adds_to(old self)
+
       if @has_tie() { return }
-      @record([@items[low], @items[partner]])
+      @record([@items[low].id, @items[partner].id])
       partner -= 1
     }
   }
 }
 
-fn Search.record(edit self, last_items: [Item]) {
-  items = @chosen + last_items
-  if @overlapping is some(other) and not items.any(item => other.has(item.id)) { return }
-  if not has_canceling_part(items) { @found.push(items.map(item => item.id).sorted()) }
+fn Search.record(edit self, last_ids: [DocumentId]) {
+  proved require is_distinct(@chosen + last_ids) and 1 <= @chosen.size + last_ids.size <= 4
+  proved require is_drawn_from(@chosen + last_ids, @items, @items.size)
+  proved require total(@chosen + last_ids, @open) == @target
+  claim @only_adds_to(old self)
+
+  ids = (@chosen + last_ids).sorted()
+  if @overlapping is some(others) and not ids.any(id => others.has(id)) { return }
+  if not has_canceling_part(ids, @open) { @found.push_unique(ids) }
 }
 
-fn has_canceling_part(items: [Item]) -> Bool {
+fn has_canceling_part(ids: [DocumentId], open: [Euros]) -> Bool {
+  claim result == part_totals(ids, open).has(0)
+
   var sums = List<Euros>()
-  for item in items { sums += sums.map(sum => sum + item.amount) + [item.amount] }
+  for at, id in ids {
+    invariant sums == part_totals(ids[..at], open)
+
+    amount = open[id]
+    sums += sums.map(sum => sum + amount) + [amount]
+  }
+
   sums.has(0)
 }

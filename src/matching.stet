@@ -1,6 +1,6 @@
 // Matches all the payments of a run, in an order that lets stated numbers go first.
 import ./documents { OpenItems }
-import ./ledger { DocumentId, Ledger, Settlement }
+import ./ledger { DocumentId, Ledger, Settlement, is_distinct }
 import ./money { Euros }
 import ./plans { Books, Doubt, Payment, Plan }
 
@@ -35,6 +35,8 @@ spec fn has_one_customer(items: OpenItems, settlement: Settlement) -> Bool {
 }
 
 pub fn match_all(items: OpenItems, received: [Payment]) -> Matching {
+  proved require every payment in received { is_distinct(payment.references.documents) }
+
   // The ledger's claims are about these very documents and payments, each taken once.
   claim result.ledger.listed.size == items.documents.size
   claim every id, document in items.documents { result.ledger.listed[id] == document.amount }
@@ -90,6 +92,7 @@ fn reserve(edit reserved: Set<DocumentId>, payment: Payment) {
 }
 
 fn group_by_customer(items: OpenItems) -> List<List<DocumentId>> {
+  claim every group in result { is_distinct(group) }
   claim every customer, group in result {
     every id in group { items.documents.get(id)?.customer == customer }
   }

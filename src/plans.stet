@@ -2,7 +2,7 @@
 import time
 import ./combinations { Combination, Fit }
 import ./documents { CustomerId, Document }
-import ./ledger { DocumentId }
+import ./ledger { DocumentId, is_distinct }
 import ./money { Euros }
 import ./references { References, Unresolved }
 
@@ -41,6 +41,7 @@ pub data Books { documents: [Document], open: [Euros], by_customer: [List<Docume
 // The plan for a payment that states numbers. It never falls back on a matching amount, even if
 // none of those numbers is open, since the payer may be paying an old invoice twice.
 pub fn by_reference(books: Books, payment: Payment) -> Plan {
+  proved require is_distinct(payment.references.documents)
   claim every id in result.documents { payment.references.documents.has(id) }
   claim every id in result.documents {
     books.documents.get(id)?.customer == books.documents.get(result.documents[0])?.customer
@@ -70,6 +71,7 @@ fn among_stated(
   stated: [DocumentId],
   customer: CustomerId,
 ) -> Plan {
+  proved require is_distinct(stated)
   claim every id in result.documents { stated.has(id) }
 
   if stated.all(id => books.open[id] < 0) { return Plan { doubts: [:only_credit_notes] } }
@@ -137,6 +139,7 @@ pub fn by_amount(
   payer: CustomerId,
   reserved: Set<DocumentId>,
 ) -> Plan {
+  proved require every group in books.by_customer { is_distinct(group) }
   claim every id in result.documents { books.by_customer[payer].has(id) }
 
   candidates = books.by_customer[payer].filter(
