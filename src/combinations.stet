@@ -1,4 +1,6 @@
 // Searches for a few invoices and credit notes that add up to a payment.
+part proofs/search
+
 import ./ledger { DocumentId, is_distinct, open_on, total }
 import ./money { Euros }
 
@@ -63,23 +65,13 @@ type Search {
 }
   claim @items.all_distinct(item => item.id)
   claim every item in @items { item.amount == open_on(@open, item.id) }
-  claim every later in 0..@items.size {
-    every earlier in 0..later { @items[earlier].amount <= @items[later].amount }
-  }
-
+  claim is_by_amount(@items)
   claim @found.all_distinct(ids => ids)
   claim every ids in @found {
     adds_up(ids, @open, @target)
       and overlaps(ids, @overlapping)
       and is_drawn_from(ids, @items, @items.size)
   }
-
-// Whether they're all among the items before `end`.
-spec fn is_drawn_from(ids: [DocumentId], items: [Item], end: Int) -> Bool {
-  every id in ids {
-    any at, item in items { at < end and item.id == id }
-  }
-}
 
 // Returns the combinations of `candidates` whose open amounts add up to `target`, but stops at two,
 // which is enough to show a tie. Documents that cancel each other out don't make a new combination.
@@ -96,50 +88,63 @@ pub fn find(
     is_among(ids, candidates) and adds_up(ids, open, target) and overlaps(ids, overlapping)
   }
 
+  // None is missed, unless two were found.
+  claim every ids: Combination {
+    if is_among(ids, candidates) and adds_up(ids, open, target) and overlaps(ids, overlapping) {
+      result.has(ids) or result.size >= 2
+    }
+  }
+
   items = candidates.map(id => Item { id, amount: open[id] }).sorted_by(item => item.amount)
+  spec sorted_items = items
   var search = Search { items, open, target: proof_only(target), overlapping }
-  for size in 1..=max_size { search.add_items(0, size, target) }
+  for size in 1..=max_size {
+    invariant every picks: Picks {
+      if picks.size < size and is_pick(picks, sorted_items, 0, picks.size, target) {
+        search.has_tried(picks)
+      }
+    }
+
+    search.add_items(0, size, target)
+  }
+
+  proof done_with_all(search)
   search.found
 }
 
 fn Search.has_tie(self) -> Bool { @found.size >= 2 }
 
-// Whether `count` more items from `start` on, which come to `rest`, would complete what's chosen.
-spec fn Search.needs(self, start: Int, count: Int, rest: Euros) -> Bool {
-  is_distinct(@chosen)
-    and is_drawn_from(@chosen, @items, start)
-    and 1 <= count <= 4 - @chosen.size
-    and total(@chosen, @open) + rest == @target
-}
-
-spec fn Search.only_adds_to(self, before: Search) -> Bool {
-  @items == before.items
-    and @open == before.open
-    and @target == before.target
-    and @overlapping == before.overlapping
-    and @chosen == before.chosen
-    and before.found.is_prefix_of(@found)
-}
-
 // Tries each way of adding `count` more items, from position `start` on, that come to `rest`.
 fn Search.add_items(edit self, start: Size, count: Int, rest: Euros) {
   proved require @needs(start, count, rest)
   claim @only_adds_to(old self)
+  claim every picks: Picks {
+    if is_pick(picks, @items, start, count, rest) { @has_tried(picks) }
+  }
 
   if count == 2 { return @add_pair(start, rest) }
   for at in start..@items.size {
     invariant @only_adds_to(old self)
+    invariant every picks: Picks {
+      if is_pick(picks, @items, start, count, rest) and picks[0] < at { @has_tried(picks) }
+    }
 
     item = @items[at]
+    proof bounds_of_picks(@items, start, count, rest, at)
     if @has_tie() or item.amount * count > rest { return }
     if item.amount + @items[@items.size - 1].amount * (count - 1) < rest { continue }
+    spec before = self
     if count == 1 {
       @record([item.id])
     } else {
       @chosen.push(item.id)
       @add_items(at + 1, count - 1, rest - item.amount)
+      spec inner = self
       _ = @chosen.pop()
+      proof tried_with_first(inner, self, start, count, rest, at)
     }
+
+    proof stays_tried(before, self)
   }
 }
 
@@ -148,18 +153,30 @@ fn Search.add_items(edit self, start: Size, count: Int, rest: Euros) {
 fn Search.add_pair(edit self, start: Size, rest: Euros) {
   proved require @needs(start, 2, rest)
   claim @only_adds_to(old self)
+  claim every first in start..@items.size {
+    every second in first + 1..@items.size { @has_tried_pair(first, second, rest) }
+  }
 
   var high = @items.size - 1
   for low in start..@items.size {
-    invariant @only_adds_to(old self)
+    invariant every first in low..@items.size {
+      every second in max(high + 1, 0)..@items.size {
+        @items[first].amount + @items[second].amount > rest
+      }
+    }
 
     needed = rest - @items[low].amount
-    while high > low and @items[high].amount > needed { high -= 1 }
+    while high > low and @items[high].amount > needed {
+      invariant high < @items.size
+
+      high -= 1
+    }
+
     if high <= low { return }
 
     var partner = high
     while partner > low and @items[partner].amount == needed {
-      invariant @only_adds_to(old self)
+      invariant every second in partner + 1..@items.size { @has_tried_pair(low, second, rest) }
 
       if @has_tie() { return }
       @record([@items[low].id, @items[partner].id])
@@ -173,8 +190,13 @@ fn Search.record(edit self, last_ids: [DocumentId]) {
   proved require is_drawn_from(@chosen + last_ids, @items, @items.size)
   proved require total(@chosen + last_ids, @open) == @target
   claim @only_adds_to(old self)
+  claim @has_seen(@chosen + last_ids)
 
   ids = (@chosen + last_ids).sorted()
+  prove every other: Combination {
+    if is_ascending(other) and is_permutation(other, @chosen + last_ids) { other == ids }
+  }
+
   if @overlapping is some(others) and not ids.any(id => others.has(id)) { return }
   if not has_canceling_part(ids, @open) { @found.push_unique(ids) }
 }
