@@ -18,6 +18,8 @@ pub spec fn is_ascending(ids: [Size]) -> Bool {
 
 // What each nonempty part of the documents adds up to.
 spec fn part_totals(ids: [DocumentId], open: [Euros]) -> [Euros] {
+  claim every id in ids { result.has(open_on(open, id)) }
+
   last = ids.last() else return []
   without = part_totals(ids[..ids.size - 1], open)
   without + (without.map(sum => sum + open_on(open, last)) + [open_on(open, last)])

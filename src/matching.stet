@@ -92,10 +92,7 @@ fn reserve(edit reserved: Set<DocumentId>, payment: Payment) {
 }
 
 fn group_by_customer(items: OpenItems) -> List<List<DocumentId>> {
-  claim every group in result { is_distinct(group) }
-  claim every customer, group in result {
-    every id in group { items.documents.get(id)?.customer == customer }
-  }
+  claim plans.is_grouped(result, items.documents)
 
   var groups = List.filled(items.customers.size, List<DocumentId>())
   for id, document in items.documents { groups[document.customer].push(id) }

@@ -5,6 +5,7 @@ import ./documents { CustomerId, Document }
 import ./ledger { DocumentId, is_distinct }
 import ./money { Euros }
 import ./references { References, Unresolved }
+import ./rules { fits, is_only_fit }
 
 pub data Payment {
   position: Size,  // among the entries of all the statements
@@ -37,6 +38,16 @@ pub data Plan { documents: List<DocumentId> = [], doubts: List<Doubt> = [] }
 
 // The documents, and what's open on them at the moment.
 pub data Books { documents: [Document], open: [Euros], by_customer: [List<DocumentId>] }
+
+// Each customer's group has all of that customer's documents, once each, and no others.
+pub spec fn is_grouped(groups: [List<DocumentId>], documents: [Document]) -> Bool {
+  (every id, document in documents {
+    groups.get(document.customer) is some(group) and group.has(id)
+  })
+    and every customer, group in groups {
+      is_distinct(group) and every id in group { documents.get(id)?.customer == customer }
+    }
+}
 
 // The plan for a payment that states numbers. It never falls back on a matching amount, even if
 // none of those numbers is open, since the payer may be paying an old invoice twice.
@@ -139,12 +150,29 @@ pub fn by_amount(
   payer: CustomerId,
   reserved: Set<DocumentId>,
 ) -> Plan {
-  proved require every group in books.by_customer { is_distinct(group) }
+  proved require is_grouped(books.by_customer, books.documents) and payment.payer == payer
   claim every id in result.documents { books.by_customer[payer].has(id) }
+  claim if not result.documents.is_empty() {
+    is_only_fit(result.documents, payment, books.documents, books.open)
+      and every id in result.documents { not reserved.has(id) }
+  }
+
+  claim every ids: Combination {
+    if is_only_fit(ids, payment, books.documents, books.open)
+        and every id in ids { not reserved.has(id) } {
+      result.documents == ids
+    }
+  }
 
   candidates = books.by_customer[payer].filter(
     id => books.open[id] != 0 and books.documents[id].date <= payment.date
   )
+
+  prove every ids: Combination {
+    fits(ids, payment, books.documents, books.open)
+      == (combinations.is_among(ids, candidates)
+        and combinations.adds_up(ids, books.open, payment.amount))
+  }
 
   match Fit.of(combinations.find(candidates, books.open, payment.amount)) {
     :one(chosen) if chosen.any(id => reserved.has(id)) => Plan {
