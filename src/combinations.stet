@@ -98,17 +98,8 @@ pub fn find(
   }
 
   items = candidates.map(id => Item { id, amount: open[id] }).sorted_by(item => item.amount)
-  spec sorted_items = items
   var search = Search { items, open, target: proof_only(target), overlapping }
-  for size in 1..=max_size {
-    invariant every picks: Picks {
-      if picks.size < size and is_pick(picks, sorted_items, 0, picks.size, target) {
-        search.has_tried(picks)
-      }
-    }
-
-    search.add_items(0, size, target)
-  }
+  for size in 1..=max_size { search.add_items(0, size, target) }
 
   proof done_with_all(search)
   search.found

@@ -25,6 +25,11 @@ pub spec fn received(settlements: [Settlement], document: Int) -> Euros {
   settlements.sum(settlement => share(settlement.allocations, document))
 }
 
+// What's open on each document after these settlements.
+pub spec fn open_after(listed: [Euros], settlements: [Settlement]) -> [Euros] {
+  range_list(0, listed.size).map(id => open_on(listed, id) - received(settlements, id))
+}
+
 pub spec fn is_within(part: Euros, whole: Euros) -> Bool {
   0 <= part <= whole or whole <= part <= 0
 }
@@ -113,6 +118,7 @@ pub fn Ledger.new(listed: [Euros]) -> Ledger {
 // notes among them are used only for what the payment leaves uncovered.
 pub fn Ledger.settle(edit self, paid: Euros, documents: [DocumentId]) {
   require paid >= 0
+  proved require is_distinct(documents)
   claim @listed == old @listed
   claim @settlements.size == (old @settlements).size + 1
   claim @settlements[..@settlements.size - 1] == old @settlements
@@ -121,20 +127,19 @@ pub fn Ledger.settle(edit self, paid: Euros, documents: [DocumentId]) {
     documents.has(allocation.document)
   }
 
-  claim if is_distinct(documents) {
-    is_spread_over(@settlements[@settlements.size - 1], documents, old @open)
-  }
+  claim is_spread_over(@settlements[@settlements.size - 1], documents, old @open)
 
   @settlements.push(spread(edit @open, paid, documents))
 }
 
 fn spread(edit open: List<Euros>, paid: Euros, documents: [DocumentId]) -> Settlement {
   require paid >= 0
+  proved require is_distinct(documents)
   claim result.paid == paid and open.size == (old open).size
   claim every id in 0..open.size { open[id] == (old open)[id] - share(result.allocations, id) }
   claim every id in 0..open.size { is_within(open[id], (old open)[id]) }
   claim every allocation in result.allocations { documents.has(allocation.document) }
-  claim if is_distinct(documents) { is_spread_over(result, documents, old open) }
+  claim is_spread_over(result, documents, old open)
 
   due = documents.sum(id => max(open[id], 0))
   prove due == owed(documents, old open)
@@ -146,17 +151,13 @@ fn spread(edit open: List<Euros>, paid: Euros, documents: [DocumentId]) -> Settl
     }
 
     invariant available == paid + credit_used(allocations)
-    invariant if is_distinct(documents) {
-      every later in at..documents.size {
-        open_on(open, documents[later]) == open_on(old open, documents[later])
-      }
+    invariant every later in at..documents.size {
+      open_on(open, documents[later]) == open_on(old open, documents[later])
     }
 
-    invariant if is_distinct(documents) {
-      available == paid + min(max(due - paid, 0), credit_on(documents[..at], old open))
-    }
+    invariant available == paid + min(max(due - paid, 0), credit_on(documents[..at], old open))
 
-    invariant if is_distinct(documents) and paid + credit_on(documents[..at], old open) <= due {
+    invariant if paid + credit_on(documents[..at], old open) <= due {
       every done in 0..at { open_on(open, documents[done]) >= 0 }
     }
 
@@ -172,26 +173,20 @@ fn spread(edit open: List<Euros>, paid: Euros, documents: [DocumentId]) -> Settl
   for at, document in documents {
     invariant every id in 0..open.size { is_within(open[id], credited[id]) }
 
-    invariant if is_distinct(documents) {
-      every later in at..documents.size {
-        open_on(open, documents[later]) == open_on(credited, documents[later])
-      }
+    invariant every later in at..documents.size {
+      open_on(open, documents[later]) == open_on(credited, documents[later])
     }
 
-    invariant if is_distinct(documents) {
-      available == max(funds - owed(documents[..at], old open), 0)
-    }
+    invariant available == max(funds - owed(documents[..at], old open), 0)
 
-    invariant if is_distinct(documents) and funds >= owed(documents[..at], old open) {
+    invariant if funds >= owed(documents[..at], old open) {
       every done in 0..at { open_on(open, documents[done]) <= 0 }
     }
 
-    invariant if is_distinct(documents) {
-      every done in 0..at {
-        if open_on(open, documents[done]) > 0 {
-          available == 0 and every later in done + 1..documents.size {
-            open_on(open, documents[later]) == open_on(credited, documents[later])
-          }
+    invariant every done in 0..at {
+      if open_on(open, documents[done]) > 0 {
+        available == 0 and every later in done + 1..documents.size {
+          open_on(open, documents[later]) == open_on(credited, documents[later])
         }
       }
     }

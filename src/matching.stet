@@ -1,8 +1,9 @@
 // Matches all the payments of a run, in an order that lets stated numbers go first.
-import ./documents { OpenItems }
-import ./ledger { DocumentId, Ledger, Settlement, is_distinct }
+import ./documents { Document, OpenItems }
+import ./ledger { DocumentId, Ledger, Settlement, is_distinct, open_after }
 import ./money { Euros }
 import ./plans { Books, Doubt, Payment, Plan }
+import ./rules { is_matched_by_amount, mentioned, reserved_by }
 
 const max_suggestions = 3
 
@@ -34,6 +35,23 @@ spec fn has_one_customer(items: OpenItems, settlement: Settlement) -> Bool {
   }
 }
 
+// Whether the payment whose turn comes after the `earlier` settlements got what the rules give it.
+spec fn follows_rules(
+  documents: [Document],
+  payments: [Payment],
+  earlier: [Settlement],
+  settlement: Settlement,
+) -> Bool {
+  opaque
+  payment = payments.get(earlier.size) else return false
+  open = open_after(documents.map(document => document.amount), earlier)
+  if payment.may_be_returned {
+    settlement.allocations.is_empty()
+  } else if not states_numbers(payment) {
+    is_matched_by_amount(settlement, payment, documents, open, reserved_by(payments, earlier))
+  }
+}
+
 pub fn match_all(items: OpenItems, received: [Payment]) -> Matching {
   proved require every payment in received { is_distinct(payment.references.documents) }
 
@@ -60,6 +78,10 @@ pub fn match_all(items: OpenItems, received: [Payment]) -> Matching {
   // No payment is spread over two customers.
   claim every settlement in result.ledger.settlements { has_one_customer(items, settlement) }
 
+  claim every at, settlement in result.ledger.settlements {
+    follows_rules(items.documents, result.payments, result.ledger.settlements[..at], settlement)
+  }
+
   payments = received.sorted_by(payment => (payment.references.is_empty(), payment.date))
   by_customer = group_by_customer(items)
   by_amount = group_by_amount(items)
@@ -67,6 +89,17 @@ pub fn match_all(items: OpenItems, received: [Payment]) -> Matching {
   var ledger = Ledger(items.documents.map(document => document.amount))
   var doubts = List<List<Doubt>>(), reserved = Set<DocumentId>()
   for at, payment in payments {
+    invariant every done, settlement in ledger.settlements {
+      follows_rules(items.documents, payments, ledger.settlements[..done], settlement)
+    }
+
+    invariant every id: DocumentId {
+      reserved.has(id) == reserved_by(payments, ledger.settlements).has(id)
+    }
+
+    spec earlier = ledger.settlements
+    spec open = ledger.open
+    prove open == open_after(items.documents.map(document => document.amount), earlier)
     books = Books { documents: items.documents, open: ledger.open, by_customer }
     plan = if payment.may_be_returned {
       Plan { doubts: [:may_be_returned] }
@@ -79,6 +112,17 @@ pub fn match_all(items: OpenItems, received: [Payment]) -> Matching {
     }
 
     ledger.settle(payment.amount, plan.documents)
+    prove if not payment.may_be_returned and not states_numbers(payment) {
+      is_matched_by_amount(
+        ledger.settlements[at],
+        payment,
+        items.documents,
+        open,
+        reserved_by(payments, earlier),
+      )
+    }
+
+    prove follows_rules(items.documents, payments, earlier, ledger.settlements[at])
     doubts.push(plan.doubts)
     if ledger.settlements[at].unassigned > 0 { reserve(edit reserved, payment) }
   }
@@ -87,6 +131,10 @@ pub fn match_all(items: OpenItems, received: [Payment]) -> Matching {
 }
 
 fn reserve(edit reserved: Set<DocumentId>, payment: Payment) {
+  claim every id: DocumentId {
+    reserved.has(id) == ((old reserved).has(id) or mentioned(payment).has(id))
+  }
+
   reserved.extend(payment.references.documents)
   for unresolved in payment.references.unresolved { reserved.extend(unresolved.candidates) }
 }

@@ -53,6 +53,7 @@ pub spec fn is_grouped(groups: [List<DocumentId>], documents: [Document]) -> Boo
 // none of those numbers is open, since the payer may be paying an old invoice twice.
 pub fn by_reference(books: Books, payment: Payment) -> Plan {
   proved require is_distinct(payment.references.documents)
+  claim is_distinct(result.documents)
   claim every id in result.documents { payment.references.documents.has(id) }
   claim every id in result.documents {
     books.documents.get(id)?.customer == books.documents.get(result.documents[0])?.customer
@@ -83,6 +84,7 @@ fn among_stated(
   customer: CustomerId,
 ) -> Plan {
   proved require is_distinct(stated)
+  claim is_distinct(result.documents)
   claim every id in result.documents { stated.has(id) }
 
   if stated.all(id => books.open[id] < 0) { return Plan { doubts: [:only_credit_notes] } }

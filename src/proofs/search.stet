@@ -116,7 +116,6 @@ proof fn tried_with_first(
   claim every picks: Picks {
     if is_pick(picks, outer.items, start, count, rest) and picks[0] == at { outer.has_tried(picks) }
   } by {
-    prove is_pick(picks[1..], inner.items, at + 1, count - 1, rest - amount_at(inner.items, at))
     prove outer.chosen + picks.map(each => id_at(outer.items, each))
       == inner.chosen + picks[1..].map(each => id_at(inner.items, each))
   }
