@@ -17,7 +17,7 @@ pub spec fn is_ascending(ids: [Size]) -> Bool {
 }
 
 // What each nonempty part of the documents adds up to.
-spec fn part_totals(ids: [DocumentId], open: [Euros]) -> [Euros] {
+pub spec fn part_totals(ids: [DocumentId], open: [Euros]) -> [Euros] {
   claim every id in ids { result.has(open_on(open, id)) }
 
   last = ids.last() else return []

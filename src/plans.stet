@@ -1,11 +1,13 @@
 // Decides which documents one payment goes to, and what a person should know about that choice.
+part proofs/choices
+
 import time
-import ./combinations { Combination, Fit }
+import ./combinations { Combination, Fit, adds_up, is_among, is_ascending, part_totals }
 import ./documents { CustomerId, Document }
-import ./ledger { DocumentId, is_distinct }
+import ./ledger { DocumentId, Settlement, is_distinct, is_spread_over, total }
 import ./money { Euros }
 import ./references { References, Unresolved }
-import ./rules { fits, is_only_fit }
+import ./rules { fits, is_choice, is_only_choice, is_only_fit, is_rest_of }
 
 pub data Payment {
   position: Size,  // among the entries of all the statements
@@ -88,16 +90,10 @@ fn among_stated(
   claim every id in result.documents { stated.has(id) }
 
   if stated.all(id => books.open[id] < 0) { return Plan { doubts: [:only_credit_notes] } }
-  total = stated.sum(id => books.open[id])
-  if total == payment.amount { return Plan { documents: stated } }
+  due = stated.sum(id => books.open[id])
+  if due == payment.amount { return Plan { documents: stated } }
 
-  // The payment may be for a few of them, or for all but a few. A choice that keeps all of those
-  // few is no rival to them, since it only adds documents that cancel each other.
-  few = combinations.find(stated, books.open, payment.amount)
-  all_but_few = combinations.find(stated, books.open, total - payment.amount, few.first())
-    .map(omitted => without(stated, omitted).sorted())
-
-  match Fit.of(few + all_but_few) {
+  match choose_among(stated, books.open, payment.amount) {
     :one(chosen) => Plan {
       documents: stated.filter(id => chosen.has(id)),
       doubts: [:left_out(without(stated, chosen))],
@@ -107,6 +103,30 @@ fn among_stated(
   }
 }
 
+// The payment may be for a few of the stated documents, or for all but a few.
+fn choose_among(stated: [DocumentId], open: [Euros], amount: Euros) -> Fit {
+  proved require is_distinct(stated)
+  claim (result is :nothing) == every ids: Combination { not is_choice(ids, stated, open, amount) }
+  claim if result is :one(chosen) { is_only_choice(chosen, stated, open, amount) }
+  claim if result is :tie(_, _) {
+    every ids: Combination { not is_only_choice(ids, stated, open, amount) }
+  }
+
+  // A choice that keeps all of those few is no rival to them, since it only adds documents that
+  // cancel each other.
+  few = combinations.find(stated, open, amount)
+  excess = stated.sum(id => open[id]) - amount
+  omissions = combinations.find(stated, open, excess, few.first())
+  all_but_few = omissions.map(omitted => without(stated, omitted).sorted())
+  prove excess == total(stated, open) - amount
+  prove every at, ids in all_but_few {
+    is_ascending(ids) and is_among(ids, stated) and is_rest_of(ids, omissions[at], stated)
+  }
+
+  proof decides(stated, open, amount, few, omissions, all_but_few)
+  Fit.of(few + all_but_few)
+}
+
 // An installment of one clearly stated invoice isn't doubtful, unless another document explains it.
 fn mismatch(
   books: Books,
@@ -114,20 +134,20 @@ fn mismatch(
   stated: [DocumentId],
   customer: CustomerId,
 ) -> List<Doubt> {
-  total = stated.sum(id => books.open[id])
+  due = stated.sum(id => books.open[id])
   var hints = List<Doubt>()
   if books.unstated_with(customer, stated, payment.amount) is some(id) {
     hints.push(:amount_matches(id))
   }
 
-  if books.unstated_with(customer, stated, payment.amount - total) is some(id) {
+  if books.unstated_with(customer, stated, payment.amount - due) is some(id) {
     hints.push(:difference_matches(id))
   }
 
-  is_installment = stated.size == 1 and payment.amount < total
+  is_installment = stated.size == 1 and payment.amount < due
   if is_installment and payment.references.is_inferred { hints.push(:inferred_number) }
   if is_installment and hints.is_empty() { return [] }
-  [Doubt.different_total(total)] + hints
+  [Doubt.different_total(due)] + hints
 }
 
 fn Books.unstated_with(
@@ -172,8 +192,7 @@ pub fn by_amount(
 
   prove every ids: Combination {
     fits(ids, payment, books.documents, books.open)
-      == (combinations.is_among(ids, candidates)
-        and combinations.adds_up(ids, books.open, payment.amount))
+      == (is_among(ids, candidates) and adds_up(ids, books.open, payment.amount))
   }
 
   match Fit.of(combinations.find(candidates, books.open, payment.amount)) {

@@ -1,8 +1,8 @@
 // The rules for where one payment goes, as claims use them. None of this runs. In each, `open` is
 // what's open on the documents when that payment's turn comes.
-import ./combinations { Combination, adds_up }
+import ./combinations { Combination, adds_up, is_among, is_ascending }
 import ./documents { Document }
-import ./ledger { DocumentId, Settlement, pays_exactly }
+import ./ledger { DocumentId, Settlement, is_spread_over, open_on, pays_exactly, total }
 import ./money { Euros }
 import ./plans { Payment }
 
@@ -68,4 +68,87 @@ pub spec fn reserved_by(payments: [Payment], settlements: [Settlement]) -> [Docu
   before = reserved_by(payments, settlements[..settlements.size - 1])
   payment = payments.get(settlements.size - 1) else return before
   if last.unassigned > 0 { before + mentioned(payment) } else { before }
+}
+
+pub spec fn is_one_customers(ids: [DocumentId], documents: [Document]) -> Bool {
+  every one in ids {
+    every other in ids {
+      documents.get(one)?.customer == documents.get(other)?.customer
+    }
+  }
+}
+
+// By date, and then as they're listed.
+pub spec fn is_oldest_first(ids: [DocumentId], documents: [Document]) -> Bool {
+  every later in 0..ids.size {
+    every earlier in 0..later {
+      documents.get(ids[earlier]) is some(one)
+        and documents.get(ids[later]) is some(other)
+        and (one.date < other.date or (one.date == other.date and ids[earlier] < ids[later]))
+    }
+  }
+}
+
+pub spec fn is_rest_of(ids: [DocumentId], omitted: [DocumentId], stated: [DocumentId]) -> Bool {
+  is_among(omitted, stated) and every id in stated { ids.has(id) != omitted.has(id) }
+}
+
+// The amount is exactly that of these stated documents, which are a few of them or all but a few.
+pub spec fn is_choice(
+  ids: [DocumentId],
+  stated: [DocumentId],
+  open: [Euros],
+  amount: Euros,
+) -> Bool {
+  is_ascending(ids)
+    and is_among(ids, stated)
+    and (adds_up(ids, open, amount) or any omitted: Combination {
+      is_rest_of(ids, omitted, stated) and adds_up(omitted, open, total(stated, open) - amount)
+    })
+}
+
+// Any other choice has all of this one, and so only adds documents that cancel each other.
+pub spec fn is_only_choice(
+  ids: [DocumentId],
+  stated: [DocumentId],
+  open: [Euros],
+  amount: Euros,
+) -> Bool {
+  is_choice(ids, stated, open, amount) and every other: Combination {
+    if is_choice(other, stated, open, amount) { is_among(ids, other) }
+  }
+}
+
+// How a payment is shared among one customer's stated documents, which are oldest first.
+pub spec fn is_shared_among(settlement: Settlement, stated: [DocumentId], open: [Euros]) -> Bool {
+  amount = settlement.paid
+  if every id in stated { open_on(open, id) < 0 } { return settlement.allocations.is_empty() }
+  if total(stated, open) == amount { return pays_exactly(settlement, stated, open) }
+  if every ids: Combination { not is_choice(ids, stated, open, amount) } {
+    return is_spread_over(settlement, stated, open)
+  }
+
+  if every ids: Combination { not is_only_choice(ids, stated, open, amount) } {
+    return settlement.allocations.is_empty()
+  }
+
+  any ids: Combination {
+    is_only_choice(ids, stated, open, amount) and pays_exactly(settlement, ids, open)
+  }
+}
+
+// The payment is shared among the open documents that it states, if they're all one customer's.
+pub spec fn is_matched_by_reference(
+  settlement: Settlement,
+  payment: Payment,
+  documents: [Document],
+  open: [Euros],
+) -> Bool {
+  stated = payment.references.documents.filter(id => open_on(open, id) != 0)
+  if not is_one_customers(stated, documents) { return settlement.allocations.is_empty() }
+  any in_order: List<DocumentId> {
+    is_permutation(in_order, stated)
+      and is_oldest_first(in_order, documents)
+      and is_shared_among(settlement, in_order, open)
+  }
 }
