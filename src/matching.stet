@@ -3,7 +3,7 @@ import ./documents { Document, OpenItems }
 import ./ledger { DocumentId, Ledger, Settlement, is_distinct, open_after }
 import ./money { Euros }
 import ./plans { Books, Doubt, Payment, Plan }
-import ./rules { is_matched_by_amount, mentioned, reserved_by }
+import ./rules { is_matched_by_amount, is_matched_by_reference, mentioned, reserved_by }
 
 const max_suggestions = 3
 
@@ -47,7 +47,9 @@ spec fn follows_rules(
   open = open_after(documents.map(document => document.amount), earlier)
   if payment.may_be_returned {
     settlement.allocations.is_empty()
-  } else if not states_numbers(payment) {
+  } else if states_numbers(payment) {
+    is_matched_by_reference(settlement, payment, documents, open)
+  } else {
     is_matched_by_amount(settlement, payment, documents, open, reserved_by(payments, earlier))
   }
 }
@@ -78,6 +80,7 @@ pub fn match_all(items: OpenItems, received: [Payment]) -> Matching {
   // No payment is spread over two customers.
   claim every settlement in result.ledger.settlements { has_one_customer(items, settlement) }
 
+  // Each payment goes where the rules say, given what the earlier ones left open.
   claim every at, settlement in result.ledger.settlements {
     follows_rules(items.documents, result.payments, result.ledger.settlements[..at], settlement)
   }

@@ -4,10 +4,15 @@ part proofs/choices
 import time
 import ./combinations { Combination, Fit, adds_up, is_among, is_ascending, part_totals }
 import ./documents { CustomerId, Document }
-import ./ledger { DocumentId, Settlement, is_distinct, is_spread_over, total }
+import ./ledger {
+  DocumentId, Settlement, is_distinct, is_spread_over, open_on, pays_exactly, total,
+}
 import ./money { Euros }
 import ./references { References, Unresolved }
-import ./rules { fits, is_choice, is_only_choice, is_only_fit, is_rest_of }
+import ./rules {
+  fits, is_choice, is_only_choice, is_only_fit, is_rest_of, is_shared_among,
+  is_matched_by_reference, is_oldest_first, is_one_customers,
+}
 
 pub data Payment {
   position: Size,  // among the entries of all the statements
@@ -51,6 +56,11 @@ pub spec fn is_grouped(groups: [List<DocumentId>], documents: [Document]) -> Boo
     }
 }
 
+// Whether this is what the ledger makes of the plan.
+pub spec fn Plan.leads_to(self, settlement: Settlement, payment: Payment, open: [Euros]) -> Bool {
+  settlement.paid == payment.amount and is_spread_over(settlement, @documents, open)
+}
+
 // The plan for a payment that states numbers. It never falls back on a matching amount, even if
 // none of those numbers is open, since the payer may be paying an old invoice twice.
 pub fn by_reference(books: Books, payment: Payment) -> Plan {
@@ -61,6 +71,12 @@ pub fn by_reference(books: Books, payment: Payment) -> Plan {
     books.documents.get(id)?.customer == books.documents.get(result.documents[0])?.customer
   }
 
+  claim every settlement: Settlement {
+    if result.leads_to(settlement, payment, books.open) {
+      is_matched_by_reference(settlement, payment, books.documents, books.open)
+    }
+  }
+
   stated = payment.references.documents
   var doubts = payment.references.unresolved.map(unresolved => Doubt.unresolved(unresolved))
   settled = stated.filter(id => books.open[id] == 0)
@@ -68,6 +84,9 @@ pub fn by_reference(books: Books, payment: Payment) -> Plan {
 
   unsettled =
     stated.filter(id => books.open[id] != 0).sorted_by(id => (books.documents[id].date, id))
+  prove is_permutation(unsettled, stated.filter(id => open_on(books.open, id) != 0))
+  prove is_distinct(unsettled)
+  prove is_oldest_first(unsettled, books.documents)
   oldest = unsettled.first() else return Plan { doubts }
   customer = books.documents[oldest].customer
   if unsettled.any(id => books.documents[id].customer != customer) {
@@ -89,14 +108,24 @@ fn among_stated(
   claim is_distinct(result.documents)
   claim every id in result.documents { stated.has(id) }
 
+  claim every settlement: Settlement {
+    if result.leads_to(settlement, payment, books.open) {
+      is_shared_among(settlement, stated, books.open)
+    }
+  }
+
   if stated.all(id => books.open[id] < 0) { return Plan { doubts: [:only_credit_notes] } }
   due = stated.sum(id => books.open[id])
+  prove due == total(stated, books.open)
   if due == payment.amount { return Plan { documents: stated } }
 
   match choose_among(stated, books.open, payment.amount) {
-    :one(chosen) => Plan {
-      documents: stated.filter(id => chosen.has(id)),
-      doubts: [:left_out(without(stated, chosen))],
+    :one(chosen) => {
+      proof pays_choice(chosen, stated, books.open, payment.amount)
+      Plan {
+        documents: stated.filter(id => chosen.has(id)),
+        doubts: [:left_out(without(stated, chosen))],
+      }
     }
     :tie(first, second) => Plan { doubts: [:tie(first, second)] }
     :nothing => Plan { documents: stated, doubts: mismatch(books, payment, stated, customer) }
@@ -118,7 +147,6 @@ fn choose_among(stated: [DocumentId], open: [Euros], amount: Euros) -> Fit {
   excess = stated.sum(id => open[id]) - amount
   omissions = combinations.find(stated, open, excess, few.first())
   all_but_few = omissions.map(omitted => without(stated, omitted).sorted())
-  prove excess == total(stated, open) - amount
   prove every at, ids in all_but_few {
     is_ascending(ids) and is_among(ids, stated) and is_rest_of(ids, omissions[at], stated)
   }

@@ -42,7 +42,6 @@ proof fn has_nothing_spare(
 
   total_without(ids, some_ids, open)
   part_is_counted(ids, some_ids, open)
-  prove is_among(ids, some_ids)
   same_members_sorted(some_ids, ids, (a, b) => a < b)
 }
 
@@ -58,6 +57,20 @@ proof fn choice_adds_up(ids: [DocumentId], stated: [DocumentId], open: [Euros], 
     total_without(stated, omitted, open)
     same_total(ids, stated.filter(id => not omitted.has(id)), open)
   }
+}
+
+// A payment that's spread over the only choice, in any order, settles just those documents.
+proof fn pays_choice(chosen: Combination, stated: [DocumentId], open: [Euros], amount: Euros) {
+  require is_distinct(stated), is_only_choice(chosen, stated, open, amount)
+  claim every settlement: Settlement {
+    if settlement.paid == amount
+        and is_spread_over(settlement, stated.filter(id => chosen.has(id)), open) {
+      pays_exactly(settlement, chosen, open)
+    }
+  }
+
+  choice_adds_up(chosen, stated, open, amount)
+  total_without(stated, chosen, open)
 }
 
 // What `combinations.find` returns.
@@ -89,7 +102,6 @@ proof fn only_is_small(ids: Combination, stated: [DocumentId], open: [Euros], am
   claim every only: Combination {
     if is_only_choice(only, stated, open, amount) { only == ids }
   } by {
-    prove is_choice(ids, stated, open, amount)
     choice_adds_up(only, stated, open, amount)
     has_nothing_spare(ids, only, open, amount)
   }
@@ -114,21 +126,7 @@ proof fn only_omits(
       }
     }
   } by {
-    prove is_among(omitted, own)
     has_nothing_spare(own, omitted, open, total(stated, open) - amount)
-  }
-}
-
-proof fn same_rest(
-  ids: [DocumentId],
-  one: [DocumentId],
-  other: [DocumentId],
-  stated: [DocumentId],
-) {
-  require is_ascending(one), is_ascending(other)
-  claim if is_rest_of(ids, one, stated) and is_rest_of(ids, other, stated) { one == other } by {
-    prove is_among(one, other) and is_among(other, one)
-    same_members_sorted(one, other, (a, b) => a < b)
   }
 }
 
@@ -159,30 +157,14 @@ proof fn decides(
       and every ids: Combination { not is_only_choice(ids, stated, open, amount) }
   }
 
-  prove every ids in few { is_choice(ids, stated, open, amount) }
-  prove every at, ids in all_but_few { is_choice(ids, stated, open, amount) } by {
-    prove adds_up(omissions[at], open, total(stated, open) - amount)
-  }
-
   if few.size >= 2 {
     only_is_small(few[0], stated, open, amount)
     only_is_small(few[1], stated, open, amount)
-    prove few[0] != few[1]
   } else if few.size == 1 and omissions.size >= 1 {
     only_is_small(few[0], stated, open, amount)
     prove not is_among(few[0], all_but_few[0])
   } else if omissions.size >= 2 {
     only_omits(all_but_few[0], omissions[0], stated, open, amount)
     only_omits(all_but_few[1], omissions[1], stated, open, amount)
-    same_rest(all_but_few[0], omissions[0], omissions[1], stated)
-    prove omissions[0] != omissions[1]
-    prove all_but_few[0] != all_but_few[1]
-    prove every only: Combination { not is_only_choice(only, stated, open, amount) } by {
-      prove if is_only_choice(only, stated, open, amount) {
-        is_among(only, all_but_few[0])
-          and is_among(only, all_but_few[1])
-          and not adds_up(only, open, amount)
-      }
-    }
   }
 }
