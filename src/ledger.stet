@@ -17,7 +17,7 @@ pub type Settlement {
   claim @allocations.sum(allocation => allocation.amount) + @unassigned == @paid
   claim @unassigned >= 0
 
-spec fn share(allocations: [Allocation], document: Int) -> Euros {
+pub spec fn share(allocations: [Allocation], document: Int) -> Euros {
   allocations.sum(allocation => if allocation.document == document { allocation.amount } else { 0 })
 }
 

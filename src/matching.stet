@@ -1,14 +1,26 @@
 // Matches all the payments of a run, in an order that lets stated numbers go first.
+part harms
+
+import ./combinations { Combination, is_among, is_ascending }
 import ./documents { Document, OpenItems }
-import ./ledger { DocumentId, Ledger, Settlement, is_distinct, open_after }
+import ./ledger { DocumentId, Ledger, Settlement, clears, is_distinct, open_after, open_on, share }
 import ./money { Euros }
 import ./plans { Books, Doubt, Payment, Plan }
-import ./rules { is_matched_by_amount, is_matched_by_reference, mentioned, reserved_by }
+import ./rules {
+  fits, is_choice, is_shared_among, is_matched_by_amount, is_matched_by_reference, mentioned,
+  reserved_by,
+}
 
 const max_suggestions = 3
 
 // The payments, their doubts and the ledger's settlements are in the same order.
-pub data Matching { payments: List<Payment>, doubts: List<List<Doubt>>, ledger: Ledger }
+pub type Matching {
+  pub readonly payments: List<Payment>,
+  pub readonly doubts: List<List<Doubt>>,
+  pub readonly ledger: Ledger,
+}
+  claim @ledger.settlements.size == @payments.size
+  claim every at, payment in @payments { @ledger.settlements[at].paid == payment.amount }
 
 // Indexes into `payments`, in the order that the statements have them.
 pub fn Matching.in_statement_order(self) -> List<Int> {
@@ -17,6 +29,18 @@ pub fn Matching.in_statement_order(self) -> List<Int> {
 
 spec fn states_numbers(payment: Payment) -> Bool {
   payment.references.documents.size + payment.references.unresolved.size > 0
+}
+
+spec fn are_stated_once(payments: [Payment]) -> Bool {
+  every payment in payments { is_distinct(payment.references.documents) }
+}
+
+spec fn has_stated_first(payments: [Payment]) -> Bool {
+  every later, payment in payments {
+    every earlier in 0..later {
+      if states_numbers(payment) { states_numbers(payments[earlier]) }
+    }
+  }
 }
 
 spec fn keeps_to_references(payment: Payment, settlement: Settlement) -> Bool {
@@ -54,36 +78,41 @@ spec fn follows_rules(
   }
 }
 
+// Each payment goes where the rules say, given what the earlier ones left open.
+spec fn Matching.keeps_rules(self, documents: [Document]) -> Bool {
+  @ledger.listed == documents.map(document => document.amount)
+    and (every at, settlement in @ledger.settlements {
+      follows_rules(documents, @payments, @ledger.settlements[..at], settlement)
+    })
+    and has_stated_first(@payments)
+}
+
 pub fn match_all(items: OpenItems, received: [Payment]) -> Matching {
-  proved require every payment in received { is_distinct(payment.references.documents) }
+  proved require are_stated_once(received)
 
   // The ledger's claims are about these very documents and payments, each taken once.
   claim result.ledger.listed.size == items.documents.size
   claim every id, document in items.documents { result.ledger.listed[id] == document.amount }
   claim is_permutation(result.payments, received)
-  claim result.ledger.settlements.size == result.payments.size
-  claim every at, payment in result.payments {
-    result.ledger.settlements[at].paid == payment.amount
-  }
 
   // A payment that states numbers goes to nothing else, and comes before any that states none.
   claim every at, payment in result.payments {
     keeps_to_references(payment, result.ledger.settlements[at])
   }
 
+  claim has_stated_first(result.payments)
+
+  // Within each of the two kinds, they're settled by date.
   claim every later, payment in result.payments {
-    every earlier in 0..later {
-      if states_numbers(payment) { states_numbers(result.payments[earlier]) }
+    every earlier in result.payments[..later] {
+      if states_numbers(earlier) == states_numbers(payment) { earlier.date <= payment.date }
     }
   }
 
   // No payment is spread over two customers.
   claim every settlement in result.ledger.settlements { has_one_customer(items, settlement) }
 
-  // Each payment goes where the rules say, given what the earlier ones left open.
-  claim every at, settlement in result.ledger.settlements {
-    follows_rules(items.documents, result.payments, result.ledger.settlements[..at], settlement)
-  }
+  claim result.keeps_rules(items.documents)
 
   payments = received.sorted_by(payment => (payment.references.is_empty(), payment.date))
   by_customer = group_by_customer(items)

@@ -1,0 +1,124 @@
+// What a bookkeeper relies on in a whole run, worded apart from the rules in rules.stet. Each
+// holds of any run that `keeps_rules`, which `match_all` claims of its result.
+part of matching
+
+spec fn Matching.open_before(self, at: Size) -> [Euros] {
+  open_after(@ledger.listed, @ledger.settlements[..min(at, @ledger.settlements.size)])
+}
+
+// When two combinations fit a payment that states no number, neither gets a cent.
+pub proof fn no_tie_is_paid(run: Matching, documents: [Document], at: Size) {
+  require run.keeps_rules(documents), at < run.payments.size, not states_numbers(run.payments[at])
+
+  spec payment = run.payments[at]
+  spec open = run.open_before(at)
+  claim every one: Combination {
+    every other: Combination {
+      if one != other
+          and fits(one, payment, documents, open)
+          and fits(other, payment, documents, open) {
+        run.ledger.settlements[at].allocations.is_empty()
+      }
+    }
+  }
+}
+
+// An amount alone pays only the payer's own documents, and none in part or before it's issued.
+pub proof fn amounts_stay_with_the_payer(run: Matching, documents: [Document], at: Size) {
+  require run.keeps_rules(documents), at < run.payments.size, not states_numbers(run.payments[at])
+
+  spec payment = run.payments[at]
+  spec settlement = run.ledger.settlements[at]
+  claim every allocation in settlement.allocations {
+    documents.get(allocation.document) is some(document)
+      and payment.payer == document.customer
+      and document.date <= payment.date
+      and clears(settlement, allocation.document, run.open_before(at))
+      and settlement.unassigned == 0
+  }
+
+  turn(run, documents, at)
+}
+
+// An amount never takes a document from a payment that states it and still has money left.
+pub proof fn amounts_yield_to_numbers(run: Matching, documents: [Document], at: Size, other: Size) {
+  require run.keeps_rules(documents), at < run.payments.size, not states_numbers(run.payments[at])
+  require other < run.payments.size, run.ledger.settlements[other].unassigned > 0
+  claim every id in run.payments[other].references.documents {
+    every allocation in run.ledger.settlements[at].allocations { allocation.document != id }
+  } by {
+    turn(run, documents, at)
+    is_reserved(run.payments, run.ledger.settlements[..at], other, id)
+  }
+}
+
+// A payment that states one open invoice pays it as far as the money goes, whatever else would fit.
+pub proof fn a_stated_invoice_is_paid(
+  run: Matching,
+  documents: [Document],
+  at: Size,
+  id: DocumentId,
+) {
+  require run.keeps_rules(documents), at < run.payments.size
+
+  spec payment = run.payments[at]
+  spec open = open_on(run.open_before(at), id)
+
+  require payment.references.documents == [id], open > 0, not payment.may_be_returned
+
+  claim share(run.ledger.settlements[at].allocations, id) == min(payment.amount, open)
+
+  shared_by_one(run.ledger.settlements[at], id, run.open_before(at))
+}
+
+// A credit note is never turned into unassigned money, and a returned payment pays nothing.
+pub proof fn no_money_is_made_up(run: Matching, documents: [Document], at: Size) {
+  require run.keeps_rules(documents), at < run.payments.size
+
+  spec settlement = run.ledger.settlements[at]
+  claim settlement.unassigned <= run.payments[at].amount
+  claim if run.payments[at].may_be_returned { settlement.allocations.is_empty() }
+}
+
+proof fn shared_by_one(settlement: Settlement, id: DocumentId, open: [Euros]) {
+  require is_shared_among(settlement, [id], open), open_on(open, id) > 0, settlement.paid > 0
+  claim share(settlement.allocations, id) == min(settlement.paid, open_on(open, id))
+
+  if open_on(open, id) != settlement.paid {
+    prove every ids: Combination {
+      if is_ascending(ids) and is_among(ids, [id]) { ids == [] or ids == [id] }
+    }
+  }
+}
+
+// What `follows_rules` says of one payment.
+proof fn turn(run: Matching, documents: [Document], at: Size) {
+  require run.keeps_rules(documents), at < run.payments.size
+
+  spec payment = run.payments[at]
+  spec settlement = run.ledger.settlements[at]
+  spec earlier = run.ledger.settlements[..at]
+  claim if payment.may_be_returned {
+    settlement.allocations.is_empty()
+  } else if states_numbers(payment) {
+    is_matched_by_reference(settlement, payment, documents, run.open_before(at))
+  } else {
+    is_matched_by_amount(
+      settlement,
+      payment,
+      documents,
+      run.open_before(at),
+      reserved_by(run.payments, earlier),
+    )
+  }
+}
+
+proof fn is_reserved(payments: [Payment], settlements: [Settlement], at: Size, id: DocumentId) {
+  require at < settlements.size <= payments.size, settlements[at].unassigned > 0
+  require payments[at].references.documents.has(id)
+  claim reserved_by(payments, settlements).has(id)
+
+  if at < settlements.size - 1 {
+    is_reserved(payments, settlements[..settlements.size - 1], at, id)
+  }
+}
