@@ -11,7 +11,18 @@ import ./tokens { seam }
 
 // Returns a paragraph for each doubtful case, in the order of the statements.
 pub fn describe(items: OpenItems, postings: [Posting], matching: Matching) -> List<Text> {
+  proved require matching.payments.all_distinct(payment => payment.position)
+  proved require every payment in matching.payments { payment.position < postings.size }
+
+  // No payment with unassigned money or a doubt is left off the list.
+  claim every at, payment in matching.payments {
+    if matching.ledger.settlements[at].unassigned > 0 or not matching.doubts[at].is_empty() {
+      result.has(payment_case(items, postings[payment.position], matching, at))
+    }
+  }
+
   payment_at = Map.of(matching.in_statement_order(), at => (matching.payments[at].position, at))
+  prove every at, payment in matching.payments { payment_at.get(payment.position) == at }
   var cases = List<Text>()
   for position, posting in postings {
     if reversal_note(posting.entry.kind) is some(note) {
@@ -19,14 +30,20 @@ pub fn describe(items: OpenItems, postings: [Posting], matching: Matching) -> Li
     }
 
     at = payment_at.get(position) else continue
-    settlement = matching.ledger.settlements[at]
-    if settlement.unassigned == 0 and matching.doubts[at].is_empty() { continue }
+    if matching.ledger.settlements[at].unassigned == 0 and matching.doubts[at].is_empty() {
+      continue
+    }
 
-    notes = [outcome(items, settlement)] + matching.doubts[at].map(doubt => reason(items, doubt))
-    cases.push(paragraph(posting, heading(items, matching.payments[at]), notes))
+    cases.push(payment_case(items, posting, matching, at))
   }
 
   cases
+}
+
+fn payment_case(items: OpenItems, posting: Posting, matching: Matching, at: Int) -> Text {
+  reasons = matching.doubts[at].map(doubt => reason(items, doubt))
+  notes = [outcome(items, matching.ledger.settlements[at])] + reasons
+  paragraph(posting, heading(items, matching.payments[at]), notes)
 }
 
 table reversal_note(kind: Kind) -> Text? {

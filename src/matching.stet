@@ -21,9 +21,16 @@ pub type Matching {
 }
   claim @ledger.settlements.size == @payments.size
   claim every at, payment in @payments { @ledger.settlements[at].paid == payment.amount }
+  // There's a reason for any money that's left unassigned.
+  claim @doubts.size == @payments.size
+  claim every at, settlement in @ledger.settlements {
+    if settlement.unassigned > 0 { not @doubts[at].is_empty() }
+  }
 
 // Indexes into `payments`, in the order that the statements have them.
 pub fn Matching.in_statement_order(self) -> List<Int> {
+  claim is_permutation(result, range_list(0, @payments.size))
+
   List.filled_by(@payments.size, at => at).sorted_by(at => @payments[at].position)
 }
 
@@ -123,6 +130,10 @@ pub fn match_all(items: OpenItems, received: [Payment]) -> Matching {
   for at, payment in payments {
     invariant every done, settlement in ledger.settlements {
       follows_rules(items.documents, payments, ledger.settlements[..done], settlement)
+    }
+
+    invariant doubts.size == at and every done, settlement in ledger.settlements {
+      if settlement.unassigned > 0 { not doubts[done].is_empty() }
     }
 
     invariant every id: DocumentId {

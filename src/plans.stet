@@ -61,6 +61,11 @@ pub spec fn Plan.leads_to(self, settlement: Settlement, payment: Payment, open: 
   settlement.paid == payment.amount and is_spread_over(settlement, @documents, open)
 }
 
+// The plan has a doubt, unless its invoices take the whole payment.
+pub spec fn Plan.explains_remainder(self, payment: Payment, open: [Euros]) -> Bool {
+  not @doubts.is_empty() or payment.amount <= total(@documents, open)
+}
+
 // The plan for a payment that states numbers. It never falls back on a matching amount, even if
 // none of those numbers is open, since the payer may be paying an old invoice twice.
 pub fn by_reference(books: Books, payment: Payment) -> Plan {
@@ -76,6 +81,8 @@ pub fn by_reference(books: Books, payment: Payment) -> Plan {
       is_matched_by_reference(settlement, payment, books.documents, books.open)
     }
   }
+
+  claim if not payment.references.is_empty() { result.explains_remainder(payment, books.open) }
 
   stated = payment.references.documents
   var doubts = payment.references.unresolved.map(unresolved => Doubt.unresolved(unresolved))
@@ -113,6 +120,8 @@ fn among_stated(
       is_shared_among(settlement, stated, books.open)
     }
   }
+
+  claim result.explains_remainder(payment, books.open)
 
   if stated.all(id => books.open[id] < 0) { return Plan { doubts: [:only_credit_notes] } }
   due = stated.sum(id => books.open[id])
@@ -201,6 +210,7 @@ pub fn by_amount(
   reserved: Set<DocumentId>,
 ) -> Plan {
   proved require is_grouped(books.by_customer, books.documents) and payment.payer == payer
+  claim result.explains_remainder(payment, books.open)
   claim every id in result.documents { books.by_customer[payer].has(id) }
   claim if not result.documents.is_empty() {
     is_only_fit(result.documents, payment, books.documents, books.open)
