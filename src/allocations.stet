@@ -3,6 +3,7 @@
 import csv
 import ./documents { OpenItems }
 import ./intake { Posting }
+import ./ledger { DocumentId, Settlement, received, share }
 import ./matching { Matching }
 import ./money { Euros }
 
@@ -23,34 +24,95 @@ pub fn Style.like(invoice_list: Str) -> Style {
 
 fn Style.amount(self, amount: Euros) -> Text { amount.text().replace(".", @decimal_mark) }
 
+// A share of the payment at that index of `Matching.payments`. With no document, it's unassigned.
+data Row { payment: Int, document: DocumentId?, amount: Euros }
+
+spec fn paid_by(rows: [Row], payment: Int) -> Euros {
+  rows.sum(row => if row.payment == payment { row.amount } else { 0 })
+}
+
+spec fn paid_to(rows: [Row], document: Int) -> Euros {
+  rows.sum(row => if row.document is some(id) and id == document { row.amount } else { 0 })
+}
+
+fn rows_of(matching: Matching) -> List<Row> {
+  // Each payment's rows add up to it, and each document's to what has come off it.
+  claim every row in result { 0 <= row.payment < matching.payments.size }
+  claim every at, payment in matching.payments { paid_by(result, at) == payment.amount }
+  claim every id, listed in matching.ledger.listed {
+    paid_to(result, id) == listed - matching.ledger.open[id]
+  }
+
+  spec settlements = matching.ledger.settlements
+  var rows = List<Row>()
+  order = matching.in_statement_order()
+  for done, at in order {
+    invariant every other, payment in matching.payments {
+      paid_by(rows, other) == if order[..done].has(other) { payment.amount } else { 0 }
+    }
+
+    invariant every id in 0..matching.ledger.listed.size {
+      paid_to(rows, id) == order[..done].sum(other => share_at(settlements, other, id))
+    }
+
+    prove not order[..done].has(at)
+    rows += rows_of_payment(at, matching.ledger.settlements[at])
+  }
+
+  prove every id in 0..matching.ledger.listed.size {
+    order.sum(other => share_at(settlements, other, id)) == received(settlements, id)
+  } by {
+    prove range_list(0, settlements.size).sum(other => share_at(settlements, other, id))
+      == received(settlements, id)
+  }
+
+  rows
+}
+
+spec fn share_at(settlements: [Settlement], at: Int, document: Int) -> Euros {
+  if settlements.get(at) is some(settlement) { share(settlement.allocations, document) } else { 0 }
+}
+
+fn rows_of_payment(payment: Int, settlement: Settlement) -> List<Row> {
+  claim every row in result { row.payment == payment }
+  claim paid_by(result, payment) == settlement.paid
+  claim every id: DocumentId { paid_to(result, id) == share(settlement.allocations, id) }
+
+  var rows = settlement.allocations.map(allocation => {
+    Row { payment, document: allocation.document, amount: allocation.amount }
+  })
+
+  if settlement.unassigned > 0 {
+    rows.push(Row { payment, document: none, amount: settlement.unassigned })
+  }
+
+  rows
+}
+
 pub fn write(items: OpenItems, postings: [Posting], matching: Matching, style: Style) -> Text {
   var out = csv.Writer.for_people(style.separator, line_ending: :lf)
   out.write_row(columns)
-  for at in matching.in_statement_order() {
-    payment = matching.payments[at]
-    settlement = matching.ledger.settlements[at]
-    payer = if payment.payer is some(id) { items.customers[id].name } else { "" }
-    basis = if payment.references.is_empty() { "amount" } else { "reference" }
-    source = postings[payment.position].source
-    payment_cells: List<Text> = ["{payment.date}", source, payer, style.amount(payment.amount)]
-
-    for allocation in settlement.allocations {
-      document = items.documents[allocation.document]
-      customer = items.customers[document.customer].name
-      amount = style.amount(allocation.amount)
-      still_open = style.amount(matching.ledger.open[allocation.document])
-      write_row(edit out, payment_cells, [basis, document.number, customer, amount, still_open])
-    }
-
-    if settlement.unassigned > 0 {
-      remainder = style.amount(settlement.unassigned)
-      write_row(edit out, payment_cells, ["unassigned", "", "", remainder, ""])
-    }
-  }
-
+  for row in rows_of(matching) { out.write_row(row.cells(items, postings, matching, style)) }
   style.start + out.take_text()
 }
 
-fn write_row(edit out: csv.Writer, payment_cells: [Text], own_cells: [Text]) {
-  out.write_row(payment_cells + own_cells)
+fn Row.cells(
+  self,
+  items: OpenItems,
+  postings: [Posting],
+  matching: Matching,
+  style: Style,
+) -> List<Text> {
+  payment = matching.payments[@payment]
+  payer = if payment.payer is some(id) { items.customers[id].name } else { "" }
+  source = postings[payment.position].source
+  payment_cells: List<Text> = ["{payment.date}", source, payer, style.amount(payment.amount)]
+  amount = style.amount(@amount)
+  id = @document else return payment_cells + ["unassigned", "", "", amount, ""]
+
+  basis = if payment.references.is_empty() { "amount" } else { "reference" }
+  document = items.documents[id]
+  customer = items.customers[document.customer].name
+  still_open = style.amount(matching.ledger.open[id])
+  payment_cells + [basis, document.number, customer, amount, still_open]
 }

@@ -166,6 +166,9 @@ pub fn match_all(items: OpenItems, received: [Payment]) -> Matching {
     }
 
     prove follows_rules(items.documents, payments, earlier, ledger.settlements[at])
+
+    // A plan with no doubt has invoices for the whole payment.
+    prove if plan.doubts.is_empty() { ledger.settlements[at].unassigned == 0 }
     doubts.push(plan.doubts)
     if ledger.settlements[at].unassigned > 0 { reserve(edit reserved, payment) }
   }
