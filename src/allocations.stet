@@ -89,11 +89,40 @@ fn rows_of_payment(payment: Int, settlement: Settlement) -> List<Row> {
   rows
 }
 
+spec data Table { lines: List<List<Text>> }
+
 pub fn write(items: OpenItems, postings: [Posting], matching: Matching, style: Style) -> Text {
+  // It reads back as the heading, and then a line for each row.
+  claim result.starts_with(style.start) and any sheet: Table {
+    csv.is_written_table(result[style.start.size..], sheet.lines, style.separator, true)
+      and sheet.lines.size == rows_of(matching).size + 1
+      and sheet.lines[0] == columns
+      and every at, row in rows_of(matching) {
+        sheet.lines[at + 1] == row.cells(items, postings, matching, style)
+      }
+  }
+
+  rows = rows_of(matching)
   var out = csv.Writer.for_people(style.separator, line_ending: :lf)
   out.write_row(columns)
-  for row in rows_of(matching) { out.write_row(row.cells(items, postings, matching, style)) }
-  style.start + out.take_text()
+  spec var sheet = Table { lines: [columns] }
+  proof csv.written_table_grows(out.pending_text(), "", sheet.lines, 0, out)
+  for at, row in rows {
+    invariant sheet.lines.size == at + 1 and sheet.lines[0] == columns
+    invariant every done, earlier in rows[..at] {
+      sheet.lines[done + 1] == earlier.cells(items, postings, matching, style)
+    }
+
+    cells = row.cells(items, postings, matching, style)
+    spec before = out.pending_text()
+    out.write_row(cells)
+    spec sheet = Table { lines: sheet.lines + [cells] }
+    proof csv.written_table_grows(out.pending_text(), before, sheet.lines, at + 1, out)
+  }
+
+  text = out.take_text()
+  prove (style.start + text)[style.start.size..] == text
+  style.start + text
 }
 
 fn Row.cells(
@@ -103,6 +132,17 @@ fn Row.cells(
   matching: Matching,
   style: Style,
 ) -> List<Text> {
+  claim result.size == columns.size
+  claim every at, column in columns {
+    match column {
+      "amount" => result[at] == style.amount(@amount)
+      "source" => result[at] == postings[matching.payments[@payment].position].source
+      "document" => result[at]
+        == if @document is some(id) { items.documents[id].number } else { "" }
+      else => true
+    }
+  }
+
   payment = matching.payments[@payment]
   payer = if payment.payer is some(id) { items.customers[id].name } else { "" }
   source = postings[payment.position].source
