@@ -1,6 +1,11 @@
 // These tests run the real main on a simulated machine.
 import csv
+import random
 import server/scenarios { CommandResult, read_file, run_command, write_file }
+import ./helpers { chop }
+import ./model { World }
+import ./money { Euros }
+import ./plans { Payment }
 
 const invoices = """
   number,customer,date,amount
@@ -228,6 +233,101 @@ test "a plain number that begins a list is paid as it would be further on" with 
     for message in ["BAR SOL 1043 I 98", "BAR SOL 98 I 1043"] {
       expect results_of(rows, "217,80", message)
         == (["reference 1043 121.00", "reference 98 96.80"], no_doubts)
+    }
+  })
+}
+
+test "new allocations are never left beside an old list of doubts" with scenarios {
+  with_tool(() => {
+    write_file("out/doubts.txt/in_the_way", "")
+    expect run_command(command).exit_code == 3
+    expect read_file("out/allocations.csv") is none
+  })
+}
+
+type Layout = free_text | numbered | coded
+
+// The :86: field of a payment that states its documents in full, chopped at any width.
+fn details_of(world: World, payment: Payment, edit rng: random.Rng) -> Text {
+  name = if payment.payer is some(id) { world.items.customers[id].name } else { "PERE FONT" }
+  numbers = payment.references.documents.map(id => world.items.documents[id].number)
+    + payment.references.unresolved.map(number => number.written)
+  message = if numbers.is_empty() { "GRACIES" } else { "FRAS {numbers.join(", ")}" }
+  field = match Layout.all[rng.below(3)] {
+    :free_text => "TRANSF DE {name} {message}"
+    :numbered => {
+      pieces = chop(message, 1 + rng.below(27), 27).lines()
+      "166{List.filled_by(pieces.size, at => "?2{at}{pieces[at]}").join("")}?32{name}"
+    }
+    :coded => "/NAME/{name}/REMI/{message}"
+  }
+
+  chop(field, 1 + rng.below(65), 1 + rng.below(65))
+}
+
+// Writes the world's files, with each amount multiplied by `scale`. Returns each payment's source.
+fn write_world(world: World, scale: Int, separator: Str, edit rng: random.Rng) -> List<Text> {
+  var list = "number,customer,date,amount\n"
+  for document in world.items.documents {
+    name = world.items.customers[document.customer].name
+    list.add("{document.number},{name},{document.date},{document.amount * scale}\n")
+  }
+
+  var entries = ":20:A\n", sources = List<Text>()
+  for payment in world.payments {
+    sources.push("bank.sta:{entries.count("\n") + 1}")
+    amount = "{payment.amount * scale}".replace(".", ",")
+    entries.add(":61:2612{payment.date.day.zero_pad(2)}C{amount}NTRFNONREF\n")
+    entries.add(":86:{details_of(world, payment, edit rng)}\n")
+  }
+
+  write_file("open.csv", list.replace(",", separator))
+  write_file("bank.sta", entries)
+  sources
+}
+
+// It doesn't use the program's own reader of amounts.
+fn cents_in(cell: Str, decimal_mark: Str) -> Euros {
+  expect cell.last_bytes(3).starts_with(decimal_mark)
+  Euros.units(cell.replace(decimal_mark, "").to_int() else panic("it's an amount"))
+}
+
+test "the files of a drawn run say what a plain version does, and list all that's unassigned" (
+  seed: u64,
+  is_spanish: Bool,
+) with scenarios {
+  var rng = random.new(seed)
+  var world = model.draw_world(edit rng)
+
+  // These statements have no reversals, and no number that could be two documents.
+  for edit payment in world.payments {
+    payment.may_be_returned = false
+    for edit number in payment.references.unresolved { number.candidates = [] }
+  }
+
+  scale = [1, 1_001, 100_000_000_003][rng.below(3)]
+  shares = world.shares().map(row => row.map(share => share * scale))
+  with_tool(() => {
+    sources = write_world(world, scale, if is_spanish { ";" } else { "," }, edit rng)
+    expect run_command(command).exit_code == 0
+    sheet = read_file("out/allocations.csv") else panic("it was written")
+    rows = csv.rows(sheet, if is_spanish { ';' } else { ',' })[1..]
+    listed = read_file("out/doubts.txt") else panic("it was written")
+    mark = if is_spanish { "," } else { "." }
+    expect rows.all(row => sources.has(row[1]))
+
+    for at, payment in world.payments {
+      own = rows.filter(row => row[1] == sources[at])
+      expect own.sum(row => cents_in(row[7], mark)) == payment.amount * scale
+      expect own.all(row => cents_in(row[3], mark) == payment.amount * scale)
+      if own.any(row => row[4] == "unassigned") { expect listed.count("({sources[at]})") == 1 }
+
+      for id, document in world.items.documents {
+        paid = own.filter(row => row[5] == document.number)
+        expect paid.sum(row => cents_in(row[7], mark)) == shares[at][id]
+        still_open = document.amount * scale - shares.sum(row => row[id])
+        expect paid.all(row => cents_in(row[8], mark) == still_open)
+      }
     }
   })
 }
