@@ -23,3 +23,7 @@ test "a line may be chopped anywhere, even in a marker" {
   expect chopped.message.replace("\n", "") == parse(field).message.replace("\n", "")
   expect chopped.payer.replace("\n", "") == parse(field).payer.replace("\n", "")
 }
+
+test "only a whole marker starts a subfield, and one that's ignored adds nothing" {
+  expect parse("?32SOL?30CAIX?20FRA 12?2") == Details { message: "FRA 12?2", payer: "SOL" }
+}

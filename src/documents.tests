@@ -43,3 +43,9 @@ test "a mistake is refused with its line" {
     message: "there's no column called date",
   }
 }
+
+test "a year needs its century, and the amounts may come to just the limit" {
+  expect refusal("F-1,Sol,01/12/26,5,")
+    == `2: "01/12/26" isn't a date like 2026-12-31 or 31/12/2026`
+  expect refusal("F-1,Sol,2026-12-01,999999999999,\nF-2,Sol,2026-12-01,-0.99,") == "accepted"
+}

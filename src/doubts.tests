@@ -63,6 +63,11 @@ test "each doubt is put in words" {
   expect notes(credit(case.amount, case.message)).ends_with(case.expected)
 }
 
+test "a case that's allocated in full mentions no remainder" {
+  expect notes(credit(80, "SOL F-4"))
+    == "Allocated 80.00 to F-4. What it states was issued to Mar, not to the payer."
+}
+
 test "says why a fitting amount wasn't taken" {
   expect notes(credit(5, "FRA 3") + credit(45, "SOL"))
     == "Left unassigned. The amount fits F-3, but an unassigned payment states some of that."

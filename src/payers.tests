@@ -38,3 +38,9 @@ test "a later text counts only if the earlier ones name nobody" {
   expect payer(["BAR SOL", "VILA SL"]) == "Bar Sol"
   expect payer(["JOAN PUIG", "VILA SL"]) == "Vila SL"
 }
+
+test "a name at the end of a longer one isn't a second payer" {
+  named = ["Bar Sol", "Sol"].map(name => Customer { name, ibans: [] })
+  expect Payers(named).recognize(["DE BAR SOL"]) == 0
+  expect Payers(named).recognize(["DE SOL"]) == 1
+}

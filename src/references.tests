@@ -361,3 +361,31 @@ test "a word that's also a series is still a word before payment terms, or witho
   expect unpadded.find("A-12, A 30 DIAS") == "A-12"
   expect unpadded.find("FRAS A 7 A 30") == "A-7 A-12 A-30"
 }
+
+test "a listed number wins over an amount that's written the same way, but not over a longer date" {
+  expect Book { own: "2026.12" }.find("FRA 2026.12") == "2026.12"
+  expect Book { own: "12/01" }.find("FRA 12/01/2027") == ""
+}
+
+test "a space may follow a series letter, but a comma ends the number" {
+  expect Book { own: "F-12" }.find("PAGO F 12") == "F-12"
+  expect Book { own: "F-12" }.find("ESCALA F, 12") == ""
+}
+
+test "a short number isn't pieced together across a separator" {
+  expect Book { own: "F12" }.find("F1/2") == "?F1 ?2"
+}
+
+test "an abbreviation at the head of a list isn't borne out by the rest" {
+  expect padded.find("SOCI 124, F2026-0123", none) == "F2026-0123"
+}
+
+test "neither the last hyphen of a list nor a range across series covers the numbers between" {
+  expect padded.find("F2026-0012-123-126") == "F2026-0012 F2026-0123 F2026-0126"
+  expect Book { own: "F-1 F-2 R-3" }.find("F-1 AL R-3") == "F-1 R-3"
+}
+
+test "shorthand may have two digits before a word, but no more than its series" {
+  expect padded.find("F2026-0123, 24 GRACIES") == "F2026-0123 F2026-0124"
+  expect padded.find("F2026-0123, 08012 BARCELONA") == "F2026-0123"
+}

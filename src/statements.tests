@@ -52,6 +52,11 @@ test "a malformed entry or balance is refused" {
   expect refusal(":60F:C270104USD1,") == "1: the currency is USD, and only EUR is supported"
 }
 
+test "an entry with extra letters, or a balance with extra digits, is refused" {
+  expect refusal(":61:270105CRD1,NTRF") == "1: this isn't an entry like :61:270105C150,00NTRF"
+  expect refusal(":60F:C0270104EUR1,") == "1: this isn't a balance like C270104EUR1200,50"
+}
+
 test "damage is read or refused, and never panics" (position: u16, new_byte: u8?) {
   var bytes = copy two_days.bytes
   at = Int(position) % bytes.size
