@@ -25,21 +25,30 @@ pub spec fn part_totals(ids: [DocumentId], open: [Euros]) -> [Euros] {
   without + (without.map(sum => sum + open_on(open, last)) + [open_on(open, last)])
 }
 
-// Up to four different documents that come to `target`, of which none cancel each other.
+// Up to four different documents that come to `target`.
+pub spec fn comes_to(ids: [DocumentId], open: [Euros], target: Euros) -> Bool {
+  1 <= ids.size <= 4 and is_ascending(ids) and total(ids, open) == target
+}
+
+// The same, and none of them cancel each other.
 pub spec fn adds_up(ids: [DocumentId], open: [Euros], target: Euros) -> Bool {
-  1 <= ids.size <= 4
-    and is_ascending(ids)
-    and total(ids, open) == target
-    and not part_totals(ids, open).has(0)
+  comes_to(ids, open, target) and not part_totals(ids, open).has(0)
 }
 
 pub spec fn is_among(ids: [DocumentId], others: [DocumentId]) -> Bool {
   every id in ids { others.has(id) }
 }
 
-pub spec fn overlaps(ids: [DocumentId], other: Combination?) -> Bool {
-  if other is some(others) {
-    any id in ids { others.has(id) }
+pub spec fn overlaps(ids: [DocumentId], others: [DocumentId]) -> Bool {
+  any id in ids { others.has(id) }
+}
+
+// Whether a search wants these documents, if they come to its target.
+pub spec fn is_wanted(ids: [DocumentId], open: [Euros], overlapping: Combination?) -> Bool {
+  if overlapping is some(others) {
+    overlaps(ids, others)
+  } else {
+    not part_totals(ids, open).has(0)
   }
 }
 
@@ -70,14 +79,14 @@ type Search {
   claim is_by_amount(@items)
   claim @found.all_distinct(ids => ids)
   claim every ids in @found {
-    adds_up(ids, @open, @target)
-      and overlaps(ids, @overlapping)
+    comes_to(ids, @open, @target)
+      and is_wanted(ids, @open, @overlapping)
       and is_drawn_from(ids, @items, @items.size)
   }
 
 // Returns the combinations of `candidates` whose open amounts add up to `target`, but stops at two,
 // which is enough to show a tie. Documents that cancel each other out don't make a new combination.
-// With `overlapping`, only those that share a document with it count.
+// With `overlapping`, it returns those that share a document with that, even if some cancel.
 pub fn find(
   candidates: [DocumentId],
   open: [Euros],
@@ -87,12 +96,14 @@ pub fn find(
   proved require is_distinct(candidates)
   claim result.all_distinct(ids => ids)
   claim every ids in result {
-    is_among(ids, candidates) and adds_up(ids, open, target) and overlaps(ids, overlapping)
+    is_among(ids, candidates) and comes_to(ids, open, target) and is_wanted(ids, open, overlapping)
   }
 
   // None is missed, unless two were found.
   claim every ids: Combination {
-    if is_among(ids, candidates) and adds_up(ids, open, target) and overlaps(ids, overlapping) {
+    if is_among(ids, candidates)
+        and comes_to(ids, open, target)
+        and is_wanted(ids, open, overlapping) {
       result.has(ids) or result.size >= 2
     }
   }
@@ -190,8 +201,13 @@ fn Search.record(edit self, last_ids: [DocumentId]) {
     if is_ascending(other) and is_permutation(other, @chosen + last_ids) { other == ids }
   }
 
-  if @overlapping is some(others) and not ids.any(id => others.has(id)) { return }
-  if not has_canceling_part(ids, @open) { @found.push_unique(ids) }
+  counts = if @overlapping is some(others) {
+    ids.any(id => others.has(id))
+  } else {
+    not has_canceling_part(ids, @open)
+  }
+
+  if counts { @found.push_unique(ids) }
 }
 
 fn has_canceling_part(ids: [DocumentId], open: [Euros]) -> Bool {

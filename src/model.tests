@@ -95,8 +95,7 @@ fn pay_by_amount(documents: [Document], edit open: List<Euros>, payment: Payment
     .filter(id => payment.payer == documents[id].customer and documents[id].date <= payment.date)
   [only] = subsets(own).filter(ids => total(ids, open) == payment.amount and is_small(ids, open))
     else return
-  if only.any(id => reserved.has(id)) { return }
-  for id in only { open[id] = 0 }
+  if not only.any(id => reserved.has(id)) { settle(only, edit open) }
 }
 
 fn pay_stated(documents: [Document], edit open: List<Euros>, payment: Payment) {
@@ -105,22 +104,28 @@ fn pay_stated(documents: [Document], edit open: List<Euros>, payment: Payment) {
     .sorted_by(id => (documents[id].date, id))
   if stated.any(id => documents[id].customer != documents[stated[0]].customer) { return }
 
-  match exact_choices(stated, open, payment.amount) {
-    [] => pay_oldest_first(stated, edit open, payment.amount)
-    [only] => for id in only { open[id] = 0 }
-    else => {}
-  }
-}
-
-fn exact_choices(stated: Ids, open: [Euros], amount: Euros) -> List<Ids> {
-  if total(stated, open) == amount { return [stated] }
+  if total(stated, open) == payment.amount { return settle(stated, edit open) }
   choices = subsets(stated).filter(ids => {
-    total(ids, open) == amount
-      and (is_small(ids, open) or is_small(stated.filter(id => not ids.has(id)), open))
+    total(ids, open) == payment.amount and (ids.size <= 4 or stated.size - ids.size <= 4)
   })
 
-  // One that has all of another only adds documents that cancel each other.
-  choices.filter(ids => not choices.any(other => other != ids and other.all(id => ids.has(id))))
+  if choices.is_empty() { return pay_oldest_first(stated, edit open, payment.amount) }
+
+  // One that has all of another differs only by documents that cancel each other. Those are left
+  // out of a small choice, and kept in a large one.
+  only = if choices.any(ids => ids.size <= 4) {
+    choices.first_where(ids => choices.all(other => is_part(ids, other)))
+  } else {
+    choices.first_where(ids => choices.all(other => is_part(other, ids)))
+  }
+
+  settle(only else [], edit open)
+}
+
+fn is_part(ids: Ids, whole: Ids) -> Bool { ids.all(id => whole.has(id)) }
+
+fn settle(ids: Ids, edit open: List<Euros>) {
+  for id in ids { open[id] = 0 }
 }
 
 // Moves one cent at a time: first the payment's, and then those of the credit notes.

@@ -2,7 +2,9 @@
 part proofs/choices
 
 import time
-import ./combinations { Combination, Fit, adds_up, is_among, is_ascending, part_totals }
+import ./combinations {
+  Combination, Fit, adds_up, comes_to, is_wanted, is_among, is_ascending, part_totals,
+}
 import ./documents { CustomerId, Document }
 import ./ledger {
   DocumentId, Settlement, is_distinct, is_spread_over, open_on, pays_exactly, total,
@@ -233,7 +235,17 @@ pub fn by_amount(
       == (is_among(ids, candidates) and adds_up(ids, books.open, payment.amount))
   }
 
-  match Fit.of(combinations.find(candidates, books.open, payment.amount)) {
+  found = combinations.find(candidates, books.open, payment.amount)
+  fit = Fit.of(found)
+
+  // The search stops only at two different combinations, so a single one has no rival.
+  prove if fit is :one(chosen) {
+    found.size == 1 and is_only_fit(chosen, payment, books.documents, books.open)
+  } by {
+    prove if found.size >= 2 { found[0] != found[1] }
+  }
+
+  match fit {
     :one(chosen) if chosen.any(id => reserved.has(id)) => Plan {
       doubts: [:stated_elsewhere(chosen)],
     }

@@ -79,6 +79,15 @@ test "a few stated invoices tie with all the others" {
   expect plan == Plan { doubts: [:tie([0], [1, 2, 3, 4, 5])] }
 }
 
+test "an invoice ties with many others, even if a stated credit note cancels it" {
+  amounts: List<Euros> = [3100, -3100, 100, 200, 400, 800, 1600, 7]
+  stated = List.filled_by(amounts.size, id => Size(id))
+  documents = stated.map(id => document("F-{id}", 0))
+  books = Books { documents, open: amounts, by_customer: [stated] }
+  expect by_reference(books, payment_of(3100, References { documents: stated }))
+    == Plan { doubts: [:tie([0], [2, 3, 4, 5, 6])] }
+}
+
 test "otherwise the oldest come first" {
   expect stating([0, 1], 120) == Plan { documents: [1, 0], doubts: [:different_total(200)] }
   expect stating([2], 56) == Plan { documents: [2], doubts: [:different_total(55)] }

@@ -1,6 +1,6 @@
 // The rules for where one payment goes, as claims use them. None of this runs. In each, `open` is
 // what's open on the documents when that payment's turn comes.
-import ./combinations { Combination, adds_up, is_among, is_ascending }
+import ./combinations { Combination, adds_up, comes_to, is_among, is_ascending, overlaps }
 import ./documents { Document }
 import ./ledger { DocumentId, Settlement, is_spread_over, open_on, pays_exactly, total }
 import ./money { Euros }
@@ -107,16 +107,25 @@ pub spec fn is_choice(
     })
 }
 
-// Any other choice has all of this one, and so only adds documents that cancel each other.
+// Any other choice has all of this one, and so only adds documents that cancel each other. A small
+// one also mustn't be among the few that could be left out, even with documents that cancel it.
 pub spec fn is_only_choice(
   ids: [DocumentId],
   stated: [DocumentId],
   open: [Euros],
   amount: Euros,
 ) -> Bool {
-  is_choice(ids, stated, open, amount) and every other: Combination {
-    if is_choice(other, stated, open, amount) { is_among(ids, other) }
-  }
+  is_choice(ids, stated, open, amount)
+    and (every other: Combination {
+      if is_choice(other, stated, open, amount) { is_among(ids, other) }
+    })
+    and if adds_up(ids, open, amount) {
+      every omitted: Combination {
+        if is_among(omitted, stated) and comes_to(omitted, open, total(stated, open) - amount) {
+          not overlaps(omitted, ids)
+        }
+      }
+    }
 }
 
 // How a payment is shared among one customer's stated documents, which are oldest first.

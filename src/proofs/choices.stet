@@ -83,14 +83,12 @@ spec fn is_found(
 ) -> Bool {
   found.all_distinct(ids => ids)
     and (every ids in found {
-      is_among(ids, stated)
-        and adds_up(ids, open, target)
-        and combinations.overlaps(ids, overlapping)
+      is_among(ids, stated) and comes_to(ids, open, target) and is_wanted(ids, open, overlapping)
     })
     and every ids: Combination {
       if is_among(ids, stated)
-          and adds_up(ids, open, target)
-          and combinations.overlaps(ids, overlapping) {
+          and comes_to(ids, open, target)
+          and is_wanted(ids, open, overlapping) {
         found.has(ids) or found.size >= 2
       }
     }
@@ -146,7 +144,7 @@ proof fn decides(
   }
 
   spec found = few + all_but_few
-  claim every ids in found { is_choice(ids, stated, open, amount) }
+  claim if found.size >= 1 { is_choice(found[0], stated, open, amount) }
   claim if found.size == 0 {
     every ids: Combination { not is_choice(ids, stated, open, amount) }
   }

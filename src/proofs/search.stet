@@ -51,8 +51,7 @@ spec fn is_pick(picks: [Size], items: [Item], start: Int, count: Int, rest: Euro
 spec fn Search.is_done_with(self, ids: [DocumentId]) -> Bool {
   @found.size >= 2
     or (any other in @found { other == ids })
-    or not overlaps(ids, @overlapping)
-    or part_totals(ids, @open).has(0)
+    or not is_wanted(ids, @open, @overlapping)
 }
 
 // The same, for documents that are in any order.
@@ -127,7 +126,7 @@ spec fn position_of(items: [Item], id: Int) -> Size {
 
 // Once every pick is tried, the search is done with each combination of its items.
 proof fn done_with(search: Search, ids: Combination) {
-  require search.chosen.is_empty(), adds_up(ids, search.open, search.target)
+  require search.chosen.is_empty(), comes_to(ids, search.open, search.target)
   require is_drawn_from(ids, search.items, search.items.size)
   require every picks: Picks {
     if is_pick(picks, search.items, 0, ids.size, search.target) { search.has_tried(picks) }
@@ -155,7 +154,7 @@ proof fn done_with_all(search: Search) {
   }
 
   claim every ids: Combination {
-    if adds_up(ids, search.open, search.target)
+    if comes_to(ids, search.open, search.target)
         and is_drawn_from(ids, search.items, search.items.size) {
       search.is_done_with(ids)
     }
