@@ -23,6 +23,91 @@ pub proof fn no_tie_is_paid(run: Matching, documents: [Document], at: Size) {
   }
 }
 
+// The same without the rule about documents that cancel each other: any few of the payer's that
+// come to the amount include all that it paid.
+pub proof fn no_fit_is_passed_over(
+  run: Matching,
+  documents: [Document],
+  at: Size,
+  few: Combination,
+) {
+  require run.keeps_rules(documents), at < run.payments.size, not states_numbers(run.payments[at])
+
+  spec payment = run.payments[at]
+
+  require comes_to(few, run.open_before(at), payment.amount)
+  require every id in few {
+    documents.get(id) is some(document)
+      and payment.payer == document.customer
+      and document.date <= payment.date
+  }
+
+  claim every allocation in run.ledger.settlements[at].allocations { few.has(allocation.document) }
+
+  turn(run, documents, at)
+  has_core(few, run.open_before(at), payment.amount)
+  prove every core: Combination {
+    if is_among(core, few) and adds_up(core, run.open_before(at), payment.amount) {
+      fits(core, payment, documents, run.open_before(at))
+    }
+  }
+}
+
+// The payment went to none but these documents, or else it settled them all.
+spec fn is_no_rival(ids: [DocumentId], settlement: Settlement, open: [Euros]) -> Bool {
+  (every allocation in settlement.allocations { ids.has(allocation.document) })
+    or every id in ids { clears(settlement, id, open) }
+}
+
+// If a payment is exactly for a few of the documents that it states, or for all but a few, it isn't
+// given to a rival of those.
+pub proof fn no_stated_fit_is_passed_over(
+  run: Matching,
+  documents: [Document],
+  at: Size,
+  few: Combination,
+) {
+  require run.keeps_rules(documents), at < run.payments.size
+
+  spec payment = run.payments[at]
+  spec settlement = run.ledger.settlements[at]
+  spec open = run.open_before(at)
+  spec stated = payment.references.documents.filter(id => open_on(open, id) != 0)
+
+  require is_among(few, stated)
+
+  claim if comes_to(few, open, payment.amount) { is_no_rival(few, settlement, open) }
+  claim if comes_to(few, open, total(stated, open) - payment.amount) {
+    is_no_rival(stated.filter(id => not few.has(id)), settlement, open)
+  }
+
+  turn(run, documents, at)
+  prove every in_order: List<DocumentId> {
+    if is_permutation(in_order, stated)
+        and is_shared_among(settlement, in_order, open)
+        and comes_to(few, open, payment.amount) {
+      is_no_rival(few, settlement, open)
+    }
+  } by {
+    keeps_within(settlement, in_order, open, few)
+  }
+
+  prove every in_order: List<DocumentId> {
+    if is_permutation(in_order, stated)
+        and is_shared_among(settlement, in_order, open)
+        and comes_to(few, open, total(stated, open) - payment.amount) {
+      is_no_rival(stated.filter(id => not few.has(id)), settlement, open)
+    }
+  } by {
+    prove total(in_order, open) == total(stated, open)
+    prove is_distinct(stated)
+    permutation_distinct(in_order, stated, id => id)
+    prove is_among(few, in_order)
+    keeps_without(settlement, in_order, open, few)
+    same_but_for_order(in_order, stated, few, settlement, open)
+  }
+}
+
 // An amount alone pays only the payer's own documents, and none in part or before it's issued.
 pub proof fn amounts_stay_with_the_payer(run: Matching, documents: [Document], at: Size) {
   require run.keeps_rules(documents), at < run.payments.size, not states_numbers(run.payments[at])

@@ -128,6 +128,9 @@ pub fn Ledger.settle(edit self, paid: Euros, documents: [DocumentId]) {
   }
 
   claim is_spread_over(@settlements[@settlements.size - 1], documents, old @open)
+  claim if paid <= total(documents, old @open) {
+    @settlements[@settlements.size - 1].unassigned == 0
+  }
 
   @settlements.push(spread(edit @open, paid, documents))
 }

@@ -1,14 +1,16 @@
 // Matches all the payments of a run, in an order that lets stated numbers go first.
-part harms
+part harms, proofs/rivals
 
-import ./combinations { Combination, is_among, is_ascending }
+import ./combinations { Combination, adds_up, comes_to, is_among, is_ascending, part_totals }
 import ./documents { Document, OpenItems }
-import ./ledger { DocumentId, Ledger, Settlement, clears, is_distinct, open_after, open_on, share }
+import ./ledger {
+  DocumentId, Ledger, Settlement, clears, is_distinct, open_after, open_on, share, total,
+}
 import ./money { Euros }
 import ./plans { Books, Doubt, Payment, Plan }
 import ./rules {
-  fits, is_choice, is_shared_among, is_matched_by_amount, is_matched_by_reference, mentioned,
-  reserved_by,
+  fits, is_choice, is_only_choice, is_rest_of, is_shared_among, is_matched_by_amount,
+  is_matched_by_reference, mentioned, reserved_by,
 }
 
 const max_suggestions = 3
@@ -92,6 +94,7 @@ spec fn Matching.keeps_rules(self, documents: [Document]) -> Bool {
       follows_rules(documents, @payments, @ledger.settlements[..at], settlement)
     })
     and has_stated_first(@payments)
+    and are_stated_once(@payments)
 }
 
 pub fn match_all(items: OpenItems, received: [Payment]) -> Matching {
@@ -154,6 +157,8 @@ pub fn match_all(items: OpenItems, received: [Payment]) -> Matching {
       Plan { doubts: [:unknown_payer(suggestions(by_amount, ledger.open, payment.amount))] }
     }
 
+    // So money is left unassigned only by a plan that has a doubt.
+    prove plan.explains_remainder(payment, open)
     ledger.settle(payment.amount, plan.documents)
     prove if not payment.may_be_returned and not states_numbers(payment) {
       is_matched_by_amount(
@@ -167,8 +172,6 @@ pub fn match_all(items: OpenItems, received: [Payment]) -> Matching {
 
     prove follows_rules(items.documents, payments, earlier, ledger.settlements[at])
 
-    // A plan with no doubt has invoices for the whole payment.
-    prove if plan.doubts.is_empty() { ledger.settlements[at].unassigned == 0 }
     doubts.push(plan.doubts)
     if ledger.settlements[at].unassigned > 0 { reserve(edit reserved, payment) }
   }

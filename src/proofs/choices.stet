@@ -106,7 +106,7 @@ proof fn only_is_small(ids: Combination, stated: [DocumentId], open: [Euros], am
 }
 
 // If the only choice leaves out a few, then every choice that does leaves out the same.
-proof fn only_omits(
+pub proof fn only_omits(
   ids: Combination,
   omitted: Combination,
   stated: [DocumentId],
