@@ -1,6 +1,9 @@
 # Notes
 
 ## Open questions about the spec
+- **Is it a tie if a payment is for five of ten equal invoices that it states?** By rule 4 it would
+  be, as it is for five of nine. But only choices of up to four, or all but up to four, are looked
+  for. So it pays the oldest five, and is listed as doubtful.
 - **Does a plain number count at the head of a list that nothing announces?** By the rule for plain
   numbers alone, an unknown payer's `1044, R-0012` would lose the 1044, while `R-0012, 1044` is
   settled. Rule 9 is taken to win, so it counts if both are one customer's and written in full.
@@ -69,6 +72,7 @@ Allocating:
   another of the customer's documents matches the amount or the difference.
 - An amount never matches a document that's dated after the payment, or one that's stated by a
   payment with money still unassigned.
-- An invoice and a credit note that cancel each other don't make a second combination.
+- An invoice and a credit note that cancel each other don't make a second combination. Among stated
+  documents, they're left out of a small choice, and settled with a choice of all but a few.
 - Reversals are listed as doubtful. An earlier payment of the same amount, to the same account, stays
   unassigned unless it's known to be from another payer.

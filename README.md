@@ -64,23 +64,52 @@ may not be listed as doubtful.
 NOTES.md has the finer rules.
 
 ## What's proved, and what's tested
-Proved of the matching, for any payments and documents:
-- Each payment is settled once, and its allocations plus its unassigned remainder equal it.
+The proofs start from the entries and documents as they were read, with the payer, the numbers and
+any later reversal that were found for each payment. They end at the text of the two results. They
+cover every run that finishes, but not that it does finish. src/rules.stet has the exact rules, and
+src/harms.stet what must never happen.
+
+Proved of the money:
+- Each credit that was read is settled once, and its allocations plus its unassigned remainder equal
+  it. The remainder is never more than the payment.
 - No invoice is overpaid, and no credit note is used for more than it's worth.
-- A payment in which numbers were found goes to no other document, and is settled before any that's
-  matched by amount.
-- No payment is spread over two customers.
-- The step that picks among the combinations found picks one only if it has no rival.
-- The step that weighs a plain number's document accepts it just when it's the payer's, or when it's
-  for the amount paid and no other customer has one for that amount.
+- No payment is spread over two customers, and one that may have been returned pays nothing. The
+  next two lists are about the other payments, and go by what's open when each one's turn comes.
+
+Proved of a payment that states numbers:
+- It goes to no other document, and is settled by date, before any that's matched by amount.
+- If the open documents that it states are one customer's and add up to it, they're all settled.
+- If instead it's exactly for up to four of them, or all but up to four, it settles those. If two
+  such choices differ by more than documents that cancel each other, it pays nothing.
+- With no such choice, it pays that customer's stated invoices oldest first, as far as the money
+  goes, and uses the stated credit notes only for what it lacks. **Larger choices aren't looked
+  for,** so a payment for five of ten equal invoices goes to the oldest five.
+
+Proved of a payment that states none:
+- It pays only up to four of the payer's own documents, issued by its date, that add up to it to the
+  cent, and it settles each in full.
+- If two such combinations fit, it pays nothing. Adding documents that cancel each other doesn't
+  make a second one.
+- If just one fits, it's paid, unless a payment with money unassigned states some of it, or has a
+  number that could be some of it.
+
+Proved of the results:
+- Each payment's rows add up to it, and each document's to what came off it. The text of
+  allocations.csv reads back as those rows, with their source, document and amount.
+- A payment with money unassigned has a reason, and its paragraph is in the list of doubtful cases.
+
+Of finding numbers, two things are proved. No document is counted twice for one payment. And the
+step that weighs a plain number's document accepts it just when it's the payer's, or when it's for
+the amount paid and no other customer has one for that amount.
 
 Only tested:
-- That the search finds a rival when there is one, and that its combinations add up. It's compared
-  with trying every subset. That a tie then leaves the payment unassigned is only tested too.
-- Reading the files, finding the numbers and the payer, and that a payment does reach the invoices
-  that it states. That includes which numbers are weighed as plain ones, and that the order of a
-  list doesn't matter, both of which are tried on drawn lists.
-- Writing the two results, and that unassigned money is always listed with a reason.
+- Reading the files, and finding the numbers, the payer and the reversals. That includes numbers
+  that were chopped, which ones are weighed as plain ones, and that the order of a list doesn't
+  matter, all of which are tried on drawn messages.
+- Which reason is given, and that a payment with nothing unassigned is listed when it's doubtful.
+- How an amount is spelled, the other columns, the words of a paragraph, and that the command passes
+  each step's result to the next and saves the two files. Drawn runs go from chopped statements to
+  the saved files, which are compared with a plain version that tries every subset.
 
 A run of 150,000 payments and 500,000 invoices takes about 4 seconds and 700 MB. The search grows
 with the cube of one customer's open documents, and at 1,000 of them can take 0.3 seconds a payment.

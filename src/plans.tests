@@ -93,6 +93,16 @@ test "otherwise the oldest come first" {
   expect stating([2], 56) == Plan { documents: [2], doubts: [:different_total(55)] }
 }
 
+test "choices that take five or more, and leave out five or more, aren't seen to tie" {
+  stated = List.filled_by(10, id => Size(id))
+  documents = stated.map(id => document("F-{id}", 0))
+  books = Books { documents, open: List.filled(10, Euros(45)), by_customer: [stated] }
+  expect by_reference(books, payment_of(225, References { documents: stated }))
+    == Plan { documents: stated, doubts: [:different_total(450)] }
+  expect by_reference(books, payment_of(225, References { documents: stated[..9] }))
+    is Plan { documents: [], doubts: [:tie(_, _)] }
+}
+
 test "one may pay for another customer, but not for two" {
   expect stating([6], 200) == Plan { documents: [6], doubts: [:other_customer(1)] }
   expect stating([1, 6], 300) == Plan { doubts: [:several_customers([1, 6])] }
