@@ -16,8 +16,9 @@ const longest_marker = 6
 
 pub fn parse(field: Str) -> Details {
   start = upcoming(field, 0)
-  if start.size == longest_marker and is_digits(start.first_bytes(3)) {
-    if numbered_marker(start[3..]) is not none { return split(field, numbered_marker) }
+  code = start.first_bytes(3)
+  if code.size == 3 and is_digits(code) and numbered_marker(start[3..]) is not none {
+    return split(field, numbered_marker)
   }
 
   if numbered_marker(start) is not none { return split(field, numbered_marker) }

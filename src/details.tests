@@ -27,3 +27,14 @@ test "a line may be chopped anywhere, even in a marker" {
 test "only a whole marker starts a subfield, and one that's ignored adds nothing" {
   expect parse("?32SOL?30CAIX?20FRA 12?2") == Details { message: "FRA 12?2", payer: "SOL" }
 }
+
+test "a message may begin with digits and then a sign or an accent" {
+  message = each("50€ QUOTA", "5€ DE MÉS", "12ª FRA", "8\u{fffd},8")
+  expect parse(message) == Details { message }
+}
+
+const pieces = ["1", "20", "?", "/", "REMI", "\n", " ", "à", "€", "😀"]
+
+test "no mix of markers and wide characters makes it panic" (choices: List<u8>) {
+  _ = parse(choices.map(choice => pieces[Int(choice) % pieces.size]).join(""))
+}
