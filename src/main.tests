@@ -237,6 +237,26 @@ test "a plain number that begins a list is paid as it would be further on" with 
   })
 }
 
+const two_invoices = "1043,Bar Sol,2026-12-02,300.00\n1044,Bar Sol,2026-12-03,150.00"
+
+test "a stated invoice is paid though the amount comes right after it" with scenarios {
+  with_tool(() => {
+    for stated in ["1043 € 150,00", "1043 EUROS 150", "1043,150,00 EUR", "1043\n150,00 EUR"] {
+      expect (stated, results_of(two_invoices, "150,00", "BAR SOL FRA {stated}").0)
+        == (stated, ["reference 1043 150.00"])
+    }
+  })
+}
+
+test "the amount in a message doesn't pay the invoice with that number" with scenarios {
+  rows = "150,Bar Sol,2026-12-02,300.00\n151,Bar Sol,2026-12-03,150.00"
+  with_tool(() => {
+    for amount in ["EUR 150", "150,0 EUR", "150'00"] {
+      expect results_of(rows, "150,00", "BAR SOL {amount}") == (["amount 151 150.00"], no_doubts)
+    }
+  })
+}
+
 test "new allocations are never left beside an old list of doubts" with scenarios {
   with_tool(() => {
     write_file("out/doubts.txt/in_the_way", "")
