@@ -389,3 +389,37 @@ test "shorthand may have two digits before a word, but no more than its series" 
   expect padded.find("F2026-0123, 24 GRACIES") == "F2026-0123 F2026-0124"
   expect padded.find("F2026-0123, 08012 BARCELONA") == "F2026-0123"
 }
+
+// The text as it is, chopped at each place, and with a line break in place of each space.
+fn choppings(text: Str) -> List<Text> {
+  var chopped: List<Text> = [text]
+  for at in 1..text.size {
+    head = text.first_bytes(at)
+    rest = text[head.size..]
+    chopped.push("{head}\n{rest}")
+    if rest.starts_with(" ") { chopped.push("{head}\n{rest[1..]}") }
+  }
+
+  chopped
+}
+
+const amount_spellings = [
+  "#,00", "#.00", "#'00", "# EUR", "#€", "#,0 EUROS", "#,00 €", "EUR #", "€#", "€ #,00", "EUROS #",
+]
+
+// The payer has invoices whose numbers are those of the amounts, too.
+test "a message with a number and the amount paid states just that number, however it's chopped" {
+  book = Book { own: "12 123 1043 20260139 45 150 F2026-0777" }
+  number = each("12", "123", "1043", "20260139", "F2026-0777")
+  euros = each(45, 150)
+  amount = each(amount_spellings).replace("#", "{euros}")
+  for text in choppings("FRA {number} {amount}") + choppings("{amount} FRA {number}") {
+    expect (text, book.find(text, paid: Euros(euros))) == (text, number)
+  }
+}
+
+test "a number as long as any in its series isn't lost in a measure on the next line" {
+  rest = each("300,00 EUR", "50%", "30 DIAS", "1.210,00")
+  expect plain.find("FRA 1043\n{rest}") == "1043"
+  expect unpadded.find("FRA 100\n5,00 EUR", paid: 1005) == ""
+}
