@@ -41,11 +41,13 @@ Recognizing the payer:
   is unknown.
 
 Finding numbers:
-- A line break inside digits joins them, unless that makes the number too long for its series.
+- A line break inside digits joins them, unless that makes the number too long for its series, or
+  the amount paid comes after it.
 - A number counts by itself if it has its series letters or at least seven digits. Otherwise it needs
   a word such as "factura" before it, or else three digits and the right payer or amount, as
   README.md says. A full number also counts if it's listed with one of that customer's that does.
-- Dates, amounts, payment terms and Spanish IBANs aren't taken for numbers.
+- Dates, amounts, payment terms and Spanish IBANs aren't taken for numbers. A currency between two
+  numbers goes with the one that has cents or is the amount paid.
 - An abbreviation stands only for the payer's documents, if the payer is known. Shorthand and ranges
   stay with the customer whose number they follow.
 - In a list, the same customer's open document is found by its full number, whichever series comes

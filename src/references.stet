@@ -41,7 +41,7 @@ data Reading { start: Size, end: Size, found: Match }
 pub fn find(catalog: Catalog, text: Str, payer: CustomerId?, paid: Euros) -> References {
   claim is_distinct(result.documents)
 
-  message = Message { catalog, tokens: tokenize(text), payer, paid }
+  message = Message { catalog, tokens: words.with_amount_apart(tokenize(text), paid), payer, paid }
   var references = References {}, at: Size = 0
   while at < message.tokens.size { at = message.read_from(at, edit references) }
   references
@@ -92,12 +92,22 @@ fn Message.credit_note_after(self, at: Size) -> Reading? {
 
 // A listed number wins over a date or an amount that's written the same way, such as 2026.12.
 fn Message.other_number_end(self, start: Size, best: Reading?, expects_list: Bool) -> Size? {
-  end = try words.other_number_end(@tokens, start, expects_list)
-  is_listed = best is some(reading)
-    and reading.end >= end
-    and reading.found.form is :exact
-    and reading.found.number.parts.size > 1
-  if is_listed { none } else { end }
+  end = try words.other_number_end(@tokens, start, expects_list, @paid)
+  reading = best else return end
+  is_listed =
+    reading.end >= end and reading.found.form is :exact and reading.found.number.parts.size > 1
+  if is_listed or @is_before_measure(reading) { none } else { end }
+}
+
+// In "1043|300,00 EUR", the line break stands for a space if 1043300 is too long for the series,
+// and isn't the amount paid.
+fn Message.is_before_measure(self, reading: Reading) -> Bool {
+  joined = words.measure_at(@tokens, reading.start, false, @paid) else return false
+  not joined.is_amount_paid
+    and not reading.found.candidates.is_empty()
+    and is_cut(@tokens, reading.end)
+    and not @tokens[reading.end].text.starts_with("0")
+    and words.measure_at(@tokens, reading.end, false, @paid)?.end == joined.end
 }
 
 // After "factura", a number such as X-12 is an invoice's even if the list has none like it.

@@ -409,8 +409,8 @@ const amount_spellings = [
 
 // The payer has invoices whose numbers are those of the amounts, too.
 test "a message with a number and the amount paid states just that number, however it's chopped" {
-  book = Book { own: "12 123 1043 20260139 45 150 F2026-0777" }
-  number = each("12", "123", "1043", "20260139", "F2026-0777")
+  book = Book { own: "12 123 1045 20260139 45 150 F2026-0777" }
+  number = each("12", "45", "123", "1045", "20260139", "F2026-0777")
   euros = each(45, 150)
   amount = each(amount_spellings).replace("#", "{euros}")
   for text in choppings("FRA {number} {amount}") + choppings("{amount} FRA {number}") {

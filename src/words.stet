@@ -1,5 +1,6 @@
 // The words around an invoice number, in Catalan, Spanish and English, and the numbers in a message
 // that are something else: dates, amounts and account numbers.
+import ./money { Euros }
 import ./numbers { is_year, is_year_of }
 import ./tokens { Token, is_cut }
 
@@ -12,7 +13,8 @@ const keywords = [
 const credit_words = ["abono", "abonos", "abonament", "abonaments", "credito", "credit", "note"]
 
 const number_signs = ["n", "no", "nos", "nr", "num", "nums", "numero", "numeros"]
-const units = ["eur", "euro", "euros", "€", "%", "dies", "dias", "days"]
+const currencies = ["eur", "euro", "euros", "€"]
+const other_units = ["%", "dies", "dias", "days"]
 
 const months = [
   "gener", "febrer", "marc", "abril", "maig", "juny", "juliol", "agost", "setembre", "octubre",
@@ -86,12 +88,11 @@ fn words_from(tokens: [Token], start: Size) -> List<Word> {
 
 // If a date, an amount or an IBAN starts at `start`, returns where it ends. Where a list of invoice
 // numbers is expected, 10/11/12 isn't a date and 12,13 isn't an amount.
-pub fn other_number_end(tokens: [Token], start: Size, expects_list: Bool) -> Size? {
-  if not tokens[start].is_number { return spanish_iban_end(tokens, start) }
+pub fn other_number_end(tokens: [Token], start: Size, expects_list: Bool, paid: Euros) -> Size? {
+  measure_end = measure_at(tokens, start, expects_list, paid)?.end
+  if not tokens[start].is_number { return spanish_iban_end(tokens, start) else measure_end }
   words = words_from(tokens, start)
-  date_end(words, expects_list)
-    else season_end(words, expects_list)
-    else amount_end(words, expects_list)
+  date_end(words, expects_list) else season_end(words, expects_list) else measure_end
 }
 
 fn spanish_iban_end(tokens: [Token], start: Size) -> Size? {
@@ -128,22 +129,79 @@ fn Word.is_up_to(self, highest: Int) -> Bool {
   @text.size <= 2 and @text.to_int() is some(number) and 1 <= number <= highest
 }
 
-fn amount_end(words: [Word], expects_list: Bool) -> Size? {
-  var next = 1
-  while words.get(next) is some(thousands) and thousands.is_group(3) { next += 1 }
-  has_cents = words.get(next) is some(cents) and cents.is_group(2)
-  if has_cents { next += 1 }
+// An amount, a percentage or a number of days, which ends before its unit.
+pub data Measure { end: Size, is_amount_paid: Bool }
 
-  end = words[next - 1].end
-  match words[next..] {
-    // In "1043 EUR 150,00", the unit belongs to the second number.
-    [unit, amount, ..] if unit.text == "eur" and amount.is_number and not has_cents => none
-    [unit, ..] if units.has(unit.text) => end
-    [more, ..] if more.is_number and more.gap == "," => none
-    else => if has_cents and not expects_list { end } else { none }
+pub fn measure_at(tokens: [Token], start: Size, expects_list: Bool, paid: Euros) -> Measure? {
+  if not tokens[start].is_number { return amount_after_currency(tokens, start, paid) }
+  words = words_from(tokens, start)
+  figure = figure_of(words)
+  end = words[figure.size - 1].end
+  if figure.value == paid
+      and word_end(tokens, end, currencies) is not none
+      and amount_after_currency(tokens, end, paid) is none {
+    return Measure { end, is_amount_paid: true }
   }
+
+  is_amount_paid = figure.value == paid and figure.decimals > 0
+  has_cents = figure.decimals == 2
+  is_measure = match words[figure.size..] {
+    // In "1043 EUR 150,00", the unit belongs to the second number.
+    [unit, next, ..] if currencies.has(unit.text) and next.is_number and not has_cents => false
+    [unit, ..] if currencies.has(unit.text) or other_units.has(unit.text) => true
+    [more, ..] if more.is_number and more.gap == "," => false
+    else => is_amount_paid or (has_cents and not expects_list)
+  }
+
+  if is_measure { Measure { end, is_amount_paid } } else { none }
 }
 
-fn Word.is_group(self, digits: Int) -> Bool {
-  @is_number and @text.size == digits and @gap is "." | ","
+// It has to be the amount paid, since the 1043 of "150,00 EUR 1043" follows a currency too.
+fn amount_after_currency(tokens: [Token], start: Size, paid: Euros) -> Measure? {
+  words = words_from(tokens, try word_end(tokens, start, currencies))
+  if words.first()?.is_number != true { return none }
+  figure = figure_of(words)
+  if figure.value != paid { return none }
+  Measure { end: words[figure.size - 1].end, is_amount_paid: true }
 }
+
+// Puts back the space that a line break replaced, where the amount paid follows another number.
+pub fn with_amount_apart(take tokens: List<Token>, paid: Euros) -> List<Token> {
+  for at in 0..tokens.size {
+    if not is_cut(tokens, at) or not tokens[at].is_number { continue }
+    if tokens[at].text.starts_with("0") { continue }
+    if measure_at(tokens, at, false, paid)?.is_amount_paid == true { tokens[at].gap = " " }
+  }
+
+  tokens
+}
+
+// A number with its thousands and decimals. Its size is in words.
+data Figure { size: Size, decimals: Size, value: Euros? }
+
+fn figure_of(words: [Word]) -> Figure {
+  var whole = copy words[0].text, size = 1
+  while words[0].text.size <= 3 and has_thousands_at(words, size) {
+    whole.add(words[size].text)
+    size += 1
+  }
+
+  if words.get(size) is some(decimals) and decimals.is_decimals() {
+    value = Euros.read("{whole}.{decimals.text}")
+    return Figure { size: size + 1, decimals: decimals.text.size, value }
+  }
+
+  Figure { size, decimals: 0, value: Euros.read(whole) }
+}
+
+// Thousands and decimals have different marks, so 123,150,00 is a number and then an amount.
+fn has_thousands_at(words: [Word], at: Size) -> Bool {
+  group = words.get(at) else return false
+  if words.get(at + 1) is some(next) and next.is_decimals() and next.gap == group.gap {
+    return false
+  }
+
+  group.is_number and group.text.size == 3 and group.gap is "." | ","
+}
+
+fn Word.is_decimals(self) -> Bool { @is_number and @text.size <= 2 and @gap is "." | "," | "'" }
