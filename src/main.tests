@@ -257,6 +257,17 @@ test "the amount in a message doesn't pay the invoice with that number" with sce
   })
 }
 
+test "a number of another series doesn't pay the invoice with the same digits" with scenarios {
+  with_tool(() => {
+    (shares, listed) = results_of(members, "45,00", "PERE FONT B2026-0124")
+    expect shares == ["unassigned  45.00"] and listed.contains("It states B2026-0124, which isn't")
+
+    rows = "20260007,Bar Sol,2026-01-05,121.00\n20260139,Bar Sol,2026-12-02,121.00"
+    expect results_of(rows, "84,70", "BAR SOL FRA 20260139 MENOS R20260007").0
+      == ["reference 20260139 84.70"]
+  })
+}
+
 test "new allocations are never left beside an old list of doubts" with scenarios {
   with_tool(() => {
     write_file("out/doubts.txt/in_the_way", "")
