@@ -423,3 +423,24 @@ test "a number as long as any in its series isn't lost in a measure on the next 
   expect plain.find("FRA 1043\n{rest}") == "1043"
   expect unpadded.find("FRA 100\n5,00 EUR", paid: 1005) == ""
 }
+
+test "a number whose series isn't listed is reported, and isn't the one with its digits" {
+  digits = each("2026-0123", "2026/0123", "20260123")
+  book = Book { own: each("F2026-0123", "2026/0123", "20260123") }
+  number = each("R", "B", "A", "R-", "R/", "PR", "ALB-") + digits
+  text = each("{number}", "PAGO {number} GRACIES", "FRA {number}")
+  expect (text, book.find(text, each(0, none))) == (text, "?{number}")
+}
+
+test "a chopped number keeps its unlisted series" {
+  number = each("B2026-0123", "B-2026-0123", "ALB-2026-0123")
+  for text in choppings(number) { expect (text, padded.find(text)) == (text, "?{number}") }
+}
+
+test "a label or a word before a number isn't a series" {
+  start =
+    each("REF", "REF-", "N", "Nº", "NUM-", "F", "F/", "PAGO", "PAGO-", "/CUR/", "SOL S.L ", "A ")
+  for text in choppings("{start}20260123") {
+    expect (text, Book { own: "20260123" }.find(text)) == (text, "20260123")
+  }
+}
