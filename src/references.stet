@@ -30,6 +30,9 @@ const distinctive_digits = 7
 // With fewer, a number that nothing announces is taken for a count or a day.
 const fewest_bare_digits = 3
 
+// Any more letters before a number are taken for a word.
+const longest_series = 3
+
 // These series letters are also words, as in "pago a 30 días".
 const one_letter_words = ["a", "e", "i", "o", "y"]
 
@@ -62,7 +65,8 @@ fn Message.read_from(self, at: Size, edit references: References) -> Size {
   best = @best_reading(start)
   if @other_number_end(start, best, is_announced) is some(end) { return end }
 
-  reading = (if is_announced { best else @foreign_number(start) } else { best })
+  reading = best
+    else (if is_announced { @foreign_number(start) } else { @in_other_series(start) })
     else return max(start, at + 1)
   if not is_announced and not @is_convincing(reading) {
     // Skipping all of a chopped number keeps its tail from being read as another.
@@ -115,8 +119,33 @@ fn Message.foreign_number(self, start: Size) -> Reading? {
   var end = start + 1
   while end < @tokens.size and @tokens[end].gap is "" | "-" | "/" { end += 1 }
   written = parts(@tokens[start..end])
-  if not is_digits(written[0]) and written[0].size > 3 { return none }
+  if not is_digits(written[0]) and written[0].size > longest_series { return none }
+  @unlisted(start, end)
+}
 
+// R2026-0123 isn't F2026-0123, even if the list has nothing in the series R.
+fn Message.in_other_series(self, start: Size) -> Reading? {
+  if @tokens[start].is_number or is_cut(@tokens, start) { return none }
+  var at = start + 1
+  while is_cut(@tokens, at) { at += 1 }
+  series = squeeze(@tokens[start..at])
+  first = try @tokens.get(at)
+  if not first.is_number or series.size > longest_series or words.is_label(series) { return none }
+
+  // A word such as "de" or "S.L." may come before a slash, or a line break that stands for a space.
+  is_letter = series.size == 1 and @tokens[start].gap != "."
+  is_joined = @is_attached(at, ["", "-"])
+    or (is_letter and first.gap == "/")
+    or (is_letter and first.gap.is_empty() and not one_letter_words.has(series))
+  if not is_joined { return none }
+
+  digits = try @best_reading(at)
+  if not @is_distinctive(digits) or @other_number_end(at, digits, false) is not none { return none }
+  @unlisted(start, digits.end)
+}
+
+fn Message.unlisted(self, start: Size, end: Size) -> Reading? {
+  written = parts(@tokens[start..end])
   number = Number { parts: written, serial_at: try serial_positions(written).first() }
   Reading {
     start,

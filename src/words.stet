@@ -13,6 +13,10 @@ const keywords = [
 const credit_words = ["abono", "abonos", "abonament", "abonaments", "credito", "credit", "note"]
 
 const number_signs = ["n", "no", "nos", "nr", "num", "nums", "numero", "numeros"]
+
+// Like a number sign, these say nothing about which series a number is in.
+const labels = ["f", "ref"]
+
 const currencies = ["eur", "euro", "euros", "€"]
 const other_units = ["%", "dies", "dias", "days"]
 
@@ -49,6 +53,8 @@ pub fn credit_announcement_end(tokens: [Token], start: Size) -> Size? {
   end = try word_end(tokens, start, credit_words)
   word_end(tokens, end, number_signs) else end
 }
+
+pub fn is_label(word: Str) -> Bool { labels.has(word) or number_signs.has(word) }
 
 // Whether a month's name starts at `start`, as in "gener" or "de gener".
 pub fn is_month(tokens: [Token], start: Size) -> Bool {
