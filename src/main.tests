@@ -268,6 +268,15 @@ test "a number of another series doesn't pay the invoice with the same digits" w
   })
 }
 
+test "a payment for the fourth quarter doesn't pay invoice 4" with scenarios {
+  rows = "4,Vila,2027-01-02,300.00\n5,Bar Sol,2027-01-02,150.00"
+  with_tool(() => {
+    expect results_of(rows, "150,00", "PERE FONT FACTURA 4T 2026").0 == ["unassigned  150.00"]
+    expect results_of(rows, "150,00", "BAR SOL FACTURA 4º TRIMESTRE")
+      == (["amount 5 150.00"], no_doubts)
+  })
+}
+
 test "new allocations are never left beside an old list of doubts" with scenarios {
   with_tool(() => {
     write_file("out/doubts.txt/in_the_way", "")
