@@ -444,3 +444,21 @@ test "a label or a word before a number isn't a series" {
     expect (text, Book { own: "20260123" }.find(text)) == (text, "20260123")
   }
 }
+
+const periods = [
+  "#T", "#T 2026", "#T26", "#T/2026", "# TRIMESTRE", "#º TRIM.", "#R TRIMESTRE", "#ER TRIMESTRE",
+  "#RT TRIMESTRE 2026", "#O SEMESTRE", "#N QUADRIMESTRE",
+]
+
+test "a part of the year isn't a number, and hides none, however it's chopped" {
+  book = Book { own: each("1 2 3 4 1043", "F2027-0001 F2027-0002 F2027-0003 F2027-0004 1043") }
+  period = each(periods).replace("#", "{each(1..=4)}")
+  for text in choppings("FACTURA {period}") { expect (text, book.find(text)) == (text, "") }
+  for text in choppings("FRA 1043, {period}") { expect (text, book.find(text)) == (text, "1043") }
+}
+
+test "a number before any other T is still a number" {
+  expect Book { own: "4" }.find(each("FRA 4 TALLER", "FRA 4 T\nALLER", "FRA 4\nTALLER")) == "4"
+  expect Book { own: "4T" }.find("FRA 4T") == "4T"
+  expect Book { own: "14" }.find("FRA 1\n4 TRIMESTRE") == "14"
+}
