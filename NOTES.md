@@ -46,8 +46,8 @@ Finding numbers:
 - A number counts by itself if it has its series letters or at least seven digits. Otherwise it needs
   a word such as "factura" before it, or else three digits and the right payer or amount, as
   README.md says. A full number also counts if it's listed with one of that customer's that does.
-- Dates, amounts, payment terms and Spanish IBANs aren't taken for numbers. A currency between two
-  numbers goes with the one that has cents or is the amount paid.
+- Dates, quarters such as 4T, amounts, payment terms and Spanish IBANs aren't taken for numbers. A
+  currency between two numbers goes with the one that has cents or is the amount paid.
 - Up to three letters that are joined to a number are its series, so R2026-0123 isn't F2026-0123.
   That leaves out labels such as F, N and REF, and letters that may be the end of a chopped word.
 - An abbreviation stands only for the payer's documents, if the payer is known. Shorthand and ranges

@@ -26,6 +26,9 @@ const months = [
   "septiembre", "noviembre", "diciembre",
 ]
 
+const periods = ["trimestre", "trim", "semestre", "quadrimestre", "cuatrimestre"]
+const ordinal_endings = ["r", "n", "t", "rt", "o", "er", "do", "to"]
+
 // No word that this module looks for is longer, and nor is a date or an amount.
 const longest_phrase = 32
 
@@ -98,7 +101,10 @@ pub fn other_number_end(tokens: [Token], start: Size, expects_list: Bool, paid: 
   measure_end = measure_at(tokens, start, expects_list, paid)?.end
   if not tokens[start].is_number { return spanish_iban_end(tokens, start) else measure_end }
   words = words_from(tokens, start)
-  date_end(words, expects_list) else season_end(words, expects_list) else measure_end
+  date_end(words, expects_list)
+    else season_end(words, expects_list)
+    else period_end(tokens, start)
+    else measure_end
 }
 
 fn spanish_iban_end(tokens: [Token], start: Size) -> Size? {
@@ -129,6 +135,15 @@ fn season_end(words: [Word], expects_list: Bool) -> Size? {
   [first, second, ..] = words else return none
   if expects_list or not is_year(first.text) or second.gap is not "/" | "-" { return none }
   if is_year_of(second.text, (try first.text.to_int()) + 1) { second.end } else { none }
+}
+
+// A part of the year, as in "4T" or "1r trimestre".
+fn period_end(tokens: [Token], start: Size) -> Size? {
+  if tokens[start].text is not "1" | "2" | "3" | "4" { return none }
+  next = start + 1
+  word_end(tokens, next, periods)
+    else word_end(tokens, try word_end(tokens, next, ordinal_endings), periods)
+    else if tokens[next].gap.is_empty() { word_end(tokens, next, ["t"]) } else { none }
 }
 
 fn Word.is_up_to(self, highest: Int) -> Bool {
