@@ -277,6 +277,30 @@ test "a payment for the fourth quarter doesn't pay invoice 4" with scenarios {
   })
 }
 
+test "an everyday word doesn't make a customer the payer" with scenarios {
+  rows = "F-1,La Sal,2026-12-01,45.00\nF-2,Bar Sol,2026-12-01,45.00"
+  with_tool(() => {
+    expect results_of(rows, "45,00", "PERE FONT PAGAMENT DE LA QUOTA").0 == ["unassigned  45.00"]
+    expect results_of(rows, "45,00", "BAR SOL PAGAMENT DE LA QUOTA").0 == ["amount F-2 45.00"]
+  })
+}
+
+test "a word in the iban column doesn't outrank the payer's name" with scenarios {
+  with_tool(() => {
+    write_file(
+      "open.csv",
+      """
+        number,customer,date,amount,iban
+        F-1,Vila,2026-12-01,45.00,no
+        F-2,Bar Sol,2026-12-01,45.00,
+        """,
+    )
+    write_file("bank.sta", ":20:A\n:61:270105C45,00NTRFNONREF\n:86:BAR SOL SOCI NO 7\n")
+    expect run_command(command).exit_code == 0
+    expect read_file("out/allocations.csv")?.contains("amount,F-2,Bar Sol,45.00") == true
+  })
+}
+
 test "new allocations are never left beside an old list of doubts" with scenarios {
   with_tool(() => {
     write_file("out/doubts.txt/in_the_way", "")
