@@ -44,3 +44,20 @@ test "a name at the end of a longer one isn't a second payer" {
   expect Payers(named).recognize(["DE BAR SOL"]) == 0
   expect Payers(named).recognize(["DE SOL"]) == 1
 }
+
+const everyday = "QUOTA DE LA FLOR DE MAIG I MAR I EL PA, NO 0, N/A, SENSE REBUT, CAN PERE 1332"
+
+test "everyday words point to nobody, whatever the list has for a name or an IBAN" {
+  name =
+    each("La Sal", "La Coop", "Flor de Sal", "Mar i Sal", "Can Sal", "La Sal, S.L.", "Roca SAL")
+  iban = each("", "no", "N/A", "0", "sense rebut", "**** 1332")
+  items = documents.parse("number;customer;date;amount;iban\n1;{name};2026-12-01;5;{iban}")
+  payers = Payers(items.customers)
+  expect payers.recognize([everyday]) is none
+  expect payers.recognize(["{name} {everyday}"]) == 0
+}
+
+test "a legal form that's also a word may still be left off a name" {
+  named = [Customer { name: each("Roca SAL", "Roca Coop.", "Roca, S.A.L."), ibans: [] }]
+  expect Payers(named).recognize(["DE ROCA"]) == 0
+}
