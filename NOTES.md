@@ -32,11 +32,12 @@ Reading the files:
 - Two documents whose numbers differ only in case, separators or leading zeros are refused, and so
   is a number with no digit.
 - An amount such as 1.234 is refused as unclear, and so is a list that passes 999,999,999,999.99.
+- An `iban` cell is ignored if it has fewer than 15 letters and digits, or no digit.
 - A `currency` column in the list has to say EUR. Other extra columns are ignored.
 
 Recognizing the payer:
 - Names are compared without case, accents, spaces or punctuation, and S.L. and the like may be left
-  off. The whole name has to be there, in order.
+  off, though not the Sal of La Sal. The whole name has to be there, in order.
 - An IBAN outranks a name, and a longer name outranks one inside it. If two customers fit, the payer
   is unknown.
 

@@ -17,6 +17,9 @@ pub data OpenItems { documents: List<Document>, customers: List<Customer> }
 
 const required_columns: List<Text> = ["number", "customer", "date", "amount"]
 
+// Anything shorter in that column, or with no digit, is a remark such as "n/a".
+const shortest_iban = 15
+
 pub fn parse(text: Str) -> OpenItems {
   parse_rows(text) catch csv.ParseError(e) {
     fail Mistake { line: e.line, message: "{e.kind.message()}" }
@@ -57,9 +60,7 @@ fn parse_rows(text: Str) -> OpenItems {
 
 fn parse_document(rows: csv.Reader, customer: CustomerId) -> Document {
   number = cell(rows, "number")
-  if not number.bytes.any(byte => byte.is_digit()) {
-    fail mistake(rows, "the number \"{number}\" has no digit")
-  }
+  if not has_digit(number) { fail mistake(rows, "the number \"{number}\" has no digit") }
 
   currency = cell(rows, "currency")
   if currency.upper_ascii() is not "" | "EUR" | "€" {
@@ -86,9 +87,11 @@ fn add_customer(
   id = ids.get_or_insert(key, customers.size)
   if id == customers.size { customers.push(Customer { name, ibans: [] }) }
   iban = squeeze(tokenize(cell(rows, "iban")))
-  if not iban.is_empty() { customers[id].ibans.push_unique(iban) }
+  if iban.size >= shortest_iban and has_digit(iban) { customers[id].ibans.push_unique(iban) }
   id
 }
+
+fn has_digit(text: Str) -> Bool { text.bytes.any(byte => byte.is_digit()) }
 
 fn parse_date(text: Str) -> time.Date? {
   [day, month, year] = text.split('/').list() else return time.Date.parse(text)

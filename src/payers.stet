@@ -7,6 +7,11 @@ const legal_forms = [
   "sl", "slu", "sll", "slp", "sa", "sau", "sal", "scp", "cb", "sccl", "scoop", "coop",
 ]
 
+// These legal forms are also nouns. After one of the small words, they're part of the name, as in
+// La Sal.
+const nouns = ["sal", "coop"]
+const small_words = ["la", "una", "de", "amb", "con", "sense", "sin", "i", "y", "can", "cal"]
+
 pub type Payers { ibans: Directory, names: Directory }
 
 // Its keys are squeezed, so they're found however the text was spaced or chopped.
@@ -26,7 +31,9 @@ pub fn Payers.new(customers: [Customer]) -> Payers {
 
 fn without_legal_form(name: [Token]) -> [Token] {
   for end in 1..name.size {
-    if legal_forms.has(squeeze(name[end..])) { return name[..end] }
+    if not legal_forms.has(squeeze(name[end..])) { continue }
+    is_noun = nouns.has(name[end].text) and small_words.has(name[end - 1].text)
+    return if is_noun { name } else { name[..end] }
   }
 
   name
