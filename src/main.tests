@@ -301,6 +301,13 @@ test "a word in the iban column doesn't outrank the payer's name" with scenarios
   })
 }
 
+test "a message that's chopped inside a time of day keeps its number" with scenarios {
+  with_tool(() => {
+    expect results_of(two_invoices, "150,00", "BAR SOL CAIXER 10\n:25:13 FRA 1043").0
+      == ["reference 1043 150.00"]
+  })
+}
+
 test "new allocations are never left beside an old list of doubts" with scenarios {
   with_tool(() => {
     write_file("out/doubts.txt/in_the_way", "")
