@@ -63,3 +63,20 @@ test "damage is read or refused, and never panics" (position: u16, new_byte: u8?
   if new_byte is some(byte) { bytes[at] = byte } else { bytes.truncate(at) }
   _ = refusal(input.decode(bytes))
 }
+
+test "a message is read whole wherever it's chopped, whatever time of day it has" {
+  message = "CAIXER {each("9", "17")}:{each(0..60).zero_pad(2)}:13 FRA 1043"
+  (opening, closing) = each(("", ""), (":60F:C270105EUR0,\n", ":62F:C270105EUR5,\n"))
+  for at in 1..message.size {
+    chopped = "{message[..at]}\n{message[at..]}"
+    statements = parse(":20:A\n:25:ES79\n{opening}:61:270105C5,NTRF\n:86:{chopped}\n{closing}")
+    expect statements.map(s => (s.account, s.entries[0].details)) == [("ES79", chopped)]
+  }
+}
+
+test "a statement may start right after a message that ends in a number" {
+  entry = ":61:270105C5,NTRF\n:86:FRA 12\n"
+  statements = parse(":20:A\n:25:X\n{entry}:20:{each("B", "270106", "2")}\n:25:Y\n{entry}")
+  expect statements.map(s => (s.account, s.entries[0].details))
+    == [("X", "FRA 12"), ("Y", "FRA 12")]
+}
