@@ -1,5 +1,6 @@
 // Groups the lines of an MT940 file into tagged fields.
 import ./input { Mistake }
+import ./money { is_digits }
 import ./tokens { seam }
 
 // The value's lines are joined by seams.
@@ -13,12 +14,14 @@ const tags = [
   "64", "65", "90C", "90D", "NS",
 ]
 
+pub const digits = ascii_set("0123456789")
+
 // Skips the SWIFT envelope, and any other header before the first tag.
 pub fn split(text: Str) -> List<Field> {
   var fields = List<Field>()
   for index, written in text.lines() {
     line = without_envelope(written)
-    if cut_tag(line) is some((tag, value)) {
+    if cut_tag(line) is some((tag, value)) and not continues_time(fields, tag, value) {
       fields.push(Field { line: index + 1, tag, value })
     } else if not fields.is_empty() and not line.is_empty() {
       fields[fields.size - 1].value.add("{seam}{line}")
@@ -43,6 +46,16 @@ fn cut_tag(line: Str) -> (Str, Str)? {
   (tag, value) = (try line.strip_prefix(":")).cut(':')
   if not tags.has(tag) { return none }
   (tag, try value)
+}
+
+// Whether a message was chopped in a time such as 10:25:13, whose minutes only look like a tag.
+fn continues_time(fields: [Field], tag: Str, value: Str) -> Bool {
+  above = fields.last() else return false
+  above.tag == "86"
+    and is_digits(above.value.last_bytes(1))
+    and tag.to_int() is some(minutes)
+    and minutes < 60
+    and value.skip(0, digits) == 2
 }
 
 test "a line without a known tag continues the field above" {

@@ -1,7 +1,7 @@
 // Reads the entries of MT940 statements, and refuses a statement that has lost some of them.
 import scan
 import time
-import ./fields { Field }
+import ./fields { Field, digits }
 import ./input { Mistake }
 import ./money { Amount, Euros }
 import ./tokens { seam }
@@ -93,7 +93,6 @@ fn Draft.finish(self) -> Statement {
   @statement
 }
 
-const digits = ascii_set("0123456789")
 const amount_characters = ascii_set("0123456789,.")
 const letters = ascii_set_where(c => c is 'A'..='Z')
 
