@@ -308,6 +308,14 @@ test "a message that's chopped inside a time of day keeps its number" with scena
   })
 }
 
+test "a statement whose entries don't start lines isn't taken for an empty one" with scenarios {
+  with_tool(() => {
+    write_file("bank.sta", statement.replace("\n", "\r"))
+    expect run_command(command)
+      == refusal(1, "bank.sta:1: this field has an entry inside it, which has to start a line")
+  })
+}
+
 test "new allocations are never left beside an old list of doubts" with scenarios {
   with_tool(() => {
     write_file("out/doubts.txt/in_the_way", "")
