@@ -80,3 +80,12 @@ test "a statement may start right after a message that ends in a number" {
   expect statements.map(s => (s.account, s.entries[0].details))
     == [("X", "FRA 12"), ("Y", "FRA 12")]
 }
+
+test "whatever stands between its lines, a statement is read whole or refused" {
+  lines = [":20:A", ":61:270105C5,NTRF", ":86:FRA 12", ":61:270106C7,NTRF", ":86:FRA 13"]
+  odd = each("\r", "@@", " ", "", "\n ", "\n\t", "\n\u{1}", "\n\u{feff}", "\u{85}")
+  at = each(1..lines.size)
+  text = each(lines.join(odd), lines[..at].join("\n") + odd + lines[at..].join("\n"))
+  statements = parse(text) catch _ { return }
+  expect statements.flat_map(s => s.entries.map(entry => entry.amount)) == [5, 7]
+}
