@@ -27,6 +27,7 @@
 Reading the files:
 - Everything is in euros, and any other currency is refused.
 - A statement is refused if it has an opening balance and its entries don't lead to a closing one.
+- So is one with an entry that doesn't start a line, as when lines end in CR alone.
 - A payment that's in two statements, with the same balance before it, is refused as an overlap.
 - A payment's date is its value date. Debits and entries of 0 are ignored.
 - Two documents whose numbers differ only in case, separators or leading zeros are refused, and so

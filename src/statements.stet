@@ -33,6 +33,7 @@ type Draft { statement: Statement = Statement {}, balance: Euros = 0, opened_at:
 pub fn parse(text: Str) -> List<Statement> {
   var statements = List<Statement>(), draft = Draft {}, is_in_entry = false
   for field in fields.split(text) {
+    check_no_entry_inside(field)
     match field.tag {
       "20" => statements.push(replace(edit draft, Draft {}).finish())
       "25" | "25P" => draft.statement.account = field.first_line()
@@ -49,6 +50,17 @@ pub fn parse(text: Str) -> List<Statement> {
 
   statements.push(draft.finish())
   statements.filter(statement => not statement.entries.is_empty())
+}
+
+// Lines that are indented, or that end in some other way, are read as part of the field above.
+fn check_no_entry_inside(field: Field) {
+  for rest in field.value.split_text(":61:").list()[1..] {
+    if parse_entry(Field { line: field.line, tag: "61", value: rest }, 0) is none { continue }
+    fail Mistake {
+      line: field.line,
+      message: "this field has an entry inside it, which has to start a line",
+    }
+  }
 }
 
 fn Draft.open(edit self, field: Field) {
