@@ -316,6 +316,17 @@ test "a statement whose entries don't start lines isn't taken for an empty one" 
   })
 }
 
+test "an installment isn't counted twice when two downloads are joined or chopped differently"
+    with scenarios {
+  day = ":20:A\n:60F:C270104EUR0,\n:61:270105C40,NTRFNONREF\n:86:F-101\n:62F:C270105EUR40,\n-"
+  with_tool(() => {
+    for text in [day + day, "{day}\n\u{feff}{day}", "{day}\n{day.replace("F-1", "F-\n1")}"] {
+      write_file("bank.sta", text)
+      expect run_command(command).stderr.contains("this payment was already read at bank.sta:3")
+    }
+  })
+}
+
 test "new allocations are never left beside an old list of doubts" with scenarios {
   with_tool(() => {
     write_file("out/doubts.txt/in_the_way", "")
