@@ -40,6 +40,14 @@ test "overlapping statements are refused, and payments that only look alike aren
   }
 }
 
+test "a payment that's read again is refused, however the statements are joined and chopped" {
+  first = ":20:X\n:25:ES79\n:60F:C270105EUR0,\n:61:270105C10,NTRF\n:86:SOL F-11\n:62F:C270105EUR10,"
+  again = first.replace("SOL F-11", each("SOL F-11", "SOL F-\n11", "SOL\nF-11", "SOL F-11  "))
+  joint = each("\n", "", "\n-", "\n-\n", "\n-\n\u{feff}", "\n-\u{3}\n\u{1}", "\n$")
+  var intake = Intake()
+  expect intake.add("a", first + joint + again) fails Mistake { .. }
+}
+
 test "a reversal casts doubt on earlier payments of its amount, unless they're someone else's" {
   payments = payments_in("""
     :61:270105C10,NTRF
