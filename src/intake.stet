@@ -41,10 +41,12 @@ pub fn Intake.add(edit self, file: Str, text: Str) {
 
 fn Posting.is_payment(self) -> Bool { @entry.kind is :credit and @entry.amount > 0 }
 
-// The balance tells apart two real payments that look the same.
+// The balance tells apart two real payments that look the same. Where the lines were chopped
+// doesn't.
 fn Posting.fingerprint(self) -> Text {
   entry = @entry
-  "{@account}|{entry.balance_before}|{entry.date}|{entry.amount}|{entry.reference}|{entry.details}"
+  said = "{entry.reference}|{entry.details}".words().list().join("")
+  "{@account}|{entry.balance_before}|{entry.date}|{entry.amount}|{said}"
 }
 
 spec fn is_read_from(payment: Payment, entry: Entry) -> Bool {

@@ -40,7 +40,7 @@ pub fn parse(text: Str) -> List<Statement> {
       "60F" | "60M" => draft.open(field)
       "61" => draft.add_entry(field)
       "86" if is_in_entry => draft.add_details(field)
-      "62F" | "62M" => draft.close(field)
+      "62F" | "62M" => statements.push(draft.close(field))
       else => {}
     }
 
@@ -86,12 +86,15 @@ fn Draft.add_details(edit self, field: Field) {
   details.add(field.value)
 }
 
-fn Draft.close(edit self, field: Field) {
+// What follows is another statement, even if its :20: was lost where two files were joined.
+fn Draft.close(edit self, field: Field) -> Statement {
   closing = parse_balance(field)
   if @opened_at.take() is not none and closing != @balance {
     message = "the closing balance is {closing}, but the entries lead to {@balance}"
     fail Mistake { line: field.line, message }
   }
+
+  replace(edit self, Draft { statement: Statement { account: @statement.account } }).finish()
 }
 
 fn Draft.check_closed(self) {
