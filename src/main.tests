@@ -327,6 +327,17 @@ test "an installment isn't counted twice when two downloads are joined or choppe
   })
 }
 
+test "a returned payment pays nothing, whichever statement is named first" with scenarios {
+  with_tool(() => {
+    write_file("gener.sta", ":20:A\n:61:2701290129C80,NTRFNONREF\n:86:VILA F-103\n")
+    write_file("febrer.sta", ":20:B\n:61:2701290202RC80,NRTINONREF\n:86:VILA\n")
+    for files in ["gener.sta febrer.sta", "febrer.sta gener.sta"] {
+      expect run_command("{files} --invoices open.csv --out out").stdout
+        == "Payments: 1. Fully allocated: 0. Doubtful cases: 2.\n"
+    }
+  })
+}
+
 test "new allocations are never left beside an old list of doubts" with scenarios {
   with_tool(() => {
     write_file("out/doubts.txt/in_the_way", "")
