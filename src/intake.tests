@@ -65,3 +65,33 @@ test "a reversal casts doubt on earlier payments of its amount, unless they're s
 
   expect payments.map(payment => payment.may_be_returned) == [true, false, true, false, false]
 }
+
+data Movement { is_reversal: Bool, is_next_day: Bool, is_sol: Bool }
+
+// The sources of the payments that may have been returned.
+fn held_in(files: [(Str, Text)]) -> List<Text> {
+  var intake = Intake()
+  for (name, text) in files { intake.add(name, text) }
+  intake.payments(documents.parse(invoices))
+    .filter(payment => payment.may_be_returned)
+    .map(payment => intake.postings[payment.position].source)
+    .sorted()
+}
+
+fn file_of(name: Str, movements: [Movement]) -> Text {
+  entries = movements.map(movement => {
+    mark = if movement.is_reversal { "RC" } else { "C" }
+    payer = if movement.is_sol { "SOL" } else { "MAR" }
+    ":61:27010{5 + Int(movement.is_next_day)}{mark}10,NTRF{name}\n:86:{payer}\n"
+  })
+
+  ":20:X\n{entries.join("")}"
+}
+
+test "which payments may have been returned doesn't depend on the order of the files" (
+  one: List<Movement>,
+  other: List<Movement>,
+) {
+  files: List<(Str, Text)> = [("a", file_of("A", one)), ("b", file_of("B", other))]
+  expect held_in(files) == held_in(files.reversed())
+}
