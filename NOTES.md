@@ -81,4 +81,5 @@ Allocating:
 - An invoice and a credit note that cancel each other don't make a second combination. Among stated
   documents, they're left out of a small choice, and settled with a choice of all but a few.
 - Reversals are listed as doubtful. An earlier payment of the same amount, to the same account, stays
-  unassigned unless it's known to be from another payer.
+  unassigned unless it's known to be from another payer. One with the same value date in another
+  file counts as earlier.

@@ -12,7 +12,7 @@ import ./references
 import ./statements { Entry }
 
 // An entry, with its account and its place, such as "january.sta:12".
-pub data Posting { source: Text, account: Text, entry: Entry }
+pub data Posting { file: Text, source: Text, account: Text, entry: Entry }
 
 pub type Intake { pub readonly postings: List<Posting>, sources: Map<Text, Text> }
 
@@ -22,7 +22,7 @@ pub fn Intake.new() -> Intake { Intake { postings: [], sources: Map() } }
 pub fn Intake.add(edit self, file: Str, text: Str) {
   for statement in statements.parse(text) {
     postings = statement.entries.map(entry => {
-      Posting { source: "{file}:{entry.line}", account: statement.account, entry }
+      Posting { file, source: "{file}:{entry.line}", account: statement.account, entry }
     })
 
     payments = postings.filter(posting => posting.is_payment())
@@ -89,7 +89,7 @@ pub fn Intake.payments(self, items: OpenItems) -> List<Payment> {
     }
 
     may_be_returned = reversals.get((posting.account, entry.amount)) is some(same_amount)
-      and same_amount.any(reversal => reversal.may_undo(entry.date, position, payer))
+      and same_amount.any(reversal => reversal.may_undo(posting, payer))
     payments.push(Payment {
       position,
       date: entry.date,
@@ -108,22 +108,29 @@ fn payer_of(payers: Payers, written: Details, entry: Entry) -> CustomerId? {
 }
 
 // A payment that the bank took back. Nothing in MT940 says which one it was.
-data Reversal { date: time.Date, position: Size, payer: CustomerId? }
+data Reversal { date: time.Date, file: Text, line: Int, payer: CustomerId? }
 
 // Groups them by account and amount.
 fn Intake.reversals(self, payers: Payers) -> Map<(Text, Euros), List<Reversal>> {
   var reversals = Map<(Text, Euros), List<Reversal>>()
-  for position, posting in @postings {
+  for posting in @postings {
     entry = posting.entry
     if entry.kind is not :credit_reversal { continue }
     payer = payer_of(payers, details.parse(entry.details), entry)
     reversals.get_or_insert((posting.account, entry.amount), [])
-      .push(Reversal { date: entry.date, position, payer })
+      .push(Reversal { date: entry.date, file: posting.file, line: entry.line, payer })
   }
 
   reversals
 }
 
-fn Reversal.may_undo(self, date: time.Date, position: Size, payer: CustomerId?) -> Bool {
-  (date, position) < (@date, @position) and (@payer is none or payer is none or @payer == payer)
+// The files may be named in any order, so on one date only the lines of one file show what's first.
+fn Reversal.may_undo(self, payment: Posting, payer: CustomerId?) -> Bool {
+  may_be_earlier = if payment.entry.date == @date {
+    payment.file != @file or payment.entry.line < @line
+  } else {
+    payment.entry.date < @date
+  }
+
+  may_be_earlier and (@payer is none or payer is none or @payer == payer)
 }
