@@ -338,6 +338,15 @@ test "a returned payment pays nothing, whichever statement is named first" with 
   })
 }
 
+test "the payer's own reference isn't read as the rest of the message" with scenarios {
+  with_tool(() => {
+    expect results_of(two_invoices, "150,00", "/NAME/BAR SOL/REMI/FRA 1043/EREF/44").0
+      == ["reference 1043 150.00"]
+    expect results_of(members, "45,00", "/NAME/PERE FONT/REMI/PAGO FACTURA/EREF/124").0
+      == ["unassigned  45.00"]
+  })
+}
+
 test "new allocations are never left beside an old list of doubts" with scenarios {
   with_tool(() => {
     write_file("out/doubts.txt/in_the_way", "")
