@@ -95,3 +95,20 @@ test "which payments may have been returned doesn't depend on the order of the f
   files: List<(Str, Text)> = [("a", file_of("A", one)), ("b", file_of("B", other))]
   expect held_in(files) == held_in(files.reversed())
 }
+
+const phrases = ["FACTURA", "FRA 11", "F-11", "F-", "F-11 A", "12", "F-12", "13 EUR", "GRACIES"]
+
+fn stated_by(reference: Str, details: Str) -> List<Size> {
+  references = payments_in(":61:270105C7,NTRF{reference}\n:86:{details}")[0].references
+  expect references.unresolved.is_empty()
+  references.documents
+}
+
+test "two separate fields state just what each does alone" {
+  one = each(phrases)
+  other = each(phrases)
+  alone = Set.of(stated_by("", one) + stated_by("", other)).keys()
+  expect stated_by("", "/REMI/{one}/EREF/{other}") == alone
+  expect stated_by("", "/EREF/{one}/REMI/{other}") == alone
+  expect stated_by("{one}//BANK\n{other}", "") == alone
+}
