@@ -60,6 +60,7 @@ Finding numbers:
   there is one. A day before a month's name, or a year after it, doesn't make a list.
 - 123-126 is a range, and 123-124-126 is a list.
 - A number that could be two documents is given to neither.
+- Separate fields, such as `/REMI/` and `/EREF/`, are each read alone.
 - The reference in `:61:` is used only if the message states no number.
 
 Allocating:

@@ -2,9 +2,9 @@
 // such as ?20, or with codes such as /REMI/, and a line may be chopped in the middle of any of
 // those.
 import ./money { is_digits }
-import ./tokens { seam }
+import ./tokens { divider, seam }
 
-// Both keep their seams. In free text, the payer's name is somewhere in the message.
+// Both keep their seams and dividers. In free text, the payer's name is somewhere in the message.
 pub data Details { message: Text = "", payer: Text = "" }
 
 type Role = message | payer | other
@@ -49,7 +49,7 @@ fn Details.start_subfield(edit self, marker: Marker) {
   if marker.role is :other { return }
   edit text = if marker.role is :message { @message } else { @payer }
   if not text.is_empty() {
-    text.add(if marker.continues_previous { seam } else { "; " })
+    text.add(if marker.continues_previous { seam } else { divider })
   }
 }
 

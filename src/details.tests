@@ -8,11 +8,12 @@ test "free text is all message" {
 
 test "numbered subfields are joined by seams" {
   expect parse(each(numbered, numbered[3..]))
-    == Details { message: "FRA F2026-00\n12 GRÀCIES", payer: "ES91; FORN GRA\nCIA" }
+    == Details { message: "FRA F2026-00\n12 GRÀCIES", payer: "ES91{divider}FORN GRA\nCIA" }
 }
 
 test "coded subfields are kept apart" {
-  expect parse(coded) == Details { message: "FRA 12/13; 99", payer: "ES91; FORN GRACIA" }
+  expect parse(coded)
+    == Details { message: "FRA 12/13{divider}99", payer: "ES91{divider}FORN GRACIA" }
 }
 
 test "a line may be chopped anywhere, even in a marker" {

@@ -7,7 +7,7 @@ import ./ledger { DocumentId, Settlement }
 import ./matching { Matching }
 import ./plans { Doubt, Payment }
 import ./statements { Kind }
-import ./tokens { seam }
+import ./tokens { divider, seam }
 
 // Returns a paragraph for each doubtful case, in the order of the statements.
 pub fn describe(items: OpenItems, postings: [Posting], matching: Matching) -> List<Text> {
@@ -60,7 +60,7 @@ fn heading(items: OpenItems, payment: Payment) -> Text {
 fn paragraph(posting: Posting, title: Str, notes: [Text]) -> Text {
   written = details.parse(posting.entry.details)
   said = [written.payer, written.message, posting.entry.reference]
-    .map(text => text.replace(seam, "").words().list().join(" "))
+    .map(text => text.replace(seam, "").replace(divider, "; ").words().list().join(" "))
     .filter(text => not text.is_empty())
 
   var lines: List<Text> = ["{posting.entry.date}  {title}  ({posting.source})"]

@@ -37,6 +37,10 @@ test "a case shows the payment, its rejoined message, what was done and why" {
   ]
 }
 
+test "a case shows separate fields apart" {
+  expect cases(credit(1, "/REMI/GRACIES/EREF/77"))[0].lines()[1] == `  "GRACIES; 77"`
+}
+
 test "clear payments aren't listed" {
   expect cases(credit(100, "F-1") + credit(10, "F-2") + credit(80, "MAR")).is_empty()
 }

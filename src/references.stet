@@ -6,7 +6,7 @@ import ./documents { CustomerId }
 import ./ledger { DocumentId, is_distinct }
 import ./money { Euros, is_digits }
 import ./numbers { Number, digit_count, is_year, is_year_of, serial_positions }
-import ./tokens { Token, is_cut, parts, squeeze, tokenize, without_leading_zeros }
+import ./tokens { Token, divider, is_cut, parts, squeeze, tokenize, without_leading_zeros }
 import ./words
 
 // A number that doesn't lead to one open document. It has no candidates if it isn't listed.
@@ -44,9 +44,19 @@ data Reading { start: Size, end: Size, found: Match }
 pub fn find(catalog: Catalog, text: Str, payer: CustomerId?, paid: Euros) -> References {
   claim is_distinct(result.documents)
 
-  message = Message { catalog, tokens: words.with_amount_apart(tokenize(text), paid), payer, paid }
-  var references = References {}, at: Size = 0
-  while at < message.tokens.size { at = message.read_from(at, edit references) }
+  var references = References {}
+  for field in text.split_text(divider) {
+    message = Message {
+      catalog,
+      tokens: words.with_amount_apart(tokenize(field), paid),
+      payer,
+      paid,
+    }
+
+    var at: Size = 0
+    while at < message.tokens.size { at = message.read_from(at, edit references) }
+  }
+
   references
 }
 

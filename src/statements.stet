@@ -4,7 +4,7 @@ import time
 import ./fields { Field, digits }
 import ./input { Mistake }
 import ./money { Amount, Euros }
-import ./tokens { seam }
+import ./tokens { divider, seam }
 
 // A reversal undoes an earlier entry, as when a payment is returned.
 pub table Kind    | mark: Str | is_money_in: Bool {
@@ -145,7 +145,8 @@ fn parse_entry(field: Field, balance_before: Euros) -> Entry? {
   transaction_type = rest.first_bytes(4)
   if transaction_type.size < 4 or not letters.has(transaction_type[0]) { return none }
   owner_reference = rest[4..].cut_text("//").0.trim().trim_prefix("NONREF")
-  reference = "{owner_reference}  {supplement else ""}".trim()
+  reference =
+    [owner_reference, (supplement else "").trim()].filter(text => not text.is_empty()).join(divider)
   Entry { line: field.line, date, kind, amount, reference, balance_before }
 }
 

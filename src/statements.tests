@@ -34,7 +34,7 @@ test "reads each entry with its chopped details" {
     ]
 
   expect first.entries.map(entry => entry.details) == ["FRA F2026-00\n12\nGRACIES", ""]
-  expect first.entries.map(entry => entry.reference) == ["F-12  FORN GRACIA", ""]
+  expect first.entries.map(entry => entry.reference) == ["F-12{divider}FORN GRACIA", ""]
 }
 
 test "a statement that has lost lines is refused" {

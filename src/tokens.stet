@@ -7,6 +7,9 @@ import unicode
 // have dropped a space, so both readings are kept open.
 pub const seam = "\n"
 
+// Stands between two separate fields, which no number or list runs across.
+pub const divider = "\u{1e}"
+
 pub data Token {
   text: Text,  // in lower case and without accents
   is_number: Bool,
