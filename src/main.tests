@@ -347,6 +347,14 @@ test "the payer's own reference isn't read as the rest of the message" with scen
   })
 }
 
+test "an installment is listed if its number may have been cut off in :61:" with scenarios {
+  with_tool(() => {
+    write_file("open.csv", "number,customer,date,amount\n104,Vila,2026-01-09,700\n{two_invoices}")
+    write_file("bank.sta", ":20:A\n:61:270105C90,NTRFPAGO FACTURA 104//B1\n")
+    expect run_command(command).stdout == "Payments: 1. Fully allocated: 1. Doubtful cases: 1.\n"
+  })
+}
+
 test "new allocations are never left beside an old list of doubts" with scenarios {
   with_tool(() => {
     write_file("out/doubts.txt/in_the_way", "")
