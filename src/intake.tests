@@ -112,3 +112,13 @@ test "two separate fields state just what each does alone" {
   expect stated_by("", "/EREF/{one}/REMI/{other}") == alone
   expect stated_by("{one}//BANK\n{other}", "") == alone
 }
+
+test "a reference that's cut off at 16 characters never states another number for certain" {
+  items = documents.parse("{invoices}\nF-1,Pla,2026-12-01,10\nF-123,Pla,2026-12-01,10")
+  written = "{"X".repeat(each(0..16))} {each("F-123", "F123", "FRA 123")}".trim()
+  var intake = Intake()
+  intake.add("a", ":61:270105C7,NTRF{written.first_bytes(16)}{each("", "//BANK", "\nGRACIES")}")
+  found = intake.payments(items)[0].references
+  expect found.documents == [3] or found.documents.is_empty() or found.is_inferred
+  if written.size < 16 and written.ends_with("F-123") { expect not found.is_inferred }
+}
