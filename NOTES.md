@@ -61,7 +61,8 @@ Finding numbers:
 - 123-126 is a range, and 123-124-126 is a list.
 - A number that could be two documents is given to neither.
 - Separate fields, such as `/REMI/` and `/EREF/`, are each read alone.
-- The reference in `:61:` is used only if the message states no number.
+- The reference in `:61:` is used only if the message states no number. A number that ends at its
+  16th character is unclear, since the bank cuts it there.
 
 Allocating:
 - Any two combinations that add up to the cent tie, even if one has fewer or older invoices.

@@ -86,6 +86,7 @@ pub fn Intake.payments(self, items: OpenItems) -> List<Payment> {
     var stated = references.find(catalog, written.message, payer, entry.amount)
     if stated.is_empty() {
       stated = references.find(catalog, entry.reference, payer, entry.amount)
+      if entry.may_be_cut_off { stated.is_inferred = true }
     }
 
     may_be_returned = reversals.get((posting.account, entry.amount)) is some(same_amount)

@@ -15,7 +15,7 @@ pub data Unresolved { written: Text, candidates: List<DocumentId> }
 pub data References {
   documents: List<DocumentId> = [],
   unresolved: List<Unresolved> = [],
-  // whether any number had to be completed or told apart from its neighbor
+  // whether any number had to be completed or told apart from its neighbor, or may be cut off
   is_inferred: Bool = false,
 }
 

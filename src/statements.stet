@@ -20,6 +20,7 @@ pub data Entry {
   kind: Kind,
   amount: Amount,         // never negative
   reference: Text,        // the account owner's reference and the supplementary details, from :61:
+  may_be_cut_off: Bool,   // whether that reference ends in a digit, just where the bank cuts it
   details: Text = "",     // the lines of :86:, joined by seams
   balance_before: Euros,  // counted from 0 if the statement has no opening balance
 }
@@ -108,6 +109,7 @@ fn Draft.finish(self) -> Statement {
   @statement
 }
 
+const longest_reference = 16
 const amount_characters = ascii_set("0123456789,.")
 const letters = ascii_set_where(c => c is 'A'..='Z')
 
@@ -147,7 +149,9 @@ fn parse_entry(field: Field, balance_before: Euros) -> Entry? {
   owner_reference = rest[4..].cut_text("//").0.trim().trim_prefix("NONREF")
   reference =
     [owner_reference, (supplement else "").trim()].filter(text => not text.is_empty()).join(divider)
-  Entry { line: field.line, date, kind, amount, reference, balance_before }
+  may_be_cut_off = owner_reference.char_count() == longest_reference
+    and money.is_digits(owner_reference.last_bytes(1))
+  Entry { line: field.line, date, kind, amount, reference, may_be_cut_off, balance_before }
 }
 
 fn parse_date(yymmdd: Str) -> time.Date? {
