@@ -355,6 +355,21 @@ test "an installment is listed if its number may have been cut off in :61:" with
   })
 }
 
+test "invoice 26 of 2026 is found by its serial, and in a range" with scenarios {
+  rows = [25, 26, 27].map(n => "{n}/2026,Bar Sol,2026-03-01,{n}")[..].join("\n")
+  with_tool(() => {
+    expect results_of(rows, "26,00", "BAR SOL FRA 26") == (["reference 26/2026 26.00"], no_doubts)
+    expect results_of(rows, "78,00", "BAR SOL FRAS 25/2026 A 27/2026").1 == no_doubts
+  })
+}
+
+test "an invoice of 2026 that's dated in January is found by its serial" with scenarios {
+  with_tool(() => {
+    expect results_of("125/2026,Bar Sol,2027-01-02,50", "50,00", "BAR SOL FRA 125")
+      == (["reference 125/2026 50.00"], no_doubts)
+  })
+}
+
 test "new allocations are never left beside an old list of doubts" with scenarios {
   with_tool(() => {
     write_file("out/doubts.txt/in_the_way", "")
