@@ -462,3 +462,21 @@ test "a number before any other T is still a number" {
   expect Book { own: "4T" }.find("FRA 4T") == "4T"
   expect Book { own: "14" }.find("FRA 1\n4 TRIMESTRE") == "14"
 }
+
+test "each number of a series is found by its serial and in a range, even one that's like a year" {
+  series = each("#/2026", "#/26", "F#/2026", "2026-#", "26/#", "F26-#", "1-#")
+  serial = each(25, 26, 27, 2025, 2026, 2027)
+  numbers = List.filled_by(5, at => series.replace("#", "{serial - 2 + at}"))
+
+  // The last of them is dated in the next year.
+  var documents = numbers.map(number => document(number, 0))
+  documents[4].date = december.plus_days(32) else panic("the day is small")
+  catalog = Catalog(documents)
+  for at in 0..5 {
+    expect (numbers[at], find(catalog, "FRA {serial - 2 + at}", 0, 1).documents)
+      == (numbers[at], [at])
+  }
+
+  expect find(catalog, "FRAS {numbers[0]} AL {numbers[4]}", 0, 1).documents.sorted()
+    == [0, 1, 2, 3, 4]
+}
