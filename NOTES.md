@@ -45,6 +45,8 @@ Recognizing the payer:
 Finding numbers:
 - A line break inside digits joins them, unless that makes the number too long for its series, or
   the amount paid comes after it.
+- If a listed number's last digits could be its year or its serial, as in 1-26, they're read in the way
+  that puts it in a series with other listed numbers.
 - A number counts by itself if it has its series letters or at least seven digits. Otherwise it needs
   a word such as "factura" before it, or else three digits and the right payer or amount, as
   README.md says. A full number also counts if it's listed with one of that customer's that does.

@@ -45,8 +45,26 @@ spec fn has_rival(documents: [Document], one: Document) -> Bool {
 
 pub fn Catalog.new(documents: [Document]) -> Catalog {
   var catalog = Catalog { documents, shared_amounts: shared_amounts(documents) }
-  for id, document in documents { catalog.add(id, document) }
+  for id, number in take numbers_of(documents) { catalog.add(id, number, documents[id]) }
   catalog
+}
+
+// By itself, 1-26 could be invoice 1 of 2026, or invoice 26 of series 1. The other numbers show
+// which.
+fn numbers_of(documents: [Document]) -> List<Number> {
+  var numbers = documents.map(
+    document => Number.issued_in(parts(tokenize(document.number)), document.date.year)
+  )
+  var series_sizes = Map<Text, Int>()
+  for number in numbers { series_sizes.increment(number.series()) }
+  for id, document in documents {
+    other = numbers[id].other_reading(document.date.year) else continue
+    if series_sizes[numbers[id].series()] == 1 and series_sizes.has(other.series()) {
+      numbers[id] = other
+    }
+  }
+
+  numbers
 }
 
 fn shared_amounts(documents: [Document]) -> Set<Euros> {
@@ -65,8 +83,7 @@ fn shared_amounts(documents: [Document]) -> Set<Euros> {
   shared
 }
 
-fn Catalog.add(edit self, id: DocumentId, document: Document) {
-  number = Number.issued_in(parts(tokenize(document.number)), document.date.year)
+fn Catalog.add(edit self, id: DocumentId, take number: Number, document: Document) {
   squeezed = number.parts.join("")
   @by_key[number.key()] = id
   @by_squeezed.get_or_insert(squeezed, []).push(id)

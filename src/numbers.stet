@@ -9,12 +9,28 @@ pub data Number { parts: List<Text>, serial_at: Size }
 const long_serial = 6
 
 // The serial is the last group of digits, unless that's the year of issue, as in 12/2026 or 12/26.
+// In a plain 12/2026, it may also be the year before or after.
 pub fn Number.issued_in(parts: [Text], year: Int) -> Number {
   last_two = serial_positions(parts)
   has_year_last = last_two is [last, before]
-    and is_year_of(parts[last], year)
-    and not is_year_of(parts[before], year)
+    and if parts.size == 2 and is_year(parts[last]) and not is_year(parts[before]) {
+      is_near_year(parts[last], year)
+    } else {
+      is_year_of(parts[last], year) and not is_year_of(parts[before], year)
+    }
+
   Number { parts, serial_at: last_two[if has_year_last { 1 } else { 0 }] }
+}
+
+// If the last group of digits could be either a year or the serial, reads it the other way.
+pub fn Number.other_reading(self, year: Int) -> Number? {
+  [last, before] = serial_positions(@parts) else return none
+  if not is_near_year(@parts[last], year) { return none }
+  Number { parts: @parts, serial_at: if @serial_at == last { before } else { last } }
+}
+
+fn is_near_year(part: Str, year: Int) -> Bool {
+  [year - 1, year, year + 1].any(near => is_year_of(part, near))
 }
 
 // The positions of the last two groups of digits, the last one first.
