@@ -370,6 +370,22 @@ test "an invoice of 2026 that's dated in January is found by its serial" with sc
   })
 }
 
+test "one chopped accent doesn't spoil the other payments of a statement" with scenarios {
+  with_tool(() => {
+    write_file("open.csv", "{invoices}\nF-12,Vila,2026-12-05,200.00")
+    write_file("bank.sta", concat([
+      ":20:A\n:61:270105C80,NTRFNONREF\n:86:VILA FRA Nº 12\n",
+      ":61:270105C9,NTRFNONREF\n:86:166?32FORN GR",
+      [0xc3],
+      "?33",
+      [0x80],
+      "CIA\n",
+    ]))
+    expect run_command(command).exit_code == 0
+    expect read_file("out/allocations.csv")?.contains("reference,F-12,Vila,80.00") == true
+  })
+}
+
 test "new allocations are never left beside an old list of doubts" with scenarios {
   with_tool(() => {
     write_file("out/doubts.txt/in_the_way", "")
