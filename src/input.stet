@@ -40,3 +40,12 @@ test "reads UTF-8 and Latin-1" {
 test "mends a character that's chopped across lines" {
   expect decode(['G', 'r', 0xc3, '\r', '\n', 0xa0, 'c', 'i', 'a']) == "Grà\r\ncia"
 }
+
+test "UTF-8 is still read as that, wherever a bank chops it or cuts it off" {
+  text = "Gràcia, nº 5, 3 €"
+  at = each(0..=text.size)
+  (head, tail) = (text.bytes[..at], text.bytes[at..])
+  joint = each("\n", "\r\n", "?21", "\r\n?33", "?\n21")
+  expect decode(concat([head, joint, tail])).replace(joint, "") == text
+  expect decode(concat([text, head, "\n", text])).count(text) >= 2
+}
