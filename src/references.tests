@@ -480,3 +480,12 @@ test "each number of a series is found by its serial and in a range, even one th
   expect find(catalog, "FRAS {numbers[0]} AL {numbers[4]}", 0, 1).documents.sorted()
     == [0, 1, 2, 3, 4]
 }
+
+test "the article in a list isn't a series, if it's chopped or that series is another customer's" {
+  expect Book { own: "7 12 A-12" }.find("FRAS 7 I L\nA 12") == "7 12"
+  expect Book { own: "7 12", others: "A-12" }.find("FRAS 7 I A 12") == "7 12"
+}
+
+test "a short word after a number isn't shorthand" {
+  expect padded.find(each("F2026-0123, OK", "F2026-0123/GEN")) == "F2026-0123"
+}
