@@ -418,6 +418,11 @@ test "a message with a number and the amount paid states just that number, howev
   }
 }
 
+test "a number after a currency may begin with the digits of the amount paid" {
+  text = each("12€ 12/2026", "12,00 EUR 12/2026", "12 EUR 12-2026")
+  expect year_last.find(text, paid: 12) == "12/2026"
+}
+
 test "a number as long as any in its series isn't lost in a measure on the next line" {
   rest = each("300,00 EUR", "50%", "30 DIAS", "1.210,00")
   expect plain.find("FRA 1043\n{rest}") == "1043"

@@ -182,7 +182,9 @@ fn amount_after_currency(tokens: [Token], start: Size, paid: Euros) -> Measure? 
   words = words_from(tokens, try word_end(tokens, start, currencies))
   if words.first()?.is_number != true { return none }
   figure = figure_of(words)
-  if figure.value != paid { return none }
+  is_start_of_number =
+    words.get(figure.size) is some(next) and next.is_number and next.gap is "/" | "-"
+  if figure.value != paid or is_start_of_number { return none }
   Measure { end: words[figure.size - 1].end, is_amount_paid: true }
 }
 
