@@ -3,7 +3,20 @@
 ## Open questions about the spec
 - **Is it a tie if a payment is for five of ten equal invoices that it states?** By rule 4 it would
   be, as it is for five of nine. But only choices of up to four, or all but up to four, are looked
-  for. So it pays the oldest five, and is listed as doubtful.
+  for. So it pays the oldest five, and is listed as doubtful. The same goes for ten unequal
+  invoices, even if just one choice of five fits.
+- **Should a doubtful number from an unknown payer be listed, even when the amount fits?** Today
+  `FACTURA 12/2026` (a month), `FACTURA 12 DE DICIEMBRE`, `FRA 12 DEL 2025` and `ESCALA F 12` each
+  pay F2026-0012, and aren't listed if it's for that amount. With equal fees, it may be another
+  member's. The same goes for a member's number, within the limit that README.md gives.
+- **Are two members with one name and different IBANs two customers?** They're taken for one, so a
+  payment can go to the other's invoices without being listed. A column for a customer's id would
+  settle it.
+- **Does a plain debit ever return a payment?** Only entries marked RC are reversals. If the bank
+  books a return as a D, the invoice stays paid and nothing is listed.
+- **Is `F/1043`, `REF.1043` or `N1043` the payer's invoice 1043?** Like `PED-1043`, it's taken for
+  another code, so the payment is matched by amount. And `FRA 139` doesn't find 20260139, but is
+  listed.
 - **Does a plain number count at the head of a list that nothing announces?** By the rule for plain
   numbers alone, an unknown payer's `1044, R-0012` would lose the 1044, while `R-0012, 1044` is
   settled. Rule 9 is taken to win, so it counts if both are one customer's and written in full.
@@ -30,6 +43,7 @@ Reading the files:
 - So is one with an entry that doesn't start a line, as when lines end in CR alone.
 - A payment that's in two statements, with the same balance before it, is refused as an overlap.
 - A payment's date is its value date. Debits and entries of 0 are ignored.
+- Rows of the list with the same name are one customer's.
 - Two documents whose numbers differ only in case, separators or leading zeros are refused, and so
   is a number with no digit.
 - An amount such as 1.234 is refused as unclear, and so is a list that passes 999,999,999,999.99.
@@ -44,11 +58,12 @@ Recognizing the payer:
 
 Finding numbers:
 - A line break inside digits joins them, unless that makes the number too long for its series, or
-  the amount paid comes after it.
-- If a listed number's last digits could be its year or its serial, as in 1-26, they're read in the way
-  that puts it in a series with other listed numbers.
-- A number counts by itself if it has its series letters or at least seven digits. Otherwise it needs
-  a word such as "factura" before it, or else three digits and the right payer or amount, as
+  the amount paid comes after it. So the tail of a chopped phone number can be read as a plain
+  number.
+- If a listed number's last digits could be its year or its serial, as in 1-26, they're read in the
+  way that puts it in a series with other listed numbers.
+- A number counts by itself if it has its series letters or at least seven digits. Otherwise it
+  needs a word such as "factura" before it, or else three digits and the right payer or amount, as
   README.md says. A full number also counts if it's listed with one of that customer's that does.
 - Dates, quarters such as 4T, amounts, payment terms and Spanish IBANs aren't taken for numbers. A
   currency between two numbers goes with the one that has cents or is the amount paid.
@@ -57,7 +72,8 @@ Finding numbers:
 - An abbreviation stands only for the payer's documents, if the payer is known. Shorthand and ranges
   stay with the customer whose number they follow.
 - In a list, the same customer's open document is found by its full number, whichever series comes
-  before it. Digits that find a document as shorthand, such as the 13 of R-0012/13, keep that meaning.
+  before it. Digits that find a document as shorthand, such as the 13 of R-0012/13, keep that
+  meaning.
 - A count right beside a number, as in "fra 12, 2 caixes", is taken for that customer's invoice 2 if
   there is one. A day before a month's name, or a year after it, doesn't make a list.
 - 123-126 is a range, and 123-124-126 is a list.
@@ -69,8 +85,8 @@ Finding numbers:
 Allocating:
 - Any two combinations that add up to the cent tie, even if one has fewer or older invoices.
 - A small combination is up to four invoices and credit notes.
-- The amount alone never chooses the customer. A payment with no number and no recognized payer stays
-  unassigned.
+- The amount alone never chooses the customer. A payment with no number and no recognized payer
+  stays unassigned.
 - A payment that states a number that isn't open is never matched by amount.
 - If a payment is exactly for some of the documents that it states, it goes to those. That's looked
   for among up to four of them, and all but up to four. If no choice of them fits, the oldest are
@@ -84,6 +100,6 @@ Allocating:
   payment with money still unassigned.
 - An invoice and a credit note that cancel each other don't make a second combination. Among stated
   documents, they're left out of a small choice, and settled with a choice of all but a few.
-- Reversals are listed as doubtful. An earlier payment of the same amount, to the same account, stays
-  unassigned unless it's known to be from another payer. One with the same value date in another
-  file counts as earlier.
+- Reversals are listed as doubtful. An earlier payment of the same amount, to the same account,
+  stays unassigned unless it's known to be from another payer. One with the same value date in
+  another file counts as earlier.

@@ -73,8 +73,9 @@ Proved of the money:
 - Each credit that was read is settled once, and its allocations plus its unassigned remainder equal
   it. The remainder is never more than the payment.
 - No invoice is overpaid, and no credit note is used for more than it's worth.
-- No payment is spread over two customers, and one that may have been returned pays nothing. The
-  next two lists are about the other payments, and go by what's open when each one's turn comes.
+- No payment is spread over two customers, who are told apart by name alone. One that may have been
+  returned pays nothing. The next two lists are about the other payments, and go by what's open when
+  each one's turn comes.
 
 Proved of a payment that states numbers:
 - It goes to no other document, and is settled by date, before any that's matched by amount.
@@ -112,4 +113,5 @@ Only tested:
   the saved files, which are compared with a plain version that tries every subset.
 
 A run of 150,000 payments and 500,000 invoices takes about 4 seconds and 700 MB. The search grows
-with the cube of one customer's open documents, and at 1,000 of them can take 0.3 seconds a payment.
+with the cube of one customer's open documents, and can take 0.3 seconds a payment at 1,000 of them,
+or 9 seconds at 3,000.
