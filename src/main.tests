@@ -131,15 +131,33 @@ test "the example in the README" with scenarios {
   })
 }
 
+// Runs the command on payments, each an amount and a message, which are on lines 2, 4 and so on.
+fn run_on(list: Str, payments: [(Str, Str)]) -> CommandResult {
+  entries = payments.map(((paid, message)) => ":61:270105C{paid}NTRFNONREF\n:86:{message}\n")
+  write_file("open.csv", list)
+  write_file("bank.sta", ":20:A\n{entries.join("")}")
+  run_command(command)
+}
+
+fn summary(payments: Int, allocated: Int, doubtful: Int) -> CommandResult {
+  CommandResult {
+    stdout: "Payments: {payments}. Fully allocated: {allocated}. Doubtful cases: {doubtful}.\n",
+  }
+}
+
+fn saved_rows() -> List<List<Text>> {
+  sheet = csv.rows(read_file("out/allocations.csv") else panic("it was written"), ',')
+  sheet[1..]
+}
+
+fn saved_shares() -> List<Text> { saved_rows().map(row => "{row[4]} {row[5]} {row[7]}") }
+
+fn saved_doubts() -> Text { read_file("out/doubts.txt") else panic("it was written") }
+
 // Runs the command on one payment. Returns its allocations, and then its list of doubts.
 fn results_of(rows: Str, paid: Str, message: Str) -> (List<Text>, Text) {
-  write_file("open.csv", "number,customer,date,amount\n{rows}")
-  write_file("bank.sta", ":20:A\n:61:270105C{paid}NTRFNONREF\n:86:{message}\n")
-  expect run_command(command).exit_code == 0
-
-  sheet = csv.rows(read_file("out/allocations.csv") else panic("it was written"), ',')
-  listed = read_file("out/doubts.txt") else panic("it was written")
-  (sheet[1..].map(row => "{row[4]} {row[5]} {row[7]}"), listed)
+  expect run_on("number,customer,date,amount\n{rows}", [(paid, message)]).exit_code == 0
+  (saved_shares(), saved_doubts())
 }
 
 const no_doubts = "No doubtful cases.\n"
@@ -383,6 +401,32 @@ test "one chopped accent doesn't spoil the other payments of a statement" with s
     ]))
     expect run_command(command).exit_code == 0
     expect read_file("out/allocations.csv")?.contains("reference,F-12,Vila,80.00") == true
+  })
+}
+
+test "a number that's joined to a label outranks a matching amount" with scenarios {
+  list = "number,customer,date,amount\n{two_invoices}"
+  with_tool(() => {
+    for stated in ["F/1043", "F1043", "REF.1043", "N1043", "FRA F/1043"] {
+      expect run_on(list, [("150,00", "BAR SOL {stated}")]) == summary(1, 1, 1)
+      expect saved_shares() == ["reference 1043 150.00"]
+    }
+  })
+}
+
+test "a labeled number settles a tie, and another code doesn't" with scenarios {
+  list = """
+    number,customer,date,amount
+    1043,Bar Sol,2026-12-01,150.00
+    1044,Bar Sol,2026-12-02,150.00
+    1050,Forn Nou,2026-12-03,70.00
+    1051,Forn Nou,2026-12-04,70.00
+    """
+
+  with_tool(() => {
+    expect run_on(list, [("150,00", "BAR SOL REF.10\n44"), ("70,00", "FORN NOU PED-1050")])
+      == summary(2, 1, 1)
+    expect saved_shares() == ["reference 1044 150.00", "unassigned  70.00"]
   })
 }
 
