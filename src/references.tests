@@ -494,3 +494,78 @@ test "the article in a list isn't a series, if it's chopped or that series is an
 test "a short word after a number isn't shorthand" {
   expect padded.find(each("F2026-0123, OK", "F2026-0123/GEN")) == "F2026-0123"
 }
+
+const label_words = ["F", "N", "NO", "NUM", "REF", "Ref"]
+const label_joints = ["", ".", "/", "-"]
+
+fn each_label() -> Text { "{each(label_words)}{each(label_joints)}" }
+
+// Each @ is where a label goes.
+const labeled_messages = [
+  "@1043",
+  "PAGO @1043 GRACIES",
+  "FRA @7",
+  "FRA.@1046",
+  "FRA @999",
+  "FRAS @1043, @7 I @13",
+  "@1043/44",
+  "@1043/@1044",
+  "@1043@1044",
+  "FRAS @7 A @1043",
+  "@7",
+  "@1046",
+  "@1043ml",
+  "@150,00",
+  "FRA @7 MENOS ABONO @12",
+  "FRA @R-0012",
+]
+
+test "a label reads as a space, whoever pays and whatever is around the number" {
+  label = each_label()
+  payer: CustomerId? = each(0, 1, none)
+  paid: Euros = each(1, 100)
+  book = Book { ..mixed, others: each("", "1046") }
+
+  // Joined directly to a series letter, a label would make another series.
+  for message in labeled_messages.filter(m => not m.contains("@R") or not label_words.has(label)) {
+    text = message.replace("@", label)
+    expect (text, book.find(text, payer, paid))
+      == (text, book.find(message.replace("@", " "), payer, paid))
+  }
+}
+
+test "a labeled number is found wherever it's chopped" {
+  label = each_label()
+  for text in choppings("BAR SOL {label}1043 GRACIES") + choppings("FRA {label}1043") {
+    expect (text, mixed.find(text)) == (text, "1043")
+  }
+}
+
+test "a label's letters are a series where the list has one, whoever's it is" {
+  series = each(label_words)
+  number = "{series}{each(label_joints)}1043"
+  for text in choppings(number) {
+    expect (text, Book { own: "1043 {series}-1043" }.find(text)) == (text, "{series}-1043")
+    expect (text, Book { own: "1043", others: "{series}-7777" }.find(text))
+      == (text, "?{number.upper_ascii()}")
+  }
+
+  expect Book { own: "12 2026-{series}-12" }.find("FRA 2026-{series}-12") == "2026-{series}-12"
+}
+
+test "the end of a series, a word or a code isn't a label, wherever it's chopped" {
+  book = Book { own: "12 1043 20260123 NF-12 R-3" }
+  (written, found) = each(
+    ("NF-12", "NF-12"),
+    ("FRA CN-12", "?CN-12"),
+    ("CN-20260123", "?CN-20260123"),
+    ("FRA 12 MENOS ABONO-3", "12 R-3"),
+  )
+
+  for at in 0..written.size {
+    text = chop(written, at, 65)
+    expect (text, book.find(text)) == (text, found)
+  }
+
+  expect book.find(each("PDF-1043", "7C3F1043", "NR.1043")) == ""
+}
