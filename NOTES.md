@@ -14,9 +14,7 @@
   settle it.
 - **Does a plain debit ever return a payment?** Only entries marked RC are reversals. If the bank
   books a return as a D, the invoice stays paid and nothing is listed.
-- **Is `F/1043`, `REF.1043` or `N1043` the payer's invoice 1043?** Like `PED-1043`, it's taken for
-  another code, so the payment is matched by amount. And `FRA 139` doesn't find 20260139, but is
-  listed.
+- **Does `FRA 139` stand for 20260139?** It doesn't find it, but is listed.
 - **Does a plain number count at the head of a list that nothing announces?** By the rule for plain
   numbers alone, an unknown payer's `1044, R-0012` would lose the 1044, while `R-0012, 1044` is
   settled. Rule 9 is taken to win, so it counts if both are one customer's and written in full.
@@ -69,6 +67,8 @@ Finding numbers:
   currency between two numbers goes with the one that has cents or is the amount paid.
 - Up to three letters that are joined to a number are its series, so R2026-0123 isn't F2026-0123.
   That leaves out labels such as F, N and REF, and letters that may be the end of a chopped word.
+- A label's letters are a series if any listed number has them as a part, whoever's it is. Right
+  after the digits of another code, as in 7C3F1043, they aren't a label.
 - An abbreviation stands only for the payer's documents, if the payer is known. Shorthand and ranges
   stay with the customer whose number they follow.
 - In a list, the same customer's open document is found by its full number, whichever series comes

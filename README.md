@@ -61,6 +61,10 @@ This rule has a limit. A member's number is still taken for an invoice's if it h
 the payer's own invoice, or of one for the very amount paid that no other customer owes. Such a case
 may not be listed as doubtful.
 
+**A label** F, N, NO, NUM or REF that's joined to a number, directly or by a dot, slash or hyphen,
+reads as a space, unless the list has a series of those letters. So `F/1043` counts just when a plain
+`1043` would, and `FRA F/1043` is `FRA 1043`. `PED-1043` is another code.
+
 NOTES.md has the finer rules.
 
 ## What's proved, and what's tested

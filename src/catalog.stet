@@ -1,7 +1,7 @@
 // Looks up a stretch of a message among the numbers of the open documents.
 import ./documents { CustomerId, Document }
 import ./ledger { DocumentId }
-import ./money { Euros }
+import ./money { Euros, is_digits }
 import ./numbers { Number, digit_count, is_before, serial_positions }
 import ./tokens { Token, number_key, parts, squeeze, tokenize }
 
@@ -31,6 +31,7 @@ pub type Catalog {
   by_squeezed: Map<Text, List<DocumentId>> = Map(),
   by_abbreviation: Map<Text, List<DocumentId>> = Map(),
   by_series: Map<(CustomerId, Text), List<DocumentId>> = Map(),
+  series_letters: Set<Text> = Set(),
   widest_serials: Map<Text, Size> = Map(),  // by pattern
 }
   claim every one in @documents {
@@ -89,6 +90,10 @@ fn Catalog.add(edit self, id: DocumentId, take number: Number, document: Documen
   @by_squeezed.get_or_insert(squeezed, []).push(id)
   @by_series.get_or_insert((document.customer, number.series()), []).push(id)
   @longest_number = max(@longest_number, squeezed.size)
+  for part in number.parts {
+    if not is_digits(part) { @series_letters.add(part) }
+  }
+
   @add_patterns(number, document)
   @add_patterns(Number.issued_in(parts(tokenize(squeezed)), document.date.year), document)
   for abbreviation in number.abbreviations() {
@@ -195,6 +200,9 @@ pub fn Catalog.between(self, id: DocumentId, low: Str, high: Str) -> List<Docume
     is_before(low, @numbers[other].serial()) and is_before(@numbers[other].serial(), high)
   })
 }
+
+// Whether these letters are a part of any listed number.
+pub fn Catalog.has_series(self, letters: Str) -> Bool { @series_letters.has(letters) }
 
 // Returns 0 for a series that isn't listed.
 pub fn Catalog.widest_serial(self, number: Number) -> Size {

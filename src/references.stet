@@ -1,5 +1,5 @@
 // Recovers the invoice numbers that a payer's message states.
-part runs
+part labels, runs
 
 import ./catalog { Catalog, Match }
 import ./documents { CustomerId }
@@ -46,12 +46,9 @@ pub fn find(catalog: Catalog, text: Str, payer: CustomerId?, paid: Euros) -> Ref
 
   var references = References {}
   for field in text.split_text(divider) {
-    message = Message {
-      catalog,
-      tokens: words.with_amount_apart(tokenize(field), paid),
-      payer,
-      paid,
-    }
+    var message = Message { catalog, tokens: tokenize(field), payer, paid }
+    message.drop_labels()
+    message.tokens = words.with_amount_apart(take message.tokens, paid)
 
     var at: Size = 0
     while at < message.tokens.size { at = message.read_from(at, edit references) }

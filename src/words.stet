@@ -17,6 +17,9 @@ const number_signs = ["n", "no", "nos", "nr", "num", "nums", "numero", "numeros"
 // Like a number sign, these say nothing about which series a number is in.
 const labels = ["f", "ref"]
 
+// Joined to a number, these read as a space.
+const joinable_labels = ["f", "n", "no", "num", "ref"]
+
 const currencies = ["eur", "euro", "euros", "€"]
 const other_units = ["%", "dies", "dias", "days"]
 
@@ -55,6 +58,19 @@ pub fn announcement_end(tokens: [Token], start: Size) -> Size? {
 pub fn credit_announcement_end(tokens: [Token], start: Size) -> Size? {
   end = try word_end(tokens, start, credit_words)
   word_end(tokens, end, number_signs) else end
+}
+
+// Whether words such as "factura nº" come right before `at`.
+pub fn follows_announcement(tokens: [Token], at: Size) -> Bool {
+  for start in max(at - longest_phrase, 0)..at {
+    if announcement_end(tokens, start) == at { return true }
+  }
+
+  false
+}
+
+pub fn joinable_label_end(tokens: [Token], start: Size) -> Size? {
+  word_end(tokens, start, joinable_labels)
 }
 
 pub fn is_label(word: Str) -> Bool { labels.has(word) or number_signs.has(word) }
