@@ -430,6 +430,51 @@ test "a labeled number settles a tie, and another code doesn't" with scenarios {
   })
 }
 
+const namesakes = """
+  number,customer,date,amount,iban,customer_id
+  201,Maria Garcia Lopez,2026-12-01,45.00,ES9121000418450200051332,17
+  202,Maria Garcia Lopez,2026-12-01,60.50,ES6000491500051234567892,88
+  """
+
+test "a member doesn't pay her namesake's invoice" with scenarios {
+  second = "MARIA GARCIA LOPEZ ES6000491500051234567892 QUOTA"
+  with_tool(() => {
+    expect run_on(namesakes, [
+      ("45,00", second),
+      ("105,50", "MARIA GARCIA LOPEZ QUOTA"),
+      ("60,50", second),
+    ]) == summary(3, 1, 2)
+    expect saved_shares() == ["unassigned  45.00", "unassigned  105.50", "amount 202 60.50"]
+  })
+}
+
+test "rows with one id are one customer's, who's shown by the first name" with scenarios {
+  list = """
+    number,customer,date,amount,customer_id
+    301,Bar Sol,2026-11-02,121.00,7
+    302,Hostaleria Lluna SL,2026-12-02,96.80, 7
+    """
+
+  with_tool(() => {
+    expect run_on(list, [("217,80", "HOSTALERIA LLUNA SL PAGAMENT")]) == summary(1, 1, 0)
+    expect saved_rows().map(row => "{row[2]}: {row[5]} of {row[6]}")
+      == ["Bar Sol: 301 of Bar Sol", "Bar Sol: 302 of Bar Sol"]
+  })
+}
+
+test "a blank customer id is refused with its line" with scenarios {
+  list = """
+    number,customer,date,amount,customer_id
+    301,Bar Sol,2026-11-02,121.00,7
+    302,Forn Nou,2026-12-02,96.80,
+    """
+
+  with_tool(() => {
+    expect run_on(list, [("121,00", "BAR SOL FRA 301")])
+      == refusal(1, "open.csv:3: the customer has no id")
+  })
+}
+
 test "new allocations are never left beside an old list of doubts" with scenarios {
   with_tool(() => {
     write_file("out/doubts.txt/in_the_way", "")
