@@ -475,6 +475,73 @@ test "a blank customer id is refused with its line" with scenarios {
   })
 }
 
+// Few ids, names and fees, so that they often coincide. The last id is the first with spaces.
+const ids = ["7", "07", "a", "A", " 7 "]
+const names = ["Maria Garcia", "MARIA GARCÍA", "Bar Sol", "Forn Nou"]
+
+type IdChoice = Size where it < 5
+type NameChoice = Size where it < 4
+type Fee = Int where 1 <= it <= 3
+data Billed { id: IdChoice, name: NameChoice, fee: Fee }
+
+fn Billed.owner(self) -> Size { @id % 4 }
+
+fn Billed.iban(self) -> Text { "ES912100041845020005133{@owner()}" }
+
+fn Billed.has_name_of(self, other: Billed) -> Bool { max(@name, 1) == max(other.name, 1) }
+
+// The invoices are numbered from F-100.
+fn list_with_ids(billed: [Billed]) -> Text {
+  var list = "number,customer,date,amount,iban,customer_id\n"
+  for at, row in billed {
+    list.add("F-{100 + at},{names[row.name]},2026-12-01,{row.fee},{row.iban()},{ids[row.id]}\n")
+  }
+
+  list
+}
+
+test "an amount pays the invoices with the payer's id, if her name or IBAN shows which that is" (
+  payer: Billed,
+  rest: List<Billed>,
+) with scenarios {
+  billed = rest.first_items(3) + [payer]
+  own = List.filled_by(billed.size, at => at).filter(at => billed[at].owner() == payer.owner())
+  has_namesake = billed.any(row => row.has_name_of(payer) and row.owner() != payer.owner())
+  paid = own.sum(at => billed[at].fee)
+  name = names[payer.name]
+  messages = [
+    name,
+    "{name} {payer.iban()}",
+    "/NAME/{name}/IBAN/{payer.iban()}",
+    "/NAME/{name}/REMI/{payer.iban()}",
+  ]
+
+  with_tool(() => {
+    for message in messages {
+      expect run_on(list_with_ids(billed), [("{paid},", message)]).exit_code == 0
+      shown = saved_rows().map(row => "{row[2]}: {row[5]}")
+      if has_namesake and message == name {
+        expect shown == [": "]
+      } else {
+        expect shown == own.map(at => "{names[billed[own[0]].name]}: F-{100 + at}")
+      }
+    }
+  })
+}
+
+test "a payment for two stated invoices pays them just when they have one id" (
+  one: Billed,
+  other: Billed,
+) with scenarios {
+  paid = "{one.fee + other.fee},"
+  message = "{names[one.name]} F-100, F-101"
+  with_tool(() => {
+    expect run_on(list_with_ids([one, other]), [(paid, message)]).exit_code == 0
+    expect saved_rows().map(row => row[5]).join(" ")
+      == if one.owner() == other.owner() { "F-100 F-101" } else { "" }
+  })
+}
+
 test "new allocations are never left beside an old list of doubts" with scenarios {
   with_tool(() => {
     write_file("out/doubts.txt/in_the_way", "")
