@@ -9,9 +9,6 @@
   `FACTURA 12/2026` (a month), `FACTURA 12 DE DICIEMBRE`, `FRA 12 DEL 2025` and `ESCALA F 12` each
   pay F2026-0012, and aren't listed if it's for that amount. With equal fees, it may be another
   member's. The same goes for a member's number, within the limit that README.md gives.
-- **Are two members with one name and different IBANs two customers?** They're taken for one, so a
-  payment can go to the other's invoices without being listed. A column for a customer's id would
-  settle it.
 - **Does a plain debit ever return a payment?** Only entries marked RC are reversals. If the bank
   books a return as a D, the invoice stays paid and nothing is listed.
 - **Does `FRA 139` stand for 20260139?** It doesn't find it, but is listed.
@@ -33,6 +30,8 @@
 8. An amount that several customers owe never turns a plain, unannounced number into a stated invoice.
 9. Shorthand and ranges aside, the order in which a payer lists their own documents, each written in
    full, doesn't change where the money goes.
+10. With customer ids, no payment is spread over two ids, and an amount alone pays only documents
+    with the payer's id.
 
 ## Other rules
 Reading the files:
@@ -41,7 +40,7 @@ Reading the files:
 - So is one with an entry that doesn't start a line, as when lines end in CR alone.
 - A payment that's in two statements, with the same balance before it, is refused as an overlap.
 - A payment's date is its value date. Debits and entries of 0 are ignored.
-- Rows of the list with the same name are one customer's.
+- Every row needs a name, even if it has a `customer_id`.
 - Two documents whose numbers differ only in case, separators or leading zeros are refused, and so
   is a number with no digit.
 - An amount such as 1.234 is refused as unclear, and so is a list that passes 999,999,999,999.99.
@@ -52,7 +51,7 @@ Recognizing the payer:
 - Names are compared without case, accents, spaces or punctuation, and S.L. and the like may be left
   off, though not the Sal of La Sal. The whole name has to be there, in order.
 - An IBAN outranks a name, and a longer name outranks one inside it. If two customers fit, the payer
-  is unknown.
+  is unknown. With customer ids, the IBAN of just one of them settles it, in any field.
 
 Finding numbers:
 - A line break inside digits joins them, unless that makes the number too long for its series, or

@@ -25,6 +25,14 @@ or `/REMI/` codes. All inputs may be UTF-8 or Latin-1.
 | `date` | The date of issue, as `2026-12-31` or `31/12/2026` |
 | `amount` | What's still open, as `1234.50` or `1.234,50`. It's negative for a credit note |
 | `iban` | Optional. It recognizes a payer whom the bank calls by another name |
+| `customer_id` | Optional. It tells customers apart, and if the column is there, no row may leave it blank |
+
+With `customer_id`, rows are one customer's just when their ids are the same, as written, without
+surrounding spaces. Any name on a customer's rows recognizes that customer, and the results show the
+first. A name that two customers share recognizes neither, though an IBAN still does.
+
+**Without that column, two members with one name are one customer,** even if their IBANs differ. One
+can then pay the other's invoice without being listed as doubtful.
 
 ## What comes out
 **allocations.csv** has a row for each document that a payment went to, and one for any remainder,
@@ -77,9 +85,8 @@ Proved of the money:
 - Each credit that was read is settled once, and its allocations plus its unassigned remainder equal
   it. The remainder is never more than the payment.
 - No invoice is overpaid, and no credit note is used for more than it's worth.
-- No payment is spread over two customers, who are told apart by name alone. One that may have been
-  returned pays nothing. The next two lists are about the other payments, and go by what's open when
-  each one's turn comes.
+- No payment is spread over two customers. One that may have been returned pays nothing. The next
+  two lists are about the other payments, and go by what's open when each one's turn comes.
 
 Proved of a payment that states numbers:
 - It goes to no other document, and is settled by date, before any that's matched by amount.
@@ -111,6 +118,7 @@ Only tested:
 - Reading the files, and finding the numbers, the payer and the reversals. That includes numbers
   that were chopped, which ones are weighed as plain ones, and that the order of a list doesn't
   matter, all of which are tried on drawn messages.
+- Which rows are one customer's, by id or by name. Drawn lists with ids go through the whole command.
 - Which reason is given, and that a payment with nothing unassigned is listed when it's doubtful.
 - How an amount is spelled, the other columns, the words of a paragraph, and that the command passes
   each step's result to the next and saves the two files. Drawn runs go from chopped statements to

@@ -1,6 +1,7 @@
 // Reads the list of open invoices and credit notes.
 import csv
 import time
+import unicode
 import ./input { Mistake }
 import ./money { Amount, Euros }
 import ./tokens { number_key, parts, squeeze, tokenize }
@@ -8,12 +9,17 @@ import ./tokens { number_key, parts, squeeze, tokenize }
 // A position in `OpenItems.customers`.
 pub type CustomerId = Size
 
-pub data Customer { name: Text, ibans: List<Text> }
+// The results show `name`, which is the first. Only rows that share an id can have others.
+pub data Customer { name: Text, other_names: Set<Text> = Set(), ibans: List<Text> }
 
 // An invoice, or a credit note if its amount is negative. The amount is what's still open.
 pub data Document { number: Text, customer: CustomerId, date: time.Date, amount: Amount }
 
-pub data OpenItems { documents: List<Document>, customers: List<Customer> }
+pub data OpenItems {
+  documents: List<Document>,
+  customers: List<Customer>,
+  has_ids: Bool = false,  // whether the column customer_id tells the customers apart
+}
 
 const required_columns: List<Text> = ["number", "customer", "date", "amount"]
 
@@ -33,11 +39,11 @@ fn parse_rows(text: Str) -> OpenItems {
     fail Mistake { line: 1, message: "there's no column called {missing}" }
   }
 
-  var items = OpenItems { documents: [], customers: [] }
-  var customer_ids = Map<Text, CustomerId>(), first_lines = Map<Text, Int>(), total: Euros = 0
+  var items = OpenItems { documents: [], customers: [], has_ids: rows.names.has("customer_id") }
+  var by_key = Map<Text, CustomerId>(), first_lines = Map<Text, Int>(), total: Euros = 0
   while rows.next() {
     if rows.row.all(written => written.is_blank()) { continue }
-    document = parse_document(rows, add_customer(rows, edit items.customers, edit customer_ids))
+    document = parse_document(rows, add_customer(rows, edit items, edit by_key))
 
     key = number_key(parts(tokenize(document.number)))
     if first_lines.get(key) is some(line) {
@@ -74,20 +80,31 @@ fn parse_document(rows: csv.Reader, customer: CustomerId) -> Document {
   Document { number, customer, date, amount }
 }
 
-// Rows belong to one customer if their names differ only in case, accents, spaces or punctuation.
 fn add_customer(
   rows: csv.Reader,
-  edit customers: List<Customer>,
-  edit ids: Map<Text, CustomerId>,
+  edit items: OpenItems,
+  edit by_key: Map<Text, CustomerId>,
 ) -> CustomerId {
   name = cell(rows, "customer")
-  key = squeeze(tokenize(name))
-  if key.is_empty() { fail mistake(rows, "the customer has no name") }
+  id = by_key.get_or_insert(customer_key(rows, items.has_ids), items.customers.size)
+  if id == items.customers.size { items.customers.push(Customer { name, ibans: [] }) }
 
-  id = ids.get_or_insert(key, customers.size)
-  if id == customers.size { customers.push(Customer { name, ibans: [] }) }
+  edit customer = items.customers[id]
+  if items.has_ids and name != customer.name { customer.other_names.add(name) }
   iban = squeeze(tokenize(cell(rows, "iban")))
-  if iban.size >= shortest_iban and has_digit(iban) { customers[id].ibans.push_unique(iban) }
+  if iban.size >= shortest_iban and has_digit(iban) { customer.ibans.push_unique(iban) }
+  id
+}
+
+// Rows belong to one customer if their ids are the same. In a list without ids, they do if their
+// names differ only in case, accents, spaces or punctuation.
+fn customer_key(rows: csv.Reader, has_ids: Bool) -> Text {
+  name = squeeze(tokenize(cell(rows, "customer")))
+  if name.is_empty() { fail mistake(rows, "the customer has no name") }
+  if not has_ids { return name }
+
+  id = unicode.trim(cell(rows, "customer_id"))
+  if id.is_empty() { fail mistake(rows, "the customer has no id") }
   id
 }
 

@@ -49,3 +49,13 @@ test "a year needs its century, and the amounts may come to just the limit" {
     == `2: "01/12/26" isn't a date like 2026-12-31 or 31/12/2026`
   expect refusal("F-1,Sol,2026-12-01,999999999999,\nF-2,Sol,2026-12-01,-0.99,") == "accepted"
 }
+
+test "an id of nothing but spaces is blank, and a row with an id still needs a name" {
+  start = "number,customer,date,amount, Customer_ID\n1,Sol,2026-12-01,5,7\n"
+  expect parse("{start}2,Sol,2026-12-01,5,{each("", "  ", "\u{a0}")}") fails Mistake {
+    line: 3,
+    message: "the customer has no id",
+  }
+
+  expect parse("{start}2,,2026-12-01,5,7") fails Mistake { line: 3, .. }
+}

@@ -73,7 +73,7 @@ pub fn Intake.payments(self, items: OpenItems) -> List<Payment> {
   claim every payment in result { is_distinct(payment.references.documents) }
 
   catalog = Catalog(items.documents)
-  payers = Payers(items.customers)
+  payers = Payers(items.customers, items.has_ids)
   reversals = @reversals(payers)
   var payments = List<Payment>()
   for position, posting in @postings {

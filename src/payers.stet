@@ -12,21 +12,26 @@ const legal_forms = [
 const nouns = ["sal", "coop"]
 const small_words = ["la", "una", "de", "amb", "con", "sense", "sin", "i", "y", "can", "cal"]
 
-pub type Payers { ibans: Directory, names: Directory }
+pub type Payers { ibans: Directory, names: Directory, has_ids: Bool }
 
 // Its keys are squeezed, so they're found however the text was spaced or chopped.
 type Directory { customers: Map<Text, List<CustomerId>> = Map(), longest_key: Size = 0 }
 
-pub fn Payers.new(customers: [Customer]) -> Payers {
-  var payers = Payers { ibans: Directory {}, names: Directory {} }
+pub fn Payers.new(customers: [Customer], has_ids: Bool = false) -> Payers {
+  var payers = Payers { ibans: Directory {}, names: Directory {}, has_ids }
   for id, customer in customers {
     for iban in customer.ibans { payers.ibans.add(iban, id) }
-    name = tokenize(customer.name)
-    payers.names.add(squeeze(name), id)
-    payers.names.add(squeeze(without_legal_form(name)), id)
+    payers.add_name(customer.name, id)
+    for name in customer.other_names { payers.add_name(name, id) }
   }
 
   payers
+}
+
+fn Payers.add_name(edit self, written: Str, customer: CustomerId) {
+  name = tokenize(written)
+  @names.add(squeeze(name), customer)
+  @names.add(squeeze(without_legal_form(name)), customer)
 }
 
 fn without_legal_form(name: [Token]) -> [Token] {
@@ -42,18 +47,26 @@ fn without_legal_form(name: [Token]) -> [Token] {
 // Tries the texts in order, and the first that points to any customer decides. An IBAN outranks a
 // name. Returns none if no customer fits, or if several do.
 pub fn Payers.recognize(self, texts: [Str]) -> CustomerId? {
-  for text in texts {
+  for at, text in texts {
     words = tokenize(text)
     owners = @ibans.search(words)
     named = @names.search(words)
     if owners.is_empty() and named.is_empty() { continue }
     if owners is [owner] { return owner }
 
-    [payer] = named.filter(id => owners.is_empty() or owners.has(id)) else return none
-    return payer
+    fitting = named.filter(id => owners.is_empty() or owners.has(id))
+    if fitting is [payer] { return payer }
+    return if @has_ids { @told_apart(fitting, texts[at + 1..]) } else { none }
   }
 
   none
+}
+
+// Namesakes are told apart by an IBAN, even if it isn't in the same text as the name.
+fn Payers.told_apart(self, namesakes: [CustomerId], texts: [Str]) -> CustomerId? {
+  owners = Set.of(texts.flat_map(text => @ibans.search(tokenize(text))))
+  [payer] = namesakes.filter(id => owners.has(id)) else return none
+  payer
 }
 
 fn Directory.add(edit self, key: Str, customer: CustomerId) {

@@ -61,3 +61,15 @@ test "a legal form that's also a word may still be left off a name" {
   named = [Customer { name: each("Roca SAL", "Roca Coop.", "Roca, S.A.L."), ibans: [] }]
   expect Payers(named).recognize(["DE ROCA"]) == 0
 }
+
+test "with ids, a later IBAN tells namesakes apart, but only if it's one of theirs" {
+  members = [("Vila", "es11"), ("Vila", "es22"), ("Sol", "es33")].map(((name, iban)) => Customer {
+    name,
+    ibans: [iban],
+  })
+
+  payers = Payers(members, has_ids: true)
+  expect payers.recognize(["VILA", "QUOTA", "ES22"]) == 1
+  expect payers.recognize(["VILA", each("ES33", "SOL", "ES11 ES22")]) is none
+  expect Payers(members).recognize(["VILA", "ES22"]) is none
+}
