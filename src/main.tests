@@ -542,6 +542,36 @@ test "a payment for two stated invoices pays them just when they have one id" (
   })
 }
 
+const fees = """
+  F2026-0012,Joan Vila Mas,2026-12-01,45.00
+  F2026-0013,Laia Serra Pons,2026-12-01,45.00
+  F2026-0014,Taller Roca,2026-12-01,175.45
+  F2026-0131,Maria Puig Soler,2026-12-01,45.00
+  """
+
+test "a stranger's month or address is listed if it pays one of several equal fees" with scenarios {
+  with_tool(() => {
+    for said in ["FACTURA 12/2026", "FACTURA 12 DE DICIEMBRE", "FRA 12 DEL 2025", "ESCALA F 12"] {
+      (shares, listed) = results_of(fees, "45,00", "PERE FONT {said}")
+      expect shares == ["reference F2026-0012 45.00"]
+      expect listed.contains("may be a month") and listed.contains("F2026-0013 (Laia Serra Pons)")
+    }
+  })
+}
+
+test "a stranger's longer serial, or an amount that nobody else owes, isn't listed" with scenarios {
+  with_tool(() => {
+    expect run_on("number,customer,date,amount\n{fees}", [
+      ("45,00", "PERE FONT FACTURA 12/2026"),
+      ("45,00", "PAU RIERA F2026-0013"),
+      ("175,45", "ANNA BOSCH FRA 14"),
+    ]) == summary(3, 3, 1)
+    expect saved_doubts().contains("(bank.sta:2)")
+    expect results_of(fees, "45,00", "PERE FONT FRA 131")
+      == (["reference F2026-0131 45.00"], no_doubts)
+  })
+}
+
 test "new allocations are never left beside an old list of doubts" with scenarios {
   with_tool(() => {
     write_file("out/doubts.txt/in_the_way", "")
