@@ -1,7 +1,7 @@
+import ./helpers { chop }
 import ./intake { Intake }
 
 const invoices = """
-  number,customer,date,amount
   F-1,Sol,2026-12-01,100
   F-2,Sol,2026-12-01,100
   F-3,Sol,2026-12-01,45
@@ -10,8 +10,8 @@ const invoices = """
   F-5,Mar,2026-12-01,0
   """
 
-fn cases(statement: Str) -> List<Text> {
-  items = documents.parse(invoices)
+fn cases(statement: Str, rows: Str = invoices) -> List<Text> {
+  items = documents.parse("number,customer,date,amount\n{rows}")
   var received = Intake()
   received.add("bank", statement)
   describe(items, received.postings, matching.match_all(items, received.payments(items)))
@@ -91,4 +91,58 @@ test "a returned payment pays nothing, so its invoice is still open for the next
       The bank gave back a debit, which isn't taken for a customer's payment.
 
     """
+}
+
+// Ways to state one invoice, and how many digits each gives its serial.
+table Spelling   | number: Str  | message: Str              | digits: Int {
+  month          | "F2026-0012" | "FACTURA 12/2026"         | 2
+  one_digit      | "F2026-0007" | "FRA 7"                   | 1
+  one_zero       | "F2026-0007" | "FRA 07"                  | 2
+  two_zeros      | "F2026-0007" | "FRA 007"                 | 3
+  with_series    | "F2026-0012" | "ESCALA F 12"             | 2
+  with_year      | "F2026-0012" | "FRA 2026/12"             | 2
+  unpadded       | "F2026-0012" | "F2026-12"                | 2
+  in_full        | "F2026-0012" | "F2026-0012"              | 4
+  run_together   | "F2026-0012" | "20260012"                | 4
+  short_together | "F2026-12"   | "FRA 202612"              | 2
+  like_its_year  | "F26-0026"   | "F26-0026"                | 4
+  longer         | "F2026-0131" | "FRA 131"                 | 3
+  short_in_full  | "F-12"       | "F-12"                    | 2
+  year_last      | "12/2026"    | "FRA 12/2026"             | 2
+  padded_first   | "012/26"     | "FRA 012/26"              | 3
+  labeled        | "12"         | "FRA N.12"                | 2
+  twice          | "F2026-0012" | "FRA 12 QUOTA FRA 12"     | 2
+  in_full_before | "F2026-0012" | "F2026-0012 FRA 12"       | 4
+  in_full_after  | "F2026-0012" | "FRA 12 QUOTA F2026-0012" | 4
+}
+
+test "a short serial is listed just if the payer is unknown and another customer owes the amount" {
+  spelling = each(Spelling.all)
+  payer = each("PUIG", "SOL")
+  (owner, owed) = each(("Mar", 45), ("Mar", 46), ("Mar", -45), ("Sol", 45))
+  rows = "{spelling.number},Sol,2026-12-01,45\nZ-900,{owner},2027-06-01,{owed}"
+  is_doubtful = spelling.digits <= 2 and payer == "PUIG" and owner == "Mar" and owed == 45
+  for at in 0..spelling.message.size {
+    listed = cases(credit(45, "{payer} {chop(spelling.message, at, 65)}"), rows)
+    expect (at, listed.size) == (at, Int(is_doubtful))
+    expect listed.all(case => case.contains("Allocated 45.00 to {spelling.number}."))
+  }
+}
+
+test "a short serial is listed in an installment or with a credit note, but not in a list" {
+  rows = """
+    F-12,Sol,2026-12-01,60
+    F-13,Sol,2026-12-01,20
+    R-3,Sol,2026-12-01,-15
+    F-900,Mar,2026-12-01,45
+    F-901,Mar,2026-12-01,80
+    """
+
+  // The other customer's invoice counts even once it's paid.
+  for message in ["F-12", "F-12 MENOS ABONO 3"] {
+    [case] = cases(credit(45, "F-900") + credit(45, message), rows) else panic("one is listed")
+    expect case.contains("F-900 (Mar)")
+  }
+
+  expect cases(credit(80, "F-12, F-13"), rows).is_empty()
 }
