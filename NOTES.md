@@ -5,10 +5,6 @@
   be, as it is for five of nine. But only choices of up to four, or all but up to four, are looked
   for. So it pays the oldest five, and is listed as doubtful. The same goes for ten unequal
   invoices, even if just one choice of five fits.
-- **Should a doubtful number from an unknown payer be listed, even when the amount fits?** Today
-  `FACTURA 12/2026` (a month), `FACTURA 12 DE DICIEMBRE`, `FRA 12 DEL 2025` and `ESCALA F 12` each
-  pay F2026-0012, and aren't listed if it's for that amount. With equal fees, it may be another
-  member's. The same goes for a member's number, within the limit that README.md gives.
 - **Does a plain debit ever return a payment?** Only entries marked RC are reversals. If the bank
   books a return as a D, the invoice stays paid and nothing is listed.
 - **Does `FRA 139` stand for 20260139?** It doesn't find it, but is listed.
@@ -95,6 +91,9 @@ Allocating:
 - A payment that states another customer's invoice goes to that invoice, and is listed as doubtful.
 - A partial payment of one invoice isn't doubtful, unless its number was abbreviated or unclear, or
   another of the customer's documents matches the amount or the difference.
+- An unknown payer's short serial is listed even if credit notes are stated with it, or the other
+  customer's invoice is already paid. Leading zeros count, so `FRA 012` isn't short, and nor is a
+  serial that the message also gives with more digits.
 - An amount never matches a document that's dated after the payment, or one that's stated by a
   payment with money still unassigned.
 - An invoice and a credit note that cancel each other don't make a second combination. Among stated

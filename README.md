@@ -69,6 +69,12 @@ This rule has a limit. A member's number is still taken for an invoice's if it h
 the payer's own invoice, or of one for the very amount paid that no other customer owes. Such a case
 may not be listed as doubtful.
 
+**A short serial** may be a month or an address, as in `FACTURA 12/2026` or `ESCALA F 12`. It still
+pays invoice 12. But the payment is listed as doubtful if the payer is unknown, it states just one
+invoice, that serial is written with one or two digits, and another customer has an invoice in the
+list for the amount paid. That's the rule's limit: a month from a known payer, or with an amount that
+no other customer owes, may pay the wrong invoice without being listed. So may a longer number.
+
 **A label** F, N, NO, NUM or REF that's joined to a number, directly or by a dot, slash or hyphen,
 reads as a space, unless the list has a series of those letters. So `F/1043` counts just when a plain
 `1043` would, and `FRA F/1043` is `FRA 1043`. `PED-1043` is another code.

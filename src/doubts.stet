@@ -99,6 +99,9 @@ fn reason(items: OpenItems, doubt: Doubt) -> Text {
     :different_total(total) => "The open amount of what it states was {total}."
     :inferred_number =>
       "The number isn't plainly written in full, and the amount doesn't confirm it."
+    :short_serial(id, rival) =>
+      "The payer is unknown, and the number taken for {items.documents[id].number} may be a "
+        + "month or an address. The amount is that of {with_customers(items, [rival], "")}."
     :amount_matches(id) =>
       "The amount is that of {items.documents[id].number}, which it doesn't state."
     :difference_matches(id) =>

@@ -172,7 +172,12 @@ pub fn match_all(items: OpenItems, received: [Payment]) -> Matching {
 
     prove follows_rules(items.documents, payments, earlier, ledger.settlements[at])
 
-    doubts.push(plan.doubts)
+    var reasons = plan.doubts
+    if short_serial_doubt(items.documents, by_amount, payment) is some(doubt) {
+      reasons.push(doubt)
+    }
+
+    doubts.push(reasons)
     if ledger.settlements[at].unassigned > 0 { reserve(edit reserved, payment) }
   }
 
@@ -214,4 +219,20 @@ fn suggestions(
   }
 
   unpaid
+}
+
+// An unknown payer's "FACTURA 12/2026" may be for December, and the amount doesn't confirm invoice
+// 12 if another customer was billed the same.
+fn short_serial_doubt(
+  documents: [Document],
+  by_amount: Map<Euros, List<DocumentId>>,
+  payment: Payment,
+) -> Doubt? {
+  if payment.payer is not none { return none }
+  [id] = payment.references.documents.filter(id => documents[id].amount >= 0) else return none
+  if not payment.references.short_serials.has(id) { return none }
+
+  same_amount = try by_amount.get(payment.amount)
+  rival = try same_amount.first_where(other => documents[other].customer != documents[id].customer)
+  :short_serial(id, rival)
 }

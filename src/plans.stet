@@ -40,7 +40,8 @@ pub type Doubt =
   | tie(Combination, Combination)
   | stated_elsewhere(List<DocumentId>)  // they fit, but an unassigned payment states one of them
   | no_combination
-  | unknown_payer(List<DocumentId>)  // a few invoices of the same amount
+  | unknown_payer(List<DocumentId>)       // a few invoices of the same amount
+  | short_serial(DocumentId, DocumentId)  // what's stated, and another customer's for the amount
 
 // With no documents, the whole payment stays unassigned.
 pub data Plan { documents: List<DocumentId> = [], doubts: List<Doubt> = [] }

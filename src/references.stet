@@ -6,7 +6,9 @@ import ./documents { CustomerId }
 import ./ledger { DocumentId, is_distinct }
 import ./money { Euros, is_digits }
 import ./numbers { Number, digit_count, is_year, is_year_of, serial_positions }
-import ./tokens { Token, divider, is_cut, parts, squeeze, tokenize, without_leading_zeros }
+import ./tokens {
+  Token, divider, is_cut, number_key, parts, squeeze, tokenize, without_leading_zeros,
+}
 import ./words
 
 // A number that doesn't lead to one open document. It has no candidates if it isn't listed.
@@ -17,6 +19,8 @@ pub data References {
   unresolved: List<Unresolved> = [],
   // whether any number had to be completed or told apart from its neighbor, or may be cut off
   is_inferred: Bool = false,
+  // the documents whose serials were only ever written with one or two digits
+  short_serials: List<DocumentId> = [],
 }
 
 pub fn References.is_empty(self) -> Bool { @documents.is_empty() and @unresolved.is_empty() }
@@ -29,6 +33,9 @@ const distinctive_digits = 7
 
 // With fewer, a number that nothing announces is taken for a count or a day.
 const fewest_bare_digits = 3
+
+// A serial that's written with no more digits could as well be a month or a door.
+const short_serial = 2
 
 // Any more letters before a number are taken for a word.
 const longest_series = 3
@@ -272,11 +279,33 @@ fn Message.record(self, reading: Reading, edit references: References) {
   }
 
   if reading.found.candidates is [id] {
+    if not @has_short_serial(reading) {
+      references.short_serials.retain(other => other != id)
+    } else if not references.documents.has(id) {
+      references.short_serials.push(id)
+    }
+
     references.documents.push_unique(id)
   } else {
     unresolved = Unresolved { written: @written(reading), candidates: reading.found.candidates }
     references.unresolved.push_unique(unresolved)
   }
+}
+
+// Leading zeros count as they're written. A serial that's run together with the rest of its number,
+// as in 20260012, has all of its own.
+fn Message.has_short_serial(self, reading: Reading) -> Bool {
+  listed = reading.found.number
+  if without_leading_zeros(listed.serial()).size > short_serial { return false }
+
+  written = parts(@span(reading))
+  for spelling in [listed] + listed.abbreviations() {
+    if spelling.serial() == listed.serial() and spelling.key() == number_key(written) {
+      return written[spelling.serial_at].size <= short_serial
+    }
+  }
+
+  listed.serial().size <= short_serial
 }
 
 fn Message.written(self, reading: Reading) -> Text {
