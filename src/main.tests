@@ -572,6 +572,30 @@ test "a stranger's longer serial, or an amount that nobody else owes, isn't list
   })
 }
 
+test "a payment for five of ten equal invoices stays unassigned, unlike an odd one for nine"
+    with scenarios {
+  var list = "number,customer,date,amount\n"
+  for number in 101..=110 { list.add("{number},Bar Sol,2026-12-01,30.00\n") }
+  for number in 201..=209 { list.add("{number},Forn Nou,2026-12-01,30.00\n") }
+  with_tool(() => {
+    expect run_on(list, [
+      ("150,00", "BAR SOL FRAS 101 A 110"),
+      ("160,00", "FORN NOU FRAS 201 A 209"),
+    ]) == summary(2, 1, 2)
+    expect saved_shares() == [
+      "unassigned  150.00",
+      "reference 201 30.00",
+      "reference 202 30.00",
+      "reference 203 30.00",
+      "reference 204 30.00",
+      "reference 205 30.00",
+      "reference 206 10.00",
+    ]
+
+    expect saved_doubts().count("states too many to choose among") == 1
+  })
+}
+
 test "new allocations are never left beside an old list of doubts" with scenarios {
   with_tool(() => {
     write_file("out/doubts.txt/in_the_way", "")
