@@ -108,6 +108,41 @@ pub proof fn no_stated_fit_is_passed_over(
   }
 }
 
+// The payment settles just a few of these documents, or all but a few.
+spec fn settles_small_choice(settlement: Settlement, stated: [DocumentId], open: [Euros]) -> Bool {
+  any few: Combination {
+    few.size <= 4
+      and (pays_exactly(settlement, few, open)
+        or pays_exactly(settlement, stated.filter(id => not few.has(id)), open))
+  }
+}
+
+// If some of the stated documents add up to a payment, however many, it doesn't go to the oldest
+// and leave others unpaid. It pays nothing, or every invoice, or a choice as in the claim above.
+pub proof fn no_fit_is_left_to_age(
+  run: Matching,
+  documents: [Document],
+  at: Size,
+  fitting: Combination,
+) {
+  require run.keeps_rules(documents), at < run.payments.size
+
+  spec payment = run.payments[at]
+  spec settlement = run.ledger.settlements[at]
+  spec open = run.open_before(at)
+  spec stated = payment.references.documents.filter(id => open_on(open, id) != 0)
+
+  require is_ascending(fitting), is_among(fitting, stated), total(fitting, open) == payment.amount
+
+  claim settlement.allocations.is_empty()
+    or (every id in stated {
+      if open_on(open, id) > 0 { clears(settlement, id, open) }
+    })
+    or settles_small_choice(settlement, stated, open)
+
+  turn(run, documents, at)
+}
+
 // An amount alone pays only the payer's own documents, and none in part or before it's issued.
 pub proof fn amounts_stay_with_the_payer(run: Matching, documents: [Document], at: Size) {
   require run.keeps_rules(documents), at < run.payments.size, not states_numbers(run.payments[at])

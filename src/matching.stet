@@ -4,7 +4,8 @@ part harms, proofs/rivals
 import ./combinations { Combination, adds_up, comes_to, is_among, is_ascending, part_totals }
 import ./documents { Document, OpenItems }
 import ./ledger {
-  DocumentId, Ledger, Settlement, clears, is_distinct, open_after, open_on, share, total,
+  DocumentId, Ledger, Settlement, clears, is_distinct, open_after, open_on, pays_exactly, share,
+  total,
 }
 import ./money { Euros }
 import ./plans { Books, Doubt, Payment, Plan }

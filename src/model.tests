@@ -12,17 +12,19 @@ type Ids = List<Size>
 pub data World { items: OpenItems, payments: List<Payment> }
 
 // Has few customers, days and amounts, so that payments often compete and combinations often tie.
-// Each payment's position is its index.
+// Some worlds have a list that's too long for every choice to be looked for. Each payment's
+// position is its index.
 pub fn draw_world(edit rng: random.Rng) -> World {
   customers = ["Sol", "Mar"].map(name => Customer { name, ibans: [] })
   largest = if rng.below(2) == 0 { 5 } else { 40 }
+  is_long = rng.below(4) == 0
   var documents = List<Document>(), payments = List<Payment>()
-  for id in 0..1 + rng.below(9) {
+  for id in 0..if is_long { 9 + rng.below(4) } else { 1 + rng.below(9) } {
     is_credit_note = rng.below(5) == 0
     amount = Euros.units(rng.below(largest))
     documents.push(Document {
       number: "F2026-{(101 + id).zero_pad(4)}",
-      customer: Int(rng.below(6) == 0),
+      customer: Int(rng.below(if is_long { 30 } else { 6 }) == 0),
       date: december.plus_days(rng.below(3)) else panic("the day is small"),
       amount: if is_credit_note { -amount } else { amount },
     })
@@ -42,7 +44,8 @@ fn draw_payment(edit rng: random.Rng, documents: [Document], position: Size) -> 
 
   var references = References {}
   if rng.below(2) == 0 {
-    references.documents = ids.first_items(meant.size + rng.below(4))
+    states_all = ids.size >= 9 and rng.below(2) == 0
+    references.documents = if states_all { ids } else { ids.first_items(meant.size + rng.below(4)) }
   }
 
   if rng.below(10) == 0 {
@@ -109,7 +112,11 @@ fn pay_stated(documents: [Document], edit open: List<Euros>, payment: Payment) {
     total(ids, open) == payment.amount and (ids.size <= 4 or stated.size - ids.size <= 4)
   })
 
-  if choices.is_empty() { return pay_oldest_first(stated, edit open, payment.amount) }
+  if choices.is_empty() {
+    invoices = stated.filter(id => open[id] > 0)
+    if stated.size >= 10 and payment.amount < total(invoices, open) { return }
+    return pay_oldest_first(stated, edit open, payment.amount)
+  }
 
   // One that has all of another differs only by documents that cancel each other. Those are left
   // out of a small choice, and kept in a large one.
