@@ -1,10 +1,6 @@
 # Notes
 
 ## Open questions about the spec
-- **Is it a tie if a payment is for five of ten equal invoices that it states?** By rule 4 it would
-  be, as it is for five of nine. But only choices of up to four, or all but up to four, are looked
-  for. So it pays the oldest five, and is listed as doubtful. The same goes for ten unequal
-  invoices, even if just one choice of five fits.
 - **Does a plain debit ever return a payment?** Only entries marked RC are reversals. If the bank
   books a return as a D, the invoice stays paid and nothing is listed.
 - **Does `FRA 139` stand for 20260139?** It doesn't find it, but is listed.
@@ -28,6 +24,8 @@
    full, doesn't change where the money goes.
 10. With customer ids, no payment is spread over two ids, and an amount alone pays only documents
     with the payer's id.
+11. A payment goes oldest first over several stated invoices, leaving some unpaid, only if no choice
+    of the stated documents, of any size, adds up to it.
 
 ## Other rules
 Reading the files:
@@ -85,7 +83,7 @@ Allocating:
 - A payment that states a number that isn't open is never matched by amount.
 - If a payment is exactly for some of the documents that it states, it goes to those. That's looked
   for among up to four of them, and all but up to four. If no choice of them fits, the oldest are
-  paid first, and the case is listed as doubtful.
+  paid first, within README.md's limit for long lists, and the case is listed as doubtful.
 - A stated credit note is used only for what the payment leaves uncovered. An unstated one is only
   mentioned, if it explains the difference.
 - A payment that states another customer's invoice goes to that invoice, and is listed as doubtful.

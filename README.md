@@ -69,6 +69,11 @@ This rule has a limit. A member's number is still taken for an invoice's if it h
 the payer's own invoice, or of one for the very amount paid that no other customer owes. Such a case
 may not be listed as doubtful.
 
+**A long list** has a limit too. Among the documents that a payment states, only choices of up to
+four, or all but up to four, are looked for. So if it states ten or more open documents, is for less
+than the invoices among them come to, and fits neither their total nor such a choice, it stays
+unassigned. That holds even if just one larger choice fits.
+
 **A short serial** may be a month or an address, as in `FACTURA 12/2026` or `ESCALA F 12`. It still
 pays invoice 12. But the payment is listed as doubtful if the payer is unknown, it states just one
 invoice, that serial is written with one or two digits, and another customer has an invoice in the
@@ -100,8 +105,10 @@ Proved of a payment that states numbers:
 - If instead it's exactly for up to four of them, or all but up to four, it settles those. If two
   such choices differ by more than documents that cancel each other, it pays nothing.
 - With no such choice, it pays that customer's stated invoices oldest first, as far as the money
-  goes, and uses the stated credit notes only for what it lacks. **Larger choices aren't looked
-  for,** so a payment for five of ten equal invoices goes to the oldest five.
+  goes, and uses the stated credit notes only for what it lacks. But if it states ten or more open
+  documents and is for less than the invoices among them, it pays nothing.
+- So it goes oldest first and leaves an invoice unpaid only if no choice, of any size, adds up to it.
+  **Other choices aren't looked for,** so one invoice is paid even if five of ten others fit too.
 
 Proved of a payment that states none:
 - It pays only up to four of the payer's own documents, issued by its date, that add up to it to the

@@ -96,6 +96,7 @@ fn reason(items: OpenItems, doubt: Doubt) -> Text {
       "What it states was issued to {items.customers[id].name}, not to the payer."
     :only_credit_notes => "It states a credit note, but no open invoice."
     :left_out(ids) => "It also states {numbers(items, ids, ", ")}, but adds up only without that."
+    :too_many_stated => "It isn't for all of its invoices, and it states too many to choose among."
     :different_total(total) => "The open amount of what it states was {total}."
     :inferred_number =>
       "The number isn't plainly written in full, and the amount doesn't confirm it."

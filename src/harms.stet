@@ -141,6 +141,21 @@ pub proof fn no_fit_is_left_to_age(
     or settles_small_choice(settlement, stated, open)
 
   turn(run, documents, at)
+  prove every in_order: List<DocumentId> {
+    if is_permutation(in_order, stated) and is_shared_among(settlement, in_order, open) {
+      settlement.allocations.is_empty()
+        or (every id in stated {
+          if open_on(open, id) > 0 { clears(settlement, id, open) }
+        })
+        or settles_small_choice(settlement, stated, open)
+    }
+  } by {
+    prove is_distinct(stated)
+    permutation_distinct(in_order, stated, id => id)
+    prove is_among(fitting, in_order)
+    short_list_has_choice(fitting, in_order, open, payment.amount)
+    choice_is_small(settlement, in_order, stated, open)
+  }
 }
 
 // An amount alone pays only the payer's own documents, and none in part or before it's issued.

@@ -64,13 +64,13 @@ pub spec fn pays_exactly(settlement: Settlement, documents: [DocumentId], open: 
     and every allocation in settlement.allocations { documents.has(allocation.document) }
 }
 
-// Only what's beyond all the invoices stays unassigned, and none of them gets a cent until those
-// before it are paid in full.
+// Only what's beyond all the invoices stays unassigned, none of them stays unpaid if the payment
+// covers them, and none gets a cent until those before it are paid in full.
 pub spec fn pays_in_order(settlement: Settlement, documents: [DocumentId], open: [Euros]) -> Bool {
   settlement.unassigned == max(settlement.paid - owed(documents, open), 0)
     and every at, id in documents {
       if open_on(open, id) > 0 and not clears(settlement, id, open) {
-        settlement.unassigned == 0 and every later in at + 1..documents.size {
+        settlement.paid < owed(documents, open) and every later in at + 1..documents.size {
           share(settlement.allocations, documents[later]) <= 0
         }
       }

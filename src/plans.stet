@@ -16,6 +16,9 @@ import ./rules {
   is_matched_by_reference, is_oldest_first, is_one_customers,
 }
 
+// Among this many documents, every choice is a few of them or all but a few.
+const max_fully_searched = 2 * combinations.max_size + 1
+
 pub data Payment {
   position: Size,  // among the entries of all the statements
   date: time.Date,
@@ -33,6 +36,7 @@ pub type Doubt =
   | other_customer(CustomerId)  // the stated documents are this customer's, who isn't the payer
   | only_credit_notes
   | left_out(List<DocumentId>)      // stated, but the others add up to the payment without them
+  | too_many_stated                 // to be sure that no choice of them fits
   | different_total(Euros)          // what's open on the stated documents
   | inferred_number                 // and the amount doesn't confirm it
   | amount_matches(DocumentId)      // not stated, and open for just what was paid
@@ -140,7 +144,15 @@ fn among_stated(
       }
     }
     :tie(first, second) => Plan { doubts: [:tie(first, second)] }
-    :nothing => Plan { documents: stated, doubts: mismatch(books, payment, stated, customer) }
+    :nothing => {
+      doubts = mismatch(books, payment, stated, customer)
+      invoiced = stated.sum(id => max(books.open[id], 0))
+      if stated.size > max_fully_searched and payment.amount < invoiced {
+        Plan { doubts: [Doubt.too_many_stated] + doubts }
+      } else {
+        Plan { documents: stated, doubts }
+      }
+    }
   }
 }
 

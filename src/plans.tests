@@ -93,14 +93,28 @@ test "otherwise the oldest come first" {
   expect stating([2], 56) == Plan { documents: [2], doubts: [:different_total(55)] }
 }
 
-test "choices that take five or more, and leave out five or more, aren't seen to tie" {
-  stated = List.filled_by(10, id => Size(id))
+fn stating_all(amounts: [Euros], paid: Euros) -> Plan {
+  stated = List.filled_by(amounts.size, id => Size(id))
   documents = stated.map(id => document("F-{id}", 0))
-  books = Books { documents, open: List.filled(10, Euros(45)), by_customer: [stated] }
-  expect by_reference(books, payment_of(225, References { documents: stated }))
-    == Plan { documents: stated, doubts: [:different_total(450)] }
-  expect by_reference(books, payment_of(225, References { documents: stated[..9] }))
-    is Plan { documents: [], doubts: [:tie(_, _)] }
+  books = Books { documents, open: amounts, by_customer: [stated] }
+  by_reference(books, payment_of(paid, References { documents: stated }))
+}
+
+test "five of ten are too many to choose among, and five of nine are a tie" {
+  expect stating_all(List.filled(10, Euros(45)), 225)
+    == Plan { doubts: [:too_many_stated, :different_total(450)] }
+  expect stating_all(List.filled(9, Euros(45)), 225) is Plan { documents: [], doubts: [:tie(_, _)] }
+}
+
+test "a long list is paid if a choice fits or its invoices are covered, and a credit note counts" {
+  amounts: List<Euros> = [1, 2, 4, 8, 16, 32, 64, 128, 256, -0.50]
+  expect stating_all(amounts, 15).documents == [0, 1, 2, 3]
+  expect stating_all(amounts, 63).documents == [0, 1, 2, 3, 4, 5]
+  expect stating_all(amounts, each(510.50, 511.01)).documents.size == 10
+  expect stating_all(amounts, each(31, 510.99)).doubts[0] is :too_many_stated
+
+  // A document with nothing open isn't one of the ten.
+  expect stating_all(amounts[..9] + [0], 31.50).documents.size == 9
 }
 
 test "one may pay for another customer, but not for two" {

@@ -2,7 +2,7 @@
 // what's open on the documents when that payment's turn comes.
 import ./combinations { Combination, adds_up, comes_to, is_among, is_ascending, overlaps }
 import ./documents { Document }
-import ./ledger { DocumentId, Settlement, is_spread_over, open_on, pays_exactly, total }
+import ./ledger { DocumentId, Settlement, is_spread_over, open_on, owed, pays_exactly, total }
 import ./money { Euros }
 import ./plans { Payment }
 
@@ -134,6 +134,10 @@ pub spec fn is_shared_among(settlement: Settlement, stated: [DocumentId], open: 
   if every id in stated { open_on(open, id) < 0 } { return settlement.allocations.is_empty() }
   if total(stated, open) == amount { return pays_exactly(settlement, stated, open) }
   if every ids: Combination { not is_choice(ids, stated, open, amount) } {
+    if stated.size >= 10 and amount < owed(stated, open) {
+      return settlement.allocations.is_empty()
+    }
+
     return is_spread_over(settlement, stated, open)
   }
 

@@ -11,13 +11,20 @@ proof fn same_total(ids: [DocumentId], others: [DocumentId], open: [Euros]) {
   }
 }
 
-proof fn total_without(ids: [DocumentId], omitted: [DocumentId], open: [Euros]) {
+pub proof fn total_without(ids: [DocumentId], omitted: [DocumentId], open: [Euros]) {
   require is_distinct(ids), is_distinct(omitted), is_among(omitted, ids)
   claim total(ids.filter(id => omitted.has(id)), open) == total(omitted, open)
   claim total(ids.filter(id => not omitted.has(id)), open)
     == total(ids, open) - total(omitted, open)
 
   same_total(ids.filter(id => omitted.has(id)), omitted, open)
+}
+
+pub proof fn size_without(ids: [DocumentId], omitted: [DocumentId]) {
+  require is_distinct(ids), is_distinct(omitted), is_among(omitted, ids)
+  claim ids.filter(id => not omitted.has(id)).size <= ids.size - omitted.size
+
+  pigeonhole(omitted, id => id, ids.filter(id => omitted.has(id)))
 }
 
 proof fn part_is_counted(ids: [DocumentId], omitted: [DocumentId], open: [Euros]) {

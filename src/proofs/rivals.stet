@@ -116,3 +116,63 @@ proof fn same_but_for_order(
 
   prove is_among(ids.filter(id => not few.has(id)), others.filter(id => not few.has(id)))
 }
+
+// Among nine documents or fewer, any that fit are a few of them or all but a few.
+proof fn short_list_has_choice(
+  fitting: Combination,
+  stated: List<DocumentId>,
+  open: [Euros],
+  amount: Euros,
+) {
+  require is_distinct(stated), is_ascending(fitting), is_among(fitting, stated)
+  require total(fitting, open) == amount, amount > 0
+  claim if stated.size <= 9 and total(stated, open) != amount {
+    any ids: Combination { is_choice(ids, stated, open, amount) }
+  }
+
+  excess = total(stated, open) - amount
+  if stated.size > 9 or excess == 0 { return }
+  if fitting.size <= 4 {
+    has_core(fitting, open, amount)
+    prove every core: Combination {
+      if is_among(core, fitting) and adds_up(core, open, amount) {
+        is_choice(core, stated, open, amount)
+      }
+    }
+  } else {
+    omitted = stated.filter(id => not fitting.has(id)).sorted()
+    plans.total_without(stated, fitting, open)
+    plans.size_without(stated, fitting)
+    prove comes_to(omitted, open, excess)
+    has_core(omitted, open, excess)
+    prove every core: Combination {
+      if is_among(core, omitted) and adds_up(core, open, excess) {
+        any ids: Combination { is_choice(ids, stated, open, amount) }
+      }
+    } by {
+      rest = stated.filter(id => not core.has(id)).sorted()
+      prove is_ascending(rest) and is_among(rest, stated) and is_rest_of(rest, core, stated)
+      prove is_choice(rest, stated, open, amount)
+    }
+  }
+}
+
+proof fn choice_is_small(
+  settlement: Settlement,
+  in_order: [DocumentId],
+  stated: [DocumentId],
+  open: [Euros],
+) {
+  require is_among(in_order, stated), is_among(stated, in_order)
+  claim every ids: Combination {
+    if is_choice(ids, in_order, open, settlement.paid) and pays_exactly(settlement, ids, open) {
+      settles_small_choice(settlement, stated, open)
+    }
+  } by {
+    prove every omitted: Combination {
+      if is_rest_of(ids, omitted, in_order) {
+        pays_exactly(settlement, stated.filter(id => not omitted.has(id)), open)
+      }
+    }
+  }
+}
