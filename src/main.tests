@@ -596,6 +596,16 @@ test "a payment for five of ten equal invoices stays unassigned, unlike an odd o
   })
 }
 
+test "an invoice is paid after a credit note with the same serial, as it is before" with scenarios {
+  rows = "12,Bar Sol,2026-12-01,121.00\nR-0012,Bar Sol,2026-12-04,-36.30"
+  with_tool(() => {
+    for stated in ["12, R-0012", "R-0012, 12"] {
+      expect results_of(rows, "84,70", "BAR SOL FRAS {stated}")
+        == (["reference R-0012 -36.30", "reference 12 121.00"], no_doubts)
+    }
+  })
+}
+
 test "new allocations are never left beside an old list of doubts" with scenarios {
   with_tool(() => {
     write_file("out/doubts.txt/in_the_way", "")
