@@ -569,3 +569,24 @@ test "the end of a series, a word or a code isn't a label, wherever it's chopped
 
   expect book.find(each("PDF-1043", "7C3F1043", "NR.1043")) == ""
 }
+
+test "a plain number and one that ends in its digits are found in either order, however chopped" {
+  plain_number = each("7", "12", "104")
+  longer = each("R-#", "R-00#", "R2026#", "F2026-1#", "#/2026", "25/#", "B#", "10#")
+    .replace("#", plain_number)
+  separator = each(separators)
+  payer: CustomerId? = each(0, none)
+  book = Book { own: "{plain_number} {longer}", others: "Z-9" }
+  for order in orders_of([plain_number, longer]) {
+    list = "FRAS {order.join(separator)}"
+    for at in 0..list.size {
+      text = chop(list, at, 65)
+      expect (text, book.find(text, payer)) == (text, order.join(" "))
+    }
+  }
+}
+
+test "digits that repeat a number state nothing new, unless they're the same customer's number" {
+  expect Book { own: "R-0012", others: each("", "12") }.find("FRAS R-0012, 12") == "R-0012"
+  expect Book { own: "F-1012 F-12 12" }.find("FRAS F-1012, 12") == "F-1012 ?12=F-1012|F-12"
+}
