@@ -7,9 +7,6 @@
 - **Does a plain number count at the head of a list that nothing announces?** By the rule for plain
   numbers alone, an unknown payer's `1044, R-0012` would lose the 1044, while `R-0012, 1044` is
   settled. Rule 9 is taken to win, so it counts if both are one customer's and written in full.
-- **Is the 12 of `R-0012, 12` shorthand, if invoice 12 is open too?** It finds R-0012 again, so it's
-  taken to be, and invoice 12 isn't paid. Digits that fit two documents as shorthand, such as the 44
-  of `1043, 44` with 1044 and 44 both open, are still given to neither.
 
 ## Rules that must always hold
 1. Every cent of a payment is accounted for: its allocations plus its unassigned remainder equal it.
@@ -66,7 +63,10 @@ Finding numbers:
   stay with the customer whose number they follow.
 - In a list, the same customer's open document is found by its full number, whichever series comes
   before it. Digits that find a document as shorthand, such as the 13 of R-0012/13, keep that
-  meaning.
+  meaning, unless they'd only repeat the number right before them. So `R-0012, 12` and `1012, 12`
+  state that customer's 12, if it's open.
+- Digits that fit two other documents as shorthand, such as the 44 of `1043, 44` with 1044 and 44
+  both open, are given to neither.
 - A count right beside a number, as in "fra 12, 2 caixes", is taken for that customer's invoice 2 if
   there is one. A day before a month's name, or a year after it, doesn't make a list.
 - 123-126 is a range, and 123-124-126 is a list.

@@ -125,7 +125,7 @@ fn Message.next_in_run(self, previous: Reading, link: Link, start: Size, owner: 
   }
 
   shorthand = @shorthand_in_run(previous.found, link, start)
-  if is_listed_in_full and @outranks(whole, shorthand) { whole } else { shorthand }
+  if is_listed_in_full and @outranks(whole, shorthand, previous.found) { whole } else { shorthand }
 }
 
 // Whether the reading is the whole number of one of the owner's documents. If nothing shows whose
@@ -135,11 +135,14 @@ fn Message.is_in_full(self, reading: Reading, owner: Owner) -> Bool {
   if owner.customer is none { owner.is_announced } else { owner.customer == customer }
 }
 
-// Digits that find a document as shorthand keep that meaning, even if they're a whole number too.
-// If the two readings differ in where a chopped number ends, the longer one wins.
-fn Message.outranks(self, whole: Reading, shorthand: Reading?) -> Bool {
+// Digits that find another document as shorthand keep that meaning, even if they're a whole number
+// too. If the two readings differ in where a chopped number ends, the longer one wins.
+fn Message.outranks(self, whole: Reading, shorthand: Reading?, previous: Match) -> Bool {
   other = shorthand else return not @is_day(whole) and not @is_attached(whole.end, [""])
-  if whole.end == other.end { other.found.candidates.is_empty() } else { whole.end > other.end }
+  if whole.end != other.end { return whole.end > other.end }
+
+  rivals = other.found.candidates.filter(id => not whole.found.candidates.has(id))
+  other.found.candidates.is_empty() or (previous.candidates is [id] and rivals == [id])
 }
 
 fn Message.shorthand_in_run(self, previous: Match, link: Link, start: Size) -> Reading? {
