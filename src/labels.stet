@@ -21,6 +21,7 @@ fn Message.labels(self) -> List<(Size, Size)> {
 }
 
 fn Message.label_end(self, at: Size) -> Size? {
+  if @tokens[at].is_number { return none }
   end = try words.joinable_label_end(@tokens, at)
   next = try @tokens.get(end)
   if next.gap is not "" | "." | "/" | "-" or is_cut(@tokens, end) { return none }
@@ -48,8 +49,15 @@ fn Message.ends_other_word(self, at: Size, end: Size) -> Bool {
 }
 
 fn Message.drop_labels(edit self) {
-  for (start, end) in reverse @labels() {
+  labels = @labels()
+  if labels.is_empty() { return }
+
+  var kept = List<Token>(), from: Size = 0
+  for (start, end) in labels {
     @tokens[end].gap = @tokens[start].gap + " "
-    @tokens.remove_range(start, end)
+    kept.extend(@tokens[from..start])
+    from = end
   }
+
+  @tokens = kept + @tokens[from..]
 }
