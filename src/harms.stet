@@ -140,7 +140,6 @@ pub proof fn no_fit_is_left_to_age(
     })
     or settles_small_choice(settlement, stated, open)
 
-  turn(run, documents, at)
   prove every in_order: List<DocumentId> {
     if is_permutation(in_order, stated) and is_shared_among(settlement, in_order, open) {
       settlement.allocations.is_empty()
@@ -152,7 +151,6 @@ pub proof fn no_fit_is_left_to_age(
   } by {
     prove is_distinct(stated)
     permutation_distinct(in_order, stated, id => id)
-    prove is_among(fitting, in_order)
     short_list_has_choice(fitting, in_order, open, payment.amount)
     choice_is_small(settlement, in_order, stated, open)
   }

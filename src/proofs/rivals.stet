@@ -89,15 +89,12 @@ proof fn keeps_without(
     } by {
       rest = stated.filter(id => not core.has(id)).sorted()
       prove is_ascending(rest) and is_among(rest, stated) and is_rest_of(rest, core, stated)
-      prove is_choice(rest, stated, open, settlement.paid)
       plans.only_omits(rest, core, stated, open, settlement.paid)
       prove every only: Combination {
         if is_only_choice(only, stated, open, settlement.paid) {
           is_among(only, stated.filter(id => not few.has(id)))
             or is_among(stated.filter(id => not few.has(id)), only)
         }
-      } by {
-        cases adds_up(only, open, settlement.paid)
       }
     }
   }
@@ -134,15 +131,12 @@ proof fn short_list_has_choice(
   if stated.size > 9 or excess == 0 { return }
   if fitting.size <= 4 {
     has_core(fitting, open, amount)
-    prove every core: Combination {
-      if is_among(core, fitting) and adds_up(core, open, amount) {
-        is_choice(core, stated, open, amount)
-      }
-    }
   } else {
     omitted = stated.filter(id => not fitting.has(id)).sorted()
     plans.total_without(stated, fitting, open)
     plans.size_without(stated, fitting)
+
+    // With five or more of nine taken, at most four are left out.
     prove comes_to(omitted, open, excess)
     has_core(omitted, open, excess)
     prove every core: Combination {
@@ -152,7 +146,6 @@ proof fn short_list_has_choice(
     } by {
       rest = stated.filter(id => not core.has(id)).sorted()
       prove is_ascending(rest) and is_among(rest, stated) and is_rest_of(rest, core, stated)
-      prove is_choice(rest, stated, open, amount)
     }
   }
 }
