@@ -1,12 +1,11 @@
 # Notes
 
 ## Open questions about the spec
-- **Does a plain debit ever return a payment?** Only entries marked RC are reversals. If the bank
-  books a return as a D, the invoice stays paid and nothing is listed.
-- **Does `FRA 139` stand for 20260139?** It doesn't find it, but is listed.
-- **Does a plain number count at the head of a list that nothing announces?** By the rule for plain
-  numbers alone, an unknown payer's `1044, R-0012` would lose the 1044, while `R-0012, 1044` is
-  settled. Rule 9 is taken to win, so it counts if both are one customer's and written in full.
+- **Should digits also be a full number if they'd repeat an earlier number of the list?** Only the
+  number right before them counts. So the 12 of `R-0012, R-0013, 12` is shorthand for R-0012, invoice
+  12 isn't paid, and the payment is listed.
+- **Is the 3 of `fra 12 menos abono 3` credit note R-3, if an invoice is numbered plain 3?** It finds
+  R-3 beside an invoice F-3, but not beside 3. The payment is then a partial one, and is listed.
 
 ## Rules that must always hold
 1. Every cent of a payment is accounted for: its allocations plus its unassigned remainder equal it.
@@ -59,6 +58,10 @@ Finding numbers:
   That leaves out labels such as F, N and REF, and letters that may be the end of a chopped word.
 - A label's letters are a series if any listed number has them as a part, whoever's it is. Right
   after the digits of another code, as in 7C3F1043, they aren't a label.
+- A serial isn't looked for inside a number with no separator, so `FRA 139` doesn't find 20260139,
+  and is listed.
+- A plain number counts at the head of a list that nothing announces, as in an unknown payer's
+  `1044, R-0012`, if both are one customer's and written in full.
 - An abbreviation stands only for the payer's documents, if the payer is known. Shorthand and ranges
   stay with the customer whose number they follow.
 - In a list, the same customer's open document is found by its full number, whichever series comes
@@ -96,6 +99,7 @@ Allocating:
   payment with money still unassigned.
 - An invoice and a credit note that cancel each other don't make a second combination. Among stated
   documents, they're left out of a small choice, and settled with a choice of all but a few.
+- Only entries marked RC take a payment back, and a plain debit never does.
 - Reversals are listed as doubtful. An earlier payment of the same amount, to the same account,
   stays unassigned unless it's known to be from another payer. One with the same value date in
   another file counts as earlier.

@@ -16,6 +16,10 @@ remembered, so give it a list that's as it stood before the statements.
 **Statements:** one or more MT940 files in euros. The `:86:` field may be free text, `?20` subfields
 or `/REMI/` codes. All inputs may be UTF-8 or Latin-1.
 
+**A return that's booked as a plain debit isn't noticed.** Only entries marked RC take a payment
+back. If your bank books one as a D, the invoice stays paid and nothing is listed, so look for those
+in the statement yourself.
+
 **Open items:** a CSV file with commas or semicolons, and these columns in any order.
 
 | Column | Holds |
@@ -129,10 +133,11 @@ the amount paid and no other customer has one for that amount.
 
 Only tested:
 - Reading the files, and finding the numbers, the payer and the reversals. That includes numbers
-  that were chopped, which ones are weighed as plain ones, and that the order of a list doesn't
-  matter, all of which are tried on drawn messages.
+  that were chopped or have a label, which ones are weighed as plain ones, and that the order of a
+  list doesn't matter, all of which are tried on many made-up messages.
 - Which rows are one customer's, by id or by name. Drawn lists with ids go through the whole command.
-- Which reason is given, and that a payment with nothing unassigned is listed when it's doubtful.
+- Which reason is given, and that a payment with nothing unassigned is listed when it's doubtful,
+  as for a short serial.
 - How an amount is spelled, the other columns, the words of a paragraph, and that the command passes
   each step's result to the next and saves the two files. Drawn runs go from chopped statements to
   the saved files, which are compared with a plain version that tries every subset.
