@@ -56,6 +56,7 @@ Finding numbers:
   currency between two numbers goes with the one that has cents or is the amount paid.
 - Up to three letters that are joined to a number are its series, so R2026-0123 isn't F2026-0123.
   That leaves out labels such as F, N and REF, and letters that may be the end of a chopped word.
+- A label may also be joined to a number that has its own series, as in REF-F2026-0123.
 - A label's letters are a series if any listed number has them as a part, whoever's it is. Right
   after the digits of another code, as in 7C3F1043, they aren't a label.
 - A serial isn't looked for inside a number with no separator, so `FRA 139` doesn't find 20260139,
