@@ -1,13 +1,11 @@
 # Notes
 
 ## Open questions about the spec
-- **Should digits also be a full number if they'd repeat an earlier number of the list?** Only the
-  number right before them counts. So the 12 of `R-0012, R-0013, 12` is shorthand for R-0012, invoice
-  12 isn't paid, and the payment is listed.
-- **Is the 3 of `fra 12 menos abono 3` credit note R-3, if an invoice is numbered plain 3?** It finds
-  R-3 beside an invoice F-3, but not beside 3. The payment is then a partial one, and is listed.
+None.
 
 ## Rules that must always hold
+Rules 3 to 5 and 8 to 11 are about the payments that the bookkeeper hasn't decided.
+
 1. Every cent of a payment is accounted for: its allocations plus its unassigned remainder equal it.
 2. No invoice is overpaid, and no credit note is used for more than it's worth.
 3. A stated invoice number outranks a matching amount, in the same payment or in another one.
@@ -22,6 +20,10 @@
     with the payer's id.
 11. A payment goes oldest first over several stated invoices, leaving some unpaid, only if no choice
     of the stated documents, of any size, adds up to it.
+12. A decided payment gets exactly what its rows say, in whatever order they come, or the run is
+    refused.
+13. Read as a list, remaining.csv has each document open for its listed amount less its allocations,
+    and nothing else open.
 
 ## Other rules
 Reading the files:
@@ -36,6 +38,7 @@ Reading the files:
 - An amount such as 1.234 is refused as unclear, and so is a list that passes 999,999,999,999.99.
 - An `iban` cell is ignored if it has fewer than 15 letters and digits, or no digit.
 - A `currency` column in the list has to say EUR. Other extra columns are ignored.
+- A CSV file's separator is the one that gives its heading the columns that it needs.
 
 Recognizing the payer:
 - Names are compared without case, accents, spaces or punctuation, and S.L. and the like may be left
@@ -68,7 +71,9 @@ Finding numbers:
 - In a list, the same customer's open document is found by its full number, whichever series comes
   before it. Digits that find a document as shorthand, such as the 13 of R-0012/13, keep that
   meaning, unless they'd only repeat the number right before them. So `R-0012, 12` and `1012, 12`
-  state that customer's 12, if it's open.
+  state that customer's 12, if it's open. The 12 of `R-0012, R-0013, 12` is still R-0012.
+- The 3 of `fra 12 menos abono 3` is credit note R-3, even beside an invoice F-3, but not if an
+  invoice is numbered plain 3. The payment is then a partial one, and is listed.
 - Digits that fit two other documents as shorthand, such as the 44 of `1043, 44` with 1044 and 44
   both open, are given to neither.
 - A count right beside a number, as in "fra 12, 2 caixes", is taken for that customer's invoice 2 if
@@ -104,3 +109,23 @@ Allocating:
 - Reversals are listed as doubtful. An earlier payment of the same amount, to the same account,
   stays unassigned unless it's known to be from another payer. One with the same value date in
   another file counts as earlier.
+
+Decisions:
+- Decided payments go first, whatever their message, payer or reversal, and the others are matched
+  against what's left open. A decided payment's message keeps no document from them.
+- A decision doesn't say which payment a reversal took back, so an undecided one of that amount
+  still stays unassigned.
+- A plain number is still weighed by the amounts in the list, and not by what decisions leave open.
+- A decision's number is compared group by group, so 1-23 isn't 12-3. Failing that, it may be one
+  document's number with all its separators left out, as F20260130 is F2026-0130.
+- A `source` may have the ' that allocations.csv puts before what could run as a formula.
+- A row with no document still needs its payment's `source`, `date` and `payment`.
+- A document that's listed at zero counts as an invoice with nothing open.
+- Only one mistake is reported: the first that's within a row, or else the first total that's wrong.
+
+What's still open:
+- remaining.csv has the list's rows that are still open. Every cell but `amount` is as it was in the
+  list, with no ' put before a formula.
+- Each of a customer's IBANs that's on none of that customer's open rows keeps its first row, at
+  zero, as long as the customer has an open invoice or credit note. Case and spaces don't make it
+  another IBAN, and a cell that's ignored as an IBAN keeps no row.
