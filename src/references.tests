@@ -248,6 +248,14 @@ test "abono announces a credit note, and nothing else" {
   expect book.find(each("ABONO 12", "ABONO 4711", "ABONO 3,00 EUR", "ABONO")) == ""
 }
 
+test "abono doesn't find a credit note whose serial is an invoice's whole number" {
+  expect Book { own: "3 12 R-3" }.find("FRA 12 MENOS ABONO 3") == "12"
+}
+
+test "digits that repeat an earlier number than the one before them are shorthand" {
+  expect Book { own: "12 R-0012 R-0013" }.find("FRAS R-0012, R-0013, 12") == "R-0012 R-0013"
+}
+
 // A document's number is a series with a serial in place of the #.
 const all_series = ["#", "R-#", "R-00#", "R2026#", "F2026-#", "#/2026", "25/#", "B#"]
 const serial_heads = ["", "1", "12", "104", "204", "2026013"]
