@@ -1,3 +1,5 @@
+import ./input { Mistake }
+
 fn refusal(rows: Str) -> Text {
   _ = parse("number,customer,date,amount,currency\n{rows}") catch e {
     return "{e.line}: {e.message}"
