@@ -18,8 +18,8 @@ pub table Style | separator: csv.Separator | decimal_mark: Str | start: Str {
 }
 
 // The allocations are written for the same spreadsheet that the invoice list came from.
-pub fn Style.like(invoice_list: Str) -> Style {
-  if csv.guess_separator(invoice_list) == ';' { :spanish } else { :plain }
+pub fn Style.like(items: OpenItems) -> Style {
+  if items.separator == ';' { :spanish } else { :plain }
 }
 
 fn Style.amount(self, amount: Euros) -> Text { amount.text().replace(".", @decimal_mark) }

@@ -1,4 +1,5 @@
 // Reads the list of open invoices and credit notes.
+import csv
 import time
 import unicode
 import ./money { Amount, Euros }
@@ -18,6 +19,7 @@ pub data OpenItems {
   documents: List<Document>,
   customers: List<Customer>,
   has_ids: Bool = false,  // whether the column customer_id tells the customers apart
+  separator: csv.Separator = ',',
 }
 
 const required_columns: List<Text> = ["number", "customer", "date", "amount"]
@@ -27,7 +29,13 @@ const shortest_iban = 15
 
 pub fn parse(text: Str) -> OpenItems {
   var sheet = Sheet(text, required_columns)
-  var items = OpenItems { documents: [], customers: [], has_ids: sheet.has_column("customer_id") }
+  var items = OpenItems {
+    documents: [],
+    customers: [],
+    has_ids: sheet.has_column("customer_id"),
+    separator: sheet.separator,
+  }
+
   var by_key = Map<Text, CustomerId>(), first_lines = Map<Text, Int>(), total: Euros = 0
   while sheet.next() {
     document = parse_document(sheet, add_customer(sheet, edit items, edit by_key))

@@ -61,3 +61,10 @@ test "an id of nothing but spaces is blank, and a row with an id still needs a n
 
   expect parse("{start}2,,2026-12-01,5,7") fails Mistake { line: 3, .. }
 }
+
+test "a heading with many commas doesn't hide that the separator is a semicolon" {
+  heading = "number;customer;date;amount;street, number, floor, door, code, town\n"
+  expect parse(
+    heading + each("", "1;Sol;2026-12-01;5;\n", "1;Sol, SL;2026-12-01;5,00;\n")
+  ).separator == ';'
+}

@@ -42,7 +42,7 @@ fn run(options: Options) {
   }
 
   matched = matching.match_all(items, received.payments(items))
-  sheet = allocations.write(items, received.postings, matched, allocations.Style.like(invoice_list))
+  sheet = allocations.write(items, received.postings, matched, allocations.Style.like(items))
   cases = doubts.describe(items, received.postings, matched)
   save(options, sheet, cases) catch io.Error(e) { fail Failure.write_failed(e.unquoted()) }
 

@@ -4,16 +4,30 @@ import time
 import ./input { Mistake }
 import ./money { Amount }
 
-pub type Sheet { rows: csv.Reader }
+const separators: List<csv.Separator> = [',', ';', '\t', '|']
 
+pub type Sheet { pub readonly separator: csv.Separator, rows: csv.Reader }
+
+// The guess depends on the rows, so it could change once some of them are paid and left out. If
+// it's wrong, the heading shows which separator is right.
 pub fn Sheet.new(text: Str, columns: [Text]) -> Sheet {
-  var rows = csv.named_reader(text, csv.guess_separator(text)) catch e { fail malformed(e) }
+  Sheet.split_at(csv.guess_separator(text), text, columns) catch mistake {
+    for separator in separators {
+      return Sheet.split_at(separator, text, columns) catch _ { continue }
+    }
+
+    fail mistake
+  }
+}
+
+fn Sheet.split_at(separator: csv.Separator, text: Str, columns: [Text]) -> Sheet {
+  var rows = csv.named_reader(text, separator) catch e { fail malformed(e) }
   rows.rename_columns(name => name.trim().lower_ascii()) catch e { fail malformed(e) }
   if columns.first_where(column => not rows.names.has(column)) is some(missing) {
     fail Mistake { line: 1, message: "there's no column called {missing}" }
   }
 
-  Sheet { rows }
+  Sheet { separator, rows }
 }
 
 fn malformed(error: csv.ParseError) -> Mistake {
