@@ -22,7 +22,7 @@ pub fn Style.like(items: OpenItems) -> Style {
   if items.separator == ';' { :spanish } else { :plain }
 }
 
-fn Style.amount(self, amount: Euros) -> Text { amount.text().replace(".", @decimal_mark) }
+pub fn Style.amount(self, amount: Euros) -> Text { amount.text().replace(".", @decimal_mark) }
 
 // A share of the payment at that index of `Matching.payments`. With no document, it's unassigned.
 data Row { payment: Int, document: DocumentId?, amount: Euros }

@@ -13,7 +13,13 @@ pub type CustomerId = Size
 pub data Customer { name: Text, other_names: Set<Text> = Set(), ibans: List<Text> }
 
 // An invoice, or a credit note if its amount is negative. The amount is what's still open.
-pub data Document { number: Text, customer: CustomerId, date: time.Date, amount: Amount }
+pub data Document {
+  number: Text,
+  customer: CustomerId,
+  date: time.Date,
+  amount: Amount,
+  iban: Text? = none,  // the one on its own row
+}
 
 pub data OpenItems {
   documents: List<Document>,
@@ -22,7 +28,7 @@ pub data OpenItems {
   separator: csv.Separator = ',',
 }
 
-const required_columns: List<Text> = ["number", "customer", "date", "amount"]
+pub const required_columns: List<Text> = ["number", "customer", "date", "amount"]
 
 // Anything shorter in that column, or with no digit, is a remark such as "n/a".
 const shortest_iban = 15
@@ -32,13 +38,14 @@ pub fn parse(text: Str) -> OpenItems {
   var items = OpenItems {
     documents: [],
     customers: [],
-    has_ids: sheet.has_column("customer_id"),
+    has_ids: sheet.position_of("customer_id") is not none,
     separator: sheet.separator,
   }
 
   var by_key = Map<Text, CustomerId>(), first_lines = Map<Text, Int>(), total: Euros = 0
   while sheet.next() {
     document = parse_document(sheet, add_customer(sheet, edit items, edit by_key))
+    if document.iban is some(iban) { items.customers[document.customer].ibans.push_unique(iban) }
 
     key = number_key(parts(tokenize(document.number)))
     if first_lines.get(key) is some(line) {
@@ -68,7 +75,13 @@ fn parse_document(sheet: Sheet, customer: CustomerId) -> Document {
     fail sheet.mistake("the currency is {currency}, and only EUR is supported")
   }
 
-  Document { number, customer, date: sheet.date("date"), amount: sheet.amount("amount") }
+  (date, amount) = (sheet.date("date"), sheet.amount("amount"))
+  Document { number, customer, date, amount, iban: parse_iban(sheet.cell("iban")) }
+}
+
+fn parse_iban(text: Str) -> Text? {
+  iban = squeeze(tokenize(text))
+  if iban.size >= shortest_iban and has_digit(iban) { iban } else { none }
 }
 
 fn add_customer(
@@ -82,8 +95,6 @@ fn add_customer(
 
   edit customer = items.customers[id]
   if items.has_ids and name != customer.name { customer.other_names.add(name) }
-  iban = squeeze(tokenize(sheet.cell("iban")))
-  if iban.size >= shortest_iban and has_digit(iban) { customer.ibans.push_unique(iban) }
   id
 }
 

@@ -8,12 +8,13 @@ import ./doubts
 import ./input { Mistake }
 import ./intake { Intake }
 import ./matching
+import ./remaining
 
 // Matches the incoming payments in MT940 statements to open invoices and credit notes.
 data Options {
   statements: Statements,  // the bank's MT940 files
   invoices: cli.File,  // the open items, as CSV with the columns number, customer, date and amount
-  out: cli.File,  // where to write allocations.csv and doubts.txt
+  out: cli.File,  // where to write allocations.csv, doubts.txt and remaining.csv
 }
 
 type Statements = List<cli.File> where it.size > 0
@@ -44,7 +45,13 @@ fn run(options: Options) {
   matched = matching.match_all(items, received.payments(items))
   sheet = allocations.write(items, received.postings, matched, allocations.Style.like(items))
   cases = doubts.describe(items, received.postings, matched)
-  save(options, sheet, cases) catch io.Error(e) { fail Failure.write_failed(e.unquoted()) }
+  next_list = remaining.write(invoice_list, items, matched.ledger.open) catch e {
+    fail located(options.invoices, e)
+  }
+
+  save(options, sheet, cases, next_list) catch io.Error(e) {
+    fail Failure.write_failed(e.unquoted())
+  }
 
   assigned = matched.ledger.settlements.count(settlement => settlement.unassigned == 0)
   Console.print(
@@ -52,16 +59,20 @@ fn run(options: Options) {
   )
 }
 
-fn save(options: Options, sheet: Str, cases: [Text]) {
+fn save(options: Options, sheet: Str, cases: [Text], next_list: Str) {
   folder = options.out.path()
   sheet_path: Path = "{folder}/allocations.csv"
   doubts_path: Path = "{folder}/doubts.txt"
+  remaining_path: Path = "{folder}/remaining.csv"
   io.make_folders(folder)
   check_not_input(options, sheet_path)
   check_not_input(options, doubts_path)
+  check_not_input(options, remaining_path)
 
-  // In this order, a failure can't leave new allocations beside an old list of doubts.
+  // In this order, a failure can't leave new allocations beside an old list of doubts, or of
+  // what's open.
   io.save(doubts_path, if cases.is_empty() { "No doubtful cases.\n" } else { cases.join("\n") })
+  io.save(remaining_path, next_list)
   io.save(sheet_path, sheet)
 }
 

@@ -614,6 +614,32 @@ test "new allocations are never left beside an old list of doubts" with scenario
   })
 }
 
+test "new allocations are never left beside an old list of what's open" with scenarios {
+  with_tool(() => {
+    write_file("out/remaining.csv/in_the_way", "")
+    expect run_command(command).exit_code == 3
+    expect read_file("out/allocations.csv") is none
+  })
+}
+
+test "what's still open is the next run's list, which that run can't replace" with scenarios {
+  list = "number,customer,date,amount\n1043,Forn Gr\u{e0}cia,2026-12-01,100\n"
+  with_tool(() => {
+    write_file("open.csv", list.chars.map(char => u8(Int(char))))  // in Latin-1
+    write_file("bank.sta", ":20:A\n:61:270105C60,NTRFNONREF\n:86:FRA 1043\n")
+    expect run_command(command) == summary(1, 1, 0)
+    expect read_file("out/remaining.csv") == list.replace(",100", ",40.00")
+
+    before = read_file("out/doubts.txt")
+    expect run_command("bank.sta --invoices out/remaining.csv --out out")
+      == refusal(2, "out/remaining.csv is an input, and the output would replace it")
+    expect read_file("out/doubts.txt") == before
+
+    expect run_command("bank.sta --invoices out/remaining.csv --out next") == summary(1, 0, 1)
+    expect read_file("next/remaining.csv") == "number,customer,date,amount\n"
+  })
+}
+
 type Layout = free_text | numbered | coded
 
 // The :86: field of a payment that states its documents in full, chopped at any width.
@@ -684,6 +710,16 @@ test "the files of a drawn run say what a plain version does, and list all that'
     listed = read_file("out/doubts.txt") else panic("it was written")
     mark = if is_spanish { "," } else { "." }
     expect rows.all(row => sources.has(row[1]))
+
+    var expected = List<(Text, Euros)>()
+    for id, document in world.items.documents {
+      still_open = document.amount * scale - shares.sum(row => row[id])
+      if still_open != 0 { expected.push((document.number, still_open)) }
+    }
+
+    next_list = read_file("out/remaining.csv") else panic("it was written")
+    carried = csv.rows(next_list, if is_spanish { ';' } else { ',' })[1..]
+    expect carried.map(row => (row[0], cents_in(row[3], mark))) == expected
 
     for at, payment in world.payments {
       own = rows.filter(row => row[1] == sources[at])

@@ -6,7 +6,11 @@ import ./money { Amount }
 
 const separators: List<csv.Separator> = [',', ';', '\t', '|']
 
-pub type Sheet { pub readonly separator: csv.Separator, rows: csv.Reader }
+pub type Sheet {
+  pub readonly separator: csv.Separator,
+  pub readonly heading: List<Text>,  // as it's written
+  rows: csv.Reader,
+}
 
 // The guess depends on the rows, so it could change once some of them are paid and left out. If
 // it's wrong, the heading shows which separator is right.
@@ -22,12 +26,13 @@ pub fn Sheet.new(text: Str, columns: [Text]) -> Sheet {
 
 fn Sheet.split_at(separator: csv.Separator, text: Str, columns: [Text]) -> Sheet {
   var rows = csv.named_reader(text, separator) catch e { fail malformed(e) }
+  heading = copy rows.names
   rows.rename_columns(name => name.trim().lower_ascii()) catch e { fail malformed(e) }
   if columns.first_where(column => not rows.names.has(column)) is some(missing) {
     fail Mistake { line: 1, message: "there's no column called {missing}" }
   }
 
-  Sheet { separator, rows }
+  Sheet { separator, heading, rows }
 }
 
 fn malformed(error: csv.ParseError) -> Mistake {
@@ -42,7 +47,9 @@ pub fn Sheet.next(edit self) -> Bool {
   }
 }
 
-pub fn Sheet.has_column(self, column: Str) -> Bool { @rows.names.has(column) }
+pub fn Sheet.position_of(self, column: Str) -> Size? { @rows.names.find(column) }
+
+pub fn Sheet.cells(self) -> [Text] { @rows.row }
 
 pub fn Sheet.line(self) -> Int { @rows.line }
 
