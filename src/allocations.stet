@@ -150,9 +150,8 @@ fn Row.cells(
   amount = style.amount(@amount)
   id = @document else return payment_cells + ["unassigned", "", "", amount, ""]
 
-  basis = if payment.references.is_empty() { "amount" } else { "reference" }
   document = items.documents[id]
   customer = items.customers[document.customer].name
   still_open = style.amount(matching.ledger.open[id])
-  payment_cells + [basis, document.number, customer, amount, still_open]
+  payment_cells + [payment.basis().name, document.number, customer, amount, still_open]
 }

@@ -85,6 +85,7 @@ fn outcome(items: OpenItems, settlement: Settlement) -> Text {
 
 fn reason(items: OpenItems, doubt: Doubt) -> Text {
   match doubt {
+    :left_by_decision => "The decision left it unassigned."
     :may_be_returned => "The bank later took back a payment of this amount, which may be this one."
     :unresolved(number) if number.candidates.is_empty() =>
       "It states {number.written}, which isn't among the customer's open documents."

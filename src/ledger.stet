@@ -135,6 +135,33 @@ pub fn Ledger.settle(edit self, paid: Euros, documents: [DocumentId]) {
   @settlements.push(spread(edit @open, paid, documents))
 }
 
+// Makes just these allocations. The caller has to refuse any that the payment or a document can't
+// cover.
+pub fn Ledger.allocate(edit self, paid: Euros, allocations: [Allocation]) {
+  require 0 <= allocations.sum(allocation => allocation.amount) <= paid
+  claim @listed == old @listed
+  claim @settlements.size == (old @settlements).size + 1
+  claim @settlements[..@settlements.size - 1] == old @settlements
+  claim @settlements[@settlements.size - 1].paid == paid
+  claim @settlements[@settlements.size - 1].allocations == allocations
+
+  take_off(edit @open, allocations)
+  unassigned = paid - allocations.sum(allocation => allocation.amount)
+  @settlements.push(Settlement { paid, allocations, unassigned })
+}
+
+fn take_off(edit open: List<Euros>, allocations: [Allocation]) {
+  claim open.size == (old open).size
+  claim every id in 0..open.size { open[id] == (old open)[id] - share(allocations, id) }
+  claim every id in 0..open.size { is_within(open[id], (old open)[id]) }
+
+  for allocation in allocations {
+    edit left = open[allocation.document]
+    if not min(left, 0) <= allocation.amount <= max(left, 0) { panic("the document has that open") }
+    left -= allocation.amount
+  }
+}
+
 fn spread(edit open: List<Euros>, paid: Euros, documents: [DocumentId]) -> Settlement {
   require paid >= 0
   proved require is_distinct(documents)

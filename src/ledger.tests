@@ -32,3 +32,11 @@ test "a credit note is never turned into unassigned money" (listed: List<i8>, pa
   (_, unassigned) = after(listed.map(cents => Euros.units(cents)), Euros.units(paid))
   expect unassigned <= Euros.units(paid)
 }
+
+test "given allocations are made as they are, even if they leave money and use a credit note" {
+  var ledger = Ledger([100, -30, 50])
+  allocations = [Allocation { document: 0, amount: 60 }, Allocation { document: 1, amount: -10 }]
+  ledger.allocate(90, allocations)
+  expect ledger.settlements[0].allocations == allocations
+  expect (ledger.open, ledger.settlements[0].unassigned) == ([40, -20, 50], 40)
+}

@@ -1,4 +1,5 @@
-// Matches all the payments of a run, in an order that lets stated numbers go first.
+// Matches all the payments of a run, in an order that lets decisions go first, and then stated
+// numbers.
 part harms, proofs/rivals
 
 import ./combinations { Combination, adds_up, comes_to, is_among, is_ascending, part_totals }
@@ -125,7 +126,7 @@ pub fn match_all(items: OpenItems, received: [Payment]) -> Matching {
 
   claim result.keeps_rules(items.documents)
 
-  payments = received.sorted_by(payment => (payment.references.is_empty(), payment.date))
+  payments = received.sorted_by(payment => (Int(payment.basis()), payment.date))
   by_customer = group_by_customer(items)
   by_amount = group_by_amount(items)
 
@@ -147,6 +148,12 @@ pub fn match_all(items: OpenItems, received: [Payment]) -> Matching {
     spec earlier = ledger.settlements
     spec open = ledger.open
     prove open == open_after(items.documents.map(document => document.amount), earlier)
+    if payment.decision is some(allocations) {
+      ledger.allocate(payment.amount, allocations)
+      doubts.push(if ledger.settlements[at].unassigned > 0 { [:left_by_decision] } else { [] })
+      continue
+    }
+
     books = Books { documents: items.documents, open: ledger.open, by_customer }
     plan = if payment.may_be_returned {
       Plan { doubts: [:may_be_returned] }

@@ -1,6 +1,7 @@
 import random
 import ./documents { Customer, CustomerId, Document }
 import ./helpers { december, document }
+import ./ledger { Allocation }
 import ./model
 import ./references { References, Unresolved }
 
@@ -98,18 +99,54 @@ test "the rules hold for any payments" (listed: List<(Bool, Small)>, drawn: List
   }
 }
 
+fn expect_plain_result(world: model.World) {
+  matching = match_all(world.items, world.payments)
+  var shares = List.filled(world.payments.size, List.filled(world.items.documents.size, Euros(0)))
+  for at, payment in matching.payments {
+    for allocation in matching.ledger.settlements[at].allocations {
+      shares[payment.position][allocation.document] += allocation.amount
+    }
+  }
+
+  expect shares == world.shares()
+}
+
 test "a run gives each document what a plain version does" (seed: u64) {
   var rng = random.new(seed)
-  for _ in 0..20 {
-    world = model.draw_world(edit rng)
-    matching = match_all(world.items, world.payments)
-    var shares = List.filled(world.payments.size, List.filled(world.items.documents.size, Euros(0)))
-    for at, payment in matching.payments {
-      for allocation in matching.ledger.settlements[at].allocations {
-        shares[payment.position][allocation.document] += allocation.amount
-      }
-    }
+  for _ in 0..20 { expect_plain_result(model.draw_world(edit rng)) }
+}
 
-    expect shares == world.shares()
+test "so does a run with decisions" (seed: u64) {
+  var rng = random.new(seed)
+  for _ in 0..20 {
+    var world = model.draw_world(edit rng)
+    world.draw_decisions(edit rng)
+    expect_plain_result(world)
   }
+}
+
+fn decided(payment: Payment, shares: [(DocumentId, Euros)]) -> Payment {
+  Payment {
+    ..payment,
+    decision: shares.map(((document, amount)) => Allocation { document, amount }),
+  }
+}
+
+test "a decided payment goes before an earlier one that states its invoice" {
+  payments = [paying(100, day: 1, stated: [0]), decided(paying(70, day: 2), [(0, 70)])]
+  expect outcome([document("F-1", 0)], payments) == ["F-1=30.00 left=70.00", "F-1=70.00 left=0.00"]
+}
+
+test "a payment that's held back doesn't keep what it states from a matching amount" {
+  payments = [decided(paying(95, day: 1, stated: [0]), []), paying(100, day: 2)]
+  expect outcome([document("F-1", 0)], payments) == ["left=95.00", "F-1=100.00 left=0.00"]
+}
+
+test "a decided payment is doubtful just when money stays unassigned" {
+  var payment = paying(100, day: 1, stated: [0], payer: none)
+  payment.references.short_serials = [0]
+  payment.may_be_returned = true
+  items = items_of([document("F-1", 0), document("F-2", 1)])
+  expect match_all(items, [decided(payment, [(0, 60), (1, 40)])]).doubts == [[]]
+  expect match_all(items, [decided(payment, [(0, 99.99)])]).doubts == [[:left_by_decision]]
 }

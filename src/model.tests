@@ -3,6 +3,7 @@
 import random
 import ./documents { Customer, Document, OpenItems }
 import ./helpers { december }
+import ./ledger { Allocation }
 import ./money { Euros }
 import ./plans { Payment }
 import ./references { References, Unresolved }
@@ -62,12 +63,40 @@ fn draw_payment(edit rng: random.Rng, documents: [Document], position: Size) -> 
   }
 }
 
+// Decides about half of the payments, in any way that's allowed.
+pub fn World.draw_decisions(edit self, edit rng: random.Rng) {
+  var open = @items.documents.map(document => Euros(document.amount))
+  for edit payment in @payments {
+    if rng.below(2) == 0 { continue }
+    var allocations = List<Allocation>()
+    for document, left in open {
+      if left == 0 or rng.below(3) > 0 { continue }
+      cents = if rng.below(2) == 0 { left.units.abs() } else { 1 + rng.below(left.units.abs()) }
+      allocations.push(Allocation { document, amount: Euros.units(cents * left.units.sign()) })
+    }
+
+    while not 0 <= allocations.sum(allocation => allocation.amount) <= payment.amount {
+      _ = allocations.remove(rng.below(allocations.size))
+    }
+
+    for allocation in allocations { open[allocation.document] -= allocation.amount }
+    payment.decision = allocations
+  }
+}
+
 // Returns what each payment gives to each document.
 pub fn World.shares(self) -> List<List<Euros>> {
   documents = @items.documents
   var open = documents.map(document => Euros(document.amount)), reserved = Ids()
   var shares = List.filled(@payments.size, List.filled(documents.size, Euros(0)))
-  by_date = @payments.sorted_by(payment => (payment.date, payment.position))
+  for payment in @payments {
+    for allocation in (payment.decision else []) {
+      shares[payment.position][allocation.document] = allocation.amount
+      open[allocation.document] -= allocation.amount
+    }
+  }
+
+  by_date = @payments.filter(p => p.decision is none).sorted_by(p => (p.date, p.position))
   for payment in by_date.filter(p => is_stating(p)) + by_date.filter(p => not is_stating(p)) {
     before = copy open
     if not payment.may_be_returned {

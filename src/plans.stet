@@ -7,7 +7,7 @@ import ./combinations {
 }
 import ./documents { CustomerId, Document }
 import ./ledger {
-  DocumentId, Settlement, is_distinct, is_spread_over, open_on, pays_exactly, total,
+  Allocation, DocumentId, Settlement, is_distinct, is_spread_over, open_on, pays_exactly, total,
 }
 import ./money { Euros }
 import ./references { References, Unresolved }
@@ -25,10 +25,20 @@ pub data Payment {
   amount: Euros,
   payer: CustomerId?,
   references: References,
-  may_be_returned: Bool = false,  // whether a later reversal could be of this payment
+  may_be_returned: Bool = false,       // whether a later reversal could be of this payment
+  decision: List<Allocation>? = none,  // the bookkeeper's, which outranks all of the above
 } where amount > 0
 
+// What a payment is matched by. Payments take their turns in this order.
+pub type Basis = decision | reference | amount
+
+pub fn Payment.basis(self) -> Basis {
+  if @decision is not none { return :decision }
+  if @references.is_empty() { :amount } else { :reference }
+}
+
 pub type Doubt =
+  | left_by_decision
   | may_be_returned
   | unresolved(Unresolved)
   | already_settled(List<DocumentId>)
