@@ -3,6 +3,7 @@ import cli
 import io
 import system
 import ./allocations
+import ./decisions
 import ./documents
 import ./doubts
 import ./input { Mistake }
@@ -14,13 +15,17 @@ import ./remaining
 data Options {
   statements: Statements,  // the bank's MT940 files
   invoices: cli.File,  // the open items, as CSV with the columns number, customer, date and amount
+  decisions: cli.File?,  // as CSV with the columns date, source, payment, document and amount
   out: cli.File,  // where to write allocations.csv, doubts.txt and remaining.csv
 }
 
 type Statements = List<cli.File> where it.size > 0
 
 Options is cli.Cli {
-  statements as "STATEMENT", invoices as "--invoices FILE", out as "--out FOLDER"
+  statements as "STATEMENT",
+  invoices as "--invoices FILE",
+  decisions as "--decisions FILE",
+  out as "--out FOLDER"
 }
 
 type Failure = bad_input(Text) | bad_arguments(Text) | write_failed(Text)
@@ -42,7 +47,15 @@ fn run(options: Options) {
     received.add("{file}", text) catch e { fail located(file, e) }
   }
 
-  matched = matching.match_all(items, received.payments(items))
+  var payments = received.payments(items)
+  if options.decisions is some(file) {
+    text = read(file)
+    payments = decisions.apply(text, items.documents, received.postings, payments) catch e {
+      fail located(file, e)
+    }
+  }
+
+  matched = matching.match_all(items, payments)
   sheet = allocations.write(items, received.postings, matched, allocations.Style.like(items))
   cases = doubts.describe(items, received.postings, matched)
   next_list = remaining.write(invoice_list, items, matched.ledger.open) catch e {
@@ -54,9 +67,13 @@ fn run(options: Options) {
   }
 
   assigned = matched.ledger.settlements.count(settlement => settlement.unassigned == 0)
-  Console.print(
-    "Payments: {matched.payments.size}. Fully allocated: {assigned}. Doubtful cases: {cases.size}."
-  )
+  var totals =
+    "Payments: {payments.size}. Fully allocated: {assigned}. Doubtful cases: {cases.size}."
+  if options.decisions is not none {
+    totals.add(" Decided: {payments.count(payment => payment.decision is not none)}.")
+  }
+
+  Console.print(totals)
 }
 
 fn save(options: Options, sheet: Str, cases: [Text], next_list: Str) {
@@ -77,7 +94,9 @@ fn save(options: Options, sheet: Str, cases: [Text], next_list: Str) {
 }
 
 fn check_not_input(options: Options, output: Path) {
-  for file in options.statements + [options.invoices] {
+  var inputs = options.statements + [options.invoices]
+  if options.decisions is some(file) { inputs.push(file) }
+  for file in inputs {
     if io.is_same_file(file.path(), output) {
       fail Failure.bad_arguments("{file} is an input, and the output would replace it")
     }
