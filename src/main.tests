@@ -970,52 +970,98 @@ fn cents_in(cell: Str, decimal_mark: Str) -> Euros {
   Euros.units(cell.replace(decimal_mark, "").to_int() else panic("it's an amount"))
 }
 
-test "the files of a drawn run say what a plain version does, and list all that's unassigned" (
-  seed: u64,
-  is_spanish: Bool,
-) with scenarios {
-  var rng = random.new(seed)
+// These statements have no reversals, and no number that could be two documents.
+fn draw_plain_world(edit rng: random.Rng) -> World {
   var world = model.draw_world(edit rng)
-
-  // These statements have no reversals, and no number that could be two documents.
   for edit payment in world.payments {
     payment.may_be_returned = false
     for edit number in payment.references.unresolved { number.candidates = [] }
   }
 
-  scale = [1, 1_001, 100_000_000_003][rng.below(3)]
+  world
+}
+
+const scales = [1, 1_001, 100_000_000_003]
+
+fn expect_plain_files(world: World, scale: Int, sources: [Text], is_spanish: Bool) {
   shares = world.shares().map(row => row.map(share => share * scale))
+  sheet = read_file("out/allocations.csv") else panic("it was written")
+  rows = csv.rows(sheet, if is_spanish { ';' } else { ',' })[1..]
+  listed = read_file("out/doubts.txt") else panic("it was written")
+  mark = if is_spanish { "," } else { "." }
+  expect rows.all(row => sources.has(row[1]))
+
+  var expected = List<(Text, Euros)>()
+  for id, document in world.items.documents {
+    still_open = document.amount * scale - shares.sum(row => row[id])
+    if still_open != 0 { expected.push((document.number, still_open)) }
+  }
+
+  next_list = read_file("out/remaining.csv") else panic("it was written")
+  carried = csv.rows(next_list, if is_spanish { ';' } else { ',' })[1..]
+  expect carried.map(row => (row[0], cents_in(row[3], mark))) == expected
+
+  for at, payment in world.payments {
+    own = rows.filter(row => row[1] == sources[at])
+    expect own.sum(row => cents_in(row[7], mark)) == payment.amount * scale
+    expect own.all(row => cents_in(row[3], mark) == payment.amount * scale)
+    if own.any(row => row[4] == "unassigned") { expect listed.count("({sources[at]})") == 1 }
+
+    for id, document in world.items.documents {
+      paid = own.filter(row => row[5] == document.number)
+      expect paid.sum(row => cents_in(row[7], mark)) == shares[at][id]
+      still_open = document.amount * scale - shares.sum(row => row[id])
+      expect paid.all(row => cents_in(row[8], mark) == still_open)
+    }
+  }
+}
+
+test "the files of a drawn run say what a plain version does, and list all that's unassigned" (
+  seed: u64,
+  is_spanish: Bool,
+) with scenarios {
+  var rng = random.new(seed)
+  world = draw_plain_world(edit rng)
+  scale = scales[rng.below(3)]
   with_tool(() => {
     sources = write_world(world, scale, if is_spanish { ";" } else { "," }, edit rng)
     expect run_command(command).exit_code == 0
-    sheet = read_file("out/allocations.csv") else panic("it was written")
-    rows = csv.rows(sheet, if is_spanish { ';' } else { ',' })[1..]
-    listed = read_file("out/doubts.txt") else panic("it was written")
-    mark = if is_spanish { "," } else { "." }
-    expect rows.all(row => sources.has(row[1]))
+    expect_plain_files(world, scale, sources, is_spanish)
+  })
+}
 
-    var expected = List<(Text, Euros)>()
-    for id, document in world.items.documents {
-      still_open = document.amount * scale - shares.sum(row => row[id])
-      if still_open != 0 { expected.push((document.number, still_open)) }
+fn write_decisions(world: World, scale: Int, sources: [Text], edit rng: random.Rng) {
+  var rows = List<Text>()
+  for at, payment in world.payments {
+    allocations = payment.decision else continue
+    start = "{payment.date},{sources[at]},{payment.amount * scale}"
+    if allocations.is_empty() or rng.below(2) == 0 { rows.push("{start},,1") }
+    for allocation in allocations {
+      number = world.items.documents[allocation.document].number
+      rows.push("{start},{number},{allocation.amount * scale}")
     }
+  }
 
-    next_list = read_file("out/remaining.csv") else panic("it was written")
-    carried = csv.rows(next_list, if is_spanish { ';' } else { ',' })[1..]
-    expect carried.map(row => (row[0], cents_in(row[3], mark))) == expected
+  rng.shuffle(edit rows)
+  write_file("decisions.csv", "date,source,payment,document,amount\n{rows.join("\n")}")
+}
 
-    for at, payment in world.payments {
-      own = rows.filter(row => row[1] == sources[at])
-      expect own.sum(row => cents_in(row[7], mark)) == payment.amount * scale
-      expect own.all(row => cents_in(row[3], mark) == payment.amount * scale)
-      if own.any(row => row[4] == "unassigned") { expect listed.count("({sources[at]})") == 1 }
+test "so do those of a run with decisions, whose rows are shuffled" (seed: u64, is_spanish: Bool)
+    with scenarios {
+  var rng = random.new(seed)
+  var world = draw_plain_world(edit rng)
+  world.draw_decisions(edit rng)
+  scale = scales[rng.below(3)]
+  decided = world.payments.count(payment => payment.decision is not none)
+  with_tool(() => {
+    sources = write_world(world, scale, if is_spanish { ";" } else { "," }, edit rng)
+    write_decisions(world, scale, sources, edit rng)
+    expect run_command(deciding).stdout.ends_with(" Decided: {decided}.\n")
+    expect_plain_files(world, scale, sources, is_spanish)
 
-      for id, document in world.items.documents {
-        paid = own.filter(row => row[5] == document.number)
-        expect paid.sum(row => cents_in(row[7], mark)) == shares[at][id]
-        still_open = document.amount * scale - shares.sum(row => row[id])
-        expect paid.all(row => cents_in(row[8], mark) == still_open)
-      }
-    }
+    // A run's own allocations are a decision on every payment, which changes no amount.
+    write_file("decisions.csv", read_file("out/allocations.csv") else panic("it was written"))
+    expect run_command(deciding).stdout.ends_with(" Decided: {world.payments.size}.\n")
+    expect_plain_files(world, scale, sources, is_spanish)
   })
 }

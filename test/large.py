@@ -1,5 +1,5 @@
 #!/usr/bin/env python3
-"""Runs $PROGRAM on a large made-up year, and compares its allocations with what the payers meant."""
+"""Runs $PROGRAM on a large made-up year, and compares its results with what the payers meant."""
 import collections
 import csv
 import os
@@ -65,14 +65,52 @@ lines.append(f":62F:C270105EUR{euros(sum(sum(shares.values()) for shares in mean
 with open("bank.sta", "w") as out:
     out.write("\r\n".join(lines))
 
-subprocess.run([os.environ["PROGRAM"], "bank.sta", "--invoices", "open.csv", "--out", "out"], check=True)
 
-allocated = collections.defaultdict(dict)
-with open("out/allocations.csv", encoding="utf-8-sig") as sheet:
-    for row in csv.DictReader(sheet, delimiter=";"):
+def run(out, *options):
+    command = [os.environ["PROGRAM"], "bank.sta", "--invoices", "open.csv", "--out", out, *options]
+    return subprocess.run(command, capture_output=True, text=True)
+
+
+def rows_of(path):
+    with open(path, encoding="utf-8-sig") as sheet:
+        return [(row, int(row["amount"].replace(",", ""))) for row in csv.DictReader(sheet, delimiter=";")]
+
+
+def check(out, *options):
+    result = run(out, *options)
+    assert result.returncode == 0, result.stderr
+
+    allocated = collections.defaultdict(dict)
+    for row, cents in rows_of(f"{out}/allocations.csv"):
         assert row["document"] not in allocated[row["source"]], row
-        allocated[row["source"]][row["document"]] = int(row["amount"].replace(",", ""))
+        allocated[row["source"]][row["document"]] = cents
 
-wrong = [(source, shares, allocated[source]) for source, shares in meant.items() if allocated[source] != shares]
-assert not wrong, f"{len(wrong)} payments differ, such as {wrong[:3]}"
-assert len(allocated) == len(meant)
+    wrong = [(source, shares, allocated[source]) for source, shares in meant.items() if allocated[source] != shares]
+    assert not wrong, f"{len(wrong)} payments differ, such as {wrong[:3]}"
+    assert len(allocated) == len(meant)
+
+    paid = collections.Counter()
+    for shares in meant.values():
+        paid.update(shares)
+    left = [(full(serial), cents - paid[full(serial)]) for serial, (_, cents) in invoices.items()]
+    carried = [(row["number"], cents) for row, cents in rows_of(f"{out}/remaining.csv")]
+    assert carried == [(number, cents) for number, cents in left if cents != 0]
+    return result.stdout
+
+
+summary = check("out")
+assert check("decided", "--decisions", "out/allocations.csv") == f"{summary[:-1]} Decided: {len(meant)}.\n"
+
+# These rows come to more cents than 64 bits can hold.
+numbers = range(1, 100_001)
+with open("open.csv", "w") as out:
+    out.write("number,customer,date,amount\n")
+    out.writelines(f"{number},Sol,2026-12-01,1\n" for number in numbers)
+with open("bank.sta", "w") as out:
+    out.write(":20:A\n:61:270105C1,NTRF\n")
+with open("decisions.csv", "w") as out:
+    out.write("date,source,payment,document,amount\n")
+    out.writelines(f"2027-01-05,bank.sta:2,1,{number},999999999999.99\n" for number in numbers)
+refused = run("refused", "--decisions", "decisions.csv")
+assert refused.returncode == 1 and "decisions.csv:2:" in refused.stderr, refused
+assert not os.path.exists("refused")
