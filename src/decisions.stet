@@ -13,6 +13,12 @@ const required_columns: List<Text> = ["date", "source", "payment", "document", "
 // `payment` is an index into the run's payments. A row with no document has no allocation.
 data Row { line: Int, payment: Size, allocation: Allocation? }
 
+spec fn differ_only_in_decisions(decided: [Payment], payments: [Payment]) -> Bool {
+  decided.size == payments.size and every at, payment in payments {
+    decided[at] == Payment { ..payment, decision: decided[at].decision }
+  }
+}
+
 // Returns the payments, with a decision on each one that the text has a row for.
 pub fn apply(
   text: Str,
@@ -20,15 +26,35 @@ pub fn apply(
   postings: [Posting],
   take payments: List<Payment>,
 ) -> List<Payment> {
+  claim if succeeds { differ_only_in_decisions(result, old payments) }
+
   rows = parse(text, documents, postings, payments)
   check_totals(rows, documents, payments)
   with_decisions(payments, rows)
 }
 
+spec fn is_decision_of(allocations: [Allocation], rows: [Row]) -> Bool {
+  is_permutation(allocations, rows.filter_map(row => row.allocation))
+    and every at in 1..allocations.size { allocations[at - 1].document <= allocations[at].document }
+}
+
 fn with_decisions(take payments: List<Payment>, rows: [Row]) -> List<Payment> {
+  claim differ_only_in_decisions(result, old payments)
+
+  // A payment's decision has its own rows' allocations and no others, in the list's order.
+  claim every at, payment in result {
+    if any row in rows { row.payment == at } {
+      payment.decision is some(allocations)
+        and is_decision_of(allocations, rows.filter(row => row.payment == at))
+    } else {
+      payment.decision == (old payments)[at].decision
+    }
+  }
+
   by_payment = rows.group_by(row => row.payment)
-  for at, own in by_payment {
-    payments[at].decision =
+  for at, edit payment in payments {
+    own = by_payment.get(at) else continue
+    payment.decision =
       own.filter_map(row => row.allocation).sorted_by(allocation => allocation.document)
   }
 

@@ -1,14 +1,19 @@
 // What a bookkeeper relies on in a whole run, worded apart from the rules in rules.stet. Each
-// holds of any run that `keeps_rules`, which `match_all` claims of its result.
+// holds of any run that `keeps_rules`, which `match_all` claims of its result. The bookkeeper
+// may decide a payment otherwise, so most are about the undecided ones.
 part of matching
 
 spec fn Matching.open_before(self, at: Size) -> [Euros] {
   open_after(@ledger.listed, @ledger.settlements[..min(at, @ledger.settlements.size)])
 }
 
+spec fn is_left_to_amount(payment: Payment) -> Bool {
+  not is_decided(payment) and not states_numbers(payment)
+}
+
 // When two combinations fit a payment that states no number, neither gets a cent.
 pub proof fn no_tie_is_paid(run: Matching, documents: [Document], at: Size) {
-  require run.keeps_rules(documents), at < run.payments.size, not states_numbers(run.payments[at])
+  require run.keeps_rules(documents), at < run.payments.size, is_left_to_amount(run.payments[at])
 
   spec payment = run.payments[at]
   spec open = run.open_before(at)
@@ -31,7 +36,7 @@ pub proof fn no_fit_is_passed_over(
   at: Size,
   few: Combination,
 ) {
-  require run.keeps_rules(documents), at < run.payments.size, not states_numbers(run.payments[at])
+  require run.keeps_rules(documents), at < run.payments.size, is_left_to_amount(run.payments[at])
 
   spec payment = run.payments[at]
 
@@ -67,7 +72,7 @@ pub proof fn no_stated_fit_is_passed_over(
   at: Size,
   few: Combination,
 ) {
-  require run.keeps_rules(documents), at < run.payments.size
+  require run.keeps_rules(documents), at < run.payments.size, not is_decided(run.payments[at])
 
   spec payment = run.payments[at]
   spec settlement = run.ledger.settlements[at]
@@ -125,7 +130,7 @@ pub proof fn no_fit_is_left_to_age(
   at: Size,
   fitting: Combination,
 ) {
-  require run.keeps_rules(documents), at < run.payments.size
+  require run.keeps_rules(documents), at < run.payments.size, not is_decided(run.payments[at])
 
   spec payment = run.payments[at]
   spec settlement = run.ledger.settlements[at]
@@ -158,7 +163,7 @@ pub proof fn no_fit_is_left_to_age(
 
 // An amount alone pays only the payer's own documents, and none in part or before it's issued.
 pub proof fn amounts_stay_with_the_payer(run: Matching, documents: [Document], at: Size) {
-  require run.keeps_rules(documents), at < run.payments.size, not states_numbers(run.payments[at])
+  require run.keeps_rules(documents), at < run.payments.size, is_left_to_amount(run.payments[at])
 
   spec payment = run.payments[at]
   spec settlement = run.ledger.settlements[at]
@@ -173,10 +178,11 @@ pub proof fn amounts_stay_with_the_payer(run: Matching, documents: [Document], a
   turn(run, documents, at)
 }
 
-// An amount never takes a document from a payment that states it and still has money left.
+// An amount never takes a document from an undecided payment that states it and has money left.
 pub proof fn amounts_yield_to_numbers(run: Matching, documents: [Document], at: Size, other: Size) {
-  require run.keeps_rules(documents), at < run.payments.size, not states_numbers(run.payments[at])
+  require run.keeps_rules(documents), at < run.payments.size, is_left_to_amount(run.payments[at])
   require other < run.payments.size, run.ledger.settlements[other].unassigned > 0
+  require not is_decided(run.payments[other])
   claim every id in run.payments[other].references.documents {
     every allocation in run.ledger.settlements[at].allocations { allocation.document != id }
   } by {
@@ -192,7 +198,7 @@ pub proof fn a_stated_invoice_is_paid(
   at: Size,
   id: DocumentId,
 ) {
-  require run.keeps_rules(documents), at < run.payments.size
+  require run.keeps_rules(documents), at < run.payments.size, not is_decided(run.payments[at])
 
   spec payment = run.payments[at]
   spec open = open_on(run.open_before(at), id)
@@ -204,13 +210,28 @@ pub proof fn a_stated_invoice_is_paid(
   shared_by_one(run.ledger.settlements[at], id, run.open_before(at))
 }
 
-// A credit note is never turned into unassigned money, and a returned payment pays nothing.
+// A credit note is never turned into unassigned money, and only a decision lets a returned payment
+// pay anything.
 pub proof fn no_money_is_made_up(run: Matching, documents: [Document], at: Size) {
   require run.keeps_rules(documents), at < run.payments.size
 
   spec settlement = run.ledger.settlements[at]
   claim settlement.unassigned <= run.payments[at].amount
-  claim if run.payments[at].may_be_returned { settlement.allocations.is_empty() }
+  claim if run.payments[at].may_be_returned and not is_decided(run.payments[at]) {
+    settlement.allocations.is_empty()
+  }
+}
+
+// No payment that the program matches takes a document before every decision has had its share.
+pub proof fn decisions_are_served_first(
+  run: Matching,
+  documents: [Document],
+  at: Size,
+  other: Size,
+) {
+  require run.keeps_rules(documents), at < run.payments.size, not is_decided(run.payments[at])
+  require other < run.payments.size, is_decided(run.payments[other])
+  claim other < at and run.payments[other].decision == run.ledger.settlements[other].allocations
 }
 
 proof fn shared_by_one(settlement: Settlement, id: DocumentId, open: [Euros]) {
@@ -224,9 +245,9 @@ proof fn shared_by_one(settlement: Settlement, id: DocumentId, open: [Euros]) {
   }
 }
 
-// What `follows_rules` says of one payment.
+// What `follows_rules` says of one undecided payment.
 proof fn turn(run: Matching, documents: [Document], at: Size) {
-  require run.keeps_rules(documents), at < run.payments.size
+  require run.keeps_rules(documents), at < run.payments.size, not is_decided(run.payments[at])
 
   spec payment = run.payments[at]
   spec settlement = run.ledger.settlements[at]
@@ -248,7 +269,7 @@ proof fn turn(run: Matching, documents: [Document], at: Size) {
 
 proof fn is_reserved(payments: [Payment], settlements: [Settlement], at: Size, id: DocumentId) {
   require at < settlements.size <= payments.size, settlements[at].unassigned > 0
-  require payments[at].references.documents.has(id)
+  require payments[at].references.documents.has(id), not is_decided(payments[at])
   claim reserved_by(payments, settlements).has(id)
 
   if at < settlements.size - 1 {

@@ -11,7 +11,7 @@ import ./ledger {
 import ./money { Euros }
 import ./plans { Books, Doubt, Payment, Plan }
 import ./rules {
-  fits, is_choice, is_only_choice, is_rest_of, is_shared_among, is_matched_by_amount,
+  fits, is_choice, is_decided, is_only_choice, is_rest_of, is_shared_among, is_matched_by_amount,
   is_matched_by_reference, mentioned, reserved_by,
 }
 
@@ -46,11 +46,14 @@ spec fn are_stated_once(payments: [Payment]) -> Bool {
   every payment in payments { is_distinct(payment.references.documents) }
 }
 
-spec fn has_stated_first(payments: [Payment]) -> Bool {
+// Decided payments go first, and then those that state numbers.
+spec fn rank(payment: Payment) -> Int {
+  if is_decided(payment) { 0 } else if states_numbers(payment) { 1 } else { 2 }
+}
+
+spec fn are_ranked(payments: [Payment]) -> Bool {
   every later, payment in payments {
-    every earlier in 0..later {
-      if states_numbers(payment) { states_numbers(payments[earlier]) }
-    }
+    every earlier in 0..later { rank(payments[earlier]) <= rank(payment) }
   }
 }
 
@@ -80,7 +83,9 @@ spec fn follows_rules(
   opaque
   payment = payments.get(earlier.size) else return false
   open = open_after(documents.map(document => document.amount), earlier)
-  if payment.may_be_returned {
+  if payment.decision is some(allocations) {
+    settlement.allocations == allocations and settlement.unassigned <= payment.amount
+  } else if payment.may_be_returned {
     settlement.allocations.is_empty()
   } else if states_numbers(payment) {
     is_matched_by_reference(settlement, payment, documents, open)
@@ -95,7 +100,7 @@ spec fn Matching.keeps_rules(self, documents: [Document]) -> Bool {
     and (every at, settlement in @ledger.settlements {
       follows_rules(documents, @payments, @ledger.settlements[..at], settlement)
     })
-    and has_stated_first(@payments)
+    and are_ranked(@payments)
     and are_stated_once(@payments)
 }
 
@@ -107,22 +112,32 @@ pub fn match_all(items: OpenItems, received: [Payment]) -> Matching {
   claim every id, document in items.documents { result.ledger.listed[id] == document.amount }
   claim is_permutation(result.payments, received)
 
-  // A payment that states numbers goes to nothing else, and comes before any that states none.
+  // A decided payment gets just its decision, and is doubtful just when that leaves money over.
   claim every at, payment in result.payments {
-    keeps_to_references(payment, result.ledger.settlements[at])
-  }
-
-  claim has_stated_first(result.payments)
-
-  // Within each of the two kinds, they're settled by date.
-  claim every later, payment in result.payments {
-    every earlier in result.payments[..later] {
-      if states_numbers(earlier) == states_numbers(payment) { earlier.date <= payment.date }
+    if payment.decision is some(allocations) {
+      result.ledger.settlements[at].allocations == allocations
+        and result.doubts[at].is_empty() == (result.ledger.settlements[at].unassigned == 0)
     }
   }
 
-  // No payment is spread over two customers.
-  claim every settlement in result.ledger.settlements { has_one_customer(items, settlement) }
+  // Any other that states numbers goes to nothing else, and comes before any that states none.
+  claim every at, payment in result.payments {
+    is_decided(payment) or keeps_to_references(payment, result.ledger.settlements[at])
+  }
+
+  claim are_ranked(result.payments)
+
+  // Within each of the three kinds, they're settled by date.
+  claim every later, payment in result.payments {
+    every earlier in result.payments[..later] {
+      if rank(earlier) == rank(payment) { earlier.date <= payment.date }
+    }
+  }
+
+  // Only a decision spreads a payment over two customers.
+  claim every at, settlement in result.ledger.settlements {
+    is_decided(result.payments[at]) or has_one_customer(items, settlement)
+  }
 
   claim result.keeps_rules(items.documents)
 
@@ -151,6 +166,7 @@ pub fn match_all(items: OpenItems, received: [Payment]) -> Matching {
     if payment.decision is some(allocations) {
       ledger.allocate(payment.amount, allocations)
       doubts.push(if ledger.settlements[at].unassigned > 0 { [:left_by_decision] } else { [] })
+      prove follows_rules(items.documents, payments, earlier, ledger.settlements[at])
       continue
     }
 

@@ -6,6 +6,8 @@ import ./ledger { DocumentId, Settlement, is_spread_over, open_on, owed, pays_ex
 import ./money { Euros }
 import ./plans { Payment }
 
+pub spec fn is_decided(payment: Payment) -> Bool { payment.decision is not none }
+
 // A small combination of the payer's own documents, issued by the day of the payment, adds up to
 // it.
 pub spec fn fits(
@@ -62,12 +64,12 @@ pub spec fn mentioned(payment: Payment) -> [DocumentId] {
   payment.references.documents + payment.references.unresolved.flat_map(number => number.candidates)
 }
 
-// What's mentioned by the payments that were settled with money left unassigned.
+// What's mentioned by the undecided payments that were settled with money left unassigned.
 pub spec fn reserved_by(payments: [Payment], settlements: [Settlement]) -> [DocumentId] {
   last = settlements.last() else return []
   before = reserved_by(payments, settlements[..settlements.size - 1])
   payment = payments.get(settlements.size - 1) else return before
-  if last.unassigned > 0 { before + mentioned(payment) } else { before }
+  if last.unassigned > 0 and not is_decided(payment) { before + mentioned(payment) } else { before }
 }
 
 pub spec fn is_one_customers(ids: [DocumentId], documents: [Document]) -> Bool {
