@@ -164,6 +164,7 @@ pub fn match_all(items: OpenItems, received: [Payment]) -> Matching {
     spec open = ledger.open
     prove open == open_after(items.documents.map(document => document.amount), earlier)
     if payment.decision is some(allocations) {
+      // allow(slow-guard): It adds up just this decision, which the ledger goes through anyway.
       ledger.allocate(payment.amount, allocations)
       doubts.push(if ledger.settlements[at].unassigned > 0 { [:left_by_decision] } else { [] })
       prove follows_rules(items.documents, payments, earlier, ledger.settlements[at])
