@@ -1,7 +1,9 @@
 # Notes
 
 ## Open questions about the spec
-None.
+- **Should remaining.csv keep a customer's other names, as it keeps IBANs?** It doesn't. With customer
+  ids, a name that's only on paid rows is lost, so next month it recognizes nobody, or a namesake who
+  still has it.
 
 ## Rules that must always hold
 Rules 3 to 5 and 8 to 11 are about the payments that the bookkeeper hasn't decided.

@@ -8,7 +8,7 @@ list for the bookkeeper.
     stet build
     tmp/main example/january.sta --invoices example/open.csv --out tmp/results
 
-This prints `Payments: 6. Fully allocated: 3. Doubtful cases: 4.` and writes two files in
+This prints `Payments: 6. Fully allocated: 3. Doubtful cases: 4.` and writes three files in
 tmp/results, replacing any from an earlier run. The inputs aren't changed and nothing else is
 remembered, so give it a list that's as it stood before the statements.
 
@@ -38,11 +38,31 @@ first. A name that two customers share recognizes neither, though an IBAN still 
 **Without that column, two members with one name are one customer,** even if their IBANs differ. One
 can then pay the other's invoice without being listed as doubtful.
 
+**Decisions:** with `--decisions FILE`, a CSV file says where some of the payments go. It's read like
+the list, and needs these five columns of allocations.csv, so rows copied from there will do.
+
+    date,source,payment,document,amount
+    2027-01-07,example/january.sta:15,60.50,F2026-0128,60.50
+    2027-01-08,example/january.sta:19,175.45,F2026-0130,175.45
+
+Rows with one `source` are one payment's decision, wherever they stand. Each gives its `amount` to
+its `document`, negative for a credit note. A row with no document allocates nothing, so it can hold
+a payment back. What a decision doesn't allocate stays unassigned, and only then is the payment
+listed as doubtful. The summary line ends in the number of decided payments, as in `Decided: 2.`
+
+The run is refused, with the file and line, and nothing is written, if:
+- A `source` is no payment of this run, or the `date` or `payment` isn't that payment's. So name the
+  statements just as in the run that the rows came from.
+- A document isn't in the list, or comes twice in one decision, or its amount is zero or has the
+  wrong sign.
+- One decision comes to more than its payment or less than zero, or all of them together take more
+  from a document than the list has open. The line is that of the last row in that total.
+
 ## What comes out
 **allocations.csv** has a row for each document that a payment went to, and one for any remainder,
-so the `amount` column adds up to what was received. `basis` is `reference`, `amount` or
-`unassigned`, `source` is the line of the statement, and `still_open` is what's open after the whole
-run. If the list has semicolons, this file has semicolons and decimal commas.
+so the `amount` column adds up to what was received. `basis` is `decision`, `reference`, `amount`
+or `unassigned`, `source` is the line of the statement, and `still_open` is what's open after the
+whole run. If the list has semicolons, this file has semicolons and decimal commas.
 
 **doubts.txt** has a paragraph for each case to look at:
 
@@ -51,16 +71,32 @@ run. If the list has semicolons, this file has semicolons and decimal commas.
       Left unassigned.
       Both F2026-0127 and F2026-0128 fit the amount.
 
+**remaining.csv** is the next run's list, once any new invoices are added to it. It has this list's
+heading, separator and rows, with `amount` changed to what's open after the run, and is encoded like
+allocations.csv. A row with nothing open is left out, unless it stays at zero to keep an IBAN of a
+customer who still has open rows. A run never replaces one of its inputs, so give the next one
+another `--out`, or a copy of this file.
+
+Nothing else of a row that's left out is kept. So with `customer_id`, a name that's only on paid rows
+no longer recognizes that customer.
+
+**Unassigned money isn't in remaining.csv.** An invoice that such money was meant for is still open
+there, and the next run knows nothing of the payment. So decide those cases, and run again, before
+you carry the list forward.
+
 The exit code is 0 even with doubtful cases. It's 1 for a mistake in an input, 2 for a wrong
 argument or a file that can't be read, and 3 if the results couldn't be written.
 
 ## How it matches
-1. **Payments that state numbers go first,** by date, and only to what they state. It understands
+1. **Decided payments go first.** A decision outranks the message, the payer and any reversal, and
+   may pay documents of any date and of several customers. The rest of this section is about the
+   other payments, which are matched against what's left open.
+2. **Payments that state numbers go next,** by date, and only to what they state. It understands
    `F2026-0123`, `f2026/123`, `fra 123`, `F2026-0123/24/26`, `factures 123, 124 i 126`,
    `fras 123 a 126`, `fra 123 menos abono 7` and `fras 1043, R-0012, 1044`, whose full numbers may
    come in any order. A smaller payment is a partial one, and the excess of a larger one stays
    unassigned.
-2. **The rest are matched by amount,** if the payer's name or IBAN is a customer's. The payment goes
+3. **The rest are matched by amount,** if the payer's name or IBAN is a customer's. The payment goes
    to up to four of that customer's documents, if they're the only ones that add up to the cent.
 
 **A plain number,** such as the 124 of `QUOTA SOCI 124`, may be a member's number or an address. With
@@ -91,17 +127,28 @@ reads as a space, unless the list has a series of those letters. So `F/1043` cou
 NOTES.md has the finer rules.
 
 ## What's proved, and what's tested
-The proofs start from the entries and documents as they were read, with the payer, the numbers and
-any later reversal that were found for each payment. They end at the text of the two results. They
-cover every run that finishes, but not that it does finish. src/rules.stet has the exact rules, and
-src/harms.stet what must never happen.
+The proofs start from the entries, documents and rows of decisions as they were read, with the payer,
+the numbers and any later reversal that were found for each payment. They end at the text of
+allocations.csv and doubts.txt, and at the choice of rows for remaining.csv. They cover every run
+that finishes, but not that it does finish. src/rules.stet has the exact rules, and src/harms.stet
+what must never happen.
 
 Proved of the money:
 - Each credit that was read is settled once, and its allocations plus its unassigned remainder equal
   it. The remainder is never more than the payment.
 - No invoice is overpaid, and no credit note is used for more than it's worth.
-- No payment is spread over two customers. One that may have been returned pays nothing. The next
-  two lists are about the other payments, and go by what's open when each one's turn comes.
+- No undecided payment is spread over two customers, and one that may have been returned pays
+  nothing.
+
+Proved of a decided payment:
+- It gets just the allocations that its rows have, in the list's order, wherever those rows stand.
+- It's settled before any undecided one, and has a doubt just when money stays unassigned.
+- For these payments, the limits on the money above hold because the ledger checks each decision
+  on every run, and stops rather than break one. That a bad one is refused first, with its line, and
+  that a good one isn't, is only tested.
+
+The next two lists are about undecided payments that no reversal may have taken back, and go by
+what's open when each one's turn comes.
 
 Proved of a payment that states numbers:
 - It goes to no other document, and is settled by date, before any that's matched by amount.
@@ -119,13 +166,15 @@ Proved of a payment that states none:
   cent, and it settles each in full.
 - If two such combinations fit, it pays nothing. Adding documents that cancel each other doesn't
   make a second one.
-- If just one fits, it's paid, unless a payment with money unassigned states some of it, or has a
-  number that could be some of it.
+- If just one fits, it's paid, unless an undecided payment with money unassigned states some of it,
+  or has a number that could be some of it.
 
 Proved of the results:
 - Each payment's rows add up to it, and each document's to what came off it. The text of
   allocations.csv reads back as those rows, with their source, document and amount.
 - A payment with money unassigned has a reason, and its paragraph is in the list of doubtful cases.
+- The rows chosen for remaining.csv are those with something open, and the first for each IBAN that
+  a customer with open rows would otherwise lose. So no such customer loses one.
 
 Of finding numbers, two things are proved. No document is counted twice for one payment. And the
 step that weighs a plain number's document accepts it just when it's the payer's, or when it's for
@@ -136,12 +185,15 @@ Only tested:
   that were chopped or have a label, which ones are weighed as plain ones, and that the order of a
   list doesn't matter, all of which are tried on many made-up messages.
 - Which rows are one customer's, by id or by name. Drawn lists with ids go through the whole command.
+- That remaining.csv has the chosen rows' cells and open amounts, and reads back as a list.
 - Which reason is given, and that a payment with nothing unassigned is listed when it's doubtful,
   as for a short serial.
 - How an amount is spelled, the other columns, the words of a paragraph, and that the command passes
-  each step's result to the next and saves the two files. Drawn runs go from chopped statements to
-  the saved files, which are compared with a plain version that tries every subset.
+  each step's result to the next and saves the three files. Drawn runs, with and without decisions,
+  go from chopped statements to the saved files, which are compared with a plain version that tries
+  every subset.
 
-A run of 150,000 payments and 500,000 invoices takes about 4 seconds and 700 MB. The search grows
-with the cube of one customer's open documents, and can take 0.3 seconds a payment at 1,000 of them,
-or 9 seconds at 3,000.
+A run of 150,000 payments and 500,000 invoices takes 4 to 9 seconds, by the machine, and 700 MB.
+Deciding all of them adds about a quarter to the time. The search grows with the cube of one
+customer's open documents, and can take 0.3 seconds a payment at 1,000 of them, or 9 seconds at
+3,000.
