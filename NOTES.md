@@ -1,9 +1,8 @@
 # Notes
 
 ## Open questions about the spec
-- **Should remaining.csv keep a customer's other names, as it keeps IBANs?** It doesn't. With customer
-  ids, a name that's only on paid rows is lost, so next month it recognizes nobody, or a namesake who
-  still has it.
+- **Should Marc Vila's `MARZO` name March?** It doesn't, since the ticket says that he never names
+  March. But only `MARC` is a word of his name, so `MARZO` could safely count.
 
 ## Rules that must always hold
 Rules 3 to 5 and 8 to 11 are about the payments that the bookkeeper hasn't decided.
@@ -26,6 +25,9 @@ Rules 3 to 5 and 8 to 11 are about the payments that the bookkeeper hasn't decid
     refused.
 13. Read as a list, remaining.csv has each document open for its listed amount less its allocations,
     and nothing else open.
+14. A payment that its months settle pays only the payer's invoices of those months, each in full.
+15. A month is found wherever the bank chopped it.
+16. A payment whose message names no month is matched without regard to months.
 
 ## Other rules
 Reading the files:
@@ -86,8 +88,22 @@ Finding numbers:
 - The reference in `:61:` is used only if the message states no number. A number that ends at its
   16th character is unclear, since the bank cuts it there.
 
+Finding months:
+- Months are read in the message of `:86:`, and not in the payer's field or the reference in `:61:`.
+- `SETIEMBRE` is September too. A range, such as `OCTUBRE A DESEMBRE`, names just its two ends.
+- A month that's a word of any of the customer's names doesn't count in either language.
+- A year is from 1900 to 2099, and isn't the amount paid, as in `MAIG 2000 EUR`. It's only that of
+  the month right before it, in the same field.
+- A month that's named twice is one month, unless it's with two different years.
+- A line break beside a month is taken for a space, unless the letters across it make a word of the
+  customer's name, or one of a list of common words such as MAYOR and GENERAL.
+- A piece of a chopped month and year, such as the 202 of 2026, isn't a number. A listed number that
+  starts with letters still is.
+
 Allocating:
-- Any two combinations that add up to the cent tie, even if one has fewer or older invoices.
+- Any two combinations that add up to the cent tie, even if one has fewer or older invoices, unless
+  just one of them has the months named. Two that both have those months still tie.
+- Months don't choose among the documents that a payment states.
 - A small combination is up to four invoices and credit notes.
 - The amount alone never chooses the customer. A payment with no number and no recognized payer
   stays unassigned.
@@ -131,3 +147,5 @@ What's still open:
 - Each of a customer's IBANs that's on none of that customer's open rows keeps its first row, at
   zero, as long as the customer has an open invoice or credit note. Case and spaces don't make it
   another IBAN, and a cell that's ignored as an IBAN keeps no row.
+- No row is kept for a name's sake. With customer ids, a name that's only on paid rows is lost, so
+  next month it recognizes nobody, or a namesake who still has it.
