@@ -65,6 +65,12 @@ test "another customer's row doesn't keep an IBAN, and a credit note is an open 
     == ["1=5.00", "2=0.00", "3=-5.00"]
 }
 
+test "no row is kept for a name's sake" {
+  heading = "number,customer,date,amount,customer_id\n"
+  (paid, unpaid) = ("1,Bar Sol,2026-12-01,9.00,7\n", "2,Joan Vila,2026-12-01,9.00,7\n")
+  expect after(heading + paid + unpaid, [0, 9]) == heading + unpaid
+}
+
 const odd_cells = ["", "a,b,c,d,e,f,g,h", "a;b;c;d;e;f;g;h", "\"", "=1", "-x", "a\r\nb", "\t|", "é"]
 
 test "a drawn list reads back with what's open, and with the IBANs of those who have any" (
