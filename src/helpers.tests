@@ -18,3 +18,16 @@ pub fn chop(text: Str, first: Size, width: Int) -> Text {
 
   lines.join("\n")
 }
+
+// The text as it is, chopped at each place, and with a line break in place of each space.
+pub fn choppings(text: Str) -> List<Text> {
+  var chopped: List<Text> = [text]
+  for at in 1..text.size {
+    head = text.first_bytes(at)
+    rest = text[head.size..]
+    chopped.push("{head}\n{rest}")
+    if rest.starts_with(" ") { chopped.push("{head}\n{rest[1..]}") }
+  }
+
+  chopped
+}

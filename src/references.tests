@@ -1,5 +1,5 @@
 import ./documents { Document }
-import ./helpers { chop, december, document }
+import ./helpers { chop, choppings, december, document }
 
 // Customer 0 has the documents in `own`, and customer 1 those in `others`. The series R is
 // for credit notes.
@@ -396,19 +396,6 @@ test "neither the last hyphen of a list nor a range across series covers the num
 test "shorthand may have two digits before a word, but no more than its series" {
   expect padded.find("F2026-0123, 24 GRACIES") == "F2026-0123 F2026-0124"
   expect padded.find("F2026-0123, 08012 BARCELONA") == "F2026-0123"
-}
-
-// The text as it is, chopped at each place, and with a line break in place of each space.
-fn choppings(text: Str) -> List<Text> {
-  var chopped: List<Text> = [text]
-  for at in 1..text.size {
-    head = text.first_bytes(at)
-    rest = text[head.size..]
-    chopped.push("{head}\n{rest}")
-    if rest.starts_with(" ") { chopped.push("{head}\n{rest[1..]}") }
-  }
-
-  chopped
 }
 
 const amount_spellings = [

@@ -23,11 +23,23 @@ const joinable_labels = ["f", "n", "no", "num", "ref"]
 const currencies = ["eur", "euro", "euros", "€"]
 const other_units = ["%", "dies", "dias", "days"]
 
-const months = [
-  "gener", "febrer", "marc", "abril", "maig", "juny", "juliol", "agost", "setembre", "octubre",
-  "novembre", "desembre", "enero", "febrero", "marzo", "mayo", "junio", "julio", "agosto",
-  "septiembre", "noviembre", "diciembre",
+// In Catalan and Spanish, from January on.
+pub const names_by_month: List<List<Str>> = [
+  ["gener", "enero"],
+  ["febrer", "febrero"],
+  ["marc", "marzo"],
+  ["abril"],
+  ["maig", "mayo"],
+  ["juny", "junio"],
+  ["juliol", "julio"],
+  ["agost", "agosto"],
+  ["setembre", "septiembre", "setiembre"],
+  ["octubre"],
+  ["novembre", "noviembre"],
+  ["desembre", "diciembre"],
 ]
+
+pub const months: List<Str> = names_by_month.flat_map(names => names)
 
 const periods = ["trimestre", "trim", "semestre", "quadrimestre", "cuatrimestre"]
 const ordinal_endings = ["r", "n", "t", "rt", "o", "er", "do", "to"]
