@@ -125,6 +125,26 @@ test "so does a run with decisions" (seed: u64) {
   }
 }
 
+test "so does a run whose messages name months" (seed: u64) {
+  var rng = random.new(seed)
+  for _ in 0..20 {
+    var world = model.draw_fees(edit rng)
+    if rng.below(4) == 0 { world.draw_decisions(edit rng) }
+    expect_plain_result(world)
+  }
+}
+
+test "the months make a difference in many of those runs" {
+  var rng = random.new(1), settled = 0
+  for _ in 0..200 {
+    world = model.draw_fees(edit rng)
+    payments = world.payments.map(payment => Payment { ..payment, months: [] })
+    if world.shares() != model.World { ..world, payments }.shares() { settled += 1 }
+  }
+
+  expect settled >= 20
+}
+
 fn decided(payment: Payment, shares: [(DocumentId, Euros)]) -> Payment {
   Payment {
     ..payment,

@@ -1,10 +1,12 @@
 // A slow, plain version of a run, written from NOTES.md. It tries every subset, and calls none of
 // the code that it checks.
 import random
+import time
 import ./documents { Customer, Document, OpenItems }
 import ./helpers { december }
 import ./ledger { Allocation }
 import ./money { Euros }
+import ./months { Month }
 import ./plans { Payment }
 import ./references { References, Unresolved }
 
@@ -61,6 +63,39 @@ fn draw_payment(edit rng: random.Rng, documents: [Document], position: Size) -> 
     references,
     may_be_returned: rng.below(12) == 0,
   }
+}
+
+// Like that, but with a few equal fees in the autumns of two years, some not yet due, and with
+// payments that mostly name months.
+pub fn draw_fees(edit rng: random.Rng) -> World {
+  var world = draw_world(edit rng)
+  for edit document in world.items.documents {
+    year = if rng.below(5) == 0 { 2025 } else { 2026 }
+    document.date = time.Date { year, month: 9 + rng.below(4), day: 1 + rng.below(3) }
+    if rng.below(4) > 0 { document.amount = Euros.units(2 + rng.below(2)) }
+  }
+
+  documents = world.items.documents
+  for edit payment in world.payments {
+    if rng.below(4) == 0 { continue }
+    var amount = Euros(0)
+    for _ in 0..1 + rng.below(5) {
+      meant = documents[rng.below(documents.size)]
+      (number, year) = (meant.date.month, meant.date.year)
+      if payment.months.any(month => month.number == number and (month.year else year) == year) {
+        continue
+      }
+
+      has_year = rng.below(2) == 0 or payment.months.any(month => month.number == number)
+      payment.months.push(Month { number, year: if has_year { year } else { none } })
+      amount += meant.amount
+    }
+
+    if rng.below(5) > 0 { payment.amount = max(amount, 0.01) }
+    if rng.below(5) > 0 { payment.references = References {} }
+  }
+
+  world
 }
 
 // Decides about half of the payments, in any way that's allowed.
@@ -125,9 +160,22 @@ fn pay_by_amount(documents: [Document], edit open: List<Euros>, payment: Payment
   own = List
     .filled_by(documents.size, id => Size(id))
     .filter(id => payment.payer == documents[id].customer and documents[id].date <= payment.date)
-  [only] = subsets(own).filter(ids => total(ids, open) == payment.amount and is_small(ids, open))
-    else return
+  var fitting =
+    subsets(own).filter(ids => total(ids, open) == payment.amount and is_small(ids, open))
+  if fitting.size > 1 {
+    fitting.retain(ids => {
+      ids.size == payment.months.size
+        and ids.all(id => documents[id].amount > 0)
+        and payment.months.all(month => ids.count(id => is_of(documents[id], month)) == 1)
+    })
+  }
+
+  [only] = fitting else return
   if not only.any(id => reserved.has(id)) { settle(only, edit open) }
+}
+
+fn is_of(document: Document, month: Month) -> Bool {
+  (document.date.month, document.date.year) == (month.number, month.year else document.date.year)
 }
 
 fn pay_stated(documents: [Document], edit open: List<Euros>, payment: Payment) {

@@ -8,6 +8,10 @@ import ./words
 // With no year, it's that month of any year.
 pub data Month { number: time.Month, year: Int? = none }
 
+pub fn Month.has(self, date: time.Date) -> Bool {
+  date.month == @number and (@year is none or @year == date.year)
+}
+
 // No date is in two of them.
 pub type Months = List<Month>
   where every later in 0..it.size {
@@ -32,7 +36,8 @@ const known_words: List<Str> = words.months + longer_words
 
 // A month that's a word of the payer's name is left out, in both languages.
 pub fn find(text: Str, payer: Customer, paid: Euros) -> Months {
-  name = ([payer.name] + payer.other_names.keys()).flat_map(n => tokenize(n).map(word => word.text))
+  written = ([payer.name] + payer.other_names.keys()).flat_map(name => tokenize(name))
+  name = written.map(word => word.text[..])
   found = text.split_text(divider)
     .flat_map(field => mentions(tokenize(field), name, paid))
     .filter(month => not name.any(word => number_of(word) == month.number))
@@ -46,7 +51,7 @@ pub fn find(text: Str, payer: Customer, paid: Euros) -> Months {
   months
 }
 
-fn mentions(tokens: [Token], name: [Text], paid: Euros) -> List<Month> {
+fn mentions(tokens: [Token], name: [Str], paid: Euros) -> List<Month> {
   var found = List<Month>(), at: Size = 0
   while at < tokens.size {
     end = max(

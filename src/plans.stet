@@ -6,10 +6,12 @@ import ./combinations {
   Combination, Fit, adds_up, comes_to, is_wanted, is_among, is_ascending, part_totals,
 }
 import ./documents { CustomerId, Document }
+import ./fees
 import ./ledger {
   Allocation, DocumentId, Settlement, is_distinct, is_spread_over, open_on, pays_exactly, total,
 }
 import ./money { Euros }
+import ./months { Months }
 import ./references { References, Unresolved }
 import ./rules {
   fits, is_choice, is_only_choice, is_only_fit, is_rest_of, is_shared_among,
@@ -25,6 +27,7 @@ pub data Payment {
   amount: Euros,
   payer: CustomerId?,
   references: References,
+  months: Months = [],                 // those that its message names, if it's matched by amount
   may_be_returned: Bool = false,       // whether a later reversal could be of this payment
   decision: List<Allocation>? = none,  // the bookkeeper's, which outranks all of the above
 } where amount > 0
@@ -268,7 +271,7 @@ pub fn by_amount(
     prove if found.size >= 2 { found[0] != found[1] }
   }
 
-  match fit {
+  match by_months(books, payment, candidates, fit) {
     :one(chosen) if chosen.any(id => reserved.has(id)) => Plan {
       doubts: [:stated_elsewhere(chosen)],
     }
@@ -276,4 +279,11 @@ pub fn by_amount(
     :tie(first, second) => Plan { doubts: [:tie(first, second)] }
     :nothing => Plan { doubts: [:no_combination] }
   }
+}
+
+// The months that a message names settle a tie, if just one combination has them.
+fn by_months(books: Books, payment: Payment, candidates: [DocumentId], take fit: Fit) -> Fit {
+  if fit is not :tie(_, _) { return fit }
+  chosen = fees.find(candidates, books.documents, books.open, payment.amount, payment.months)
+  :one(chosen else return fit)
 }

@@ -1,4 +1,5 @@
 import ./helpers { december, document }
+import ./months { Month }
 
 // Documents 0 to 5 are customer 0's, and 0 is the newest of them. Document 6 is customer 1's.
 const open: List<Euros> = [100, 100, 55, -30, 0, 7, 200]
@@ -139,4 +140,55 @@ test "an amount doesn't match an invoice that's issued later" {
 test "an amount doesn't take an invoice that an unassigned payment states" {
   expect unstated(payment_of(55), reserved: [2]) == Plan { doubts: [:stated_elsewhere([2])] }
   expect unstated(payment_of(100), reserved: [0]) == Plan { doubts: [:tie([0], [1])] }
+}
+
+// Each fee is a month of 2026 and what's open on it. They're paid in December.
+fn naming(
+  months: [Month],
+  paid: Euros,
+  fees: [(time.Month, Euros)],
+  reserved: [DocumentId] = [],
+) -> Plan {
+  documents = fees.map(((month, _)) => Document {
+    ..document("F", 0),
+    date: time.Date { year: 2026, month, day: 1 },
+  })
+
+  ids = List.filled_by(fees.size, id => Size(id))
+  books = Books { documents, open: fees.map(fee => fee.1), by_customer: [ids] }
+  by_amount(books, Payment { ..payment_of(paid), months }, 0, Set.of(reserved))
+}
+
+const may = Month { number: 5 }
+const june = Month { number: 6 }
+
+test "the months named settle a tie, even if the search for it stopped before them" {
+  monthly = List.filled_by(12, at => (time.Month(12 - at), Euros(45)))
+  expect naming([may], 45, monthly) == Plan { documents: [7] }
+  expect naming([may, june], 90, monthly) == Plan { documents: [6, 7] }
+  expect naming([Month { number: 5, year: 2026 }], 45, monthly) == Plan { documents: [7] }
+  expect naming([Month { number: 5, year: 2025 }], 45, monthly) == naming([], 45, monthly)
+
+  first_five = List.filled_by(5, at => Month { number: at + 1 })
+  expect naming(first_five[..4], 180, monthly) == Plan { documents: [8, 9, 10, 11] }
+  expect naming(first_five, 225, monthly + [(9, 225), (9, 225)]).doubts[0] is :tie(_, _)
+}
+
+test "each month takes just one invoice, and no credit note" {
+  expect naming([may], 45, [(5, 20), (5, 25), (6, 45)]) == Plan { doubts: [:tie([2], [0, 1])] }
+  expect naming([may, june], 45, [(5, 45), (6, 45)]) == Plan { doubts: [:tie([0], [1])] }
+  expect naming([may, june], 45, [(5, 50), (6, -5), (7, 45)])
+    == Plan { doubts: [:tie([2], [0, 1])] }
+  expect naming([may], 45, [(5, 0), (5, 20), (5, 45), (6, 45)]) == Plan { documents: [2] }
+}
+
+test "two combinations with the months named still tie" {
+  expect naming([may], 45, [(5, 45), (5, 45), (6, 45)]).doubts[0] is :tie(_, _)
+  expect naming([may, june], 45, [(5, 20), (5, 25), (6, 20), (6, 25)]).doubts[0] is :tie(_, _)
+}
+
+test "months don't outrank a single fit, or a number that an unassigned payment states" {
+  expect naming([june], 45, [(5, 45), (6, 50)]) == Plan { documents: [0] }
+  expect naming([june], 45, [(5, 45), (6, 45)], reserved: [1])
+    == Plan { doubts: [:stated_elsewhere([1])] }
 }
