@@ -6,6 +6,7 @@ import ./documents { CustomerId, OpenItems }
 import ./input { Mistake }
 import ./ledger { is_distinct }
 import ./money { Euros }
+import ./months
 import ./payers { Payers }
 import ./plans { Payment }
 import ./references
@@ -89,6 +90,12 @@ pub fn Intake.payments(self, items: OpenItems) -> List<Payment> {
       if entry.may_be_cut_off { stated.is_inferred = true }
     }
 
+    named: months.Months = if payer is some(id) and stated.is_empty() {
+      months.find(written.message, items.customers[id], entry.amount)
+    } else {
+      []
+    }
+
     may_be_returned = reversals.get((posting.account, entry.amount)) is some(same_amount)
       and same_amount.any(reversal => reversal.may_undo(posting, payer))
     payments.push(Payment {
@@ -97,6 +104,7 @@ pub fn Intake.payments(self, items: OpenItems) -> List<Payment> {
       amount: entry.amount,
       payer,
       references: stated,
+      months: named,
       may_be_returned,
     })
   }

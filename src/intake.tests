@@ -122,3 +122,15 @@ test "a reference that's cut off at 16 characters never states another number fo
   expect found.documents == [3] or found.documents.is_empty() or found.is_inferred
   if written.size < 16 and written.ends_with("F-123") { expect not found.is_inferred }
 }
+
+test "months come from the message, and not from the payer's field or :61:" {
+  payments = payments_in("""
+    :61:270105C10,NTRFQUOTA MAIG
+    :86:166?20QUOTA?21JU?22NY?32SOL I JULIO
+    :61:270105C10,NTRF
+    :86:/NAME/SOL/ADDR/PL MAIG/REMI/GENER/EREF/2026
+    """)
+
+  expect payments.map(payment => payment.months.map(month => (month.number, month.year)))
+    == [[(6, none)], [(1, none)]]
+}

@@ -923,14 +923,111 @@ test "a heading alone changes only the summary, and no result replaces it" with 
   })
 }
 
+const autumn_fees = """
+  number,customer,date,amount
+  F2026-0101,Maria Puig Soler,2026-10-01,45.00
+  F2026-0102,Maria Puig Soler,2026-11-01,45.00
+  F2026-0103,Maria Puig Soler,2026-12-01,45.00
+  """
+
+test "a month picks its fee, and the others are carried forward" with scenarios {
+  with_tool(() => {
+    expect run_on(autumn_fees, [("45,00", "TRANSF DE MARIA PUIG SOLER QUOTA NOVEMBRE")])
+      == summary(1, 1, 0)
+    expect saved_shares() == ["amount F2026-0102 45.00"]
+
+    carried = read_file("out/remaining.csv") else panic("it was written")
+    expect run_on(carried, [("90,00", "MARIA PUIG SOLER FRAS F2026-0101, F2026-0103")])
+      == summary(1, 1, 0)
+    expect saved_shares() == ["reference F2026-0101 45.00", "reference F2026-0103 45.00"]
+  })
+}
+
+test "two months pick two fees, though one is chopped" with scenarios {
+  with_tool(() => {
+    expect run_on(autumn_fees, [("90,00", "Maria Puig Soler cuotas diciem\nbre y octubre")])
+      == summary(1, 1, 0)
+    expect saved_shares() == ["amount F2026-0101 45.00", "amount F2026-0103 45.00"]
+  })
+}
+
+test "a month picks nothing without its fee, its amount, its payer or its full name"
+    with scenarios {
+  with_tool(() => {
+    expect run_on(autumn_fees, [
+      ("45,00", "MARIA PUIG SOLER QUOTA SETEMBRE"),
+      ("90,00", "MARIA PUIG SOLER QUOTA NOVEMBRE"),
+      ("45,00", "JOAN SERRA QUOTA NOVEMBRE"),
+      ("45,00", "MARIA PUIG SOLER QUOTA NOV"),
+    ]) == summary(4, 0, 4)
+    expect saved_rows().all(row => row[4] == "unassigned")
+  })
+}
+
+const spring_fees = """
+  number,customer,date,amount
+  201,Marc Vila Roca,2026-02-01,45.00
+  202,Marc Vila Roca,2026-03-01,45.00
+  203,Marc Vila Roca,2026-04-01,45.00
+  204,Maria Puig Soler,2026-02-01,45.00
+  205,Maria Puig Soler,2026-03-01,45.00
+  206,Maria Puig Soler,2026-04-01,45.00
+  """
+
+test "Marc doesn't name March, and Maria does" with scenarios {
+  with_tool(() => {
+    expect run_on(spring_fees, [
+      ("45,00", "MARC VILA ROCA QUOTA"),
+      ("45,00", "MARC VILA ROCA QUOTA D'ABRIL"),
+      ("45,00", "MARIA PUIG SOLER QUOTA MARÇ"),
+    ]) == summary(3, 2, 1)
+    expect saved_shares() == ["unassigned  45.00", "amount 203 45.00", "amount 205 45.00"]
+  })
+}
+
+test "a month's year has to be the invoice's" with scenarios {
+  with_tool(() => {
+    expect run_on(autumn_fees, [
+      ("45,00", "MARIA PUIG SOLER QUOTA NOVEMBRE 2025"),
+      ("45,00", "MARIA PUIG SOLER QUOTA DESEMBRE DE 2026"),
+    ]) == summary(2, 1, 1)
+    expect saved_shares() == ["unassigned  45.00", "amount F2026-0103 45.00"]
+  })
+}
+
+test "a single fit, or a stated number, outranks a month" with scenarios {
+  rows = "F2026-0101,Maria Puig Soler,2026-10-01,45.00\nF2026-0102,Maria Puig Soler,2026-11-01,"
+  with_tool(() => {
+    expect results_of("{rows}50.00", "45,00", "MARIA PUIG SOLER QUOTA NOVEMBRE")
+      == (["amount F2026-0101 45.00"], no_doubts)
+    expect results_of("{rows}45.00", "45,00", "MARIA PUIG SOLER FRA 101 NOVEMBRE")
+      == (["reference F2026-0101 45.00"], no_doubts)
+    expect results_of("{rows}45.00", "45,00", "MARIA PUIG SOLER FRAS 101, 102 NOVEMBRE").0
+      == ["unassigned  45.00"]
+  })
+}
+
 type Layout = free_text | numbered | coded
 
-// The :86: field of a payment that states its documents in full, chopped at any width.
+const autumn_months = [
+  ["SETEMBRE", "SEPTIEMBRE"],
+  ["OCTUBRE", "Octubre"],
+  ["NOVEMBRE", "NOVIEMBRE"],
+  ["DESEMBRE", "diciembre"],
+]
+
+// The :86: field of a payment that states its documents and months in full, chopped at any width.
 fn details_of(world: World, payment: Payment, edit rng: random.Rng) -> Text {
   name = if payment.payer is some(id) { world.items.customers[id].name } else { "PERE FONT" }
   numbers = payment.references.documents.map(id => world.items.documents[id].number)
     + payment.references.unresolved.map(number => number.written)
-  message = if numbers.is_empty() { "GRACIES" } else { "FRAS {numbers.join(", ")}" }
+  named = payment.months.map(month => {
+    word = autumn_months[month.number - 9][rng.below(2)]
+    if month.year is some(year) { "{word} {["", "DE ", "DEL "][rng.below(3)]}{year}" } else { word }
+  })
+
+  var message = if numbers.is_empty() { "GRACIES" } else { "FRAS {numbers.join(", ")}" }
+  if not named.is_empty() { message = "QUOTA {named.join(" I ")} {message}" }
   field = match Layout.all[rng.below(3)] {
     :free_text => "TRANSF DE {name} {message}"
     :numbered => {
@@ -971,8 +1068,8 @@ fn cents_in(cell: Str, decimal_mark: Str) -> Euros {
 }
 
 // These statements have no reversals, and no number that could be two documents.
-fn draw_plain_world(edit rng: random.Rng) -> World {
-  var world = model.draw_world(edit rng)
+fn draw_plain_world(edit rng: random.Rng, has_months: Bool = false) -> World {
+  var world = if has_months { model.draw_fees(edit rng) } else { model.draw_world(edit rng) }
   for edit payment in world.payments {
     payment.may_be_returned = false
     for edit number in payment.references.unresolved { number.candidates = [] }
@@ -1027,6 +1124,16 @@ test "the files of a drawn run say what a plain version does, and list all that'
     sources = write_world(world, scale, if is_spanish { ";" } else { "," }, edit rng)
     expect run_command(command).exit_code == 0
     expect_plain_files(world, scale, sources, is_spanish)
+  })
+}
+
+test "so do those of a run whose messages name months" (seed: u64) with scenarios {
+  var rng = random.new(seed)
+  world = draw_plain_world(edit rng, has_months: true)
+  with_tool(() => {
+    sources = write_world(world, 1_001, ",", edit rng)
+    expect run_command(command).exit_code == 0
+    expect_plain_files(world, 1_001, sources, false)
   })
 }
 
