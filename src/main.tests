@@ -2,7 +2,7 @@
 import csv
 import random
 import server/scenarios { CommandResult, read_file, run_command, write_file }
-import ./helpers { chop }
+import ./helpers { chop, choppings }
 import ./model { World }
 import ./money { Euros }
 import ./plans { Payment }
@@ -992,6 +992,15 @@ test "a month's year has to be the invoice's" with scenarios {
       ("45,00", "MARIA PUIG SOLER QUOTA DESEMBRE DE 2026"),
     ]) == summary(2, 1, 1)
     expect saved_shares() == ["unassigned  45.00", "amount F2026-0103 45.00"]
+  })
+}
+
+test "a month and its year pick their fee wherever they're chopped" with scenarios {
+  with_tool(() => {
+    for message in choppings("MARC VILA ROCA QUOTA ABRIL DE 2026 GRACIES") {
+      expect run_on(spring_fees, [("45,00", message)]) == summary(1, 1, 0)
+      expect (message, saved_shares()) == (message, ["amount 203 45.00"])
+    }
   })
 }
 

@@ -73,6 +73,16 @@ fn number_of(word: Str) -> time.Month? {
   1 + try words.names_by_month.find_where(names => names.has(word))
 }
 
+// If the token at `at` is in a month with its year, returns where that year ends.
+pub fn dated_month_end(tokens: [Token], at: Size, paid: Euros) -> Size? {
+  for start in max(at - words.longest_phrase, 0)..=at {
+    month_end = words.word_end(tokens, start, words.months) else continue
+    if year_after(tokens, month_end, paid) is some(year) and at < year.end { return year.end }
+  }
+
+  none
+}
+
 data Year { value: Int, end: Size }
 
 // The year of a month whose name ends at `month_end`, as in "gener 2027" or "gener del 2027".

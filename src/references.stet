@@ -5,6 +5,7 @@ import ./catalog { Catalog, Match }
 import ./documents { CustomerId }
 import ./ledger { DocumentId, is_distinct }
 import ./money { Euros, is_digits }
+import ./months
 import ./numbers { Number, digit_count, is_year, is_year_of, serial_positions }
 import ./tokens {
   Token, divider, is_cut, number_key, parts, squeeze, tokenize, without_leading_zeros,
@@ -78,6 +79,7 @@ fn Message.read_from(self, at: Size, edit references: References) -> Size {
   is_announced = announced_at is not none
   best = @best_reading(start)
   if @other_number_end(start, best, is_announced) is some(end) { return end }
+  if best is some(piece) and @chopped_month_end(piece) is some(end) { return end }
 
   reading = best
     else (if is_announced { @foreign_number(start) } else { @in_other_series(start) })
@@ -115,6 +117,19 @@ fn Message.other_number_end(self, start: Size, best: Reading?, expects_list: Boo
   is_listed =
     reading.end >= end and reading.found.form is :exact and reading.found.number.parts.size > 1
   if is_listed or @is_before_measure(reading) { none } else { end }
+}
+
+// If the reading is only a piece of a month and its year, as the 202 of "MAIG 202|6" and the R-2026
+// of "GENE|R-2026" are, returns where that year ends. A listed number with its series still counts.
+fn Message.chopped_month_end(self, reading: Reading) -> Size? {
+  starts_at_cut = is_cut(@tokens, reading.start)
+  if not starts_at_cut and not is_cut(@tokens, reading.end) { return none }
+  if not @tokens[reading.start].is_number and not reading.found.candidates.is_empty() {
+    return none
+  }
+
+  end = try months.dated_month_end(@tokens, reading.start, @paid)
+  if reading.end < end or (reading.end == end and starts_at_cut) { end } else { none }
 }
 
 // In "1043|300,00 EUR", the line break stands for a space if 1043300 is too long for the series,

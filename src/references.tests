@@ -585,3 +585,22 @@ test "digits that repeat a number state nothing new, unless they're the same cus
   expect Book { own: "R-0012", others: each("", "12") }.find("FRAS R-0012, 12") == "R-0012"
   expect Book { own: "F-1012 F-12 12" }.find("FRAS F-1012, 12") == "F-1012 ?12=F-1012|F-12"
 }
+
+test "a piece of a chopped month and year isn't a number" {
+  book = Book { own: each("201 202 203", "026 027", "F2026-0020 F2026-0202 R-0012 E-20") }
+  for text in choppings(each("QUOTA GENER 2026 GRACIES", "OCTUBRE DEL 2026", "GENER-2026")) {
+    expect (text, book.find(text)) == (text, "")
+  }
+}
+
+test "a number beside a month is still found, wherever it's chopped" {
+  number = each("202", "1943", "2026-0123", "R-2026")
+  book = Book { own: number }
+  for text in choppings("MAIG {number} GRACIES") + choppings("MAIG 2026, {number}") {
+    expect (text, book.find(text)) == (text, number)
+  }
+}
+
+test "a listed number counts even if its series could end a month" {
+  expect Book { own: "C-2026" }.find("FORN DEL MAR\nC-2026") == "C-2026"
+}

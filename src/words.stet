@@ -45,7 +45,7 @@ const periods = ["trimestre", "trim", "semestre", "quadrimestre", "cuatrimestre"
 const ordinal_endings = ["r", "n", "t", "rt", "o", "er", "do", "to"]
 
 // No word that this module looks for is longer, and nor is a date or an amount.
-const longest_phrase = 32
+pub const longest_phrase = 32
 
 // If one of the words starts at `start`, returns where it ends. It may be chopped, and may end at a
 // seam.
