@@ -48,12 +48,37 @@ for customer in range(CUSTOMERS):
 big_serials = range(1000 + 10 * CUSTOMERS, 2000 + 10 * CUSTOMERS)
 invoices.update({serial: (CUSTOMERS, 2 * rng.randrange(100, 50_000)) for serial in big_serials})
 payments.append((CUSTOMERS, "GRACIES", {"": 200_001}))
+
+# Members owe a year of equal fees, and name up to four of the months.
+MONTHS = "GENER FEBRER MARC ABRIL MAIG JUNY JULIOL AGOST SETEMBRE OCTUBRE NOVEMBRE DESEMBRE".split()
+issued_in = {}
+
+
+def bill(customer, month, cents):
+    serial = 1000 + len(invoices)
+    invoices[serial], issued_in[serial] = (customer, cents), month
+    return full(serial)
+
+
+for member in range(CUSTOMERS + 2, CUSTOMERS + 2 + CUSTOMERS // 10):
+    fees = [(month, bill(member, 1 + at, 4500)) for at, month in enumerate(MONTHS)]
+    named = rng.sample(fees, rng.randint(1, 4))
+    message = " I ".join(month + rng.choice(["", " 2026", " DE 2026"]) for month, _ in named)
+    payments.append((member, f"QUOTA {message}", {number: 4500 for _, number in named}))
+
+# The slowest search by month is one through four long months that doesn't settle the tie.
+for at in range(1000):
+    bill(CUSTOMERS + 1, 1 + at % 4, 2 * rng.randrange(100, 50_000))
+for _ in range(2):
+    bill(CUSTOMERS + 1, 5, 400_001)
+payments.append((CUSTOMERS + 1, " ".join(MONTHS[:4]), {"": 400_001}))
 rng.shuffle(payments)
 
 with open("open.csv", "w") as out:
     out.write("number;customer;date;amount\n")
     for serial, (customer, cents) in invoices.items():
-        out.write(f"{full(serial)};{name(customer)} SL;01/12/2026;{euros(cents)}\n")
+        date = f"01/{issued_in.get(serial, 12):02}/2026"
+        out.write(f"{full(serial)};{name(customer)} SL;{date};{euros(cents)}\n")
 
 lines, meant = [":20:YEAR", ":60F:C270101EUR0,"], {}
 for customer, message, shares in payments:
