@@ -11,25 +11,53 @@ spec fn is_left_to_amount(payment: Payment) -> Bool {
   not is_decided(payment) and not states_numbers(payment)
 }
 
-// When two combinations fit a payment that states no number, neither gets a cent.
+// All that it went to are invoices of months that the payment names.
+spec fn keeps_to_months(
+  payment: Payment,
+  settlement: Settlement,
+  documents: [Document],
+  open: [Euros],
+) -> Bool {
+  every allocation in settlement.allocations {
+    open_on(open, allocation.document) > 0
+      and documents.get(allocation.document) is some(invoice)
+      and any month in payment.months {
+        month.number == invoice.date.month
+          and (month.year is none or month.year == invoice.date.year)
+      }
+  }
+}
+
+// When two combinations fit a payment that states no number, neither gets a cent, unless its months
+// tell one combination from all the others.
 pub proof fn no_tie_is_paid(run: Matching, documents: [Document], at: Size) {
   require run.keeps_rules(documents), at < run.payments.size, is_left_to_amount(run.payments[at])
 
   spec payment = run.payments[at]
   spec open = run.open_before(at)
+  spec none_has_months = every ids: Combination {
+    not (fits(ids, payment, documents, open) and has_months(ids, payment.months, documents, open))
+  }
+
   claim every one: Combination {
     every other: Combination {
       if one != other
           and fits(one, payment, documents, open)
-          and fits(other, payment, documents, open) {
+          and fits(other, payment, documents, open)
+          and (payment.months.is_empty()
+            or none_has_months
+            or (has_months(one, payment.months, documents, open)
+              and has_months(other, payment.months, documents, open))) {
         run.ledger.settlements[at].allocations.is_empty()
       }
     }
   }
+
+  turn(run, documents, at)
 }
 
 // The same without the rule about documents that cancel each other: any few of the payer's that
-// come to the amount include all that it paid.
+// come to the amount include all that it paid, unless it paid only invoices of the months it names.
 pub proof fn no_fit_is_passed_over(
   run: Matching,
   documents: [Document],
@@ -47,7 +75,9 @@ pub proof fn no_fit_is_passed_over(
       and document.date <= payment.date
   }
 
-  claim every allocation in run.ledger.settlements[at].allocations { few.has(allocation.document) }
+  spec settlement = run.ledger.settlements[at]
+  claim (every allocation in settlement.allocations { few.has(allocation.document) })
+    or keeps_to_months(payment, settlement, documents, run.open_before(at))
 
   turn(run, documents, at)
   has_core(few, run.open_before(at), payment.amount)

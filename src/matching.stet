@@ -11,8 +11,8 @@ import ./ledger {
 import ./money { Euros }
 import ./plans { Books, Doubt, Payment, Plan }
 import ./rules {
-  fits, is_choice, is_decided, is_only_choice, is_rest_of, is_shared_among, is_matched_by_amount,
-  is_matched_by_reference, mentioned, reserved_by,
+  fits, has_months, is_choice, is_decided, is_only_choice, is_rest_of, is_shared_among,
+  is_matched_by_amount, is_matched_by_reference, mentioned, reserved_by,
 }
 
 const max_suggestions = 3

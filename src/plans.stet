@@ -14,8 +14,8 @@ import ./money { Euros }
 import ./months { Months }
 import ./references { References, Unresolved }
 import ./rules {
-  fits, is_choice, is_only_choice, is_only_fit, is_rest_of, is_shared_among,
-  is_matched_by_reference, is_oldest_first, is_one_customers,
+  fits, has_months, is_best_fit, is_choice, is_only_choice, is_only_fit, is_rest_of,
+  is_shared_among, is_matched_by_reference, is_oldest_first, is_one_customers,
 }
 
 // Among this many documents, every choice is a few of them or all but a few.
@@ -241,12 +241,12 @@ pub fn by_amount(
   claim result.explains_remainder(payment, books.open)
   claim every id in result.documents { books.by_customer[payer].has(id) }
   claim if not result.documents.is_empty() {
-    is_only_fit(result.documents, payment, books.documents, books.open)
+    is_best_fit(result.documents, payment, books.documents, books.open)
       and every id in result.documents { not reserved.has(id) }
   }
 
   claim every ids: Combination {
-    if is_only_fit(ids, payment, books.documents, books.open)
+    if is_best_fit(ids, payment, books.documents, books.open)
         and every id in ids { not reserved.has(id) } {
       result.documents == ids
     }
@@ -283,6 +283,8 @@ pub fn by_amount(
 
 // The months that a message names settle a tie, if just one combination has them.
 fn by_months(books: Books, payment: Payment, candidates: [DocumentId], take fit: Fit) -> Fit {
+  proved require is_distinct(candidates)
+
   if fit is not :tie(_, _) { return fit }
   chosen = fees.find(candidates, books.documents, books.open, payment.amount, payment.months)
   :one(chosen else return fit)

@@ -4,6 +4,7 @@ import ./combinations { Combination, adds_up, comes_to, is_among, is_ascending, 
 import ./documents { Document }
 import ./ledger { DocumentId, Settlement, is_spread_over, open_on, owed, pays_exactly, total }
 import ./money { Euros }
+import ./months { Month }
 import ./plans { Payment }
 
 pub spec fn is_decided(payment: Payment) -> Bool { payment.decision is not none }
@@ -34,7 +35,50 @@ pub spec fn is_only_fit(
   }
 }
 
-// The payment settles the only combination that fits, unless some of that is `reserved`. If there's
+pub spec fn is_issued_in(id: DocumentId, month: Month, documents: [Document]) -> Bool {
+  documents.get(id) is some(document)
+    and document.date.month == month.number
+    and if month.year is some(year) { document.date.year == year }
+}
+
+// They're one invoice issued in each of the months, and no other document.
+pub spec fn has_months(
+  ids: [DocumentId],
+  months: [Month],
+  documents: [Document],
+  open: [Euros],
+) -> Bool {
+  (every id in ids {
+    open_on(open, id) > 0 and any month in months { is_issued_in(id, month, documents) }
+  })
+    and every month in months {
+      any id in ids {
+        is_issued_in(id, month, documents) and every other in ids {
+          if is_issued_in(other, month, documents) { other == id }
+        }
+      }
+    }
+}
+
+// It's the only combination that fits, or the only one that has the months that the payment names.
+pub spec fn is_best_fit(
+  ids: [DocumentId],
+  payment: Payment,
+  documents: [Document],
+  open: [Euros],
+) -> Bool {
+  is_only_fit(ids, payment, documents, open)
+    or (fits(ids, payment, documents, open)
+      and has_months(ids, payment.months, documents, open)
+      and every rival: Combination {
+        if fits(rival, payment, documents, open)
+            and has_months(rival, payment.months, documents, open) {
+          rival == ids
+        }
+      })
+}
+
+// The payment settles the combination that fits best, unless some of that is `reserved`. If there's
 // no such combination, it pays nothing.
 pub spec fn is_matched_by_amount(
   settlement: Settlement,
@@ -44,13 +88,13 @@ pub spec fn is_matched_by_amount(
   reserved: [DocumentId],
 ) -> Bool {
   (every ids: Combination {
-    if is_only_fit(ids, payment, documents, open) and is_free(ids, reserved) {
+    if is_best_fit(ids, payment, documents, open) and is_free(ids, reserved) {
       pays_exactly(settlement, ids, open)
     }
   })
     and if not settlement.allocations.is_empty() {
       any ids: Combination {
-        is_only_fit(ids, payment, documents, open) and is_free(ids, reserved)
+        is_best_fit(ids, payment, documents, open) and is_free(ids, reserved)
       }
     }
 }

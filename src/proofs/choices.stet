@@ -2,7 +2,7 @@
 part of plans
 
 // Documents that are the same but for their order have the same total.
-proof fn same_total(ids: [DocumentId], others: [DocumentId], open: [Euros]) {
+pub proof fn same_total(ids: [DocumentId], others: [DocumentId], open: [Euros]) {
   require is_distinct(ids), is_distinct(others), is_among(ids, others), is_among(others, ids)
   claim total(ids, open) == total(others, open)
 
