@@ -85,7 +85,6 @@ fn picks(
   proof rest_is_pick(groups, last, open, target)
   var found = List<Pick>()
   for at, id in group {
-    invariant found.all_distinct(pick => pick)
     invariant every pick in found {
       is_pick(pick, groups, last, open, target) and group[..at].has(pick[0])
     }

@@ -52,8 +52,6 @@ pub proof fn no_tie_is_paid(run: Matching, documents: [Document], at: Size) {
       }
     }
   }
-
-  turn(run, documents, at)
 }
 
 // The same without the rule about documents that cancel each other: any few of the payer's that

@@ -42,10 +42,6 @@ proof fn rest_is_pick(
       open_on(open, pick[0]) < target
         and is_pick(pick[1..], groups[1..], last, open, target - open_on(open, pick[0]))
     }
-  } by {
-    prove pick == [pick[0]] + pick[1..]
-    prove every id in pick[1..] { open_on(open, id) > 0 }
-    prove total(pick[1..], open) > 0
   }
 }
 
@@ -73,10 +69,6 @@ proof fn pick_is_combination(pick: Pick, months: Months, documents: [Document], 
   claim adds_up(pick.sorted(), open, total(pick, open))
   claim has_months(pick.sorted(), months, documents, open)
 
-  prove is_distinct(pick)
-
-  permutation_distinct(pick.sorted(), pick, id => id)
-  prove is_ascending(pick.sorted())
   none_cancel(pick.sorted(), open)
 }
 
@@ -97,10 +89,6 @@ proof fn combination_is_pick(
   claim is_among(pick, ids) and is_among(ids, pick)
   claim pick.size <= ids.size and total(pick, open) == total(ids, open)
 
-  prove is_month_by_month(pick, months, documents, open)
-  prove is_distinct(pick)
-  prove is_among(pick, ids)
-  prove is_among(ids, pick)
   pigeonhole(pick, id => id, ids)
   plans.same_total(pick, ids, open)
 }
