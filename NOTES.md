@@ -3,6 +3,9 @@
 ## Open questions about the spec
 - **Should Marc Vila's `MARZO` name March?** It doesn't, since the ticket says that he never names
   March. But only `MARC` is a word of his name, so `MARZO` could safely count.
+- **Is a line break right beside a month a space, or a cut in a longer word?** Banks do both, so
+  rules 15 and 16 can't both be certain there. It's a space unless the word is a known one, as
+  "Finding months" says, so a rare word that's chopped just there can name a month.
 
 ## Rules that must always hold
 Rules 3 to 5 and 8 to 11 are about the payments that the bookkeeper hasn't decided.
@@ -98,7 +101,7 @@ Finding months:
 - A line break beside a month is taken for a space, unless the letters across it make a word of the
   customer's name, or one of a list of common words such as MAYOR and GENERAL.
 - A piece of a chopped month and year, such as the 202 of 2026, isn't a number. A listed number that
-  starts with letters still is.
+  starts with letters still is, and so is the R-26 of a `GENER-26` that's chopped before its R.
 
 Allocating:
 - Any two combinations that add up to the cent tie, even if one has fewer or older invoices, unless

@@ -98,6 +98,23 @@ argument or a file that can't be read, and 3 if the results couldn't be written.
    unassigned.
 3. **The rest are matched by amount,** if the payer's name or IBAN is a customer's. The payment goes
    to up to four of that customer's documents, if they're the only ones that add up to the cent.
+   Where several combinations do, the months in the message may pick one.
+
+**A month,** as in `QUOTA NOVEMBRE` or `cuotas de mayo y junio de 2026`, picks among equal fees. The
+payment goes to the combination that has one invoice issued in each month named, and no other
+document, if there's just one such. Its `basis` is `amount`, and it isn't doubtful. A month is its
+full name in Catalan or Spanish, as a whole word, in any case and with or without accents. A
+four-digit year right after it, with or without `DE` or `DEL`, has to be that invoice's too. A month
+that's a word of the customer's name doesn't count, so Marc Vila never names March. If only one
+combination fits the amount, it's paid whatever its months.
+
+This rule has limits, and a payment that goes to the wrong fee by one of them isn't listed:
+- It goes by the date of issue. If fees are billed a month ahead, `NOVEMBRE` picks December's.
+- A month in a date, an address or someone else's name is taken for the fee's, as in `5 DE GENER`,
+  `PLAÇA 1 DE MAIG` or `QUOTA DE L'ABRIL PUIG`.
+- Abbreviations and ranges aren't read. `NOV` names nothing, and `OCTUBRE A DESEMBRE` just those two.
+- A line break may stand for a space. So a word that's chopped right beside a month inside it names
+  that month, unless it's in the customer's name or is a common one such as `MAYOR`.
 
 **A plain number,** such as the 124 of `QUOTA SOCI 124`, may be a member's number or an address. With
 no word such as `fra` before it, it counts only if the document is the payer's, or if the payment is
@@ -127,11 +144,11 @@ reads as a space, unless the list has a series of those letters. So `F/1043` cou
 NOTES.md has the finer rules.
 
 ## What's proved, and what's tested
-The proofs start from the entries, documents and rows of decisions as they were read, with the payer,
-the numbers and any later reversal that were found for each payment. They end at the text of
-allocations.csv and doubts.txt, and at the choice of rows for remaining.csv. They cover every run
-that finishes, but not that it does finish. src/rules.stet has the exact rules, and src/harms.stet
-what must never happen.
+The proofs start from the entries, documents and rows of decisions as they were read, with the
+payer, the numbers, the months and any later reversal that were found for each payment. They end at
+the text of allocations.csv and doubts.txt, and at the choice of rows for remaining.csv. They cover
+every run that finishes, but not that it does finish. src/rules.stet has the exact rules, and
+src/harms.stet what must never happen.
 
 Proved of the money:
 - Each credit that was read is settled once, and its allocations plus its unassigned remainder equal
@@ -164,10 +181,12 @@ Proved of a payment that states numbers:
 Proved of a payment that states none:
 - It pays only up to four of the payer's own documents, issued by its date, that add up to it to the
   cent, and it settles each in full.
-- If two such combinations fit, it pays nothing. Adding documents that cancel each other doesn't
-  make a second one.
-- If just one fits, it's paid, unless an undecided payment with money unassigned states some of it,
-  or has a number that could be some of it.
+- If two such combinations fit, it pays nothing, unless just one of all that fit has one invoice of
+  each month named and no other document. So with no month, a tie is never paid. Adding documents
+  that cancel each other doesn't make a second combination.
+- If just one fits, or just one has those months, it's paid, unless an undecided payment with money
+  unassigned states some of it, or has a number that could be some of it.
+- So a payment that its months settle pays only the payer's invoices of those months, each in full.
 
 Proved of the results:
 - Each payment's rows add up to it, and each document's to what came off it. The text of
@@ -184,10 +203,11 @@ Only tested:
 - Reading the files, and finding the numbers, the payer and the reversals. That includes numbers
   that were chopped or have a label, which ones are weighed as plain ones, and that the order of a
   list doesn't matter, all of which are tried on many made-up messages.
+- Finding the months and their years, wherever they're chopped, and finding none where none is named.
 - Which rows are one customer's, by id or by name. Drawn lists with ids go through the whole command.
 - That remaining.csv has the chosen rows' cells and open amounts, and reads back as a list.
-- Which reason is given, and that a payment with nothing unassigned is listed when it's doubtful,
-  as for a short serial.
+- Which reason is given, and that a payment with nothing unassigned is listed just when it's
+  doubtful, as for a short serial and not for a month.
 - How an amount is spelled, the other columns, the words of a paragraph, and that the command passes
   each step's result to the next and saves the three files. Drawn runs, with and without decisions,
   go from chopped statements to the saved files, which are compared with a plain version that tries
