@@ -144,74 +144,80 @@ reads as a space, unless the list has a series of those letters. So `F/1043` cou
 NOTES.md has the finer rules.
 
 ## What's proved, and what's tested
-The proofs start from the entries, documents and rows of decisions as they were read, with the
-payer, the numbers, the months and any later reversal that were found for each payment. They end at
-the text of allocations.csv and doubts.txt, and at the choice of rows for remaining.csv. They cover
-every run that finishes, but not that it does finish. src/rules.stet has the exact rules, and
-src/harms.stet what must never happen.
+**Where the money goes is proved, but reading the files and the messages is only tested.** The rules
+below go by the payer, the numbers, the months and any later reversal that were found for each
+payment. If one of those is missed or misread, the wrong invoice can be paid without being listed.
+The proofs don't rule out a crash. src/rules.stet has the exact rules, and src/harms.stet what must
+never happen.
 
-Proved of the money:
-- Each credit that was read is settled once, and its allocations plus its unassigned remainder equal
-  it. The remainder is never more than the payment.
-- No invoice is overpaid, and no credit note is used for more than it's worth.
-- No undecided payment is spread over two customers, and one that may have been returned pays
-  nothing.
+Proved of the money in a run:
+- Each incoming payment that was read is settled once, and its allocations plus its unassigned
+  remainder equal it. The remainder is never more than the payment.
+- No invoice gets more than the list has open, and no credit note is used for more than it's worth.
+- Unless the bookkeeper decided it, no payment is spread over two customers, and one that may have
+  been returned pays nothing.
 
 Proved of a decided payment:
-- It gets just the allocations that its rows have, in the list's order, wherever those rows stand.
-- It's settled before any undecided one, and has a doubt just when money stays unassigned.
-- For these payments, the limits on the money above hold because the ledger checks each decision
-  on every run, and stops rather than break one. That a bad one is refused first, with its line, and
-  that a good one isn't, is only tested.
+- It gets just the allocations that its rows have, wherever those rows stand.
+- It's settled before any undecided one, and is doubtful just when money stays unassigned.
+- It keeps to the limits on the money above, because each decision is checked on every run, and the
+  run stops rather than break one. That a bad decision is refused with its line, and that a good one
+  isn't, is only tested.
 
-The next two lists are about undecided payments that no reversal may have taken back, and go by
-what's open when each one's turn comes.
+The next two lists are about the payments that are neither decided nor possibly returned. "Open"
+means still open when that payment's turn comes.
 
 Proved of a payment that states numbers:
-- It goes to no other document, and is settled by date, before any that's matched by amount.
-- If the open documents that it states are one customer's and add up to it, they're all settled.
-- If instead it's exactly for up to four of them, or all but up to four, it settles those. If two
-  such choices differ by more than documents that cancel each other, it pays nothing.
-- With no such choice, it pays that customer's stated invoices oldest first, as far as the money
-  goes, and uses the stated credit notes only for what it lacks. But if it states ten or more open
-  documents and is for less than the invoices among them, it pays nothing.
-- So it goes oldest first and leaves an invoice unpaid only if no choice, of any size, adds up to it.
-  **Other choices aren't looked for,** so one invoice is paid even if five of ten others fit too.
+- It goes to no other document. Such payments are settled by date, before any is matched by amount.
+- If the open documents that it states are several customers', it pays nothing. If they're one
+  customer's, the first of these that applies decides:
+  1. If they add up to the payment, they're all settled.
+  2. If up to four of them do, or all but up to four, those are settled. If two such choices fit, it
+     pays nothing. Documents that cancel each other don't make a second choice.
+  3. If there are ten or more, and the payment is for less than the invoices among them, it pays
+     nothing.
+  4. Otherwise it pays the invoices oldest first, as far as the money goes, and uses the credit
+     notes only for what it lacks.
+- Step 4 leaves an invoice unpaid only if no choice of the stated documents, of any size, fits.
+- **Step 2 tries no other choices, so it can miss a tie.** A payment of 50.00 that states one invoice
+  of 50.00 and ten of 10.00 pays the one, though five of the others fit too.
 
 Proved of a payment that states none:
-- It pays only up to four of the payer's own documents, issued by its date, that add up to it to the
-  cent, and it settles each in full.
-- If two such combinations fit, it pays nothing, unless just one of all that fit has one invoice of
-  each month named and no other document. So with no month, a tie is never paid. Adding documents
-  that cancel each other doesn't make a second combination.
-- If just one fits, or just one has those months, it's paid, unless an undecided payment with money
-  unassigned states some of it, or has a number that could be some of it.
-- So a payment that its months settle pays only the payer's invoices of those months, each in full.
+- It pays only a combination that fits: up to four of the payer's own documents, issued by its date,
+  that add up to it to the cent. It settles each in full.
+- If just one combination fits, that one is chosen, whatever months are named. Documents that cancel
+  each other don't make a second combination.
+- If several fit, and just one of them has an invoice issued in each month named and no other
+  document, that one is chosen. Otherwise it pays nothing, so with no month a tie is never paid.
+- What's chosen is paid, unless another undecided payment has money unassigned and states one of
+  those documents, or a number that could be one. Then it pays nothing.
 
 Proved of the results:
-- Each payment's rows add up to it, and each document's to what came off it. The text of
-  allocations.csv reads back as those rows, with their source, document and amount.
-- A payment with money unassigned has a reason, and its paragraph is in the list of doubtful cases.
+- In allocations.csv, each payment's rows add up to it, and each document's to what came off it. The
+  file's text reads back as those rows, with their source, document and amount. Beyond those totals,
+  that it pairs each payment with the right documents is only tested.
+- A payment with money unassigned has a reason, and a paragraph in the list of doubtful cases.
 - The rows chosen for remaining.csv are those with something open, and the first for each IBAN that
   a customer with open rows would otherwise lose. So no such customer loses one.
 
-Of finding numbers, two things are proved. No document is counted twice for one payment. And the
-step that weighs a plain number's document accepts it just when it's the payer's, or when it's for
-the amount paid and no other customer has one for that amount.
+Proved of finding numbers:
+- No document is counted twice for one payment.
+- The check on a plain number passes just when its document is the payer's, or is listed for the
+  amount paid and no other customer has one for that amount. Which numbers get that check is only
+  tested.
 
 Only tested:
-- Reading the files, and finding the numbers, the payer and the reversals. That includes numbers
-  that were chopped or have a label, which ones are weighed as plain ones, and that the order of a
-  list doesn't matter, all of which are tried on many made-up messages.
-- Finding the months and their years, wherever they're chopped, and finding none where none is named.
-- Which rows are one customer's, by id or by name. Drawn lists with ids go through the whole command.
+- Reading the files, refusing statements that overlap, and finding the payer and the reversals.
+- Finding the numbers, even if they're chopped or have a label, and in whatever order they're listed.
+  That's tried on many made-up messages.
+- Finding the months and their years, even if they're chopped, and finding none where none is named.
+- Which rows are one customer's, by id or by name. Random lists with ids go through the whole command.
 - That remaining.csv has the chosen rows' cells and open amounts, and reads back as a list.
-- Which reason is given, and that a payment with nothing unassigned is listed just when it's
-  doubtful, as for a short serial and not for a month.
-- How an amount is spelled, the other columns, the words of a paragraph, and that the command passes
-  each step's result to the next and saves the three files. Drawn runs, with and without decisions,
-  go from chopped statements to the saved files, which are compared with a plain version that tries
-  every subset.
+- Which reason is given, and which fully allocated payments are listed as doubtful.
+- How amounts are written, the other columns of allocations.csv, and the words in doubts.txt.
+- That the command passes each step's result to the next, and saves the three files. Random runs,
+  with and without decisions, go from chopped statements to the saved files, which are compared with
+  a plain version that tries every subset.
 
 A run of 150,000 payments and 500,000 invoices takes 4 to 9 seconds, by the machine, and 700 MB.
 Deciding all of them adds about a quarter to the time. The search grows with the cube of one
