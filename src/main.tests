@@ -1016,6 +1016,58 @@ test "a single fit, or a stated number, outranks a month" with scenarios {
   })
 }
 
+const annas_transfer = ":61:270105C100,00NTRFNONREF\n:86:ANNA SERRA FRA 1043\n"
+const joans_transfer = ":61:270105C20,00NTRFNONREF\n:86:JOAN PUIG FRA 1044\n"
+
+fn download(account: Str, entries: Str) -> Text {
+  ":20:S\n:25:{account}\n:60F:C270104EUR500,00\n{entries}:62F:C270105EUR620,00\n-\n"
+}
+
+// Runs the command on a day's statement, and then on `again`.
+fn run_with_second(again: Str) -> CommandResult {
+  write_file(
+    "open.csv",
+    """
+      number,customer,date,amount
+      1043,Anna Serra,2026-12-01,300.00
+      1044,Joan Puig,2026-12-01,90.00
+      """,
+  )
+  write_file("bank.sta", download("ES7921000813610123456789", annas_transfer + joans_transfer))
+  write_file("again.sta", again)
+  run_command("bank.sta again.sta --invoices open.csv --out out")
+}
+
+fn has_no_results() -> Bool { results.all(name => read_file("out/{name}") is none) }
+
+test "a second download is refused though its account has spaces" with scenarios {
+  with_tool(() => {
+    again = download("ES79 2100 0813 6101 2345 6789", annas_transfer + joans_transfer)
+    expect run_with_second(again)
+      == refusal(1, "again.sta:4: this payment was already read at bank.sta:4")
+    expect has_no_results()
+  })
+}
+
+test "a second download is refused though its entries are in another order" with scenarios {
+  with_tool(() => {
+    expect run_with_second(download("ES7921000813610123456789", joans_transfer + annas_transfer))
+      == refusal(1, "again.sta:4: this payment was already read at bank.sta:6")
+    expect has_no_results()
+  })
+}
+
+test "an interim report is refused" with scenarios {
+  heading = ":20:I\n:25:ES7921000813610123456789\n:28C:1\n:34F:EUR0,\n:13D:2701051200+0100\n"
+  with_tool(() => {
+    expect run_with_second("{heading}{annas_transfer}:90C:1EUR100,00\n-\n") == refusal(
+      1,
+      "again.sta:4: this is an interim report, whose payments a statement will repeat",
+    )
+    expect has_no_results()
+  })
+}
+
 type Layout = free_text | numbered | coded
 
 const autumn_months = [
