@@ -89,3 +89,10 @@ test "whatever stands between its lines, a statement is read whole or refused" {
   statements = parse(text) catch _ { return }
   expect statements.flat_map(s => s.entries.map(entry => entry.amount)) == [5, 7]
 }
+
+test "a file with an interim report is refused, whatever else it has" {
+  lines = two_days.lines()
+  at = each(0..=lines.size)
+  text = (lines[..at] + [each(":34F:EUR0,", ":34F:USDC10,")] + lines[at..]).join("\n")
+  expect refusal(text).starts_with("{at + 1}: this is an interim report")
+}
