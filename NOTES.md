@@ -31,13 +31,17 @@ Rules 3 to 5 and 8 to 11 are about the payments that the bookkeeper hasn't decid
 14. A payment that its months settle pays only the payer's invoices of those months, each in full.
 15. A month is found wherever the bank chopped it.
 16. A payment whose message names no month is matched without regard to months.
+17. Two downloads of one complete statement never count a payment twice, whatever their entries'
+    order.
 
 ## Other rules
 Reading the files:
 - Everything is in euros, and any other currency is refused.
 - A statement is refused if it has an opening balance and its entries don't lead to a closing one.
 - So is one with an entry that doesn't start a line, as when lines end in CR alone.
-- A payment that's in two statements, with the same balance before it, is refused as an overlap.
+- Pages that follow each other in a file, from a `:62M:` to a `:60M:` of the same account and amount,
+  are one statement. A later page overlaps by the first page's opening balance, and by its own.
+- An account's spaces and case don't matter to a reversal either.
 - A payment's date is its value date. Debits and entries of 0 are ignored.
 - Every row needs a name, even if it has a `customer_id`.
 - Two documents whose numbers differ only in case, separators or leading zeros are refused, and so

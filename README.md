@@ -16,6 +16,19 @@ remembered, so give it a list that's as it stood before the statements.
 **Statements:** one or more MT940 files in euros. The `:86:` field may be free text, `?20` subfields
 or `/REMI/` codes. All inputs may be UTF-8 or Latin-1.
 
+**Statements that overlap are refused,** with the file and line, and nothing is written. Two of one
+account, whatever its spaces and case, overlap if they share a payment, and have either the same
+balance before it or opening balances of the same date and amount. A payment is shared if its date,
+amount, reference and `:86:` field are the same, however they're chopped. An interim report (MT942),
+which has a `:34F:`, is always refused.
+
+This check has limits, and a payment that gets past it counts twice without being listed:
+- An account that's written as an IBAN in one download and as a number in the other is two accounts.
+- A payment whose reference or message the bank has reworded is another payment.
+- Entries in another order are noticed only by the opening balance. So they aren't if the downloads
+  start on different days, if one has no balances, or if each page is in a file of its own.
+- An interim report with no `:34F:` is taken for a statement.
+
 **A return that's booked as a plain debit isn't noticed.** Only entries marked RC take a payment
 back. If your bank books one as a D, the invoice stays paid and nothing is listed, so look for those
 in the statement yourself.

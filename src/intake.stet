@@ -19,35 +19,51 @@ pub type Intake { pub readonly postings: List<Posting>, sources: Map<Text, Text>
 
 pub fn Intake.new() -> Intake { Intake { postings: [], sources: Map() } }
 
-// Refuses a payment that an earlier statement already had, as when two downloads overlap.
-pub fn Intake.add(edit self, file: Str, text: Str) {
-  for statement in statements.parse(text) {
-    postings = statement.entries.map(entry => {
-      Posting { file, source: "{file}:{entry.line}", account: statement.account, entry }
-    })
+// A payment, with a balance that tells it apart from another real one that looks the same.
+data Sighting { key: Text, line: Int, source: Text }
 
-    payments = postings.filter(posting => posting.is_payment())
-    for payment in payments {
-      source = @sources.get(payment.fingerprint()) else continue
-      fail Mistake {
-        line: payment.entry.line,
-        message: "this payment was already read at {source}",
+// Refuses a payment that an earlier statement already had, as when two downloads overlap. They then
+// have the same balance before it or, if their entries are in another order, the same opening one.
+pub fn Intake.add(edit self, file: Str, text: Str) {
+  for pages in statements.parse(text).chunks_by(page => page.openings.first()?.line) {
+    var by_opening = List<Sighting>()
+    for page in pages {
+      postings = page.entries.map(entry => {
+        Posting { file, source: "{file}:{entry.line}", account: page.account, entry }
+      })
+
+      payments = postings.filter(posting => posting.is_payment())
+      @add_unseen(payments.map(payment => payment.sighting("{payment.entry.balance_before}")))
+      for opening in page.openings {
+        balance = "{opening.amount} on {opening.date}"
+        by_opening.append(payments.map(payment => payment.sighting(balance)))
       }
+
+      @postings.append(postings)
     }
 
-    for payment in payments { @sources[payment.fingerprint()] = payment.source }
-    @postings.append(postings)
+    @add_unseen(by_opening)
   }
+}
+
+// The sightings aren't compared with each other, since one statement may have two equal payments.
+fn Intake.add_unseen(edit self, take sightings: List<Sighting>) {
+  for sighting in sightings {
+    source = @sources.get(sighting.key) else continue
+    fail Mistake { line: sighting.line, message: "this payment was already read at {source}" }
+  }
+
+  for sighting in take sightings { @sources[sighting.key] = sighting.source }
 }
 
 fn Posting.is_payment(self) -> Bool { @entry.kind is :credit and @entry.amount > 0 }
 
-// The balance tells apart two real payments that look the same. Where the lines were chopped
-// doesn't.
-fn Posting.fingerprint(self) -> Text {
+// Where the lines were chopped doesn't tell two payments apart.
+fn Posting.sighting(self, balance: Str) -> Sighting {
   entry = @entry
   said = "{entry.reference}|{entry.details}".words().list().join("")
-  "{@account}|{entry.balance_before}|{entry.date}|{entry.amount}|{said}"
+  key = "{@account}|{balance}|{entry.date}|{entry.amount}|{said}"
+  Sighting { key, line: entry.line, source: @source }
 }
 
 spec fn is_read_from(payment: Payment, entry: Entry) -> Bool {

@@ -25,7 +25,17 @@ pub data Entry {
   balance_before: Euros,  // counted from 0 if the statement has no opening balance
 }
 
-pub data Statement { account: Text = "", entries: List<Entry> = [] }
+pub data Balance { line: Int, date: time.Date, amount: Euros }
+
+// A statement, or one page of it.
+pub data Statement {
+  account: Text = "",            // in upper case and without spaces
+  openings: List<Balance> = [],  // the first page's opening balance, and then a later page's own
+  entries: List<Entry> = [],
+}
+
+// Where a statement stood at the end of a page that isn't its last.
+data PageBreak { account: Text, balance: Euros, first_opening: Balance }
 
 // A statement as it's being read. `opened_at` is the line of an opening balance that's still
 // waiting for its closing one.
@@ -33,15 +43,23 @@ type Draft { statement: Statement = Statement {}, balance: Euros = 0, opened_at:
 
 pub fn parse(text: Str) -> List<Statement> {
   var statements = List<Statement>(), draft = Draft {}, is_in_entry = false
+  var page_break: PageBreak? = none
   for field in fields.split(text) {
     check_no_entry_inside(field)
     match field.tag {
       "20" => statements.push(replace(edit draft, Draft {}).finish())
-      "25" | "25P" => draft.statement.account = field.first_line()
-      "60F" | "60M" => draft.open(field)
+      "25" | "25P" => draft.statement.account = parse_account(field)
+      "34F" => fail Mistake {
+        line: field.line,
+        message: "this is an interim report, whose payments a statement will repeat",
+      }
+      "60F" | "60M" => draft.open(field, page_break.take())
       "61" => draft.add_entry(field)
       "86" if is_in_entry => draft.add_details(field)
-      "62F" | "62M" => statements.push(draft.close(field))
+      "62F" | "62M" => {
+        page_break = if field.tag == "62M" { draft.page_break() } else { none }
+        statements.push(draft.close(field))
+      }
       else => {}
     }
 
@@ -64,10 +82,24 @@ fn check_no_entry_inside(field: Field) {
   }
 }
 
-fn Draft.open(edit self, field: Field) {
+fn Draft.open(edit self, field: Field, page_break: PageBreak?) {
   @check_closed()
-  @balance = parse_balance(field)
+  opening = parse_balance(field)
+  @balance = opening.amount
   @opened_at = field.line
+  if field.tag == "60M"
+      and page_break is some(before)
+      and before.account == @statement.account
+      and before.balance == opening.amount {
+    @statement.openings.push(before.first_opening)
+  }
+
+  @statement.openings.push(opening)
+}
+
+fn Draft.page_break(self) -> PageBreak? {
+  first_opening = try @statement.openings.first()
+  PageBreak { account: @statement.account, balance: @balance, first_opening }
 }
 
 fn Draft.add_entry(edit self, field: Field) {
@@ -89,7 +121,7 @@ fn Draft.add_details(edit self, field: Field) {
 
 // What follows is another statement, even if its :20: was lost where two files were joined.
 fn Draft.close(edit self, field: Field) -> Statement {
-  closing = parse_balance(field)
+  closing = parse_balance(field).amount
   if @opened_at.take() is not none and closing != @balance {
     message = "the closing balance is {closing}, but the entries lead to {@balance}"
     fail Mistake { line: field.line, message }
@@ -113,12 +145,16 @@ const longest_reference = 16
 const amount_characters = ascii_set("0123456789,.")
 const letters = ascii_set_where(c => c is 'A'..='Z')
 
+fn parse_account(field: Field) -> Text {
+  Text.from_chars(field.first_line().char_list().filter(char => not char.is_space())).upper_ascii()
+}
+
 // Reads a balance such as C270104EUR1200,50.
-fn parse_balance(field: Field) -> Euros {
+fn parse_balance(field: Field) -> Balance {
   malformed = Mistake { line: field.line, message: "this isn't a balance like C270104EUR1200,50" }
   var scanner = scan.new(field.first_line())
   sign = scanner.eat_while(letters)
-  _ = parse_date(scanner.eat_while(digits)) else fail malformed
+  date = parse_date(scanner.eat_while(digits)) else fail malformed
   currency = scanner.eat_while(letters)
   amount = parse_amount(scanner.eat_while(amount_characters)) else fail malformed
   if sign is not "C" | "D" or currency.size != 3 or not scanner.is_at_end() { fail malformed }
@@ -127,7 +163,7 @@ fn parse_balance(field: Field) -> Euros {
     fail Mistake { line: field.line, message }
   }
 
-  if sign == "C" { amount } else { -amount }
+  Balance { line: field.line, date, amount: if sign == "C" { amount } else { -amount } }
 }
 
 // Reads an entry such as 2701050105CR150,00NTRFREFERENCE//BANK'S REFERENCE. The second date, and
