@@ -1068,6 +1068,28 @@ test "an interim report is refused" with scenarios {
   })
 }
 
+test "an option that's given twice is refused, so that neither of its files is ignored"
+    with scenarios {
+  heading = "date,source,payment,document,amount"
+  with_tool(() => {
+    write_file("decisions.csv", "{heading}\n2027-01-05,bank.sta:2,80.00,,80.00\n")
+    write_file("more.csv", "{heading}\n2027-01-07,bank.sta:7,9.00,F-101,9.00\n")
+    write_file("list.csv", invoices)
+    for (option, file) in [
+      ("--decisions", "more.csv"),
+      ("--invoices", "list.csv"),
+      ("--out", "to"),
+    ] {
+      for line in ["{deciding} {option} {file}", "{option}={file} {deciding}"] {
+        refused = run_command(line)
+        expect (line, refused.exit_code) == (line, 2)
+        expect refused.stderr.contains("{option} was given twice")
+        expect has_no_results() and read_file("to/allocations.csv") is none
+      }
+    }
+  })
+}
+
 type Layout = free_text | numbered | coded
 
 const autumn_months = [
