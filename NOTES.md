@@ -33,6 +33,7 @@ Rules 3 to 5 and 8 to 11 are about the payments that the bookkeeper hasn't decid
 16. A payment whose message names no month is matched without regard to months.
 17. Two downloads of one complete statement never count a payment twice, whatever their entries'
     order.
+18. No file that's named on the command line is silently ignored.
 
 ## Other rules
 Reading the files:

@@ -98,7 +98,8 @@ there, and the next run knows nothing of the payment. So decide those cases, and
 you carry the list forward.
 
 The exit code is 0 even with doubtful cases. It's 1 for a mistake in an input, 2 for a wrong
-argument or a file that can't be read, and 3 if the results couldn't be written.
+argument, an option that's given twice or a file that can't be read, and 3 if the results couldn't
+be written.
 
 ## How it matches
 1. **Decided payments go first.** A decision outranks the message, the payer and any reversal, and

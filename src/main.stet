@@ -104,7 +104,7 @@ fn check_not_input(options: Options, output: Path) {
 }
 
 fn main() -> u8 {
-  options = cli.read<Options>("matcher") catch e { return cli.report(e) }
+  options = cli.read<Options>("matcher", reject_repeats: true) catch e { return cli.report(e) }
   run(options) catch failure {
     return match failure {
       :bad_input(message) => report(1, message)
