@@ -1090,6 +1090,29 @@ test "an option that's given twice is refused, so that neither of its files is i
   })
 }
 
+test "a number after a dot and a line break, or joined to PAGAMENT, outranks a matching amount"
+    with scenarios {
+  list = """
+    number,customer,date,amount
+    1043,Forn Gràcia,2026-12-01,300.00
+    1044,Forn Gràcia,2026-12-01,100.00
+    1051,Bar Sol,2026-12-01,300.00
+    1052,Bar Sol,2026-12-01,100.00
+    1061,Anna Serra,2026-12-01,300.00
+    1062,Anna Serra,2026-12-01,100.00
+    """
+
+  with_tool(() => {
+    expect run_on(list, [
+      ("100,00", "FORN GRACIA S.L.\n1043"),
+      ("100,00", "BAR SOL PAGAMENT-1051"),
+      ("100,00", "ANNA SERRA PED-1061"),
+    ]) == summary(3, 3, 2)
+    expect saved_shares()
+      == ["reference 1043 100.00", "reference 1051 100.00", "amount 1062 100.00"]
+  })
+}
+
 type Layout = free_text | numbered | coded
 
 const autumn_months = [
