@@ -490,7 +490,7 @@ test "a short word after a number isn't shorthand" {
   expect padded.find(each("F2026-0123, OK", "F2026-0123/GEN")) == "F2026-0123"
 }
 
-const label_words = ["F", "N", "NO", "NUM", "REF", "Ref"]
+const label_words = ["F", "N", "NO", "NUM", "REF", "Ref", "PAGO", "PAGAMENT"]
 const label_joints = ["", ".", "/", "-"]
 
 fn each_label() -> Text { "{each(label_words)}{each(label_joints)}" }
@@ -603,4 +603,29 @@ test "a number beside a month is still found, wherever it's chopped" {
 
 test "a listed number counts even if its series could end a month" {
   expect Book { own: "C-2026" }.find("FORN DEL MAR\nC-2026") == "C-2026"
+}
+
+const dotted_words = ["S.L.", "S.A.", "TRANSF.", "PED.", "FRA.", "REF.", "FRA 7 GRACIES.", "Nº."]
+
+test "a line break after a word's dot reads as a space, whatever comes next" {
+  word = each(dotted_words)
+  payer: CustomerId? = each(0, 1, none)
+  paid: Euros = each(1, 100)
+  book = Book { ..mixed, others: each("", "1046", "A-5") }
+  for message in labeled_messages {
+    for label in ["", "REF-"] {
+      rest = message.replace("@", label)
+      expect (rest, book.find("SOL {word}\n{rest}", payer, paid))
+        == (rest, book.find("SOL {word} {rest}", payer, paid))
+    }
+  }
+}
+
+test "a dot inside a number or a code still joins it, wherever it's chopped" {
+  for text in choppings("SOL A.12") { expect (text, unpadded.find(text)) == (text, "A-12") }
+  for text in choppings(each("PED-1043", "PED/1043", "99.1043")) {
+    expect (text, mixed.find(text)) == (text, "")
+  }
+
+  expect mixed.find(each("PED.1043", "PED\n.1043")) == ""
 }
