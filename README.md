@@ -151,9 +151,15 @@ invoice, that serial is written with one or two digits, and another customer has
 list for the amount paid. That's the rule's limit: a month from a known payer, or with an amount that
 no other customer owes, may pay the wrong invoice without being listed. So may a longer number.
 
-**A label** F, N, NO, NUM or REF that's joined to a number, directly or by a dot, slash or hyphen,
-reads as a space, unless the list has a series of those letters. So `F/1043` counts just when a plain
-`1043` would, and `FRA F/1043` is `FRA 1043`. `PED-1043` is another code.
+**A label** F, N, NO, NUM, REF, PAGO or PAGAMENT that's joined to a number, directly or by a dot,
+slash or hyphen, reads as a space, unless the list has a series of those letters. So `F/1043` counts
+just when a plain `1043` would, and `FRA F/1043` is `FRA 1043`. `PED-1043` is another code. A line
+break after a word's dot may stand for a space, so `S.L.|1043` is `S.L. 1043`, where `|` is the break.
+
+These rules have limits, and a payment that goes wrong by one of them may not be listed:
+- An order's `PED.1043` that's chopped after its dot is read as a plain `1043`.
+- A number that's joined to any other word is lost, as in `TRANSF.1043` or `QUOTA-1043`, and the
+  payment is matched by amount. So is one after a break that follows a hyphen or a slash.
 
 NOTES.md has the finer rules.
 

@@ -224,7 +224,14 @@ fn Message.is_distinctive(self, reading: Reading) -> Bool {
   is_stray_letter = span[0].text.size == 1
     and span[1].gap.has(' ')
     and (one_letter_words.has(written[0]) or is_cut(@tokens, reading.start))
-  is_long or not is_stray_letter
+
+  // The A of "S.A.|1043" ends a name, unless A-1043 is listed.
+  ends_initials = span[0].gap == "."
+    and span[1].gap == "."
+    and span[1].follows_seam
+    and one_letter_words.has(written[0])
+    and reading.found.form is :unlisted
+  is_long or not (is_stray_letter or ends_initials)
 }
 
 // Whether the reading isn't part of a longer code or a measure, such as PED-1043 or 500ml.
@@ -234,7 +241,14 @@ fn Message.stands_alone(self, reading: Reading) -> Bool {
 
 fn Message.is_attached(self, at: Size, gaps: [Str]) -> Bool {
   token = @tokens.get(at) else return false
-  at > 0 and gaps.has(token.gap) and not (token.gap.is_empty() and token.follows_seam)
+  at > 0 and gaps.has(token.gap) and not @may_follow_space(at)
+}
+
+// A line break may stand for a space, if it's alone or comes after a word's dot.
+fn Message.may_follow_space(self, at: Size) -> Bool {
+  token = @tokens[at]
+  follows_word = at > 0 and not @tokens[at - 1].is_number
+  token.follows_seam and (token.gap.is_empty() or (token.gap == "." and follows_word))
 }
 
 fn Message.span(self, reading: Reading) -> [Token] { @tokens[reading.start..reading.end] }

@@ -13,8 +13,8 @@ pub const divider = "\u{1e}"
 pub data Token {
   text: Text,  // in lower case and without accents
   is_number: Bool,
-  gap: Text,  // the spaces and punctuation before it, without seams
-  follows_seam: Bool,
+  gap: Text,           // the spaces and punctuation before it, without seams
+  follows_seam: Bool,  // whether there's one right before it, after any gap
 }
 
 pub fn tokenize(text: Str) -> List<Token> {
@@ -34,6 +34,7 @@ pub fn tokenize(text: Str) -> List<Token> {
       follows_seam = false
     } else {
       gap.push_char(if char.is_space() { ' ' } else { char })
+      follows_seam = false
     }
   }
 

@@ -18,7 +18,7 @@ const number_signs = ["n", "no", "nos", "nr", "num", "nums", "numero", "numeros"
 const labels = ["f", "ref"]
 
 // Joined to a number, these read as a space.
-const joinable_labels = ["f", "n", "no", "num", "ref"]
+const joinable_labels = ["f", "n", "no", "num", "ref", "pago", "pagament"]
 
 const currencies = ["eur", "euro", "euros", "€"]
 const other_units = ["%", "dies", "dias", "days"]
