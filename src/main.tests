@@ -1113,6 +1113,34 @@ test "a number after a dot and a line break, or joined to PAGAMENT, outranks a m
   })
 }
 
+test "a plain number from 2000 to 2099 is paid, unless it's a year near the payment's"
+    with scenarios {
+  list = """
+    number,customer,date,amount
+    2027,Joan Puig,2026-12-01,300.00
+    2043,Anna Serra,2026-12-01,300.00
+    2044,Bar Sol,2026-12-01,45.00
+    2045,Bar Sol,2026-12-01,45.00
+    2046,Bar Sol,2026-12-01,45.00
+    2110,Anna Serra,2026-12-01,100.00
+    2111,Joan Puig,2026-12-01,60.00
+    """
+
+  with_tool(() => {
+    expect run_on(list, [
+      ("100,00", "ANNA SERRA PAGAMENT 2043"),
+      ("90,00", "BAR SOL PAGAMENT 2044 I 2046"),
+      ("60,00", "JOAN PUIG QUOTA 2027"),
+    ]) == summary(3, 3, 1)
+    expect saved_shares() == [
+      "reference 2043 100.00",
+      "reference 2044 45.00",
+      "reference 2046 45.00",
+      "amount 2111 60.00",
+    ]
+  })
+}
+
 type Layout = free_text | numbered | coded
 
 const autumn_months = [
