@@ -69,6 +69,8 @@ Finding numbers:
   README.md says. A full number also counts if it's listed with one of that customer's that does.
 - Dates, quarters such as 4T, amounts, payment terms and Spanish IBANs aren't taken for numbers. A
   currency between two numbers goes with the one that has cents or is the amount paid.
+- Two years in a row, as in `CURS 2019/20`, state nothing, unless the first is an open number that
+  isn't taken for a year. So `2043/44` is a list.
 - Up to three letters that are joined to a number are its series, so R2026-0123 isn't F2026-0123.
   That leaves out labels such as F, N and REF, and letters that may be the end of a chopped word.
 - A label may also be joined to a number that has its own series, as in REF-F2026-0123.

@@ -140,6 +140,17 @@ This rule has a limit. A member's number is still taken for an invoice's if it h
 the payer's own invoice, or of one for the very amount paid that no other customer owes. Such a case
 may not be listed as doubtful.
 
+**A year** isn't a plain number. Outside a date or a month's year, a number from 2000 to 2099 is taken
+for one only from five years before the payment's to one after. So in 2027, `PAGAMENT 2043` states
+2043 and `QUOTA 2027` states nothing, though `FRA 2027` does.
+
+This rule has limits, and a payment that goes wrong by one of them may not be listed:
+- An invoice numbered from 2022 to 2028 needs a word such as `fra` in 2027, or another number beside
+  it. Otherwise its payment is matched by amount.
+- So does any from 2000 to 2099 right after a month, even one in the payer's name, as in
+  `ANNA ABRIL 2043`.
+- A year that's further off, as in `QUOTA 2019`, pays the payer's invoice 2019 if there is one.
+
 **A long list** has a limit too. Among the documents that a payment states, only choices of up to
 four, or all but up to four, are looked for. So if it states ten or more open documents, is for less
 than the invoices among them come to, and fits neither their total nor such a choice, it stays

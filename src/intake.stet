@@ -100,9 +100,9 @@ pub fn Intake.payments(self, items: OpenItems) -> List<Payment> {
     payer = payer_of(payers, written, entry)
 
     // The reference in :61: is cut off at 16 characters, so it's only a fallback.
-    var stated = references.find(catalog, written.message, payer, entry.amount)
+    var stated = references.find(catalog, written.message, payer, entry.amount, entry.date.year)
     if stated.is_empty() {
-      stated = references.find(catalog, entry.reference, payer, entry.amount)
+      stated = references.find(catalog, entry.reference, payer, entry.amount, entry.date.year)
       if entry.may_be_cut_off { stated.is_inferred = true }
     }
 

@@ -44,17 +44,27 @@ const longest_series = 3
 // These series letters are also words, as in "pago a 30 días".
 const one_letter_words = ["a", "e", "i", "o", "y"]
 
-type Message { catalog: read Catalog, tokens: List<Token>, payer: CustomerId?, paid: Euros }
+// A plain number is taken for a year this far from the payment's.
+const years_before = 5
+const years_after = 1
+
+type Message {
+  catalog: read Catalog,
+  tokens: List<Token>,
+  payer: CustomerId?,
+  paid: Euros,
+  year: Int,  // of the payment
+}
 
 // The tokens from `start` up to `end`, read as a document's number.
 data Reading { start: Size, end: Size, found: Match }
 
-pub fn find(catalog: Catalog, text: Str, payer: CustomerId?, paid: Euros) -> References {
+pub fn find(catalog: Catalog, text: Str, payer: CustomerId?, paid: Euros, year: Int) -> References {
   claim is_distinct(result.documents)
 
   var references = References {}
   for field in text.split_text(divider) {
-    var message = Message { catalog, tokens: tokenize(field), payer, paid }
+    var message = Message { catalog, tokens: tokenize(field), payer, paid, year }
     message.drop_labels()
     message.tokens = words.with_amount_apart(take message.tokens, paid)
 
@@ -112,7 +122,9 @@ fn Message.credit_note_after(self, at: Size) -> Reading? {
 
 // A listed number wins over a date or an amount that's written the same way, such as 2026.12.
 fn Message.other_number_end(self, start: Size, best: Reading?, expects_list: Bool) -> Size? {
-  end = try words.other_number_end(@tokens, start, expects_list, @paid)
+  may_be_season = not expects_list and not (best is some(first) and @only_looks_like_year(first))
+  season_end = if may_be_season { words.season_end(@tokens, start) } else { none }
+  end = words.other_number_end(@tokens, start, expects_list, @paid) else season_end else return none
   reading = best else return end
   is_listed =
     reading.end >= end and reading.found.form is :exact and reading.found.number.parts.size > 1
@@ -192,11 +204,25 @@ fn Message.is_convincing(self, reading: Reading) -> Bool {
 fn Message.is_borne_out(self, reading: Reading) -> Bool {
   written = parts(@span(reading))
   if reading.found.is_too_wide { return false }
-  if digit_count(written) < fewest_bare_digits or (written is [only] and is_year(only)) {
-    return false
-  }
-
+  if digit_count(written) < fewest_bare_digits or @is_taken_for_year(reading) { return false }
   reading.found.candidates.any(id => @bears_out(id))
+}
+
+// If the reading is a plain number from 2000 to 2099, returns that.
+fn Message.as_year(self, reading: Reading) -> Int? {
+  if parts(@span(reading)) is [only] and is_year(only) { only.to_int() } else { none }
+}
+
+fn Message.is_taken_for_year(self, reading: Reading) -> Bool {
+  number = @as_year(reading) else return false
+  @year - years_before <= number <= @year + years_after or @is_year_of_date(reading)
+}
+
+// A listed 2043 is no year in 2027. So 2043/44 is a run, and not a season or number 44 of 2043.
+fn Message.only_looks_like_year(self, reading: Reading) -> Bool {
+  not reading.found.candidates.is_empty()
+    and @as_year(reading) is not none
+    and not @is_taken_for_year(reading)
 }
 
 fn Message.bears_out(self, id: DocumentId) -> Bool {
@@ -270,7 +296,7 @@ fn Message.readings(self, start: Size) -> List<Reading> {
 fn Message.best_reading(self, start: Size) -> Reading? {
   var best: Reading? = none
   for reading in take @readings(start) {
-    if best is some(shorter) and not @replaces(reading.found, shorter) { continue }
+    if best is some(shorter) and not @replaces(reading, shorter) { continue }
     best = reading
   }
 
@@ -281,13 +307,15 @@ fn may_join_parts(gap: Str) -> Bool { gap.trim() is "" | "-" | "/" | "." | "_" }
 
 // A longer reading wins, even an unlisted one: F-1|2 is a payment for F-12, whether or not that's
 // still open. It loses only if it seems to have swallowed the next number.
-fn Message.replaces(self, longer: Match, shorter: Reading) -> Bool {
-  if is_cut(@tokens, shorter.end) and longer.is_too_wide and not shorter.found.is_too_wide {
-    return false
+fn Message.replaces(self, longer: Reading, shorter: Reading) -> Bool {
+  ends_at_cut = is_cut(@tokens, shorter.end)
+  if ends_at_cut and longer.found.is_too_wide and not shorter.found.is_too_wide { return false }
+  if longer.found.form is :unlisted {
+    if @is_first_of_two(shorter) { return false }
+    return ends_at_cut or not @only_looks_like_year(shorter) or @is_distinctive(longer)
   }
 
-  if longer.form is :unlisted and @is_first_of_two(shorter) { return false }
-  not (longer.form is :respaced and shorter.found.form is :exact)
+  not (longer.found.form is :respaced and shorter.found.form is :exact)
 }
 
 // "2043 2044" is two numbers if both are one customer's, though it looks like a year and a serial.

@@ -19,7 +19,7 @@ const year_last = Book { own: "12/2026 13/2026 14/2026" }
 fn Book.find(self, text: Str, payer: CustomerId? = 0, paid: Euros = 1) -> Text {
   documents = @own.words().map(n => document(n, 0, if n.starts_with("R") { -30 } else { 100 }))
     + @others.words().map(n => document(n, 1))
-  references = find(Catalog(documents), text, payer, paid)
+  references = find(Catalog(documents), text, payer, paid, 2027)
   var shown = references.documents.map(id => documents[id].number)
   for unresolved in references.unresolved {
     candidates = unresolved.candidates.map(id => documents[id].number).join("|")
@@ -136,7 +136,7 @@ test "a plain number needs its payer, or an amount that no other customer owes" 
     // An abbreviation never stands for the invoice of someone other than a known payer.
     counts = is_theirs or (is_only_debtor and (payer is none or series == ""))
     for text in ["QUOTA SOCI 124", "C/ MALLORCA 1\n24, BAIXOS", "124"] {
-      found = find(catalog, text, payer, Euros(paid))
+      found = find(catalog, text, payer, Euros(paid), 2027)
       expect if counts { found.documents == [0] } else { found.is_empty() }
     }
   }
@@ -473,11 +473,11 @@ test "each number of a series is found by its serial and in a range, even one th
   documents[4].date = december.plus_days(32) else panic("the day is small")
   catalog = Catalog(documents)
   for at in 0..5 {
-    expect (numbers[at], find(catalog, "FRA {serial - 2 + at}", 0, 1).documents)
+    expect (numbers[at], find(catalog, "FRA {serial - 2 + at}", 0, 1, 2027).documents)
       == (numbers[at], [at])
   }
 
-  expect find(catalog, "FRAS {numbers[0]} AL {numbers[4]}", 0, 1).documents.sorted()
+  expect find(catalog, "FRAS {numbers[0]} AL {numbers[4]}", 0, 1, 2027).documents.sorted()
     == [0, 1, 2, 3, 4]
 }
 

@@ -73,7 +73,7 @@ fn Message.link_in_run(self, at: Size, owner: Owner) -> (Link, Size)? {
     and not is_cut(@tokens, last)
     and @best_reading(last) is some(reading)
     and @is_in_full(reading, owner)
-    and words.other_number_end(@tokens, start, false, @paid) is none
+    and @other_number_end(start, none, false) is none
   if is_series { (:list, last) } else { (link, start) }
 }
 

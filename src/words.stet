@@ -128,11 +128,7 @@ fn words_from(tokens: [Token], start: Size) -> List<Word> {
 pub fn other_number_end(tokens: [Token], start: Size, expects_list: Bool, paid: Euros) -> Size? {
   measure_end = measure_at(tokens, start, expects_list, paid)?.end
   if not tokens[start].is_number { return spanish_iban_end(tokens, start) else measure_end }
-  words = words_from(tokens, start)
-  date_end(words, expects_list)
-    else season_end(words, expects_list)
-    else period_end(tokens, start)
-    else measure_end
+  date_end(words_from(tokens, start), expects_list) else period_end(tokens, start) else measure_end
 }
 
 fn spanish_iban_end(tokens: [Token], start: Size) -> Size? {
@@ -159,9 +155,10 @@ fn date_end(words: [Word], expects_list: Bool) -> Size? {
 }
 
 // Two years in a row, as in "curs 2026/27".
-fn season_end(words: [Word], expects_list: Bool) -> Size? {
-  [first, second, ..] = words else return none
-  if expects_list or not is_year(first.text) or second.gap is not "/" | "-" { return none }
+pub fn season_end(tokens: [Token], start: Size) -> Size? {
+  if not tokens[start].text.starts_with("2") { return none }
+  [first, second, ..] = words_from(tokens, start) else return none
+  if not is_year(first.text) or second.gap is not "/" | "-" { return none }
   if is_year_of(second.text, (try first.text.to_int()) + 1) { second.end } else { none }
 }
 
