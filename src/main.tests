@@ -1141,6 +1141,33 @@ test "a plain number from 2000 to 2099 is paid, unless it's a year near the paym
   })
 }
 
+test "a piece of a code or a tax id pays nothing, and doesn't keep a member from her fee"
+    with scenarios {
+  list = """
+    number,customer,date,amount
+    F2026-0081,Joan Puig,2026-12-01,45.00
+    F2026-0101,Anna Serra,2026-12-01,45.00
+    F2026-0102,Laia Font,2026-12-01,45.00
+    F2026-0103,Laia Font,2026-12-01,45.00
+    F2026-0266,Joan Puig,2026-12-01,45.00
+    """
+
+  with_tool(() => {
+    expect run_on(list, [
+      ("45,00", "/NAME/PERE MAS/REMI/QUOTA/EREF/7C3F0266A1D8"),
+      ("45,00", "/NAME/ANNA SERRA/REMI/QUOTA/EREF/9b1f02\n66c4e7"),
+      ("45,00", "PERE MAS CIF F081\n23456"),
+      ("45,00", "/NAME/LAIA FONT/REMI/QUOTA/EREF/F2026-0103"),
+    ]) == summary(4, 2, 2)
+    expect saved_shares() == [
+      "unassigned  45.00",
+      "amount F2026-0101 45.00",
+      "unassigned  45.00",
+      "reference F2026-0103 45.00",
+    ]
+  })
+}
+
 type Layout = free_text | numbered | coded
 
 const autumn_months = [
