@@ -1,6 +1,10 @@
 # Notes
 
 ## Open questions about the spec
+- **Is `FRA 1043|7C3F0266A1D8` a number and a code, or one chopped code?** A line break, shown as
+  `|`, may stand for a space, so rules 6 and 19 clash there. A listed number that ends at the break
+  counts if a word such as `fra` comes right before it and the rest is still a code. Without that
+  word, it takes seven digits, so `PAGAMENT 1043|7C3F0266A1D8` states nothing.
 - **Should Marc Vila's `MARZO` name March?** It doesn't, since the ticket says that he never names
   March. But only `MARC` is a word of his name, so `MARZO` could safely count.
 - **Is a line break right beside a month a space, or a cut in a longer word?** Banks do both, so
@@ -34,6 +38,7 @@ Rules 3 to 5 and 8 to 11 are about the payments that the bookkeeper hasn't decid
 17. Two downloads of one complete statement never count a payment twice, whatever their entries'
     order.
 18. No file that's named on the command line is silently ignored.
+19. Replacing one code that states nothing by another never changes where a payment goes.
 
 ## Other rules
 Reading the files:
@@ -97,6 +102,15 @@ Finding numbers:
 - Separate fields, such as `/REMI/` and `/EREF/`, are each read alone.
 - The reference in `:61:` is used only if the message states no number. A number that ends at its
   16th character is unclear, since the bank cuts it there.
+
+Codes and tax ids:
+- A code counts for nothing in any field, so no piece of it is a payer's name or a month's year.
+- A label may be joined to a code, as in `REF-7C3F0266A1D8`.
+- A code contains a listed number if it has all of that number's letters and digits in a row, with
+  or without hyphens. So a date such as 20260101 in a code isn't F2026-0101.
+- Lines that each have just a number, as in `A-101|A-102|A-103`, are a list and not a chopped code.
+- A tax id may have punctuation after its word or its letter, as in `C.I.F.: F-08123456`. It states
+  nothing even if it's a listed number too.
 
 Finding months:
 - Months are read in the message of `:86:`, and not in the payer's field or the reference in `:61:`.

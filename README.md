@@ -172,6 +172,21 @@ These rules have limits, and a payment that goes wrong by one of them may not be
 - A number that's joined to any other word is lost, as in `TRANSF.1043` or `QUOTA-1043`, and the
   payment is matched by amount. So is one after a break that follows a hyphen or a slash.
 
+**A code,** such as the `7C3F0266A1D8` of an `/EREF/`, is a word of twelve or more characters, all
+digits, hyphens or letters A to F in either case, in which a letter directly follows a digit at least
+twice. The payment is matched as if it weren't there, unless it's a listed number, or contains one of
+seven or more digits. It then states just that. A letter and eight digits right after `CIF` or `NIF`
+state nothing either. Both hold wherever the bank chopped them.
+
+These rules have limits, and a payment that goes wrong by one of them may not be listed:
+- A piece of any other code can still be taken for a number. That includes a shorter one, one with
+  other letters, as in `TX-7C3F0266A1D8`, and one that the bank has put a space in or cut short.
+- So can a piece of a tax id that has no `CIF` or `NIF` right before it, or has its letter last.
+- A line break beside a code is taken for a cut in it. If it stood for a space, a word of the same
+  kinds of characters is lost with the code, as in `PAGAMENT 1043|7C3F0266A1D8` or
+  `ABAD|7C3F0266A1D8`. A listed number is kept if it has seven digits, or comes right after `fra`.
+- A long code may contain a listed number by chance.
+
 NOTES.md has the finer rules.
 
 ## What's proved, and what's tested

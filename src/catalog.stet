@@ -5,6 +5,12 @@ import ./money { Euros, is_digits }
 import ./numbers { Number, digit_count, is_before, serial_positions }
 import ./tokens { Token, number_key, parts, squeeze, tokenize }
 
+// How many characters a payer may add to a number, such as leading zeros.
+pub const extra_characters = 8
+
+// With this many digits, a number is unlikely to match an invoice's by chance.
+pub const distinctive_digits = 7
+
 // A shorter number isn't looked for with other separators, since F1/2 is hardly F12.
 const shortest_respaced = 5
 
@@ -203,6 +209,13 @@ pub fn Catalog.between(self, id: DocumentId, low: Str, high: Str) -> List<Docume
 
 // Whether these letters are a part of any listed number.
 pub fn Catalog.has_series(self, letters: Str) -> Bool { @series_letters.has(letters) }
+
+// Whether these letters and digits are those of a listed number that has distinctively many digits.
+pub fn Catalog.has_long_number(self, squeezed: Str) -> Bool {
+  squeezed.size <= @longest_number
+    and squeezed.bytes.count(byte => byte.is_digit()) >= distinctive_digits
+    and @by_squeezed.has(squeezed)
+}
 
 // Returns 0 for a series that isn't listed.
 pub fn Catalog.widest_serial(self, number: Number) -> Size {

@@ -23,7 +23,7 @@ const list = """
 
 fn payments_of(entries: [Text]) -> List<Payment> {
   var intake = Intake()
-  intake.add("a", entries.join("\n"))
+  intake.add("a", entries.join("\n") + "\n:62F:C270105EUR0,")
   intake.payments(documents.parse(list))
 }
 
@@ -91,10 +91,8 @@ test "a code in :61: is read as if it weren't there, even if the bank cut it off
 
 test "a code has twelve characters, only of its kinds, and a letter after a digit twice" {
   expect_stated(choppings(each("7C3F0266-1-8", "7c3f0266----", "7F0266A00000")), "")
-  expect_stated(
-    [each("7C3F0266-18", "7F0266-0-0-0", "7C3F0266-18G", "Ñ7C3F0266-188")],
-    "F2026-0266",
-  )
+  no_code = each("7C3F0081ABC", "7F0081-ABCDE", "7C3F0081ABCG", "Ç7C3F0081ABCD")
+  expect_stated([no_code], "F2026-0081")
 }
 
 test "a code states just the long numbers that it contains, wherever it's chopped" {

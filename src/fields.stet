@@ -32,8 +32,12 @@ pub fn split(text: Str) -> List<Field> {
     fail Mistake { line: 1, message: "this isn't an MT940 statement" }
   }
 
-  // A lone hyphen ends a statement. In the middle of a field, it's a piece of the message.
-  for edit field in fields { field.value = field.value.trim_suffix("{seam}-") }
+  // A lone hyphen ends a statement. In the middle of one, it's a piece of the message.
+  for at in 0..fields.size {
+    if fields[at].tag == "86" and fields.get(at + 1)?.tag is some("61" | "62F" | "62M") { continue }
+    fields[at].value = fields[at].value.trim_suffix("{seam}-")
+  }
+
   fields
 }
 

@@ -1,7 +1,8 @@
 // Collects the entries of all the statement files, and works out who paid and what they stated.
 import time
 import ./catalog { Catalog }
-import ./details { Details }
+import ./codes
+import ./details
 import ./documents { CustomerId, OpenItems }
 import ./input { Mistake }
 import ./ledger { is_distinct }
@@ -11,6 +12,7 @@ import ./payers { Payers }
 import ./plans { Payment }
 import ./references
 import ./statements { Entry }
+import ./tokens { divider }
 
 // An entry, with its account and its place, such as "january.sta:12".
 pub data Posting { file: Text, source: Text, account: Text, entry: Entry }
@@ -91,19 +93,19 @@ pub fn Intake.payments(self, items: OpenItems) -> List<Payment> {
 
   catalog = Catalog(items.documents)
   payers = Payers(items.customers, items.has_ids)
-  reversals = @reversals(payers)
+  reversals = @reversals(catalog, payers)
   var payments = List<Payment>()
   for position, posting in @postings {
     if not posting.is_payment() { continue }
     entry = posting.entry
-    written = details.parse(entry.details)
-    payer = payer_of(payers, written, entry)
+    written = Written.of(entry, catalog)
+    payer = written.payer_among(payers)
 
     // The reference in :61: is cut off at 16 characters, so it's only a fallback.
     var stated = references.find(catalog, written.message, payer, entry.amount, entry.date.year)
     if stated.is_empty() {
-      stated = references.find(catalog, entry.reference, payer, entry.amount, entry.date.year)
-      if entry.may_be_cut_off { stated.is_inferred = true }
+      stated = references.find(catalog, written.reference, payer, entry.amount, entry.date.year)
+      if written.may_be_cut_off { stated.is_inferred = true }
     }
 
     named: months.Months = if payer is some(id) and stated.is_empty() {
@@ -128,20 +130,35 @@ pub fn Intake.payments(self, items: OpenItems) -> List<Payment> {
   payments
 }
 
-fn payer_of(payers: Payers, written: Details, entry: Entry) -> CustomerId? {
-  payers.recognize([written.payer, written.message, entry.reference])
+// What an entry says, without its codes.
+data Written { payer: Text, message: Text, reference: Text, may_be_cut_off: Bool }
+
+fn Written.of(entry: Entry, catalog: Catalog) -> Written {
+  fields = details.parse(entry.details)
+  reference = codes.blank(catalog, entry.reference)
+  cuts_code = reference.cut_text(divider).0.ends_with(" ")
+  Written {
+    payer: codes.blank(catalog, fields.payer),
+    message: codes.blank(catalog, fields.message),
+    reference,
+    may_be_cut_off: entry.may_be_cut_off and not cuts_code,
+  }
+}
+
+fn Written.payer_among(self, payers: Payers) -> CustomerId? {
+  payers.recognize([@payer, @message, @reference])
 }
 
 // A payment that the bank took back. Nothing in MT940 says which one it was.
 data Reversal { date: time.Date, file: Text, line: Int, payer: CustomerId? }
 
 // Groups them by account and amount.
-fn Intake.reversals(self, payers: Payers) -> Map<(Text, Euros), List<Reversal>> {
+fn Intake.reversals(self, catalog: Catalog, payers: Payers) -> Map<(Text, Euros), List<Reversal>> {
   var reversals = Map<(Text, Euros), List<Reversal>>()
   for posting in @postings {
     entry = posting.entry
     if entry.kind is not :credit_reversal { continue }
-    payer = payer_of(payers, details.parse(entry.details), entry)
+    payer = Written.of(entry, catalog).payer_among(payers)
     reversals.get_or_insert((posting.account, entry.amount), [])
       .push(Reversal { date: entry.date, file: posting.file, line: entry.line, payer })
   }

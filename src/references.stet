@@ -1,7 +1,7 @@
 // Recovers the invoice numbers that a payer's message states.
 part labels, runs
 
-import ./catalog { Catalog, Match }
+import ./catalog { Catalog, Match, distinctive_digits, extra_characters }
 import ./documents { CustomerId }
 import ./ledger { DocumentId, is_distinct }
 import ./money { Euros, is_digits }
@@ -25,12 +25,6 @@ pub data References {
 }
 
 pub fn References.is_empty(self) -> Bool { @documents.is_empty() and @unresolved.is_empty() }
-
-// How many characters a payer may add to a number, such as leading zeros.
-const extra_characters = 8
-
-// With this many digits, a number is unlikely to match an invoice's by chance.
-const distinctive_digits = 7
 
 // With fewer, a number that nothing announces is taken for a count or a day.
 const fewest_bare_digits = 3
@@ -59,12 +53,20 @@ type Message {
 // The tokens from `start` up to `end`, read as a document's number.
 data Reading { start: Size, end: Size, found: Match }
 
+// Codes have to be blanked out of the text first.
 pub fn find(catalog: Catalog, text: Str, payer: CustomerId?, paid: Euros, year: Int) -> References {
   claim is_distinct(result.documents)
 
   var references = References {}
   for field in text.split_text(divider) {
-    var message = Message { catalog, tokens: tokenize(field), payer, paid, year }
+    var message = Message {
+      catalog,
+      tokens: words.without_tax_ids(tokenize(field)),
+      payer,
+      paid,
+      year,
+    }
+
     message.drop_labels()
     message.tokens = words.with_amount_apart(take message.tokens, paid)
 

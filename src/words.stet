@@ -1,5 +1,5 @@
 // The words around an invoice number, in Catalan, Spanish and English, and the numbers in a message
-// that are something else: dates, amounts and account numbers.
+// that are something else: dates, amounts, account numbers and tax ids.
 import ./money { Euros }
 import ./numbers { is_year, is_year_of }
 import ./tokens { Token, is_cut }
@@ -19,6 +19,9 @@ const labels = ["f", "ref"]
 
 // Joined to a number, these read as a space.
 const joinable_labels = ["f", "n", "no", "num", "ref", "pago", "pagament"]
+
+const tax_id_words = ["cif", "nif"]
+const tax_id_digits = 8
 
 const currencies = ["eur", "euro", "euros", "€"]
 const other_units = ["%", "dies", "dias", "days"]
@@ -140,6 +143,45 @@ fn spanish_iban_end(tokens: [Token], start: Size) -> Size? {
   }
 
   none
+}
+
+// Leaves just the CIF of "CIF F08123456". A piece of a chopped tax id could look like any number.
+pub fn without_tax_ids(take tokens: List<Token>) -> List<Token> {
+  var at: Size = 0
+  while at < tokens.size {
+    if tax_id_at(tokens, at) is some((word, end)) {
+      if edit tokens.get(end) is some(next) { next.gap = " " + next.gap }
+      tokens[at].text = word
+      tokens.remove_range(at + 1, end)
+    }
+
+    at += 1
+  }
+
+  tokens
+}
+
+// If CIF or NIF, a letter and eight digits start at `start`, returns that word and where they end.
+fn tax_id_at(tokens: [Token], start: Size) -> (Text, Size)? {
+  word = try tax_id_words[..].first_where(word => word[0] == tokens[start].text[0])
+  var letters = "", at = start
+  while letters.size <= word.size and tokens.get(at)?.is_number == false {
+    letters.add(tokens[at].text)
+    at += 1
+  }
+
+  if letters.size != word.size + 1 or not letters.starts_with(word) { return none }
+  first = try tokens.get(at)
+
+  // In "CIFO 20260123", the letter ends a word.
+  if not first.is_number or (tokens[at - 1].text.size > 1 and first.gap.has(' ')) { return none }
+  var digits = first.text.size, end = at + 1
+  while digits < tax_id_digits and is_cut(tokens, end) {
+    digits += tokens[end].text.size
+    end += 1
+  }
+
+  if digits == tax_id_digits { (Text(word), end) } else { none }
 }
 
 fn date_end(words: [Word], expects_list: Bool) -> Size? {
