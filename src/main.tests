@@ -1168,6 +1168,62 @@ test "a piece of a code or a tax id pays nothing, and doesn't keep a member from
   })
 }
 
+test "digits after a serial that could be two invoices pay neither" with scenarios {
+  with_tool(() => {
+    write_file(
+      "open.csv",
+      """
+        number,customer,date,amount
+        F2026-0123,Anna Serra,2026-12-01,121.00
+        F2026-0125,Anna Serra,2026-12-01,121.00
+        F2026-0133,Bar Sol,2026-12-01,80.00
+        F2026-0134,Bar Sol,2026-12-01,70.00
+        F2026-0150,Joan Puig,2026-12-01,300.00
+        F2027-0003,Anna Serra,2027-01-02,50.00
+        F2027-0034,Bar Sol,2027-01-02,20.00
+        """,
+    )
+    write_file(
+      "bank.sta",
+      """
+        :20:S
+        :25:ES7921000813610123456789
+        :60F:C270104EUR500,00
+        :61:270105C171,00NTRFNONREF
+        :86:ANNA SERRA FRAS 125 I 3
+        :61:270105C100,00NTRFNONREF
+        :86:JOAN PUIG FRA F2026-0150
+        :62F:C270105EUR771,00
+        -
+        """,
+    )
+    write_file(
+      "later.sta",
+      """
+        :20:S
+        :25:ES7921000813610123456789
+        :60F:C270105EUR771,00
+        :61:270105C100,00NTRFNONREF
+        :86:JOAN PUIG FRA F2026-0150
+        :61:270105C150,00NTRFNONREF
+        :86:BAR SOL F2026-0133/34
+        :62F:C270105EUR1021,00
+        -
+        """,
+    )
+    expect run_command("bank.sta later.sta --invoices open.csv --out out") == summary(4, 3, 1)
+    expect saved_shares() == [
+      "reference F2026-0125 121.00",
+      "unassigned  50.00",
+      "reference F2026-0150 100.00",
+      "reference F2026-0150 100.00",
+      "reference F2026-0133 80.00",
+      "reference F2026-0134 70.00",
+    ]
+    expect saved_doubts().contains("3, which could be F2026-0123 (Anna Serra) or F2027-0003")
+  })
+}
+
 type Layout = free_text | numbered | coded
 
 const autumn_months = [
