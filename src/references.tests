@@ -629,3 +629,59 @@ test "a dot inside a number or a code still joins it, wherever it's chopped" {
 
   expect mixed.find(each("PED.1043", "PED\n.1043")) == ""
 }
+
+// Whose a document is, if it's listed at all.
+type Holder = nobody | payer | other
+
+fn held_by(holder: Holder, rows: [(Str, Holder)]) -> List<Text> {
+  rows.filter(row => row.1 == holder).map(row => Text(row.0))
+}
+
+test "after a serial alone, digits go to a document just if it's the only one that they fit" {
+  (digits, completed) = each(("3", "F2026-0123"), ("34", "F2026-0134"), ("126", "F2026-0126"))
+  by_serial = each("F2027-0#", "R-#", "#/2027", "#").replace("#", digits)
+  rows: List<(Str, Holder)> = [(completed, each(Holder.all)), (by_serial, each(Holder.all))]
+  fitting = held_by(:payer, rows)
+  own = "F2026-0121 F2026-0125 {fitting.join(" ")}"
+  others = held_by(:other, rows).join(" ")
+  last = match fitting {
+    [only] => only
+    else => "?{digits}={fitting.join("|")}".trim_suffix("=")
+  }
+
+  (start, first) = each(
+    ("FRAS 125 I ", "F2026-0125"),
+    ("FRA N0125/", "F2026-0125"),
+    ("FRAS 121, 5, ", "F2026-0121 F2026-0125"),
+  )
+
+  payer: CustomerId? = each(0, none)
+  for text in choppings("{start}{digits}") {
+    expect (text, Book { own, others }.find(text, payer)) == (text, "{first} {last}")
+  }
+}
+
+const two_years = Book {
+  own: "F2026-0012 F2026-0013 F2026-0014 F2026-0123 F2026-0125 F2027-0003 F2027-0014 F2027-0021",
+  others: "F2026-0124",
+}
+
+test "shorthand after more than a serial stays in that series" {
+  start = each("F2026-0125", "2026/125", "F125", "20260125", "FRAS 125, F2026-0125")
+  expect two_years.find("FRAS {start} I 3") == "F2026-0125 F2026-0123"
+  expect two_years.find("F2026-0012/13/14") == "F2026-0012 F2026-0013 F2026-0014"
+  expect Book { own: "1043 1044 F-44" }.find("FRAS 1043, 44") == "1043 1044"
+}
+
+test "a serial of another series is a serial alone, even in a full number's run" {
+  expect two_years.find("F2026-0125, 21, 14") == "F2026-0125 F2027-0021 ?14=F2027-0014|F2026-0014"
+}
+
+test "a run stays with its customer after digits that fit two documents" {
+  expect two_years.find("FRAS 125, 3, 4", none) == "F2026-0125 ?3=F2026-0123|F2027-0003 ?4"
+}
+
+test "a row with nothing open is no rival to shorthand" {
+  documents = [document("F2026-0123", 0), document("F2026-0125", 0), document("F2027-0003", 0, 0)]
+  expect find(Catalog(documents), "FRAS 125 I 3", 0, 1, 2027).documents == [1, 0]
+}
