@@ -95,6 +95,10 @@ Finding numbers:
   invoice is numbered plain 3. The payment is then a partial one, and is listed.
 - Digits that fit two other documents as shorthand, such as the 44 of `1043, 44` with 1044 and 44
   both open, are given to neither.
+- After a serial written alone, digits that fit one of the customer's open documents as shorthand, and
+  another as its serial, go to neither. So the 3 of `FRAS 125 I 3` is neither F2026-0123 nor
+  F2027-0003. That lasts until the run has a number with more than its serial, or a plain number in
+  full. Shorthand after one of those, as in `F2026-0012/13/14`, looks in that series first.
 - A count right beside a number, as in "fra 12, 2 caixes", is taken for that customer's invoice 2 if
   there is one. A day before a month's name, or a year after it, doesn't make a list.
 - 123-126 is a range, and 123-124-126 is a list.

@@ -108,8 +108,9 @@ be written.
 2. **Payments that state numbers go next,** by date, and only to what they state. It understands
    `F2026-0123`, `f2026/123`, `fra 123`, `F2026-0123/24/26`, `factures 123, 124 i 126`,
    `fras 123 a 126`, `fra 123 menos abono 7` and `fras 1043, R-0012, 1044`, whose full numbers may
-   come in any order. A smaller payment is a partial one, and the excess of a larger one stays
-   unassigned.
+   come in any order. Digits that could be two documents pay neither, as the 3 of `fras 125 i 3`
+   with F2026-0123 and F2027-0003 open. A smaller payment is a partial one, and the excess of a
+   larger one stays unassigned.
 3. **The rest are matched by amount,** if the payer's name or IBAN is a customer's. The payment goes
    to up to four of that customer's documents, if they're the only ones that add up to the cent.
    Where several combinations do, the months in the message may pick one.

@@ -186,7 +186,15 @@ fn Catalog.unlisted(self, written: [Text]) -> Match? {
 }
 
 // Looks for the customer's document that `digits` stands for after `previous`, first in its series.
-pub fn Catalog.complete(self, previous: Number, digits: Str, customer: CustomerId?) -> Match {
+// If the payer goes by serials, an open document with that serial is as likely, whatever its
+// series.
+pub fn Catalog.complete(
+  self,
+  previous: Number,
+  digits: Str,
+  customer: CustomerId?,
+  goes_by_serials: Bool,
+) -> Match {
   completions = previous.completions(digits)
   var candidates = List<DocumentId>()
   for number in completions {
@@ -194,7 +202,17 @@ pub fn Catalog.complete(self, previous: Number, digits: Str, customer: CustomerI
     if @may_belong_to(id, customer) { candidates.push_unique(id) }
   }
 
-  if candidates.is_empty() { candidates = @abbreviated(number_key([digits]), customer) }
+  serial = number_key([digits])
+  if candidates.is_empty() {
+    candidates = @abbreviated(serial, customer)
+  } else if goes_by_serials {
+    var rivals = @abbreviated(serial, customer)
+    if @by_key.get(serial) is some(id) and @may_belong_to(id, customer) { rivals.push(id) }
+    for id in rivals {
+      if @documents[id].amount != 0 { candidates.push_unique(id) }
+    }
+  }
+
   @listed(:abbreviated, candidates, completions[0])
     else Match { form: :unlisted, candidates: [], number: completions[0], is_too_wide: false }
 }

@@ -652,7 +652,7 @@ test "after a serial alone, digits go to a document just if it's the only one th
   (start, first) = each(
     ("FRAS 125 I ", "F2026-0125"),
     ("FRA N0125/", "F2026-0125"),
-    ("FRAS 121, 5, ", "F2026-0121 F2026-0125"),
+    ("FRAS 121, 5 I ", "F2026-0121 F2026-0125"),
   )
 
   payer: CustomerId? = each(0, none)

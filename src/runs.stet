@@ -10,7 +10,11 @@ const range_words = ["a", "al", "hasta", "fins", "to"]
 const articles = ["a", "la", "el"]
 
 // Whose documents a run lists. That's the customer of its latest open document, or else the payer.
-data Owner { customer: CustomerId?, is_announced: Bool }
+data Owner {
+  customer: CustomerId?,
+  is_announced: Bool,
+  goes_by_serials: Bool = false,  // whether the latest number that's no shorthand is a serial alone
+}
 
 // Records the rest of the run that `first` begins, and returns where it ends.
 fn Message.follow_run(
@@ -21,7 +25,7 @@ fn Message.follow_run(
 ) -> Size {
   var previous = copy first
   var follows_hyphen = false
-  var owner = Owner { customer: @payer, is_announced }
+  var owner = Owner { customer: @payer, is_announced, goes_by_serials: @is_serial_alone(first) }
   loop {
     owner.customer = @customer_of(previous.found) else owner.customer
     (link, start) = @link_in_run(previous.end, owner) else break
@@ -38,10 +42,26 @@ fn Message.follow_run(
 
     @record(next, edit references)
     follows_hyphen = link is :hyphen
+    if not @is_shorthand_for(next, previous.found) {
+      owner.goes_by_serials = @is_serial_alone(next)
+    }
+
     previous = next
   }
 
   previous.end
+}
+
+// The 125 of F2026-0125 is a serial alone. A plain number is its document's in full.
+fn Message.is_serial_alone(self, reading: Reading) -> Bool {
+  reading.found.form is :abbreviated
+    and number_key(parts(@span(reading))) == without_leading_zeros(reading.found.number.serial())
+}
+
+fn Message.is_shorthand_for(self, reading: Reading, previous: Match) -> Bool {
+  reading.found.form is :abbreviated | :unlisted
+    and parts(@span(reading)).size == 1
+    and reading.found.number.series() == previous.number.series()
 }
 
 // The numbers that are listed right after `first`, as long as all are one customer's and in full.
@@ -114,7 +134,7 @@ fn Message.next_in_run(self, previous: Reading, link: Link, start: Size, owner: 
   expects_list = link is not :space and not @tokens[start].gap.has(' ')
   if @other_number_end(start, best, expects_list) is not none { return none }
 
-  whole = best else return @shorthand_in_run(previous.found, link, start)
+  whole = best else return @shorthand_in_run(previous.found, link, start, owner)
   is_listed_in_full = link is not :range and @is_in_full(whole, owner)
   if parts(@span(whole)).size > 1 {
     return if link is not :space or is_listed_in_full or @is_convincing(whole) {
@@ -124,7 +144,7 @@ fn Message.next_in_run(self, previous: Reading, link: Link, start: Size, owner: 
     }
   }
 
-  shorthand = @shorthand_in_run(previous.found, link, start)
+  shorthand = @shorthand_in_run(previous.found, link, start, owner)
   if is_listed_in_full and @outranks(whole, shorthand, previous.found) { whole } else { shorthand }
 }
 
@@ -145,13 +165,19 @@ fn Message.outranks(self, whole: Reading, shorthand: Reading?, previous: Match) 
   other.found.candidates.is_empty() or (previous.candidates is [id] and rivals == [id])
 }
 
-fn Message.shorthand_in_run(self, previous: Match, link: Link, start: Size) -> Reading? {
-  shorthand = try @shorthand(previous, start)
+fn Message.shorthand_in_run(
+  self,
+  previous: Match,
+  link: Link,
+  start: Size,
+  owner: Owner,
+) -> Reading? {
+  shorthand = try @shorthand(previous, start, owner)
   if @is_something_else(previous, link, shorthand) { none } else { shorthand }
 }
 
 // Reads the digits at `start` as the last digits of a number in the same series as `previous`.
-fn Message.shorthand(self, previous: Match, start: Size) -> Reading? {
+fn Message.shorthand(self, previous: Match, start: Size, owner: Owner) -> Reading? {
   if not @tokens[start].is_number { return none }
 
   // One more digit lets 99 be followed by 100.
@@ -164,8 +190,9 @@ fn Message.shorthand(self, previous: Match, start: Size) -> Reading? {
   }
 
   if digits.size > widest { return none }
-  customer = @customer_of(previous) else @payer
-  Reading { start, end, found: @catalog.complete(previous.number, digits, customer) }
+  customer = if previous.candidates.is_empty() { @payer } else { owner.customer }
+  found = @catalog.complete(previous.number, digits, customer, owner.goes_by_serials)
+  Reading { start, end, found }
 }
 
 fn Message.customer_of(self, found: Match) -> CustomerId? {
