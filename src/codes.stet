@@ -75,7 +75,9 @@ fn is_letter_or_digit(char: Char) -> Bool {
 
 // A label reads as a space, and its last letters may be a code's kind, as in REF-7C3F0266A1D8.
 fn Field.ends_label(self, from: Size, at: Size) -> Bool {
-  @chars[from..at].all(char => unicode.is_letter(char)) and @follows(at, words.joinable_label_end)
+  at - from < words.longest_phrase
+    and @chars[from..at].all(char => unicode.is_letter(char))
+    and @follows(at, words.joinable_label_end)
 }
 
 // Whether one of the phrases that `phrase_end` finds comes right before `at`.

@@ -84,7 +84,8 @@ lines, meant = [":20:YEAR", ":60F:C270101EUR0,"], {}
 for customer, message, shares in payments:
     lines.append(f":61:270105C{euros(sum(shares.values()))}NTRFNONREF")
     meant[f"bank.sta:{len(lines)}"] = shares
-    text, width = f":86:TRANSF DE {name(customer).upper()} {message}", rng.randint(5, 65)
+    code = rng.choice(["", f" 7C3F{rng.getrandbits(112):028x}", f" CIF F{rng.randrange(10**8):08}"])
+    text, width = f":86:TRANSF DE {name(customer).upper()} {message}{code}", rng.randint(5, 65)
     lines += [text[at:at + width] for at in range(0, len(text), width)]
 lines.append(f":62F:C270105EUR{euros(sum(sum(shares.values()) for shares in meant.values()))}")
 with open("bank.sta", "w") as out:
