@@ -5,11 +5,6 @@
   `|`, may stand for a space, so rules 6 and 19 clash there. A listed number that ends at the break
   counts if a word such as `fra` comes right before it and the rest is still a code. Without that
   word, it takes seven digits, so `PAGAMENT 1043|7C3F0266A1D8` states nothing.
-- **Should Marc Vila's `MARZO` name March?** It doesn't, since the ticket says that he never names
-  March. But only `MARC` is a word of his name, so `MARZO` could safely count.
-- **Is a line break right beside a month a space, or a cut in a longer word?** Banks do both, so
-  rules 15 and 16 can't both be certain there. It's a space unless the word is a known one, as
-  "Finding months" says, so a rare word that's chopped just there can name a month.
 
 ## Rules that must always hold
 Rules 3 to 5 and 8 to 11 are about the payments that the bookkeeper hasn't decided.
@@ -119,12 +114,14 @@ Codes and tax ids:
 Finding months:
 - Months are read in the message of `:86:`, and not in the payer's field or the reference in `:61:`.
 - `SETIEMBRE` is September too. A range, such as `OCTUBRE A DESEMBRE`, names just its two ends.
-- A month that's a word of any of the customer's names doesn't count in either language.
+- A month that's a word of any of the customer's names doesn't count in either language. So Marc
+  Vila's `MARZO` doesn't name March.
 - A year is from 1900 to 2099, and isn't the amount paid, as in `MAIG 2000 EUR`. It's only that of
   the month right before it, in the same field.
 - A month that's named twice is one month, unless it's with two different years.
 - A line break beside a month is taken for a space, unless the letters across it make a word of the
-  customer's name, or one of a list of common words such as MAYOR and GENERAL.
+  customer's name, or one of a list of common words such as MAYOR and GENERAL. So a rare word that's
+  chopped right beside a month inside it names that month.
 - A piece of a chopped month and year, such as the 202 of 2026, isn't a number. A listed number that
   starts with letters still is, and so is the R-26 of a `GENER-26` that's chopped before its R.
 

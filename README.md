@@ -254,9 +254,12 @@ Proved of finding numbers:
   tested.
 
 Only tested:
-- Reading the files, refusing statements that overlap, and finding the payer and the reversals.
-- Finding the numbers, even if they're chopped or have a label, and in whatever order they're listed.
-  That's tried on many made-up messages.
+- Reading the files and the options, and finding the payer and the reversals.
+- Refusing statements that overlap. That's tried on made-up pairs of downloads, with their entries in
+  any order and on any pages.
+- Finding the numbers, even if they're chopped or have a label, and in whatever order they're listed,
+  and telling them from years. That's tried on many made-up messages.
+- That a code or a tax id changes nothing. That's tried on made-up codes, in each field and chopped.
 - Finding the months and their years, even if they're chopped, and finding none where none is named.
 - Which rows are one customer's, by id or by name. Random lists with ids go through the whole command.
 - That remaining.csv has the chosen rows' cells and open amounts, and reads back as a list.
