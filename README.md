@@ -269,7 +269,7 @@ Only tested:
   with and without decisions, go from chopped statements to the saved files, which are compared with
   a plain version that tries every subset.
 
-A run of 150,000 payments and 500,000 invoices takes 4 to 9 seconds, by the machine, and 700 MB.
+A run of 150,000 payments and 500,000 invoices takes 4 to 9 seconds, by the machine, and 800 MB.
 Deciding all of them adds about a quarter to the time. The search grows with the cube of one
 customer's open documents, and can take 0.3 seconds a payment at 1,000 of them, or 9 seconds at
 3,000.
