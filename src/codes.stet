@@ -152,6 +152,8 @@ fn Field.counts_as_word(self, start: Size, end: Size, code: Span) -> Bool {
   if found.candidates.is_empty() or found.is_too_wide { return false }
 
   is_long = digit_count(parts(tokens)) >= distinctive_digits
-  (found.form is not :abbreviated and (is_long or @is_like_code(start, end)))
-    or (end < code.end and @is_like_code(end, code.end) and @follows(start, words.announcement_end))
+  if found.form is not :abbreviated and (is_long or @is_like_code(start, end)) { return true }
+
+  is_head = end < code.end and @chars[min(code.start, start)..start].all(char => char == '\n')
+  is_head and @is_like_code(end, code.end) and @follows(start, words.announcement_end)
 }

@@ -124,6 +124,10 @@ test "a long or announced number is found, though just a line break parts it fro
   expect_stated(choppings("FRA {code}") + choppings("QUOTA 1043A{code}B1044"), "")
 }
 
+test "a FAC inside a chopped code announces nothing" {
+  expect_stated(["FAC\n1043\n7C3F0266A1D8", "7C3\nFAC\nF81\n7C3F0266A1D8"], "")
+}
+
 test "numbers on lines of their own aren't a code" {
   expect_stated(["A-101\nA-102\nA-103"], "A-101 A-102 ?A-103")
   expect_stated(["F2026-0997\nF2026-0998\nF2026-0999"], "?F2026-0997 ?F2026-0998 ?F2026-0999")
