@@ -89,6 +89,12 @@ test "a code in :61: is read as if it weren't there, even if the bank cut it off
     == payments_of([":61:270105C45,NTRF{rest}"])
 }
 
+test "a code's last hyphen doesn't end the statement, though it's on a line of its own" {
+  plain = ":61:270105C45,NTRF\n{each("SOL #", "SOL #\n:86:GRACIES", ":86:SOL #")}"
+  expect payments_of([plain.replace("#", "1043DE3A03A\n-")])
+    == payments_of([plain.replace("#", "")])
+}
+
 test "a code has twelve characters, only of its kinds, and a letter after a digit twice" {
   expect_stated(choppings(each("7C3F0266-1-8", "7c3f0266----", "7F0266A00000")), "")
   no_code = each("7C3F0081ABC", "7F0081-ABCDE", "7C3F0081ABCG", "Ç7C3F0081ABCD")

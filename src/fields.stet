@@ -34,7 +34,7 @@ pub fn split(text: Str) -> List<Field> {
 
   // A lone hyphen ends a statement. In the middle of one, it's a piece of the message.
   for at in 0..fields.size {
-    if fields[at].tag == "86" and fields.get(at + 1)?.tag is some("61" | "62F" | "62M") { continue }
+    if fields.get(at + 1)?.tag is some("61" | "86" | "62F" | "62M") { continue }
     fields[at].value = fields[at].value.trim_suffix("{seam}-")
   }
 
