@@ -2,6 +2,7 @@
 // name or a year.
 import unicode
 import ./catalog { Catalog, distinctive_digits, extra_characters }
+import ./money { is_digits }
 import ./numbers { digit_count }
 import ./tokens { Token, parts, seam, tokenize }
 import ./words
@@ -95,7 +96,17 @@ fn Field.follows(self, at: Size, phrase_end: fn([Token], Size) -> Size?) -> Bool
 fn Field.is_list(self, start: Size, end: Size) -> Bool {
   text = @text(start, end)
   lines = text.split_text(seam).filter(line => not line.is_empty())
-  lines.size > 1 and lines.all(line => @catalog.look_up(tokenize(line), none) is not none)
+  lines.size > 1 and lines.all(line => @is_like_number(line))
+}
+
+// Any piece such as A3 could be in a listed series, so an unlisted number has to look more like
+// one.
+fn Field.is_like_number(self, line: Str) -> Bool {
+  if is_digits(line) { return true }
+  found = @catalog.look_up(tokenize(line), none) else return false
+  not found.candidates.is_empty()
+    or found.number.serial().size == @catalog.widest_serial(found.number)
+    or (line.has('-') and not found.is_too_wide)
 }
 
 // What's left of the code. A number that counts may also begin before it or end after it.

@@ -139,6 +139,11 @@ test "numbers on lines of their own aren't a code" {
   expect_stated(["F2026-0997\nF2026-0998\nF2026-0999"], "?F2026-0997 ?F2026-0998 ?F2026-0999")
 }
 
+test "a list on several lines may have an amount or a shorter number, but not just any piece" {
+  expect_stated(["A-7\nA-101\nA-102\n45 EUR"], "A-101 A-102 ?A-7")
+  expect_stated(["10433\nA3\nA2\n02\n6", "1043\nA10433\nA2026"], "")
+}
+
 test "a tax id states nothing and hides nothing, wherever it's chopped" {
   word = each("CIF ", "nif: ", "C.I.F. ", "CIF-", "CIF")
   id = each("F08123456", "F-08123456", "f20260101", "A10123456", "N10431044", "B20260139")
