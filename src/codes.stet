@@ -10,22 +10,22 @@ import ./words
 const shortest_code = 12
 const fewest_letters_after_digits = 2
 
-type Field { catalog: read Catalog, chars: List<Char> }
+// `done` is where the last code that was blanked ends.
+type Field { catalog: read Catalog, chars: List<Char>, done: Size = 0 }
 
 // The characters from `start` up to `end`, with any seams among them.
 data Span { start: Size, end: Size }
 
 // Returns the text with spaces in place of each code, apart from the listed numbers that it states.
 pub fn blank(catalog: Catalog, text: Str) -> Text {
-  field = Field { catalog, chars: text.char_list() }
-  var blanked = "", done: Size = 0
+  var field = Field { catalog, chars: text.char_list() }, blanked = ""
   for code in field.codes() {
-    blanked.add(field.text(done, code.start))
+    blanked.add(field.text(field.done, code.start))
     blanked.add(field.numbers_in(code))
-    done = code.end
+    field.done = code.end
   }
 
-  blanked + field.text(done, field.chars.size)
+  blanked + field.text(field.done, field.chars.size)
 }
 
 fn Field.text(self, start: Size, end: Size) -> Text { Text.from_chars(@chars[start..end]) }
@@ -83,7 +83,7 @@ fn Field.ends_label(self, from: Size, at: Size) -> Bool {
 
 // Whether one of the phrases that `phrase_end` finds comes right before `at`.
 fn Field.follows(self, at: Size, phrase_end: fn([Token], Size) -> Size?) -> Bool {
-  for start in max(at - words.longest_phrase, 0)..at {
+  for start in max(at - words.longest_phrase, @done)..at {
     if not @is_edge(start) { continue }
     tokens = tokenize(@text(start, at))
     if phrase_end(tokens, 0) == tokens.size { return true }

@@ -132,6 +132,7 @@ test "a long or announced number is found, though just a line break parts it fro
 
 test "a FAC inside a chopped code announces nothing" {
   expect_stated(["FAC\n1043\n7C3F0266A1D8", "7C3\nFAC\nF81\n7C3F0266A1D8"], "")
+  expect_stated(["7C3F0266A1D8\nFAC, 1043\n7C3F0266A1D8"], "")
 }
 
 test "numbers on lines of their own aren't a code" {
