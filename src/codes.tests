@@ -1,14 +1,10 @@
 // Codes and tax ids are tried on whole entries, since they mustn't show in the payer or the months
 // either.
 import random
-import ./documents
-import ./helpers { chop, choppings }
-import ./intake { Intake }
-import ./plans { Payment }
+import ./helpers { Inputs, chop, choppings, read_inputs }
 
 // The last customer's name is made of the letters A to F.
-const list = """
-  number,customer,date,amount
+const rows = """
   F2026-0081,Sol,2026-12-01,45
   F2026-0101,Sol,2026-12-01,45
   1043,Sol,2026-12-01,45
@@ -21,19 +17,15 @@ const list = """
   F2026-0266,Cafè,2026-12-01,45
   """
 
-fn payments_of(entries: [Text]) -> List<Payment> {
-  var intake = Intake()
-  intake.add("a", entries.join("\n") + "\n:62F:C270105EUR0,")
-  intake.payments(documents.parse(list))
-}
+fn read_entries(entries: Str) -> Inputs { read_inputs(rows, "{entries}\n:62F:C270105EUR0,") }
 
 fn entry(details: Str) -> Text { ":61:270105C45,NTRF\n:86:{details}" }
 
 // Expects each of Sol's messages to state these numbers. An unlisted one has a ? before it.
 fn expect_stated(messages: [Text], expected: Str) {
-  items = documents.parse(list)
-  for at, payment in payments_of(messages.map(message => entry("SOL {message}"))) {
-    stated = payment.references.documents.map(id => items.documents[id].number)
+  inputs = read_entries(messages.map(message => entry("SOL {message}")).join("\n"))
+  for at, payment in inputs.payments {
+    stated = payment.references.documents.map(id => inputs.items.documents[id].number)
       + payment.references.unresolved.map(number => "?{number.written}")
     expect (messages[at], stated.join(" ")) == (messages[at], expected)
   }
@@ -77,7 +69,8 @@ test "an entry with a code is read as if it weren't there, wherever it's chopped
     plain = ":61:270105C45,NTRF{template}"
     chopped = chop(code, 1 + rng.below(code.size - 1), 1 + rng.below(code.size))
     for text in [plain.replace("#", code), plain.replace("#", chopped)] {
-      expect (text, payments_of([text])) == (text, payments_of([plain.replace("#", " ")]))
+      expect (text, read_entries(text).payments)
+        == (text, read_entries(plain.replace("#", " ")).payments)
     }
   }
 }
@@ -85,14 +78,14 @@ test "an entry with a code is read as if it weren't there, wherever it's chopped
 test "a code in :61: is read as if it weren't there, even if the bank cut it off" {
   code = each("7C3F0266A1D8", "7C3F0266A1D8B2E4")
   rest = each("", "\nSOL FRA 1043")
-  expect payments_of([":61:270105C45,NTRF{code}{rest}"])
-    == payments_of([":61:270105C45,NTRF{rest}"])
+  expect read_entries(":61:270105C45,NTRF{code}{rest}").payments
+    == read_entries(":61:270105C45,NTRF{rest}").payments
 }
 
 test "a code's last hyphen doesn't end the statement, though it's on a line of its own" {
   plain = ":61:270105C45,NTRF\n{each("SOL #", "SOL #\n:86:GRACIES", ":86:SOL #")}"
-  expect payments_of([plain.replace("#", "1043DE3A03A\n-")])
-    == payments_of([plain.replace("#", "")])
+  expect read_entries(plain.replace("#", "1043DE3A03A\n-")).payments
+    == read_entries(plain.replace("#", "")).payments
 }
 
 test "a code has twelve characters, only of its kinds, and a letter after a digit twice" {

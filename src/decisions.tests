@@ -1,7 +1,6 @@
-import ./intake { Intake }
+import ./helpers { read_inputs }
 
 const list = """
-  number,customer,date,amount
   F2026-0130,Sol,2026-12-01,100
   R-7,Sol,2026-12-01,-30
   1-23,Mar,2026-12-01,50
@@ -21,17 +20,16 @@ const statement = """
 
 // Shows each payment's decision, or else the mistake.
 fn outcome_of(text: Str, file: Str = "bank") -> Text {
-  items = documents.parse(list)
-  var received = Intake()
-  received.add(file, statement)
-  payments = apply(text, items.documents, received.postings, received.payments(items)) catch e {
+  inputs = read_inputs(list, statement, file)
+  listed = inputs.items.documents
+  payments = apply(text, listed, inputs.postings, inputs.payments) catch e {
     return "{e.line}: {e.message}"
   }
 
   payments
     .map(payment => {
       allocations = payment.decision else return "undecided"
-      "[{allocations.map(a => "{items.documents[a.document].number}={a.amount}").join(" ")}]"
+      "[{allocations.map(a => "{listed[a.document].number}={a.amount}").join(" ")}]"
     })
     .join(" ")
 }
@@ -129,7 +127,7 @@ fn Drawn.row(self) -> Text {
   "{if @is_second { second } else { first }},{number},{@tens * 10}"
 }
 
-// The ticket's rules, in tens of euros.
+// README.md's rules on which decisions are refused, in tens of euros.
 fn is_allowed(drawn: [Drawn]) -> Bool {
   open = [10, -3, 5]
   rows = drawn.filter(row => row.document < 3)

@@ -1,5 +1,4 @@
-import ./helpers { chop }
-import ./intake { Intake }
+import ./helpers { chop, read_inputs }
 
 const invoices = """
   F-1,Sol,2026-12-01,100
@@ -11,10 +10,8 @@ const invoices = """
   """
 
 fn cases(statement: Str, rows: Str = invoices) -> List<Text> {
-  items = documents.parse("number,customer,date,amount\n{rows}")
-  var received = Intake()
-  received.add("bank", statement)
-  describe(items, received.postings, matching.match_all(items, received.payments(items)))
+  inputs = read_inputs(rows, statement)
+  describe(inputs.items, inputs.postings, matching.match_all(inputs.items, inputs.payments))
 }
 
 fn credit(amount: Int, message: Str) -> Text { ":61:270105C{amount},NTRF\n:86:{message}\n" }

@@ -1,11 +1,30 @@
+// What the tests of several modules share.
 import time
-import ./documents { CustomerId, Document }
+import ./documents { CustomerId, Document, OpenItems }
+import ./intake { Intake, Posting }
 import ./money { Amount }
+import ./plans { Payment }
 
 pub const december = time.Date { year: 2026, month: 12, day: 1 }
 
 pub fn document(number: Str, customer: CustomerId, amount: Amount = 100) -> Document {
   Document { number, customer, date: december, amount }
+}
+
+// What a run has read by the time that it applies the decisions and matches the payments.
+pub data Inputs { items: OpenItems, postings: List<Posting>, payments: List<Payment> }
+
+// Reads a list that has these rows, and one statement file.
+pub fn read_inputs(rows: Str, statement: Str, file: Str = "bank") -> Inputs {
+  read_files(rows, [(file, Text(statement))])
+}
+
+// Reads a list that has these rows, and statement files that are each a name and a text.
+pub fn read_files(rows: Str, files: [(Str, Text)]) -> Inputs {
+  items = documents.parse("number,customer,date,amount\n{rows}")
+  var received = Intake()
+  for (name, text) in files { received.add(name, text) }
+  Inputs { items, postings: received.postings, payments: received.payments(items) }
 }
 
 // Chops ASCII text into lines, the first of them `first` characters long.

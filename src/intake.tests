@@ -1,13 +1,9 @@
 import random
-import ./helpers { chop, choppings }
+import ./helpers { chop, choppings, read_files, read_inputs }
 
-const invoices = "number,customer,date,amount\nF-11,Sol,2026-12-01,10\nF-12,Mar,2026-12-01,10"
+const invoices = "F-11,Sol,2026-12-01,10\nF-12,Mar,2026-12-01,10"
 
-fn payments_in(text: Str) -> List<Payment> {
-  var intake = Intake()
-  intake.add("a", text)
-  intake.payments(documents.parse(invoices))
-}
+fn payments_in(statement: Str) -> List<Payment> { read_inputs(invoices, statement).payments }
 
 test "only money from a payer is a payment" {
   payments =
@@ -181,11 +177,10 @@ data Movement { is_reversal: Bool, is_next_day: Bool, is_sol: Bool }
 
 // The sources of the payments that may have been returned.
 fn held_in(files: [(Str, Text)]) -> List<Text> {
-  var intake = Intake()
-  for (name, text) in files { intake.add(name, text) }
-  intake.payments(documents.parse(invoices))
+  inputs = read_files(invoices, files)
+  inputs.payments
     .filter(payment => payment.may_be_returned)
-    .map(payment => intake.postings[payment.position].source)
+    .map(payment => inputs.postings[payment.position].source)
     .sorted()
 }
 
@@ -225,11 +220,10 @@ test "two separate fields state just what each does alone" {
 }
 
 test "a reference that's cut off at 16 characters never states another number for certain" {
-  items = documents.parse("{invoices}\nF-1,Pla,2026-12-01,10\nF-123,Pla,2026-12-01,10")
+  rows = "{invoices}\nF-1,Pla,2026-12-01,10\nF-123,Pla,2026-12-01,10"
   written = "{"X".repeat(each(0..16))} {each("F-123", "F123", "FRA 123")}".trim()
-  var intake = Intake()
-  intake.add("a", ":61:270105C7,NTRF{written.first_bytes(16)}{each("", "//BANK", "\nGRACIES")}")
-  found = intake.payments(items)[0].references
+  entry = ":61:270105C7,NTRF{written.first_bytes(16)}{each("", "//BANK", "\nGRACIES")}"
+  found = read_inputs(rows, entry).payments[0].references
   expect found.documents == [3] or found.documents.is_empty() or found.is_inferred
   if written.size < 16 and written.ends_with("F-123") { expect not found.is_inferred }
 }
@@ -250,14 +244,12 @@ test "months come from the message, and not from the payer's field or :61:" {
 // They're given as 0 to 2, and a number that's none of them as -1.
 fn stated_in_year(year: Int, first: Int, message: Str, other: Str = "X-1") -> List<Int> {
   rows = List.filled_by(3, at => "{first + at},Sol,2001-12-01,300\n").join("")
-  items = documents.parse("number,customer,date,amount\n{rows}{other},Mar,2001-12-01,5")
   written = message
     .replace("#", "{first}")
     .replace("$", "{first + 1}")
     .replace("*", ((first + 1) % 100).zero_pad(2))
-  var intake = Intake()
-  intake.add("a", ":61:{(year % 100).zero_pad(2)}0105C100,NTRF\n:86:SOL {written}")
-  references = intake.payments(items)[0].references
+  entry = ":61:{(year % 100).zero_pad(2)}0105C100,NTRF\n:86:SOL {written}"
+  references = read_inputs("{rows}{other},Mar,2001-12-01,5", entry).payments[0].references
   references.documents.map(id => Int(id)) + references.unresolved.map(_ => -1)
 }
 
