@@ -26,11 +26,86 @@ const statement = """
   """
 
 const command = "bank.sta --invoices open.csv --out out"
+const deciding = "{command} --decisions decisions.csv"
+const results = ["allocations.csv", "doubts.txt", "remaining.csv"]
+const no_doubts = "No doubtful cases.\n"
 
+// Runs a scene on a machine that has the list and the statement above.
 fn with_tool(scene: fn()) {
   files = [("open.csv", invoices.bytes), ("bank.sta", statement.bytes)]
   scenarios.run(main, autostart: false, files: files, scene)
 }
+
+// Runs the command on payments, each an amount and a message, which are on lines 2, 4 and so on.
+fn run_on(list: Str, payments: [(Str, Str)]) -> CommandResult {
+  entries = payments.map(((paid, message)) => ":61:270105C{paid}NTRFNONREF\n:86:{message}\n")
+  write_file("open.csv", list)
+  write_file("bank.sta", ":20:A\n{entries.join("")}")
+  run_command(command)
+}
+
+// Runs the command on one payment. Returns its allocations, and then its list of doubts.
+fn results_of(rows: Str, paid: Str, message: Str) -> (List<Text>, Text) {
+  expect run_on("number,customer,date,amount\n{rows}", [(paid, message)]).exit_code == 0
+  (saved_shares(), saved_doubts())
+}
+
+fn summary(payments: Int, allocated: Int, doubtful: Int) -> CommandResult {
+  CommandResult {
+    stdout: "Payments: {payments}. Fully allocated: {allocated}. Doubtful cases: {doubtful}.\n",
+  }
+}
+
+fn decided_summary(payments: Int, allocated: Int, doubtful: Int, decided: Int) -> CommandResult {
+  CommandResult {
+    stdout: summary(payments, allocated, doubtful).stdout.replace("\n", " Decided: {decided}.\n"),
+  }
+}
+
+fn refusal(exit_code: u8, message: Str) -> CommandResult {
+  CommandResult { exit_code, stderr: "matcher: {message}\n" }
+}
+
+fn saved_rows() -> List<List<Text>> {
+  sheet = csv.rows(read_file("out/allocations.csv") else panic("it was written"), ',')
+  sheet[1..]
+}
+
+// The basis, the document and the amount of each row of allocations.csv.
+fn saved_shares() -> List<Text> { saved_rows().map(row => "{row[4]} {row[5]} {row[7]}") }
+
+fn saved_doubts() -> Text { read_file("out/doubts.txt") else panic("it was written") }
+
+fn has_no_results() -> Bool { results.all(name => read_file("out/{name}") is none) }
+
+// An entry of a statement. Its date is written as in MT940, such as 270105.
+data Booking { date: Str, mark: Str, amount: Euros, message: Str }
+
+fn credit(date: Str, amount: Euros, message: Str) -> Booking {
+  Booking { date, mark: "C", amount, message }
+}
+
+fn reversal(date: Str, amount: Euros, message: Str) -> Booking {
+  Booking { date, mark: "RC", amount, message }
+}
+
+// A whole statement with its balances. The entries are on lines 4, 6 and so on.
+fn download(
+  entries: [Booking],
+  opening: Euros = 0,
+  account: Str = "ES7921000813610123456789",
+) -> Text {
+  var text = ":20:S\n:25:{account}\n:60F:C270104EUR{with_comma(opening)}\n", balance = opening
+  for entry in entries {
+    text.add(":61:{entry.date}{entry.mark}{with_comma(entry.amount)}NTRFNONREF\n")
+    text.add(":86:{entry.message}\n")
+    balance += if entry.mark == "C" { entry.amount } else { -entry.amount }
+  }
+
+  "{text}:62F:C{entries[entries.size - 1].date}EUR{with_comma(balance)}\n-\n"
+}
+
+fn with_comma(amount: Euros) -> Text { "{amount}".replace(".", ",") }
 
 // The CSV writer quotes a row that has a cell with a leading sign.
 test "writes the allocations in the statement's order" with scenarios {
@@ -76,10 +151,6 @@ test "says so when nothing is doubtful" with scenarios {
   })
 }
 
-fn refusal(exit_code: u8, message: Str) -> CommandResult {
-  CommandResult { exit_code, stderr: "matcher: {message}\n" }
-}
-
 test "bad input is refused with its place, and nothing is written" with scenarios {
   with_tool(() => {
     expect run_command("bank.sta {command}")
@@ -113,8 +184,7 @@ test "the example in the README" with scenarios {
     write_file("bank.sta", example_statement)
     expect run_command(command).stdout == "Payments: 6. Fully allocated: 3. Doubtful cases: 4.\n"
 
-    rows = csv.rows(read_file("out/allocations.csv") else panic("it was written"), ',')
-    expect rows[1..].map(row => "{row[4]} {row[5]} {row[7]}") == [
+    expect saved_shares() == [
       "reference F2026-0121 242.00",
       "reference F2026-0123 121.00",
       "reference F2026-0124 96.80",
@@ -130,37 +200,6 @@ test "the example in the README" with scenarios {
     expect read_file("out/doubts.txt")?.contains("Both F2026-0127 and F2026-0128 fit") == true
   })
 }
-
-// Runs the command on payments, each an amount and a message, which are on lines 2, 4 and so on.
-fn run_on(list: Str, payments: [(Str, Str)]) -> CommandResult {
-  entries = payments.map(((paid, message)) => ":61:270105C{paid}NTRFNONREF\n:86:{message}\n")
-  write_file("open.csv", list)
-  write_file("bank.sta", ":20:A\n{entries.join("")}")
-  run_command(command)
-}
-
-fn summary(payments: Int, allocated: Int, doubtful: Int) -> CommandResult {
-  CommandResult {
-    stdout: "Payments: {payments}. Fully allocated: {allocated}. Doubtful cases: {doubtful}.\n",
-  }
-}
-
-fn saved_rows() -> List<List<Text>> {
-  sheet = csv.rows(read_file("out/allocations.csv") else panic("it was written"), ',')
-  sheet[1..]
-}
-
-fn saved_shares() -> List<Text> { saved_rows().map(row => "{row[4]} {row[5]} {row[7]}") }
-
-fn saved_doubts() -> Text { read_file("out/doubts.txt") else panic("it was written") }
-
-// Runs the command on one payment. Returns its allocations, and then its list of doubts.
-fn results_of(rows: Str, paid: Str, message: Str) -> (List<Text>, Text) {
-  expect run_on("number,customer,date,amount\n{rows}", [(paid, message)]).exit_code == 0
-  (saved_shares(), saved_doubts())
-}
-
-const no_doubts = "No doubtful cases.\n"
 
 const members = """
   F2026-0124,Joan Vila Mas,2026-12-01,45.00
@@ -640,14 +679,6 @@ test "what's still open is the next run's list, which that run can't replace" wi
   })
 }
 
-const deciding = "{command} --decisions decisions.csv"
-
-fn decided_summary(payments: Int, allocated: Int, doubtful: Int, decided: Int) -> CommandResult {
-  CommandResult {
-    stdout: summary(payments, allocated, doubtful).stdout.replace("\n", " Decided: {decided}.\n"),
-  }
-}
-
 test "deciding one tie settles another, and an IBAN is carried to the next month" with scenarios {
   with_tool(() => {
     write_file(
@@ -662,26 +693,13 @@ test "deciding one tie settles another, and an IBAN is carried to the next month
         """,
     )
 
-    write_file(
-      "bank.sta",
-      """
-        :20:S
-        :25:ES7921000813610123456789
-        :60F:C270101EUR0,00
-        :61:270105C60,50NTRFNONREF
-        :86:LLIBRERIA PROLEG PAGAMENT
-        :61:270107C60,50NTRFNONREF
-        :86:LLIBRERIA PROLEG PAGAMENT
-        :61:270108C175,45NTRFNONREF
-        :86:INGRES JOAN PUIG
-        :61:270108C300,00NTRFNONREF
-        :86:ESCOLA EL TILLER F2026-0125
-        :61:270109C100,00NTRFNONREF
-        :86:ESCOLA EL TILLER F2026-0129
-        :62F:C270109EUR696,45
-        -
-        """,
-    )
+    write_file("bank.sta", download([
+      credit("270105", 60.50, "LLIBRERIA PROLEG PAGAMENT"),
+      credit("270107", 60.50, "LLIBRERIA PROLEG PAGAMENT"),
+      credit("270108", 175.45, "INGRES JOAN PUIG"),
+      credit("270108", 300.00, "ESCOLA EL TILLER F2026-0125"),
+      credit("270109", 100.00, "ESCOLA EL TILLER F2026-0129"),
+    ]))
 
     write_file(
       "decisions.csv",
@@ -708,20 +726,10 @@ test "deciding one tie settles another, and an IBAN is carried to the next month
 
       """
 
-    write_file(
-      "february.sta",
-      """
-        :20:S
-        :25:ES7921000813610123456789
-        :60F:C270101EUR0,00
-        :61:270203C202,50NTRFNONREF
-        :86:AFA ES9121000418450200051332 RESTA
-        :61:270204C60,50NTRFNONREF
-        :86:LLIBRERIA PROLEG F2026-0127
-        :62F:C270204EUR263,00
-        -
-        """,
-    )
+    write_file("february.sta", download([
+      credit("270203", 202.50, "AFA ES9121000418450200051332 RESTA"),
+      credit("270204", 60.50, "LLIBRERIA PROLEG F2026-0127"),
+    ]))
 
     expect run_command("february.sta --invoices out/remaining.csv --out next") == summary(2, 1, 1)
     expect read_file("next/remaining.csv") == "number,customer,date,amount,iban\n"
@@ -740,24 +748,12 @@ test "a decision outranks the message, or holds a payment back" with scenarios {
         """,
     )
 
-    write_file(
-      "bank.sta",
-      """
-        :20:S
-        :25:ES7921000813610123456789
-        :60F:C270101EUR0,00
-        :61:270105C150,00NTRFNONREF
-        :86:BAR SOL FRA 1044
-        :61:270108C150,00NTRFNONREF
-        :86:PERE FONT FRA 1043
-        :61:270108C95,00NTRFNONREF
-        :86:BAR SOL FRA 1045
-        :61:270109C80,00NTRFNONREF
-        :86:BAR SOL
-        :62F:C270109EUR475,00
-        -
-        """,
-    )
+    write_file("bank.sta", download([
+      credit("270105", 150.00, "BAR SOL FRA 1044"),
+      credit("270108", 150.00, "PERE FONT FRA 1043"),
+      credit("270108", 95.00, "BAR SOL FRA 1045"),
+      credit("270109", 80.00, "BAR SOL"),
+    ]))
 
     write_file(
       "decisions.csv",
@@ -790,24 +786,12 @@ test "a decision outranks a reversal, and pays documents of any date or customer
         """,
     )
 
-    write_file(
-      "bank.sta",
-      """
-        :20:S
-        :25:ES7921000813610123456789
-        :60F:C270101EUR0,00
-        :61:270105C45,00NTRFNONREF
-        :86:JOAN VILA MAS
-        :61:270105C45,00NTRFNONREF
-        :86:LAIA SERRA PONS
-        :61:270107RC45,00NTRFNONREF
-        :86:DEVOLUCIO
-        :61:270108C90,00NTRFNONREF
-        :86:PERE FONT SALA QUOTES
-        :62F:C270108EUR135,00
-        -
-        """,
-    )
+    write_file("bank.sta", download([
+      credit("270105", 45.00, "JOAN VILA MAS"),
+      credit("270105", 45.00, "LAIA SERRA PONS"),
+      reversal("270107", 45.00, "DEVOLUCIO"),
+      credit("270108", 90.00, "PERE FONT SALA QUOTES"),
+    ]))
 
     write_file(
       "decisions.csv",
@@ -844,20 +828,10 @@ test "a mistaken decision is refused with its place, and nothing is written" wit
         """,
     )
 
-    write_file(
-      "bank.sta",
-      """
-        :20:S
-        :25:ES7921000813610123456789
-        :60F:C270101EUR0,00
-        :61:270105C60,00NTRFNONREF
-        :86:PERE FONT
-        :61:270106C60,00NTRFNONREF
-        :86:ANNA BOSCH
-        :62F:C270106EUR120,00
-        -
-        """,
-    )
+    write_file("bank.sta", download([
+      credit("270105", 60.00, "PERE FONT"),
+      credit("270106", 60.00, "ANNA BOSCH"),
+    ]))
 
     write_file(
       "decisions.csv",
@@ -898,11 +872,9 @@ test "a mistaken decision is refused with its place, and nothing is written" wit
     expect run_command(deciding)
       == refusal(1, "decisions.csv:2: the payment at bank.sta:4 is for 60.00 on 2027-01-05")
     expect run_command("{command} --decisions gone") == refusal(2, "gone: no such file or folder")
-    for result in results { expect read_file("out/{result}") is none }
+    expect has_no_results()
   })
 }
-
-const results = ["allocations.csv", "doubts.txt", "remaining.csv"]
 
 test "a heading alone changes only the summary, and no result replaces it" with scenarios {
   heading = "date,source,payment,document,amount\n"
@@ -1016,12 +988,9 @@ test "a single fit, or a stated number, outranks a month" with scenarios {
   })
 }
 
-const annas_transfer = ":61:270105C100,00NTRFNONREF\n:86:ANNA SERRA FRA 1043\n"
-const joans_transfer = ":61:270105C20,00NTRFNONREF\n:86:JOAN PUIG FRA 1044\n"
+fn annas_transfer() -> Booking { credit("270105", 100, "ANNA SERRA FRA 1043") }
 
-fn download(account: Str, entries: Str) -> Text {
-  ":20:S\n:25:{account}\n:60F:C270104EUR500,00\n{entries}:62F:C270105EUR620,00\n-\n"
-}
+fn joans_transfer() -> Booking { credit("270105", 20, "JOAN PUIG FRA 1044") }
 
 // Runs the command on a day's statement, and then on `again`.
 fn run_with_second(again: Str) -> CommandResult {
@@ -1033,16 +1002,14 @@ fn run_with_second(again: Str) -> CommandResult {
       1044,Joan Puig,2026-12-01,90.00
       """,
   )
-  write_file("bank.sta", download("ES7921000813610123456789", annas_transfer + joans_transfer))
+  write_file("bank.sta", download([annas_transfer(), joans_transfer()], 500))
   write_file("again.sta", again)
   run_command("bank.sta again.sta --invoices open.csv --out out")
 }
 
-fn has_no_results() -> Bool { results.all(name => read_file("out/{name}") is none) }
-
 test "a second download is refused though its account has spaces" with scenarios {
   with_tool(() => {
-    again = download("ES79 2100 0813 6101 2345 6789", annas_transfer + joans_transfer)
+    again = download([annas_transfer(), joans_transfer()], 500, "ES79 2100 0813 6101 2345 6789")
     expect run_with_second(again)
       == refusal(1, "again.sta:4: this payment was already read at bank.sta:4")
     expect has_no_results()
@@ -1051,7 +1018,7 @@ test "a second download is refused though its account has spaces" with scenarios
 
 test "a second download is refused though its entries are in another order" with scenarios {
   with_tool(() => {
-    expect run_with_second(download("ES7921000813610123456789", joans_transfer + annas_transfer))
+    expect run_with_second(download([joans_transfer(), annas_transfer()], 500))
       == refusal(1, "again.sta:4: this payment was already read at bank.sta:6")
     expect has_no_results()
   })
@@ -1059,8 +1026,9 @@ test "a second download is refused though its entries are in another order" with
 
 test "an interim report is refused" with scenarios {
   heading = ":20:I\n:25:ES7921000813610123456789\n:28C:1\n:34F:EUR0,\n:13D:2701051200+0100\n"
+  entry = ":61:270105C100,00NTRFNONREF\n:86:ANNA SERRA FRA 1043\n"
   with_tool(() => {
-    expect run_with_second("{heading}{annas_transfer}:90C:1EUR100,00\n-\n") == refusal(
+    expect run_with_second("{heading}{entry}:90C:1EUR100,00\n-\n") == refusal(
       1,
       "again.sta:4: this is an interim report, whose payments a statement will repeat",
     )
@@ -1185,31 +1153,23 @@ test "digits after a serial that could be two invoices pay neither" with scenari
     )
     write_file(
       "bank.sta",
-      """
-        :20:S
-        :25:ES7921000813610123456789
-        :60F:C270104EUR500,00
-        :61:270105C171,00NTRFNONREF
-        :86:ANNA SERRA FRAS 125 I 3
-        :61:270105C100,00NTRFNONREF
-        :86:JOAN PUIG FRA F2026-0150
-        :62F:C270105EUR771,00
-        -
-        """,
+      download(
+        [
+          credit("270105", 171.00, "ANNA SERRA FRAS 125 I 3"),
+          credit("270105", 100.00, "JOAN PUIG FRA F2026-0150"),
+        ],
+        opening: 500,
+      ),
     )
     write_file(
       "later.sta",
-      """
-        :20:S
-        :25:ES7921000813610123456789
-        :60F:C270105EUR771,00
-        :61:270105C100,00NTRFNONREF
-        :86:JOAN PUIG FRA F2026-0150
-        :61:270105C150,00NTRFNONREF
-        :86:BAR SOL F2026-0133/34
-        :62F:C270105EUR1021,00
-        -
-        """,
+      download(
+        [
+          credit("270105", 100.00, "JOAN PUIG FRA F2026-0150"),
+          credit("270105", 150.00, "BAR SOL F2026-0133/34"),
+        ],
+        opening: 771,
+      ),
     )
     expect run_command("bank.sta later.sta --invoices open.csv --out out") == summary(4, 3, 1)
     expect saved_shares() == [
