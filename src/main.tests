@@ -1,7 +1,6 @@
 // These tests run the real main on a simulated machine.
 import csv
 import server/scenarios { CommandResult, read_file, run_command, write_file }
-import ./helpers { chop, choppings }
 import ./money { Euros }
 
 pub const invoices = """
@@ -24,8 +23,8 @@ pub const statement = """
 
 pub const command = "bank.sta --invoices open.csv --out out"
 pub const deciding = "{command} --decisions decisions.csv"
-const results = ["allocations.csv", "doubts.txt", "remaining.csv"]
-const no_doubts = "No doubtful cases.\n"
+pub const results = ["allocations.csv", "doubts.txt", "remaining.csv"]
+pub const no_doubts = "No doubtful cases.\n"
 
 // Runs a scene on a machine that has the list and the statement above.
 pub fn with_tool(scene: fn()) {
@@ -42,18 +41,23 @@ pub fn run_on(list: Str, payments: [(Str, Str)]) -> CommandResult {
 }
 
 // Runs the command on one payment. Returns its allocations, and then its list of doubts.
-fn results_of(rows: Str, paid: Str, message: Str) -> (List<Text>, Text) {
+pub fn results_of(rows: Str, paid: Str, message: Str) -> (List<Text>, Text) {
   expect run_on("number,customer,date,amount\n{rows}", [(paid, message)]).exit_code == 0
   (saved_shares(), saved_doubts())
 }
 
-fn summary(payments: Int, allocated: Int, doubtful: Int) -> CommandResult {
+pub fn summary(payments: Int, allocated: Int, doubtful: Int) -> CommandResult {
   CommandResult {
     stdout: "Payments: {payments}. Fully allocated: {allocated}. Doubtful cases: {doubtful}.\n",
   }
 }
 
-fn decided_summary(payments: Int, allocated: Int, doubtful: Int, decided: Int) -> CommandResult {
+pub fn decided_summary(
+  payments: Int,
+  allocated: Int,
+  doubtful: Int,
+  decided: Int,
+) -> CommandResult {
   CommandResult {
     stdout: summary(payments, allocated, doubtful).stdout.replace("\n", " Decided: {decided}.\n"),
   }
@@ -63,15 +67,15 @@ pub fn refusal(exit_code: u8, message: Str) -> CommandResult {
   CommandResult { exit_code, stderr: "matcher: {message}\n" }
 }
 
-fn saved_rows() -> List<List<Text>> {
+pub fn saved_rows() -> List<List<Text>> {
   sheet = csv.rows(read_file("out/allocations.csv") else panic("it was written"), ',')
   sheet[1..]
 }
 
 // The basis, the document and the amount of each row of allocations.csv.
-fn saved_shares() -> List<Text> { saved_rows().map(row => "{row[4]} {row[5]} {row[7]}") }
+pub fn saved_shares() -> List<Text> { saved_rows().map(row => "{row[4]} {row[5]} {row[7]}") }
 
-fn saved_doubts() -> Text { read_file("out/doubts.txt") else panic("it was written") }
+pub fn saved_doubts() -> Text { read_file("out/doubts.txt") else panic("it was written") }
 
 pub fn has_no_results() -> Bool { results.all(name => read_file("out/{name}") is none) }
 
@@ -82,7 +86,7 @@ pub fn credit(date: Str, amount: Euros, message: Str) -> Booking {
   Booking { date, mark: "C", amount, message }
 }
 
-fn reversal(date: Str, amount: Euros, message: Str) -> Booking {
+pub fn reversal(date: Str, amount: Euros, message: Str) -> Booking {
   Booking { date, mark: "RC", amount, message }
 }
 
@@ -601,256 +605,6 @@ test "what's still open is the next run's list, which that run can't replace" wi
 
     expect run_command("bank.sta --invoices out/remaining.csv --out next") == summary(1, 0, 1)
     expect read_file("next/remaining.csv") == "number,customer,date,amount\n"
-  })
-}
-
-test "deciding one tie settles another, and an IBAN is carried to the next month" with scenarios {
-  with_tool(() => {
-    write_file(
-      "open.csv",
-      """
-        number,customer,date,amount,iban
-        F2026-0125,Escola El Tiller,2026-12-01,300.00,ES9121000418450200051332
-        F2026-0127,Llibreria Proleg,2026-12-09,60.50,
-        F2026-0128,Llibreria Proleg,2026-12-16,60.50,
-        F2026-0129,Escola El Tiller,2026-12-18,302.50,
-        F2026-0130,Taller Vila,2026-12-21,175.45,
-        """,
-    )
-
-    write_file("bank.sta", download([
-      credit("270105", 60.50, "LLIBRERIA PROLEG PAGAMENT"),
-      credit("270107", 60.50, "LLIBRERIA PROLEG PAGAMENT"),
-      credit("270108", 175.45, "INGRES JOAN PUIG"),
-      credit("270108", 300.00, "ESCOLA EL TILLER F2026-0125"),
-      credit("270109", 100.00, "ESCOLA EL TILLER F2026-0129"),
-    ]))
-
-    write_file(
-      "decisions.csv",
-      """
-        date,source,payer,payment,basis,document,customer,amount,still_open
-        2027-01-08,bank.sta:8,,175.45,unassigned,f2026/130,,175.45,
-        2027-01-07,bank.sta:6,Llibreria Proleg,60.50,unassigned,F2026-0128,,60.50,
-        """,
-    )
-
-    expect run_command(deciding) == decided_summary(5, 5, 0, 2)
-    expect saved_shares() == [
-      "amount F2026-0127 60.50",
-      "decision F2026-0128 60.50",
-      "decision F2026-0130 175.45",
-      "reference F2026-0125 300.00",
-      "reference F2026-0129 100.00",
-    ]
-
-    expect read_file("out/remaining.csv") == """
-      number,customer,date,amount,iban
-      F2026-0125,Escola El Tiller,2026-12-01,0.00,ES9121000418450200051332
-      F2026-0129,Escola El Tiller,2026-12-18,202.50,
-
-      """
-
-    write_file("february.sta", download([
-      credit("270203", 202.50, "AFA ES9121000418450200051332 RESTA"),
-      credit("270204", 60.50, "LLIBRERIA PROLEG F2026-0127"),
-    ]))
-
-    expect run_command("february.sta --invoices out/remaining.csv --out next") == summary(2, 1, 1)
-    expect read_file("next/remaining.csv") == "number,customer,date,amount,iban\n"
-  })
-}
-
-test "a decision outranks the message, or holds a payment back" with scenarios {
-  with_tool(() => {
-    write_file(
-      "open.csv",
-      """
-        number,customer,date,amount
-        1043,Bar Sol,2026-12-01,300.00
-        1044,Bar Sol,2026-12-02,150.00
-        1045,Bar Sol,2026-12-03,80.00
-        """,
-    )
-
-    write_file("bank.sta", download([
-      credit("270105", 150.00, "BAR SOL FRA 1044"),
-      credit("270108", 150.00, "PERE FONT FRA 1043"),
-      credit("270108", 95.00, "BAR SOL FRA 1045"),
-      credit("270109", 80.00, "BAR SOL"),
-    ]))
-
-    write_file(
-      "decisions.csv",
-      """
-        source;document;amount;date;payment
-        bank.sta:6;1044;150,00;08/01/2027;150,00
-        bank.sta:8;;;08/01/2027;95,00
-        """,
-    )
-
-    expect run_command(deciding) == decided_summary(4, 2, 2, 2)
-    expect saved_shares()
-      == ["unassigned  150.00", "decision 1044 150.00", "unassigned  95.00", "amount 1045 80.00"]
-    expect saved_doubts().contains("Nothing was left open on 1044.")
-    expect saved_doubts().ends_with("Left unassigned.\n  The decision left it unassigned.\n")
-  })
-}
-
-test "a decision outranks a reversal, and pays documents of any date or customer" with scenarios {
-  with_tool(() => {
-    write_file(
-      "open.csv",
-      """
-        number,customer,date,amount
-        201,Joan Vila Mas,2026-12-01,45.00
-        202,Laia Serra Pons,2026-12-01,45.00
-        203,Pere Font Sala,2026-12-01,60.50
-        204,Anna Font Costa,2027-02-01,45.00
-        R-7,Pere Font Sala,2026-12-10,-15.50
-        """,
-    )
-
-    write_file("bank.sta", download([
-      credit("270105", 45.00, "JOAN VILA MAS"),
-      credit("270105", 45.00, "LAIA SERRA PONS"),
-      reversal("270107", 45.00, "DEVOLUCIO"),
-      credit("270108", 90.00, "PERE FONT SALA QUOTES"),
-    ]))
-
-    write_file(
-      "decisions.csv",
-      """
-        date,source,payment,document,amount
-        2027-01-08,bank.sta:10,90.00,203,60.50
-        2027-01-05,bank.sta:4,45.00,201,45.00
-        2027-01-08,bank.sta:10,90.00,204,45.00
-        2027-01-08,bank.sta:10,90.00,R-7,-15.50
-        """,
-    )
-
-    expect run_command(deciding) == decided_summary(3, 2, 2, 2)
-    expect saved_shares() == [
-      "decision 201 45.00",
-      "unassigned  45.00",
-      "decision 203 60.50",
-      "decision 204 45.00",
-      "decision R-7 -15.50",
-    ]
-
-    expect saved_doubts().contains("45.00 reversed")
-  })
-}
-
-test "a heading alone changes only the summary, and no result replaces it" with scenarios {
-  heading = "date,source,payment,document,amount\n"
-  with_tool(() => {
-    for result in results {
-      write_file(result, heading)
-      expect run_command("bank.sta --invoices open.csv --decisions {result} --out .")
-        == refusal(2, "{result} is an input, and the output would replace it")
-    }
-
-    expect run_command(command) == summary(3, 2, 1)
-    expect run_command("bank.sta --invoices open.csv --decisions doubts.txt --out same")
-      == decided_summary(3, 2, 1, 0)
-    for result in results {
-      expect read_file(result) == heading
-      expect read_file("same/{result}") == read_file("out/{result}")
-    }
-  })
-}
-
-const autumn_fees = """
-  number,customer,date,amount
-  F2026-0101,Maria Puig Soler,2026-10-01,45.00
-  F2026-0102,Maria Puig Soler,2026-11-01,45.00
-  F2026-0103,Maria Puig Soler,2026-12-01,45.00
-  """
-
-test "a month picks its fee, and the others are carried forward" with scenarios {
-  with_tool(() => {
-    expect run_on(autumn_fees, [("45,00", "TRANSF DE MARIA PUIG SOLER QUOTA NOVEMBRE")])
-      == summary(1, 1, 0)
-    expect saved_shares() == ["amount F2026-0102 45.00"]
-
-    carried = read_file("out/remaining.csv") else panic("it was written")
-    expect run_on(carried, [("90,00", "MARIA PUIG SOLER FRAS F2026-0101, F2026-0103")])
-      == summary(1, 1, 0)
-    expect saved_shares() == ["reference F2026-0101 45.00", "reference F2026-0103 45.00"]
-  })
-}
-
-test "two months pick two fees, though one is chopped" with scenarios {
-  with_tool(() => {
-    expect run_on(autumn_fees, [("90,00", "Maria Puig Soler cuotas diciem\nbre y octubre")])
-      == summary(1, 1, 0)
-    expect saved_shares() == ["amount F2026-0101 45.00", "amount F2026-0103 45.00"]
-  })
-}
-
-test "a month picks nothing without its fee, its amount, its payer or its full name"
-    with scenarios {
-  with_tool(() => {
-    expect run_on(autumn_fees, [
-      ("45,00", "MARIA PUIG SOLER QUOTA SETEMBRE"),
-      ("90,00", "MARIA PUIG SOLER QUOTA NOVEMBRE"),
-      ("45,00", "JOAN SERRA QUOTA NOVEMBRE"),
-      ("45,00", "MARIA PUIG SOLER QUOTA NOV"),
-    ]) == summary(4, 0, 4)
-    expect saved_rows().all(row => row[4] == "unassigned")
-  })
-}
-
-const spring_fees = """
-  number,customer,date,amount
-  201,Marc Vila Roca,2026-02-01,45.00
-  202,Marc Vila Roca,2026-03-01,45.00
-  203,Marc Vila Roca,2026-04-01,45.00
-  204,Maria Puig Soler,2026-02-01,45.00
-  205,Maria Puig Soler,2026-03-01,45.00
-  206,Maria Puig Soler,2026-04-01,45.00
-  """
-
-test "Marc doesn't name March, and Maria does" with scenarios {
-  with_tool(() => {
-    expect run_on(spring_fees, [
-      ("45,00", "MARC VILA ROCA QUOTA"),
-      ("45,00", "MARC VILA ROCA QUOTA D'ABRIL"),
-      ("45,00", "MARIA PUIG SOLER QUOTA MARÇ"),
-    ]) == summary(3, 2, 1)
-    expect saved_shares() == ["unassigned  45.00", "amount 203 45.00", "amount 205 45.00"]
-  })
-}
-
-test "a month's year has to be the invoice's" with scenarios {
-  with_tool(() => {
-    expect run_on(autumn_fees, [
-      ("45,00", "MARIA PUIG SOLER QUOTA NOVEMBRE 2025"),
-      ("45,00", "MARIA PUIG SOLER QUOTA DESEMBRE DE 2026"),
-    ]) == summary(2, 1, 1)
-    expect saved_shares() == ["unassigned  45.00", "amount F2026-0103 45.00"]
-  })
-}
-
-test "a month and its year pick their fee wherever they're chopped" with scenarios {
-  with_tool(() => {
-    for message in choppings("MARC VILA ROCA QUOTA ABRIL DE 2026 GRACIES") {
-      expect run_on(spring_fees, [("45,00", message)]) == summary(1, 1, 0)
-      expect (message, saved_shares()) == (message, ["amount 203 45.00"])
-    }
-  })
-}
-
-test "a single fit, or a stated number, outranks a month" with scenarios {
-  rows = "F2026-0101,Maria Puig Soler,2026-10-01,45.00\nF2026-0102,Maria Puig Soler,2026-11-01,"
-  with_tool(() => {
-    expect results_of("{rows}50.00", "45,00", "MARIA PUIG SOLER QUOTA NOVEMBRE")
-      == (["amount F2026-0101 45.00"], no_doubts)
-    expect results_of("{rows}45.00", "45,00", "MARIA PUIG SOLER FRA 101 NOVEMBRE")
-      == (["reference F2026-0101 45.00"], no_doubts)
-    expect results_of("{rows}45.00", "45,00", "MARIA PUIG SOLER FRAS 101, 102 NOVEMBRE").0
-      == ["unassigned  45.00"]
   })
 }
 
