@@ -1,4 +1,5 @@
-// These tests run the real main on a simulated machine.
+// Runs the real main on a simulated machine. This file has the helpers for that, and README.md's
+// example. The other tests of the whole command are in command/, by topic.
 import csv
 import server/scenarios { CommandResult, read_file, run_command, write_file }
 import ./money { Euros }
@@ -20,6 +21,9 @@ pub const statement = """
   01/02 R-1
   :61:270107C9,NTRFNONREF
   """
+
+const example_invoices: [u8] = embed "../example/open.csv"
+const example_statement: [u8] = embed "../example/january.sta"
 
 pub const command = "bank.sta --invoices open.csv --out out"
 pub const deciding = "{command} --decisions decisions.csv"
@@ -108,53 +112,6 @@ pub fn download(
 
 fn with_comma(amount: Euros) -> Text { "{amount}".replace(".", ",") }
 
-// The CSV writer quotes a row that has a cell with a leading sign.
-test "writes the allocations in the statement's order" with scenarios {
-  with_tool(() => {
-    expect run_command(command)
-      == CommandResult { stdout: "Payments: 3. Fully allocated: 2. Doubtful cases: 1.\n" }
-    expect read_file("out/allocations.csv") == """
-      date,source,payer,payment,basis,document,customer,amount,still_open
-      2027-01-05,bank.sta:2,Vila,80.00,amount,F-103,Vila,80.00,0.00
-      "2027-01-06","bank.sta:4","Bar Sol","120.50","reference","R-1","Bar Sol","-30.00","0.00"
-      2027-01-06,bank.sta:4,Bar Sol,120.50,reference,F-101,Bar Sol,100.00,0.00
-      2027-01-06,bank.sta:4,Bar Sol,120.50,reference,F-102,Bar Sol,50.50,0.00
-      2027-01-07,bank.sta:7,,9.00,unassigned,,,9.00,
-
-      """
-  })
-}
-
-test "a list with semicolons gets semicolons and decimal commas back" with scenarios {
-  with_tool(() => {
-    write_file("open.csv", invoices.replace(",", ";").replace(".", ","))
-    expect run_command(command).exit_code == 0
-    sheet = read_file("out/allocations.csv") else panic("it was written")
-    expect sheet.starts_with("\u{feff}date;source;")
-    expect sheet.lines()[2].replace("\"", "")
-      == "2027-01-06;bank.sta:4;Bar Sol;120,50;reference;R-1;Bar Sol;-30,00;0,00"
-  })
-}
-
-test "a name can't run as a formula" with scenarios {
-  with_tool(() => {
-    write_file("open.csv", invoices.replace("Vila", "=Vila"))
-    expect run_command(command).exit_code == 0
-    expect read_file("out/allocations.csv")?.count("'=Vila") == 2
-  })
-}
-
-test "says so when nothing is doubtful" with scenarios {
-  with_tool(() => {
-    write_file("bank.sta", ":20:EMPTY\n")
-    expect run_command(command).exit_code == 0
-    expect read_file("out/doubts.txt") == "No doubtful cases.\n"
-  })
-}
-
-const example_invoices: [u8] = embed "../example/open.csv"
-const example_statement: [u8] = embed "../example/january.sta"
-
 test "the example in the README" with scenarios {
   with_tool(() => {
     write_file("open.csv", example_invoices)
@@ -174,51 +131,6 @@ test "the example in the README" with scenarios {
       "unassigned  175.45",
     ]
 
-    expect read_file("out/doubts.txt")?.contains("Both F2026-0127 and F2026-0128 fit") == true
-  })
-}
-
-test "a returned payment pays nothing, whichever statement is named first" with scenarios {
-  with_tool(() => {
-    write_file("gener.sta", ":20:A\n:61:2701290129C80,NTRFNONREF\n:86:VILA F-103\n")
-    write_file("febrer.sta", ":20:B\n:61:2701290202RC80,NRTINONREF\n:86:VILA\n")
-    for files in ["gener.sta febrer.sta", "febrer.sta gener.sta"] {
-      expect run_command("{files} --invoices open.csv --out out").stdout
-        == "Payments: 1. Fully allocated: 0. Doubtful cases: 2.\n"
-    }
-  })
-}
-
-test "one chopped accent doesn't spoil the other payments of a statement" with scenarios {
-  with_tool(() => {
-    write_file("open.csv", "{invoices}\nF-12,Vila,2026-12-05,200.00")
-    write_file("bank.sta", concat([
-      ":20:A\n:61:270105C80,NTRFNONREF\n:86:VILA FRA Nº 12\n",
-      ":61:270105C9,NTRFNONREF\n:86:166?32FORN GR",
-      [0xc3],
-      "?33",
-      [0x80],
-      "CIA\n",
-    ]))
-    expect run_command(command).exit_code == 0
-    expect read_file("out/allocations.csv")?.contains("reference,F-12,Vila,80.00") == true
-  })
-}
-
-test "what's still open is the next run's list, which that run can't replace" with scenarios {
-  list = "number,customer,date,amount\n1043,Forn Gr\u{e0}cia,2026-12-01,100\n"
-  with_tool(() => {
-    write_file("open.csv", list.chars.map(char => u8(Int(char))))  // in Latin-1
-    write_file("bank.sta", ":20:A\n:61:270105C60,NTRFNONREF\n:86:FRA 1043\n")
-    expect run_command(command) == summary(1, 1, 0)
-    expect read_file("out/remaining.csv") == list.replace(",100", ",40.00")
-
-    before = read_file("out/doubts.txt")
-    expect run_command("bank.sta --invoices out/remaining.csv --out out")
-      == refusal(2, "out/remaining.csv is an input, and the output would replace it")
-    expect read_file("out/doubts.txt") == before
-
-    expect run_command("bank.sta --invoices out/remaining.csv --out next") == summary(1, 0, 1)
-    expect read_file("next/remaining.csv") == "number,customer,date,amount\n"
+    expect saved_doubts().contains("Both F2026-0127 and F2026-0128 fit")
   })
 }

@@ -222,7 +222,7 @@ test "a piece of a code or a tax id pays nothing, and doesn't keep a member from
   })
 }
 
-// The statement's lines and fields
+// The fields and lines that a message comes in
 
 test "a message that's chopped inside a time of day keeps its number" with scenarios {
   with_tool(() => {
