@@ -71,27 +71,37 @@ pub fn refusal(exit_code: u8, message: Str) -> CommandResult {
   CommandResult { exit_code, stderr: "matcher: {message}\n" }
 }
 
-pub fn saved_rows() -> List<List<Text>> {
-  sheet = csv.rows(read_file("out/allocations.csv") else panic("it was written"), ',')
+pub fn saved_rows(separator: csv.Separator = ',') -> List<List<Text>> {
+  sheet = csv.rows(read_file("out/allocations.csv") else panic("it was written"), separator)
   sheet[1..]
 }
 
 // The basis, the document and the amount of each row of allocations.csv.
-pub fn saved_shares() -> List<Text> { saved_rows().map(row => "{row[4]} {row[5]} {row[7]}") }
+pub fn saved_shares(separator: csv.Separator = ',') -> List<Text> {
+  saved_rows(separator).map(row => "{row[4]} {row[5]} {row[7]}")
+}
 
 pub fn saved_doubts() -> Text { read_file("out/doubts.txt") else panic("it was written") }
 
 pub fn has_no_results() -> Bool { results.all(name => read_file("out/{name}") is none) }
 
 // An entry of a statement. Its date is written as in MT940, such as 270105.
-pub data Booking { date: Str, mark: Str, amount: Euros, message: Str }
+pub data Booking { date: Str, mark: Str, amount: Euros, message: Str, reference: Str = "NONREF" }
 
 pub fn credit(date: Str, amount: Euros, message: Str) -> Booking {
   Booking { date, mark: "C", amount, message }
 }
 
+pub fn debit(date: Str, amount: Euros, message: Str) -> Booking {
+  Booking { date, mark: "D", amount, message }
+}
+
 pub fn reversal(date: Str, amount: Euros, message: Str) -> Booking {
   Booking { date, mark: "RC", amount, message }
+}
+
+fn Booking.change(self) -> Euros {
+  if @mark == "C" { @amount } else { -@amount }
 }
 
 // A whole statement with its balances. The entries are on lines 4, 6 and so on.
@@ -102,12 +112,18 @@ pub fn download(
 ) -> Text {
   var text = ":20:S\n:25:{account}\n:60F:C270104EUR{with_comma(opening)}\n", balance = opening
   for entry in entries {
-    text.add(":61:{entry.date}{entry.mark}{with_comma(entry.amount)}NTRFNONREF\n")
+    text.add(":61:{entry.date}{entry.mark}{with_comma(entry.amount)}NTRF{entry.reference}\n")
     text.add(":86:{entry.message}\n")
-    balance += if entry.mark == "C" { entry.amount } else { -entry.amount }
+    balance += entry.change()
   }
 
   "{text}:62F:C{entries[entries.size - 1].date}EUR{with_comma(balance)}\n-\n"
+}
+
+// A statement with each of two entries on a page of its own. They're on lines 4 and 11.
+pub fn two_pages(first: Booking, second: Booking, opening: Euros) -> Text {
+  download([first], opening).replace(":62F:", ":62M:")
+    + download([second], opening + first.change()).replace(":60F:C270104", ":60M:C{first.date}")
 }
 
 fn with_comma(amount: Euros) -> Text { "{amount}".replace(".", ",") }

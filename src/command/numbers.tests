@@ -1,7 +1,8 @@
 // Runs that depend on whether a message states a number.
 import server/scenarios { run_command, write_file }
 import ../main {
-  command, no_doubts, results_of, run_on, saved_doubts, saved_shares, summary, with_tool,
+  Booking, command, credit, download, no_doubts, results_of, run_on, saved_doubts, saved_shares,
+  summary, with_tool,
 }
 
 const members = """
@@ -195,6 +196,37 @@ test "a plain number from 2000 to 2099 is paid, unless it's a year near the paym
   })
 }
 
+test "one run tells a list, a season and a month's year apart" with scenarios {
+  list = """
+    number,customer,date,amount
+    202,Laia Font,2026-05-01,45.00
+    203,Laia Font,2026-10-01,45.00
+    301,Joan Puig,2026-05-01,45.00
+    302,Joan Puig,2026-10-01,45.00
+    2026,Anna Serra,2026-12-01,300.00
+    2043,Bar Sol,2026-12-01,45.00
+    2044,Bar Sol,2026-12-01,45.00
+    2045,Bar Sol,2026-12-01,45.00
+    2110,Anna Serra,2026-12-01,100.00
+    """
+
+  with_tool(() => {
+    expect run_on(list, [
+      ("90,00", "BAR SOL 2043/44"),
+      ("100,00", "ANNA SERRA CURS 2026/27"),
+      ("45,00", "JOAN PUIG QUOTA MAIG 1999"),
+      ("45,00", "LAIA FONT QUOTA OCTUBRE DE 202\n6"),
+    ]) == summary(4, 3, 1)
+    expect saved_shares() == [
+      "reference 2043 45.00",
+      "reference 2044 45.00",
+      "amount 2110 100.00",
+      "unassigned  45.00",
+      "amount 203 45.00",
+    ]
+  })
+}
+
 test "a piece of a code or a tax id pays nothing, and doesn't keep a member from her fee"
     with scenarios {
   list = """
@@ -222,6 +254,35 @@ test "a piece of a code or a tax id pays nothing, and doesn't keep a member from
   })
 }
 
+test "one run tells a code, a tax id and numbers on their own lines apart" with scenarios {
+  list = """
+    number,customer,date,amount
+    1043,Anna Serra,2026-12-01,300.00
+    1044,Anna Serra,2026-12-01,100.00
+    F2026-0812,Bar Sol,2026-12-01,300.00
+    F2026-0813,Bar Sol,2026-12-01,100.00
+    A-101,Joan Puig,2026-12-01,10.00
+    A-102,Joan Puig,2026-12-01,20.00
+    A-103,Joan Puig,2026-12-01,30.00
+    A-104,Joan Puig,2026-12-01,60.00
+    """
+
+  with_tool(() => {
+    expect run_on(list, [
+      ("100,00", "ANNA SERRA FRA 1043\n7C3F0266A1D8"),
+      ("100,00", "BAR SOL C.I.F.: F-0812\n3456"),
+      ("60,00", "JOAN PUIG\nA-101\nA-102\nA-103"),
+    ]) == summary(3, 3, 1)
+    expect saved_shares() == [
+      "reference 1043 100.00",
+      "amount F2026-0813 100.00",
+      "reference A-101 10.00",
+      "reference A-102 20.00",
+      "reference A-103 30.00",
+    ]
+  })
+}
+
 // The fields and lines that a message comes in
 
 test "a message that's chopped inside a time of day keeps its number" with scenarios {
@@ -245,5 +306,29 @@ test "an installment is listed if its number may have been cut off in :61:" with
     write_file("open.csv", "number,customer,date,amount\n104,Vila,2026-01-09,700\n{two_invoices}")
     write_file("bank.sta", ":20:A\n:61:270105C90,NTRFPAGO FACTURA 104//B1\n")
     expect run_command(command).stdout == "Payments: 1. Fully allocated: 1. Doubtful cases: 1.\n"
+  })
+}
+
+test "a number is found across subfields, or else in :61:" with scenarios {
+  list = """
+    number,customer,date,amount
+    104,Taller Vila,2026-12-01,700.00
+    F2026-0121,Forn Gracia,2026-12-01,121.00
+    F2026-0122,Forn Gracia,2026-12-01,121.00
+    F2026-0123,Bar Sol,2026-12-01,80.00
+    F2026-0124,Bar Sol,2026-12-01,80.00
+    """
+
+  with_tool(() => {
+    write_file("open.csv", list)
+    write_file("bank.sta", download([
+      credit("270105", 121, "166?00TRANSFERENCIA?20FRA F2026-01?2122?32FORN GRA?33CIA"),
+      Booking { ..credit("270105", 80, "BAR SOL GRACIES"), reference: "F2026-0124//B2" },
+      Booking { ..credit("270105", 90, "TALLER VILA"), reference: "PAGO FACTURA 104//B3" },
+    ]))
+
+    expect run_command(command) == summary(3, 3, 1)
+    expect saved_shares()
+      == ["reference F2026-0122 121.00", "reference F2026-0124 80.00", "reference 104 90.00"]
   })
 }

@@ -1,8 +1,8 @@
 // The runs that the command refuses, and those that can't save their results.
 import server/scenarios { CommandResult, read_file, run_command, write_file }
 import ../main {
-  Booking, command, credit, deciding, download, has_no_results, invoices, refusal, run_on,
-  statement, with_tool,
+  Booking, command, credit, debit, deciding, download, has_no_results, invoices, refusal, run_on,
+  statement, two_pages, with_tool,
 }
 
 fn annas_transfer() -> Booking { credit("270105", 100, "ANNA SERRA FRA 1043") }
@@ -58,6 +58,15 @@ test "a statement whose entries don't start lines isn't taken for an empty one" 
     write_file("bank.sta", statement.replace("\n", "\r"))
     expect run_command(command)
       == refusal(1, "bank.sta:1: this field has an entry inside it, which has to start a line")
+  })
+}
+
+test "a statement whose entries don't lead to its closing balance is refused" with scenarios {
+  with_tool(() => {
+    write_file("bank.sta", download([annas_transfer()], 500).replace("EUR600,", "EUR620,"))
+    expect run_command(command)
+      == refusal(1, "bank.sta:6: the closing balance is 620.00, but the entries lead to 600.00")
+    expect has_no_results()
   })
 }
 
@@ -146,6 +155,18 @@ test "a second download is refused though its entries are in another order" with
   with_tool(() => {
     expect run_with_second(download([joans_transfer(), annas_transfer()], 500))
       == refusal(1, "again.sta:4: this payment was already read at bank.sta:6")
+    expect has_no_results()
+  })
+}
+
+test "a second download is refused though the first had the payment on a later page"
+    with scenarios {
+  bill = debit("270105", 30, "REBUT LLUM")
+  with_tool(() => {
+    write_file("bank.sta", two_pages(bill, annas_transfer(), 500))
+    write_file("again.sta", download([annas_transfer(), bill], 500))
+    expect run_command("bank.sta again.sta --invoices open.csv --out out")
+      == refusal(1, "again.sta:4: this payment was already read at bank.sta:11")
     expect has_no_results()
   })
 }

@@ -1,6 +1,6 @@
 // What the three result files hold.
 import server/scenarios { CommandResult, read_file, run_command, write_file }
-import ../main { command, invoices, refusal, summary, with_tool }
+import ../main { command, invoices, refusal, run_on, saved_shares, summary, with_tool }
 
 // The CSV writer quotes a row that has a cell with a leading sign.
 test "writes the allocations in the statement's order" with scenarios {
@@ -27,6 +27,35 @@ test "a list with semicolons gets semicolons and decimal commas back" with scena
     expect sheet.starts_with("\u{feff}date;source;")
     expect sheet.lines()[2].replace("\"", "")
       == "2027-01-06;bank.sta:4;Bar Sol;120,50;reference;R-1;Bar Sol;-30,00;0,00"
+  })
+}
+
+test "a Spanish list's credit notes are used by number and by amount" with scenarios {
+  list = """
+    number;customer;date;amount
+    F-3;Bar Sol;01/11/2026;50,00
+    F-12;Bar Sol;01/12/2026;121,00
+    R-3;Bar Sol;04/12/2026;-36,30
+    F-21;Forn Gracia;01/12/2026;1.363,00
+    F-22;Forn Gracia;02/12/2026;84,70
+    R-7;Forn Gracia;04/12/2026;-20,00
+    F-30;Taller Vila;01/12/2026;25,00
+    """
+
+  with_tool(() => {
+    expect run_on(list, [
+      ("84,70", "BAR SOL FRA 12 MENOS ABONO 3"),
+      ("1427,70", "FORN GRACIA"),
+      ("75,00", "BAR SOL F-3, F-30"),
+    ]) == summary(3, 2, 1)
+    expect saved_shares(';') == [
+      "reference R-3 -36,30",
+      "reference F-12 121,00",
+      "amount R-7 -20,00",
+      "amount F-21 1363,00",
+      "amount F-22 84,70",
+      "unassigned  75,00",
+    ]
   })
 }
 
