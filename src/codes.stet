@@ -4,7 +4,7 @@ import unicode
 import ./catalog { Catalog, distinctive_digits, extra_characters }
 import ./money { is_digits }
 import ./numbers { digit_count }
-import ./tokens { Token, parts, seam, tokenize }
+import ./tokens { Token, longest_phrase, parts, seam, tokenize }
 import ./words
 
 const shortest_code = 12
@@ -76,14 +76,14 @@ fn is_letter_or_digit(char: Char) -> Bool {
 
 // A label reads as a space, and its last letters may be a code's kind, as in REF-7C3F0266A1D8.
 fn Field.ends_label(self, from: Size, at: Size) -> Bool {
-  at - from < words.longest_phrase
+  at - from < longest_phrase
     and @chars[from..at].all(char => unicode.is_letter(char))
     and @follows(at, words.joinable_label_end)
 }
 
 // Whether one of the phrases that `phrase_end` finds comes right before `at`.
 fn Field.follows(self, at: Size, phrase_end: fn([Token], Size) -> Size?) -> Bool {
-  for start in max(at - words.longest_phrase, @done)..at {
+  for start in max(at - longest_phrase, @done)..at {
     if not @is_edge(start) { continue }
     tokens = tokenize(@text(start, at))
     if phrase_end(tokens, 0) == tokens.size { return true }

@@ -2,7 +2,7 @@
 import time
 import ./documents { Customer }
 import ./money { Euros }
-import ./tokens { Token, divider, is_cut, squeeze, tokenize }
+import ./tokens { Token, digits_from, divider, longest_phrase, squeeze, tokenize, word_end }
 import ./words
 
 // With no year, it's that month of any year.
@@ -55,8 +55,8 @@ fn mentions(tokens: [Token], name: [Str], paid: Euros) -> List<Month> {
   var found = List<Month>(), at: Size = 0
   while at < tokens.size {
     end = max(
-      words.word_end(tokens, at, known_words) else (at + 1),
-      words.word_end(tokens, at, name) else (at + 1),
+      word_end(tokens, at, known_words) else (at + 1),
+      word_end(tokens, at, name) else (at + 1),
     )
 
     if number_of(squeeze(tokens[at..end])) is some(number) {
@@ -75,8 +75,8 @@ fn number_of(word: Str) -> time.Month? {
 
 // If the token at `at` is in a month with its year, returns where that year ends.
 pub fn dated_month_end(tokens: [Token], at: Size, paid: Euros) -> Size? {
-  for start in max(at - words.longest_phrase, 0)..=at {
-    month_end = words.word_end(tokens, start, words.months) else continue
+  for start in max(at - longest_phrase, 0)..=at {
+    month_end = word_end(tokens, start, words.months) else continue
     if year_after(tokens, month_end, paid) is some(year) and at < year.end { return year.end }
   }
 
@@ -87,15 +87,10 @@ data Year { value: Int, end: Size }
 
 // The year of a month whose name ends at `month_end`, as in "gener 2027" or "gener del 2027".
 fn year_after(tokens: [Token], month_end: Size, paid: Euros) -> Year? {
-  start = words.word_end(tokens, month_end, ["de", "del"]) else month_end
-  var digits = copy (try tokens.get(start)).text, end = start + 1
-  while digits.size < 4 and is_cut(tokens, end) {
-    digits.add(tokens[end].text)
-    end += 1
-  }
-
-  value = try digits.to_int()
-  if digits.size != 4 or not 1900 <= value <= 2099 { return none }
+  start = word_end(tokens, month_end, ["de", "del"]) else month_end
+  digits = try digits_from(tokens, start, 4)
+  value = try digits.text.to_int()
+  if not 1900 <= value <= 2099 { return none }
   if words.measure_at(tokens, start, false, paid)?.is_amount_paid == true { return none }
-  Year { value, end }
+  Year { value, end: digits.end }
 }

@@ -8,7 +8,8 @@ import ./money { Euros, is_digits }
 import ./months
 import ./numbers { Number, digit_count, is_year, is_year_of, serial_positions }
 import ./tokens {
-  Token, divider, is_cut, number_key, parts, squeeze, tokenize, without_leading_zeros,
+  Token, digits_from, divider, is_cut, number_key, parts, squeeze, tokenize, without_leading_zeros,
+  word_end,
 }
 import ./words
 

@@ -120,7 +120,7 @@ fn Message.link_at(self, at: Size) -> (Link, Size)? {
 
 // Like `word_end`, but a space has to follow, so that the A of A-12 isn't taken for a word.
 fn Message.after_word(self, at: Size, choices: [Str]) -> Size? {
-  end = try words.word_end(@tokens, at, choices)
+  end = try word_end(@tokens, at, choices)
   next = try @tokens.get(end)
   if next.gap.is_blank() and not @is_attached(end, [""]) { end } else { none }
 }
@@ -183,16 +183,10 @@ fn Message.shorthand(self, previous: Match, start: Size, owner: Owner) -> Readin
   // One more digit lets 99 be followed by 100.
   grows = previous.number.serial().starts_with("9")
   widest = max(@catalog.widest_serial(previous.number), previous.number.serial().size + Int(grows))
-  var digits = copy @tokens[start].text, end = start + 1
-  while is_cut(@tokens, end) and digits.size + @tokens[end].text.size <= widest {
-    digits.add(@tokens[end].text)
-    end += 1
-  }
-
-  if digits.size > widest { return none }
+  digits = try digits_from(@tokens, start, widest)
   customer = if previous.candidates.is_empty() { @payer } else { owner.customer }
-  found = @catalog.complete(previous.number, digits, customer, owner.goes_by_serials)
-  Reading { start, end, found }
+  found = @catalog.complete(previous.number, digits.text, customer, owner.goes_by_serials)
+  Reading { start, end: digits.end, found }
 }
 
 fn Message.customer_of(self, found: Match) -> CustomerId? {

@@ -1,5 +1,5 @@
 // Splits text into runs of letters and runs of digits, so that case, accents and punctuation don't
-// matter when names and numbers are compared.
+// matter when names and numbers are compared, and puts back together what the bank chopped.
 import text_search
 import unicode
 
@@ -71,6 +71,60 @@ pub fn is_cut(tokens: [Token], at: Int) -> Bool {
     and tokens[at].is_number == tokens[at - 1].is_number
 }
 
+// No word that a message is searched for is longer, and nor is a date or an amount.
+pub const longest_phrase = 32
+
+// If one of the words starts at `start`, returns where it ends. It may be chopped, and may end at a
+// seam.
+pub fn word_end(tokens: [Token], start: Size, words: [Str]) -> Size? {
+  var word = "", end: Size? = none
+  for at in start..tokens.size {
+    if (at > start and not is_cut(tokens, at)) or word.size > longest_phrase { break }
+    word.add(tokens[at].text)
+    if words.has(word) { end = at + 1 }
+  }
+
+  end
+}
+
+// A whole word or number, and the position of the token after it.
+pub data Word { text: Text, gap: Text, is_number: Bool, end: Size }
+
+// The words and numbers from `start` on, as far as a date or an amount could reach.
+pub fn words_from(tokens: [Token], start: Size) -> List<Word> {
+  var words = List<Word>()
+  for at in start..min(start + longest_phrase, tokens.size) {
+    token = tokens[at]
+    if at == start or not is_cut(tokens, at) {
+      words.push(Word { text: "", gap: token.gap, is_number: token.is_number, end: at })
+    }
+
+    edit word = words[words.size - 1]
+    word.text.add(token.text)
+    word.end = at + 1
+  }
+
+  words
+}
+
+// Digits that were put back together, and the position of the token after them.
+pub data Digits { text: Text, end: Size }
+
+// Joins as many pieces of the number at `start` as fit in `most` digits. Returns none if there's no
+// number, or its first piece is already longer.
+pub fn digits_from(tokens: [Token], start: Size, most: Int) -> Digits? {
+  first = try tokens.get(start)
+  if not first.is_number or first.text.size > most { return none }
+
+  var text = copy first.text, end = start + 1
+  while is_cut(tokens, end) and text.size + tokens[end].text.size <= most {
+    text.add(tokens[end].text)
+    end += 1
+  }
+
+  Digits { text, end }
+}
+
 // The same for every way of writing one number: F-012, f12 and F 12 are all "f 12".
 pub fn number_key(number_parts: [Text]) -> Text {
   number_parts.map(part => without_leading_zeros(part)).join(" ")
@@ -89,4 +143,11 @@ test "a seam alone doesn't end a word or a number" {
 
 test "leading zeros don't tell numbers apart" {
   expect number_key(parts(tokenize(each("F-012/0", "f12-00", "F 12 0")))) == "f 12 0"
+}
+
+test "chopped digits are joined as far as they fit" {
+  tokens = tokenize("de 20\n2\n6\n45 7")
+  expect digits_from(tokens, 1, each(4, 5)) == Digits { text: "2026", end: 4 }
+  expect digits_from(tokens, 1, 9) == Digits { text: "202645", end: 5 }
+  expect digits_from(tokens, each(0, 1, 6), 1) is none
 }

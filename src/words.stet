@@ -2,7 +2,7 @@
 // that are something else: dates, amounts, account numbers and tax ids.
 import ./money { Euros }
 import ./numbers { is_year, is_year_of }
-import ./tokens { Token, is_cut }
+import ./tokens { Token, Word, digits_from, is_cut, longest_phrase, word_end, words_from }
 
 const keywords = [
   "factura", "facturas", "factures", "fra", "fras", "fres", "fact", "facts", "fac", "facs", "ftra",
@@ -47,22 +47,6 @@ pub const months: List<Str> = names_by_month.flat_map(names => names)
 const periods = ["trimestre", "trim", "semestre", "quadrimestre", "cuatrimestre"]
 const ordinal_endings = ["r", "n", "t", "rt", "o", "er", "do", "to"]
 
-// No word that this module looks for is longer, and nor is a date or an amount.
-pub const longest_phrase = 32
-
-// If one of the words starts at `start`, returns where it ends. It may be chopped, and may end at a
-// seam.
-pub fn word_end(tokens: [Token], start: Size, words: [Str]) -> Size? {
-  var word = "", end: Size? = none
-  for at in start..tokens.size {
-    if (at > start and not is_cut(tokens, at)) or word.size > longest_phrase { break }
-    word.add(tokens[at].text)
-    if words.has(word) { end = at + 1 }
-  }
-
-  end
-}
-
 // If words such as "factura nº" start at `start`, returns where they end.
 pub fn announcement_end(tokens: [Token], start: Size) -> Size? {
   end = try word_end(tokens, start, keywords)
@@ -105,25 +89,6 @@ pub fn follows_month(tokens: [Token], at: Size) -> Bool {
   }
 
   false
-}
-
-// A whole word or number, and the position of the token after it.
-data Word { text: Text, gap: Text, is_number: Bool, end: Size }
-
-fn words_from(tokens: [Token], start: Size) -> List<Word> {
-  var words = List<Word>()
-  for at in start..min(start + longest_phrase, tokens.size) {
-    token = tokens[at]
-    if at == start or not is_cut(tokens, at) {
-      words.push(Word { text: "", gap: token.gap, is_number: token.is_number, end: at })
-    }
-
-    edit word = words[words.size - 1]
-    word.text.add(token.text)
-    word.end = at + 1
-  }
-
-  words
 }
 
 // If a date, an amount or an IBAN starts at `start`, returns where it ends. Where a list of invoice
@@ -174,25 +139,20 @@ fn tax_id_at(tokens: [Token], start: Size) -> (Text, Size)? {
   first = try tokens.get(at)
 
   // In "CIFO 20260123", the letter ends a word.
-  if not first.is_number or (tokens[at - 1].text.size > 1 and first.gap.has(' ')) { return none }
-  var digits = first.text.size, end = at + 1
-  while digits < tax_id_digits and is_cut(tokens, end) {
-    digits += tokens[end].text.size
-    end += 1
-  }
-
-  if digits == tax_id_digits { (Text(word), end) } else { none }
+  if tokens[at - 1].text.size > 1 and first.gap.has(' ') { return none }
+  digits = try digits_from(tokens, at, tax_id_digits)
+  if digits.text.size == tax_id_digits { (Text(word), digits.end) } else { none }
 }
 
 fn date_end(words: [Word], expects_list: Bool) -> Size? {
   [first, month, last, ..] = words else return none
-  if month.gap is not "/" | "-" | "." or last.gap != month.gap or not month.is_up_to(12) {
+  if month.gap is not "/" | "-" | "." or last.gap != month.gap or not is_up_to(month, 12) {
     return none
   }
 
   has_short_year = last.is_number and last.text.size == 2 and not expects_list
-  is_day_first = first.is_up_to(31) and (is_year(last.text) or has_short_year)
-  is_year_first = is_year(first.text) and last.is_up_to(31) and not expects_list
+  is_day_first = is_up_to(first, 31) and (is_year(last.text) or has_short_year)
+  is_year_first = is_year(first.text) and is_up_to(last, 31) and not expects_list
   if is_day_first or is_year_first { last.end } else { none }
 }
 
@@ -213,8 +173,8 @@ fn period_end(tokens: [Token], start: Size) -> Size? {
     else if tokens[next].gap.is_empty() { word_end(tokens, next, ["t"]) } else { none }
 }
 
-fn Word.is_up_to(self, highest: Int) -> Bool {
-  @text.size <= 2 and @text.to_int() is some(number) and 1 <= number <= highest
+fn is_up_to(word: Word, highest: Int) -> Bool {
+  word.text.size <= 2 and word.text.to_int() is some(number) and 1 <= number <= highest
 }
 
 // An amount, a percentage or a number of days, which ends before its unit.
@@ -276,7 +236,7 @@ fn figure_of(words: [Word]) -> Figure {
     size += 1
   }
 
-  if words.get(size) is some(decimals) and decimals.is_decimals() {
+  if words.get(size) is some(decimals) and is_decimals(decimals) {
     value = Euros.read("{whole}.{decimals.text}")
     return Figure { size: size + 1, decimals: decimals.text.size, value }
   }
@@ -287,11 +247,13 @@ fn figure_of(words: [Word]) -> Figure {
 // Thousands and decimals have different marks, so 123,150,00 is a number and then an amount.
 fn has_thousands_at(words: [Word], at: Size) -> Bool {
   group = words.get(at) else return false
-  if words.get(at + 1) is some(next) and next.is_decimals() and next.gap == group.gap {
+  if words.get(at + 1) is some(next) and is_decimals(next) and next.gap == group.gap {
     return false
   }
 
   group.is_number and group.text.size == 3 and group.gap is "." | ","
 }
 
-fn Word.is_decimals(self) -> Bool { @is_number and @text.size <= 2 and @gap is "." | "," | "'" }
+fn is_decimals(word: Word) -> Bool {
+  word.is_number and word.text.size <= 2 and word.gap is "." | "," | "'"
+}
