@@ -1,5 +1,6 @@
 // Finds the months that a payer's message names, as in "QUOTA NOVEMBRE" or "cuota de mayo de 2026".
 import time
+import ./amounts
 import ./documents { Customer }
 import ./money { Euros }
 import ./tokens { Token, digits_from, divider, longest_phrase, squeeze, tokenize, word_end }
@@ -91,6 +92,6 @@ fn year_after(tokens: [Token], month_end: Size, paid: Euros) -> Year? {
   digits = try digits_from(tokens, start, 4)
   value = try digits.text.to_int()
   if not 1900 <= value <= 2099 { return none }
-  if words.measure_at(tokens, start, false, paid)?.is_amount_paid == true { return none }
+  if amounts.measure_at(tokens, start, false, paid)?.is_amount_paid == true { return none }
   Year { value, end: digits.end }
 }

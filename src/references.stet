@@ -1,7 +1,9 @@
 // Recovers the invoice numbers that a payer's message states.
-part labels, runs
+part labels, other_numbers, runs
 
+import ./amounts
 import ./catalog { Catalog, Match, distinctive_digits, extra_characters }
+import ./dates
 import ./documents { CustomerId }
 import ./ledger { DocumentId, is_distinct }
 import ./money { Euros, is_digits }
@@ -69,7 +71,7 @@ pub fn find(catalog: Catalog, text: Str, payer: CustomerId?, paid: Euros, year: 
     }
 
     message.drop_labels()
-    message.tokens = words.with_amount_apart(take message.tokens, paid)
+    message.tokens = amounts.with_amount_apart(take message.tokens, paid)
 
     var at: Size = 0
     while at < message.tokens.size { at = message.read_from(at, edit references) }
@@ -121,41 +123,6 @@ fn Message.credit_note_after(self, at: Size) -> Reading? {
     ..reading,
     found: Match { ..reading.found, candidates: [id], number: @catalog.numbers[id] },
   }
-}
-
-// A listed number wins over a date or an amount that's written the same way, such as 2026.12.
-fn Message.other_number_end(self, start: Size, best: Reading?, expects_list: Bool) -> Size? {
-  may_be_season = not expects_list and not (best is some(first) and @only_looks_like_year(first))
-  season_end = if may_be_season { words.season_end(@tokens, start) } else { none }
-  end = words.other_number_end(@tokens, start, expects_list, @paid) else season_end else return none
-  reading = best else return end
-  is_listed =
-    reading.end >= end and reading.found.form is :exact and reading.found.number.parts.size > 1
-  if is_listed or @is_before_measure(reading) { none } else { end }
-}
-
-// If the reading is only a piece of a month and its year, as the 202 of "MAIG 202|6" and the R-2026
-// of "GENE|R-2026" are, returns where that year ends. A listed number with its series still counts.
-fn Message.chopped_month_end(self, reading: Reading) -> Size? {
-  starts_at_cut = is_cut(@tokens, reading.start)
-  if not starts_at_cut and not is_cut(@tokens, reading.end) { return none }
-  if not @tokens[reading.start].is_number and not reading.found.candidates.is_empty() {
-    return none
-  }
-
-  end = try months.dated_month_end(@tokens, reading.start, @paid)
-  if reading.end < end or (reading.end == end and starts_at_cut) { end } else { none }
-}
-
-// In "1043|300,00 EUR", the line break stands for a space if 1043300 is too long for the series,
-// and isn't the amount paid.
-fn Message.is_before_measure(self, reading: Reading) -> Bool {
-  joined = words.measure_at(@tokens, reading.start, false, @paid) else return false
-  not joined.is_amount_paid
-    and not reading.found.candidates.is_empty()
-    and is_cut(@tokens, reading.end)
-    and not @tokens[reading.end].text.starts_with("0")
-    and words.measure_at(@tokens, reading.end, false, @paid)?.end == joined.end
 }
 
 // After "factura", a number such as X-12 is an invoice's even if the list has none like it.

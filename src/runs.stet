@@ -216,7 +216,7 @@ fn Message.is_something_else(self, previous: Match, link: Link, shorthand: Readi
 }
 
 fn Message.is_day(self, reading: Reading) -> Bool {
-  squeeze(@span(reading)).size <= 2 and words.is_month(@tokens, reading.end)
+  squeeze(@span(reading)).size <= 2 and dates.is_month(@tokens, reading.end)
 }
 
 fn Message.is_year_of_date(self, reading: Reading) -> Bool {
