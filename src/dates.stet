@@ -1,7 +1,7 @@
 // Finds the dates and the parts of a year in a message, which aren't invoice numbers.
-import ./numbers { is_year }
 import ./tokens { Token, Word, word_end, words_from }
 import ./words
+import ./years { is_year }
 
 const periods = ["trimestre", "trim", "semestre", "quadrimestre", "cuatrimestre"]
 const ordinal_endings = ["r", "n", "t", "rt", "o", "er", "do", "to"]

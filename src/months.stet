@@ -1,10 +1,10 @@
 // Finds the months that a payer's message names, as in "QUOTA NOVEMBRE" or "cuota de mayo de 2026".
 import time
-import ./amounts
 import ./documents { Customer }
 import ./money { Euros }
-import ./tokens { Token, digits_from, divider, longest_phrase, squeeze, tokenize, word_end }
+import ./tokens { Token, divider, squeeze, tokenize, word_end }
 import ./words
+import ./years
 
 // With no year, it's that month of any year.
 pub data Month { number: time.Month, year: Int? = none }
@@ -61,7 +61,7 @@ fn mentions(tokens: [Token], name: [Str], paid: Euros) -> List<Month> {
     )
 
     if number_of(squeeze(tokens[at..end])) is some(number) {
-      found.push(Month { number, year: year_after(tokens, end, paid)?.value })
+      found.push(Month { number, year: years.of_month(tokens, end, paid)?.value })
     }
 
     at = end
@@ -72,26 +72,4 @@ fn mentions(tokens: [Token], name: [Str], paid: Euros) -> List<Month> {
 
 fn number_of(word: Str) -> time.Month? {
   1 + try words.names_by_month.find_where(names => names.has(word))
-}
-
-// If the token at `at` is in a month with its year, returns where that year ends.
-pub fn dated_month_end(tokens: [Token], at: Size, paid: Euros) -> Size? {
-  for start in max(at - longest_phrase, 0)..=at {
-    month_end = word_end(tokens, start, words.months) else continue
-    if year_after(tokens, month_end, paid) is some(year) and at < year.end { return year.end }
-  }
-
-  none
-}
-
-data Year { value: Int, end: Size }
-
-// The year of a month whose name ends at `month_end`, as in "gener 2027" or "gener del 2027".
-fn year_after(tokens: [Token], month_end: Size, paid: Euros) -> Year? {
-  start = word_end(tokens, month_end, ["de", "del"]) else month_end
-  digits = try digits_from(tokens, start, 4)
-  value = try digits.text.to_int()
-  if not 1900 <= value <= 2099 { return none }
-  if amounts.measure_at(tokens, start, false, paid)?.is_amount_paid == true { return none }
-  Year { value, end: digits.end }
 }

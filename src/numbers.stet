@@ -1,6 +1,7 @@
 // Invoice numbers, taken apart into a series and a serial.
 import ./money { is_digits }
 import ./tokens { number_key, without_leading_zeros }
+import ./years { is_near_year, is_year, is_year_of }
 
 // F2026-0012 has the parts f, 2026 and 0012. The last is its serial, which counts up.
 pub data Number { parts: List<Text>, serial_at: Size }
@@ -29,10 +30,6 @@ pub fn Number.other_reading(self, year: Int) -> Number? {
   Number { parts: @parts, serial_at: if @serial_at == last { before } else { last } }
 }
 
-fn is_near_year(part: Str, year: Int) -> Bool {
-  [year - 1, year, year + 1].any(near => is_year_of(part, near))
-}
-
 // The positions of the last two groups of digits, the last one first.
 pub fn serial_positions(parts: [Text]) -> List<Size> {
   var positions = List<Size>()
@@ -41,14 +38,6 @@ pub fn serial_positions(parts: [Text]) -> List<Size> {
   }
 
   positions
-}
-
-pub fn is_year_of(part: Str, year: Int) -> Bool {
-  part == "{year}" or part == (year % 100).zero_pad(2)
-}
-
-pub fn is_year(part: Str) -> Bool {
-  part.size == 4 and part.starts_with("20") and is_digits(part)
 }
 
 pub fn digit_count(parts: [Text]) -> Int {

@@ -28,10 +28,18 @@ fn spanish_iban_end(tokens: [Token], start: Size) -> Size? {
   none
 }
 
-// 2043/44 isn't a season where a list is expected, or if 2043 is a document's number.
 fn Message.season_end(self, start: Size, best: Reading?, expects_list: Bool) -> Size? {
   if expects_list or (best is some(first) and @only_looks_like_year(first)) { return none }
-  words.season_end(@tokens, start)
+  years.season_end(@tokens, start)
+}
+
+// A listed 2043 is no year in 2027. So 2043/44 is a run, and not a season or number 44 of 2043.
+fn Message.only_looks_like_year(self, reading: Reading) -> Bool {
+  not reading.found.candidates.is_empty() and @year_verdict(reading) is :only_like_year
+}
+
+fn Message.year_verdict(self, reading: Reading) -> years.Verdict {
+  years.judge(@tokens, reading.start, reading.end, @year)
 }
 
 // In "1043|300,00 EUR", the line break stands for a space if 1043300 is too long for the series,
@@ -54,6 +62,6 @@ fn Message.chopped_month_end(self, reading: Reading) -> Size? {
     return none
   }
 
-  end = try months.dated_month_end(@tokens, reading.start, @paid)
+  end = try years.dated_month_end(@tokens, reading.start, @paid)
   if reading.end < end or (reading.end == end and starts_at_cut) { end } else { none }
 }

@@ -7,13 +7,13 @@ import ./dates
 import ./documents { CustomerId }
 import ./ledger { DocumentId, is_distinct }
 import ./money { Euros, is_digits }
-import ./months
-import ./numbers { Number, digit_count, is_year, is_year_of, serial_positions }
+import ./numbers { Number, digit_count, serial_positions }
 import ./tokens {
   Token, digits_from, divider, is_cut, number_key, parts, squeeze, tokenize, without_leading_zeros,
   word_end,
 }
 import ./words
+import ./years
 
 // A number that doesn't lead to one open document. It has no candidates if it isn't listed.
 pub data Unresolved { written: Text, candidates: List<DocumentId> }
@@ -40,10 +40,6 @@ const longest_series = 3
 
 // These series letters are also words, as in "pago a 30 días".
 const one_letter_words = ["a", "e", "i", "o", "y"]
-
-// A plain number is taken for a year this far from the payment's.
-const years_before = 5
-const years_after = 1
 
 type Message {
   catalog: read Catalog,
@@ -174,25 +170,8 @@ fn Message.is_convincing(self, reading: Reading) -> Bool {
 fn Message.is_borne_out(self, reading: Reading) -> Bool {
   written = parts(@span(reading))
   if reading.found.is_too_wide { return false }
-  if digit_count(written) < fewest_bare_digits or @is_taken_for_year(reading) { return false }
+  if digit_count(written) < fewest_bare_digits or @year_verdict(reading) is :year { return false }
   reading.found.candidates.any(id => @bears_out(id))
-}
-
-// If the reading is a plain number from 2000 to 2099, returns that.
-fn Message.as_year(self, reading: Reading) -> Int? {
-  if parts(@span(reading)) is [only] and is_year(only) { only.to_int() } else { none }
-}
-
-fn Message.is_taken_for_year(self, reading: Reading) -> Bool {
-  number = @as_year(reading) else return false
-  @year - years_before <= number <= @year + years_after or @is_year_of_date(reading)
-}
-
-// A listed 2043 is no year in 2027. So 2043/44 is a run, and not a season or number 44 of 2043.
-fn Message.only_looks_like_year(self, reading: Reading) -> Bool {
-  not reading.found.candidates.is_empty()
-    and @as_year(reading) is not none
-    and not @is_taken_for_year(reading)
 }
 
 fn Message.bears_out(self, id: DocumentId) -> Bool {

@@ -67,7 +67,7 @@ fn Message.is_shorthand_for(self, reading: Reading, previous: Match) -> Bool {
 // The numbers that are listed right after `first`, as long as all are one customer's and in full.
 fn Message.rest_of_list(self, first: Reading) -> List<Reading> {
   customer = @customer_in_full(first) else return []
-  if not @stands_alone(first) or @is_year_of_date(first) { return [] }
+  if not @stands_alone(first) or years.is_after_month(@tokens, first.start, first.end) { return [] }
 
   owner = Owner { customer, is_announced: false }
   var rest = List<Reading>(), end = first.end
@@ -202,7 +202,7 @@ fn Message.is_something_else(self, previous: Match, link: Link, shorthand: Readi
 
   // This is the year in "fra 123/2026".
   if not is_listed and previous.candidates is [id] {
-    if is_year_of(digits, @catalog.documents[id].date.year) { return true }
+    if years.is_year_of(digits, @catalog.documents[id].date.year) { return true }
   }
 
   if digits.size > 1 or not is_shorter { return false }
@@ -217,10 +217,6 @@ fn Message.is_something_else(self, previous: Match, link: Link, shorthand: Readi
 
 fn Message.is_day(self, reading: Reading) -> Bool {
   squeeze(@span(reading)).size <= 2 and dates.is_month(@tokens, reading.end)
-}
-
-fn Message.is_year_of_date(self, reading: Reading) -> Bool {
-  is_year(squeeze(@span(reading))) and words.follows_month(@tokens, reading.start)
 }
 
 // A range covers only one customer's documents, since the others in it went to other customers.

@@ -1,6 +1,5 @@
 // The words around an invoice number, in Catalan, Spanish and English.
-import ./numbers { is_year, is_year_of }
-import ./tokens { Token, digits_from, longest_phrase, word_end, words_from }
+import ./tokens { Token, digits_from, longest_phrase, word_end }
 
 const keywords = [
   "factura", "facturas", "factures", "fra", "fras", "fres", "fact", "facts", "fac", "facs", "ftra",
@@ -66,16 +65,6 @@ pub fn joinable_label_end(tokens: [Token], start: Size) -> Size? {
 
 pub fn is_label(word: Str) -> Bool { labels.has(word) or number_signs.has(word) }
 
-// Whether a month's name comes right before `at`, as in "gener" or "gener de".
-pub fn follows_month(tokens: [Token], at: Size) -> Bool {
-  for start in max(at - longest_phrase, 0)..at {
-    end = word_end(tokens, start, months) else continue
-    if (word_end(tokens, end, ["de", "del"]) else end) == at { return true }
-  }
-
-  false
-}
-
 // Leaves just the CIF of "CIF F08123456". A piece of a chopped tax id could look like any number.
 pub fn without_tax_ids(take tokens: List<Token>) -> List<Token> {
   var at: Size = 0
@@ -108,12 +97,4 @@ fn tax_id_at(tokens: [Token], start: Size) -> (Text, Size)? {
   if tokens[at - 1].text.size > 1 and first.gap.has(' ') { return none }
   digits = try digits_from(tokens, at, tax_id_digits)
   if digits.text.size == tax_id_digits { (Text(word), digits.end) } else { none }
-}
-
-// Two years in a row, as in "curs 2026/27".
-pub fn season_end(tokens: [Token], start: Size) -> Size? {
-  if not tokens[start].text.starts_with("2") { return none }
-  [first, second, ..] = words_from(tokens, start) else return none
-  if not is_year(first.text) or second.gap is not "/" | "-" { return none }
-  if is_year_of(second.text, (try first.text.to_int()) + 1) { second.end } else { none }
 }
