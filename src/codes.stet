@@ -78,7 +78,7 @@ fn is_letter_or_digit(char: Char) -> Bool {
 fn Field.ends_label(self, from: Size, at: Size) -> Bool {
   at - from < longest_phrase
     and @chars[from..at].all(char => unicode.is_letter(char))
-    and @follows(at, words.joinable_label_end)
+    and @follows(at, words.label_end)
 }
 
 // Whether one of the phrases that `phrase_end` finds comes right before `at`.

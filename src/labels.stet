@@ -7,7 +7,7 @@ fn Message.labels(self) -> List<(Size, Size)> {
   while at < @tokens.size {
     // The F of 7C3F1043 is inside a code, but the second one of F1043F1044 isn't.
     is_inside_code = at != number_end and @is_attached(at, [""])
-    end = if is_inside_code { none } else { @label_end(at) }
+    end = if is_inside_code { none } else { @joined_label_end(at) }
     if end is some(number_start) {
       labels.push((at, number_start))
       number_end = number_start + 1
@@ -20,9 +20,10 @@ fn Message.labels(self) -> List<(Size, Size)> {
   labels
 }
 
-fn Message.label_end(self, at: Size) -> Size? {
+// If a label is joined to a number at `at`, returns where that number starts.
+fn Message.joined_label_end(self, at: Size) -> Size? {
   if @tokens[at].is_number { return none }
-  end = try words.joinable_label_end(@tokens, at)
+  end = try words.label_end(@tokens, at)
   next = try @tokens.get(end)
   if next.gap is not "" | "." | "/" | "-" or is_cut(@tokens, end) { return none }
   if not next.is_number and @best_reading(end) is none { return none }

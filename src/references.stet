@@ -137,7 +137,9 @@ fn Message.in_other_series(self, start: Size) -> Reading? {
   while is_cut(@tokens, at) { at += 1 }
   series = squeeze(@tokens[start..at])
   first = try @tokens.get(at)
-  if not first.is_number or series.size > longest_series or words.is_label(series) { return none }
+  if not first.is_number or series.size > longest_series or words.is_label_or_number_sign(series) {
+    return none
+  }
 
   // A word such as "de" or "S.L." may come before a slash, or a line break that stands for a space.
   is_letter = series.size == 1 and @tokens[start].gap != "."

@@ -9,13 +9,12 @@ const keywords = [
 // Spanish banks also put "abono" on any incoming payment, so these announce only what's listed.
 const credit_words = ["abono", "abonos", "abonament", "abonaments", "credito", "credit", "note"]
 
+// These may come between such a word and its number, as in "factura nº 12".
 const number_signs = ["n", "no", "nos", "nr", "num", "nums", "numero", "numeros"]
 
-// Like a number sign, these say nothing about which series a number is in.
-const labels = ["f", "ref"]
-
-// Joined to a number, these read as a space.
-const joinable_labels = ["f", "n", "no", "num", "ref", "pago", "pagament"]
+// Joined to a number, as in REF.1043, these read as a space. Some are number signs too, but NR.1043
+// is a code, and "factura ref 12" announces nothing.
+const labels = ["f", "n", "no", "num", "ref", "pago", "pagament"]
 
 const tax_id_words = ["cif", "nif"]
 const tax_id_digits = 8
@@ -59,11 +58,11 @@ pub fn follows_announcement(tokens: [Token], at: Size) -> Bool {
   false
 }
 
-pub fn joinable_label_end(tokens: [Token], start: Size) -> Size? {
-  word_end(tokens, start, joinable_labels)
-}
+// If a label starts at `start`, returns where it ends.
+pub fn label_end(tokens: [Token], start: Size) -> Size? { word_end(tokens, start, labels) }
 
-pub fn is_label(word: Str) -> Bool { labels.has(word) or number_signs.has(word) }
+// Neither says anything about which series a number is in.
+pub fn is_label_or_number_sign(word: Str) -> Bool { labels.has(word) or number_signs.has(word) }
 
 // Leaves just the CIF of "CIF F08123456". A piece of a chopped tax id could look like any number.
 pub fn without_tax_ids(take tokens: List<Token>) -> List<Token> {
