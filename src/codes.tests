@@ -1,5 +1,4 @@
-// Codes and tax ids are tried on whole entries, since they mustn't show in the payer or the months
-// either.
+// Codes are tried on whole entries, since they mustn't show in the payer or the months either.
 import random
 import ./helpers { Inputs, chop, choppings, read_inputs }
 
@@ -22,7 +21,7 @@ fn read_entries(entries: Str) -> Inputs { read_inputs(rows, "{entries}\n:62F:C27
 fn entry(details: Str) -> Text { ":61:270105C45,NTRF\n:86:{details}" }
 
 // Expects each of Sol's messages to state these numbers. An unlisted one has a ? before it.
-fn expect_stated(messages: [Text], expected: Str) {
+pub fn expect_stated(messages: [Text], expected: Str) {
   inputs = read_entries(messages.map(message => entry("SOL {message}")).join("\n"))
   for at, payment in inputs.payments {
     stated = payment.references.documents.map(id => inputs.items.documents[id].number)
@@ -136,16 +135,4 @@ test "numbers on lines of their own aren't a code" {
 test "a list on several lines may have an amount or a shorter number, but not just any piece" {
   expect_stated(["A-7\nA-101\nA-102\n45 EUR"], "A-101 A-102 ?A-7")
   expect_stated(["10433\nA3\nA2\n02\n6", "1043\nA10433\nA2026"], "")
-}
-
-test "a tax id states nothing and hides nothing, wherever it's chopped" {
-  word = each("CIF ", "nif: ", "C.I.F. ", "CIF-", "CIF")
-  id = each("F08123456", "F-08123456", "f20260101", "A10123456", "N10431044", "B20260139")
-  expect_stated(choppings("{word}{id}"), "")
-  expect_stated(choppings("{word}{id} 1043") + choppings("FRA 1043 {word}{id} GRACIES"), "1043")
-}
-
-test "a number that's no tax id is still found after CIF" {
-  expect_stated(["CIF F2026-0101", "CIF F08123456 F20260101", "PACIF F20260101"], "F2026-0101")
-  expect_stated(["NIF 20260139", "CIFO 20260139"], "20260139")
 }

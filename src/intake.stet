@@ -1,8 +1,7 @@
 // Collects the entries of all the statement files, and works out who paid and what they stated.
 import time
 import ./catalog { Catalog }
-import ./codes
-import ./details
+import ./cleaning { Written }
 import ./documents { CustomerId, OpenItems }
 import ./input { Mistake }
 import ./ledger { is_distinct }
@@ -12,7 +11,6 @@ import ./payers { Payers }
 import ./plans { Payment }
 import ./references
 import ./statements { Entry }
-import ./tokens { divider }
 
 // An entry, with its account and its place, such as "january.sta:12".
 pub data Posting { file: Text, source: Text, account: Text, entry: Entry }
@@ -99,7 +97,7 @@ pub fn Intake.payments(self, items: OpenItems) -> List<Payment> {
     if not posting.is_payment() { continue }
     entry = posting.entry
     written = Written.of(entry, catalog)
-    payer = written.payer_among(payers)
+    payer = payer_of(written, payers)
 
     // The reference in :61: is cut off at 16 characters, so it's only a fallback.
     var stated = references.find(catalog, written.message, payer, entry.amount, entry.date.year)
@@ -130,23 +128,8 @@ pub fn Intake.payments(self, items: OpenItems) -> List<Payment> {
   payments
 }
 
-// What an entry says, without its codes.
-data Written { payer: Text, message: Text, reference: Text, may_be_cut_off: Bool }
-
-fn Written.of(entry: Entry, catalog: Catalog) -> Written {
-  fields = details.parse(entry.details)
-  reference = codes.blank(catalog, entry.reference)
-  cuts_code = reference.cut_text(divider).0.ends_with(" ")
-  Written {
-    payer: codes.blank(catalog, fields.payer),
-    message: codes.blank(catalog, fields.message),
-    reference,
-    may_be_cut_off: entry.may_be_cut_off and not cuts_code,
-  }
-}
-
-fn Written.payer_among(self, payers: Payers) -> CustomerId? {
-  payers.recognize([@payer, @message, @reference])
+fn payer_of(written: Written, payers: Payers) -> CustomerId? {
+  payers.recognize([written.payer, written.message, written.reference])
 }
 
 // A payment that the bank took back. Nothing in MT940 says which one it was.
@@ -158,7 +141,7 @@ fn Intake.reversals(self, catalog: Catalog, payers: Payers) -> Map<(Text, Euros)
   for posting in @postings {
     entry = posting.entry
     if entry.kind is not :credit_reversal { continue }
-    payer = Written.of(entry, catalog).payer_among(payers)
+    payer = payer_of(Written.of(entry, catalog), payers)
     reversals.get_or_insert((posting.account, entry.amount), [])
       .push(Reversal { date: entry.date, file: posting.file, line: entry.line, payer })
   }

@@ -1,15 +1,14 @@
-// Labels that are joined to a number, as in F/1043 and REF.1043. Each reads as a space.
+// Finds the labels that are joined to a number, as in F/1043 and REF.1043, for cleaning.stet.
 part of references
 
-// Where each label starts and ends.
-fn Message.labels(self) -> List<(Size, Size)> {
-  var labels = List<(Size, Size)>(), at: Size = 0, number_end: Size = 0
+fn Message.labels(self) -> List<Label> {
+  var labels = List<Label>(), at: Size = 0, number_end: Size = 0
   while at < @tokens.size {
     // The F of 7C3F1043 is inside a code, but the second one of F1043F1044 isn't.
     is_inside_code = at != number_end and @is_attached(at, [""])
     end = if is_inside_code { none } else { @joined_label_end(at) }
     if end is some(number_start) {
-      labels.push((at, number_start))
+      labels.push(Label { start: at, number_start })
       number_end = number_start + 1
       while is_cut(@tokens, number_end) { number_end += 1 }
     }
@@ -47,18 +46,4 @@ fn Message.ends_other_word(self, at: Size, end: Size) -> Bool {
   }
 
   false
-}
-
-fn Message.drop_labels(edit self) {
-  labels = @labels()
-  if labels.is_empty() { return }
-
-  var kept = List<Token>(), from: Size = 0
-  for (start, end) in labels {
-    @tokens[end].gap = @tokens[start].gap + " "
-    kept.extend(@tokens[from..start])
-    from = end
-  }
-
-  @tokens = kept + @tokens[from..]
 }

@@ -31,6 +31,11 @@ test "dates, amounts, account numbers and codes aren't invoice numbers" {
   expect each(plain, padded, unpadded, year_last).find(text) == ""
 }
 
+test "a tax id isn't an invoice number" {
+  expect padded.find("NIF F08123456") == ""
+  expect unpadded.find("CIF A08123456") == ""
+}
+
 test "payment terms, days and school years aren't invoice numbers" {
   expect unpadded.find(each("A-12 A 30 DIAS", "A-12 30 GENER", "A-12 30 DE ENERO")) == "A-12"
   expect Book { own: "2026/0027" }.find(each("CURS 2026/2027", "CURS 2026-27")) == ""

@@ -3,14 +3,14 @@ part labels, other_numbers, runs
 
 import ./amounts
 import ./catalog { Catalog, Match, distinctive_digits, extra_characters }
+import ./cleaning { Label }
 import ./dates
 import ./documents { CustomerId }
 import ./ledger { DocumentId, is_distinct }
 import ./money { Euros, is_digits }
 import ./numbers { Number, digit_count, serial_positions }
 import ./tokens {
-  Token, digits_from, divider, is_cut, number_key, parts, squeeze, tokenize, without_leading_zeros,
-  word_end,
+  Token, digits_from, divider, is_cut, number_key, parts, squeeze, without_leading_zeros, word_end,
 }
 import ./words
 import ./years
@@ -43,7 +43,7 @@ const one_letter_words = ["a", "e", "i", "o", "y"]
 
 type Message {
   catalog: read Catalog,
-  tokens: List<Token>,
+  tokens: [Token],
   payer: CustomerId?,
   paid: Euros,
   year: Int,  // of the payment
@@ -52,25 +52,19 @@ type Message {
 // The tokens from `start` up to `end`, read as a document's number.
 data Reading { start: Size, end: Size, found: Match }
 
-// Codes have to be blanked out of the text first.
+// The text is the message or the reference of a `cleaning.Written`, and so has no codes.
 pub fn find(catalog: Catalog, text: Str, payer: CustomerId?, paid: Euros, year: Int) -> References {
   claim is_distinct(result.documents)
 
   var references = References {}
   for field in text.split_text(divider) {
-    var message = Message {
-      catalog,
-      tokens: words.without_tax_ids(tokenize(field)),
-      payer,
-      paid,
-      year,
-    }
+    tokens = cleaning.tokens_of(field, paid, labeled => {
+      Message { catalog, tokens: labeled, payer, paid, year }.labels()
+    })
 
-    message.drop_labels()
-    message.tokens = amounts.with_amount_apart(take message.tokens, paid)
-
+    message = Message { catalog, tokens, payer, paid, year }
     var at: Size = 0
-    while at < message.tokens.size { at = message.read_from(at, edit references) }
+    while at < tokens.size { at = message.read_from(at, edit references) }
   }
 
   references

@@ -117,11 +117,6 @@ test "a chopped number keeps its unlisted series" {
   for text in choppings(number) { expect (text, padded.find(text)) == (text, "?{number}") }
 }
 
-test "a tax id isn't an invoice number" {
-  expect padded.find("NIF F08123456") == ""
-  expect unpadded.find("CIF A08123456") == ""
-}
-
 // Serials alone
 
 test "after a word for invoice, the serial alone is enough" {

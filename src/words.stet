@@ -1,5 +1,5 @@
-// The words around an invoice number, in Catalan, Spanish and English.
-import ./tokens { Token, digits_from, longest_phrase, word_end }
+// The words around an invoice number, in Catalan, Spanish and English, and the months' names.
+import ./tokens { Token, longest_phrase, word_end }
 
 const keywords = [
   "factura", "facturas", "factures", "fra", "fras", "fres", "fact", "facts", "fac", "facs", "ftra",
@@ -15,9 +15,6 @@ const number_signs = ["n", "no", "nos", "nr", "num", "nums", "numero", "numeros"
 // Joined to a number, as in REF.1043, these read as a space. Some are number signs too, but NR.1043
 // is a code, and "factura ref 12" announces nothing.
 const labels = ["f", "n", "no", "num", "ref", "pago", "pagament"]
-
-const tax_id_words = ["cif", "nif"]
-const tax_id_digits = 8
 
 // In Catalan and Spanish, from January on.
 pub const names_by_month: List<List<Str>> = [
@@ -63,37 +60,3 @@ pub fn label_end(tokens: [Token], start: Size) -> Size? { word_end(tokens, start
 
 // Neither says anything about which series a number is in.
 pub fn is_label_or_number_sign(word: Str) -> Bool { labels.has(word) or number_signs.has(word) }
-
-// Leaves just the CIF of "CIF F08123456". A piece of a chopped tax id could look like any number.
-pub fn without_tax_ids(take tokens: List<Token>) -> List<Token> {
-  var at: Size = 0
-  while at < tokens.size {
-    if tax_id_at(tokens, at) is some((word, end)) {
-      if edit tokens.get(end) is some(next) { next.gap = " " + next.gap }
-      tokens[at].text = word
-      tokens.remove_range(at + 1, end)
-    }
-
-    at += 1
-  }
-
-  tokens
-}
-
-// If CIF or NIF, a letter and eight digits start at `start`, returns that word and where they end.
-fn tax_id_at(tokens: [Token], start: Size) -> (Text, Size)? {
-  word = try tax_id_words[..].first_where(word => word[0] == tokens[start].text[0])
-  var letters = "", at = start
-  while letters.size <= word.size and tokens.get(at)?.is_number == false {
-    letters.add(tokens[at].text)
-    at += 1
-  }
-
-  if letters.size != word.size + 1 or not letters.starts_with(word) { return none }
-  first = try tokens.get(at)
-
-  // In "CIFO 20260123", the letter ends a word.
-  if tokens[at - 1].text.size > 1 and first.gap.has(' ') { return none }
-  digits = try digits_from(tokens, at, tax_id_digits)
-  if digits.text.size == tax_id_digits { (Text(word), digits.end) } else { none }
-}
