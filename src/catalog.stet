@@ -6,7 +6,7 @@ import ./numbers { Number, digit_count, is_before, serial_positions }
 import ./tokens { Token, number_key, parts, squeeze, tokenize }
 
 // How many characters a payer may add to a number, such as leading zeros.
-pub const extra_characters = 8
+const extra_characters = 8
 
 // With this many digits, a number is unlikely to match an invoice's by chance.
 pub const distinctive_digits = 7
@@ -32,7 +32,7 @@ pub type Catalog {
   pub readonly documents: List<Document>,
   pub readonly shared_amounts: Set<Euros>,  // those that several customers have a document for
   pub readonly numbers: List<Number> = [],
-  pub readonly longest_number: Size = 0,
+  longest_number: Size = 0,
   by_key: Map<Text, DocumentId> = Map(),
   by_squeezed: Map<Text, List<DocumentId>> = Map(),
   by_abbreviation: Map<Text, List<DocumentId>> = Map(),
@@ -224,6 +224,9 @@ pub fn Catalog.between(self, id: DocumentId, low: Str, high: Str) -> List<Docume
     is_before(low, @numbers[other].serial()) and is_before(@numbers[other].serial(), high)
   })
 }
+
+// The most letters and digits that a listed number can be written with.
+pub fn Catalog.longest_written(self) -> Int { @longest_number + extra_characters }
 
 // Whether these letters are a part of any listed number.
 pub fn Catalog.has_series(self, letters: Str) -> Bool { @series_letters.has(letters) }

@@ -34,7 +34,7 @@ fn Message.joined_label_end(self, at: Size) -> Size? {
 // together, as in "FRA C|N-12" and "ABO|NO-3".
 fn Message.ends_other_word(self, at: Size, end: Size) -> Bool {
   var start = at
-  while is_cut(@tokens, start) and at - start < @catalog.longest_number + extra_characters {
+  while is_cut(@tokens, start) and at - start < @catalog.longest_written() {
     start -= 1
     word = squeeze(@tokens[start..end])
     if @catalog.has_series(word)

@@ -6,6 +6,9 @@ import ./years { is_near_year, is_year, is_year_of }
 // F2026-0012 has the parts f, 2026 and 0012. The last is its serial, which counts up.
 pub data Number { parts: List<Text>, serial_at: Size }
 
+// What may stand between two parts of a number, apart from spaces.
+pub const separators = ["", "-", "/", ".", "_"]
+
 // A serial this long has more than a counter in it, such as a year.
 const long_serial = 6
 

@@ -2,13 +2,13 @@
 part labels, other_numbers, runs
 
 import ./amounts
-import ./catalog { Catalog, Match, distinctive_digits, extra_characters }
+import ./catalog { Catalog, Match, distinctive_digits }
 import ./cleaning { Label }
 import ./dates
 import ./documents { CustomerId }
 import ./ledger { DocumentId, is_distinct }
 import ./money { Euros, is_digits }
-import ./numbers { Number, digit_count, serial_positions }
+import ./numbers { Number, digit_count, separators, serial_positions }
 import ./tokens {
   Token, digits_from, divider, is_cut, number_key, parts, squeeze, without_leading_zeros, word_end,
 }
@@ -207,7 +207,7 @@ fn Message.is_distinctive(self, reading: Reading) -> Bool {
 
 // Whether the reading isn't part of a longer code or a measure, such as PED-1043 or 500ml.
 fn Message.stands_alone(self, reading: Reading) -> Bool {
-  not @is_attached(reading.start, ["", "-", "/", ".", "_"]) and not @is_attached(reading.end, [""])
+  not @is_attached(reading.start, separators) and not @is_attached(reading.end, [""])
 }
 
 fn Message.is_attached(self, at: Size, gaps: [Str]) -> Bool {
@@ -229,8 +229,8 @@ fn Message.readings(self, start: Size) -> List<Reading> {
   var readings = List<Reading>(), size = 0
   for last in start..@tokens.size {
     size += @tokens[last].text.size
-    if size > @catalog.longest_number + extra_characters { break }
-    if last > start and not may_join_parts(@tokens[last].gap) { break }
+    if size > @catalog.longest_written() { break }
+    if last > start and not separators.has(@tokens[last].gap.trim()) { break }
     found = @catalog.look_up(@tokens[start..last + 1], @payer) else continue
     readings.push(Reading { start, end: last + 1, found })
   }
@@ -247,8 +247,6 @@ fn Message.best_reading(self, start: Size) -> Reading? {
 
   best
 }
-
-fn may_join_parts(gap: Str) -> Bool { gap.trim() is "" | "-" | "/" | "." | "_" }
 
 // A longer reading wins, even an unlisted one: F-1|2 is a payment for F-12, whether or not that's
 // still open. It loses only if it seems to have swallowed the next number.

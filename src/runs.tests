@@ -28,7 +28,7 @@ const two_years = Book {
 // A document's number is a series with a serial in place of the #.
 const all_series = ["#", "R-#", "R-00#", "R2026#", "F2026-#", "#/2026", "25/#", "B#"]
 const serial_heads = ["", "1", "12", "104", "204", "2026013"]
-const separators = [", ", ",", " ", " I ", " Y LA ", "; ", " + "]
+const list_joints = [", ", ",", " ", " I ", " Y LA ", "; ", " + "]
 
 data Listed { series: u8, serial_head: u8, separator: u8 }
 
@@ -138,7 +138,7 @@ test "an announced list of numbers in full is found in any order, wherever it's 
   numbers = numbers_of(drawn)
   book = Book { own: numbers.join(" "), others: "Z-9" }
   for order in orders_of(numbers) {
-    list = order.join(pick(separators, drawn[0].separator))
+    list = order.join(pick(list_joints, drawn[0].separator))
     for text in ["FRAS {list}", chop("FRAS {list} GRACIES", Int(first_line) % 40, 27)] {
       expect (text, book.find(text, payer)) == (text, order.join(" "))
     }
@@ -155,7 +155,7 @@ test "an unannounced list is found whole in any order, if any of its numbers cou
   book = Book { own: numbers.join(" ") }
   counts = numbers.any(number => book.find("PAGO {number}", payer, paid) == number)
   for order in orders_of(numbers) {
-    text = "PAGO {order.join(pick(separators.filter(s => s != ","), drawn[0].separator))} GRACIES"
+    text = "PAGO {order.join(pick(list_joints.filter(s => s != ","), drawn[0].separator))} GRACIES"
     expect (text, book.find(text, payer, paid)) == (text, if counts { order.join(" ") } else { "" })
   }
 }
@@ -213,7 +213,7 @@ test "a plain number and one that ends in its digits are found in either order, 
   plain_number = each("7", "12", "104")
   longer = each("R-#", "R-00#", "R2026#", "F2026-1#", "#/2026", "25/#", "B#", "10#")
     .replace("#", plain_number)
-  separator = each(separators)
+  separator = each(list_joints)
   payer: CustomerId? = each(0, none)
   book = Book { own: "{plain_number} {longer}", others: "Z-9" }
   for order in orders_of([plain_number, longer]) {

@@ -41,10 +41,12 @@ pub fn tokenize(text: Str) -> List<Token> {
   tokens
 }
 
-// The euro and percent signs are tokens, since they show that a number isn't an invoice's. The
-// ordinal marks of "nº" and "1ª" aren't, though Unicode calls them letters.
-fn is_part_of_token(char: Char) -> Bool {
-  char.is_digit() or char is '€' | '%' or (unicode.is_letter(char) and char is not 'º' | 'ª')
+// The euro and percent signs are tokens, since they show that a number isn't an invoice's.
+fn is_part_of_token(char: Char) -> Bool { is_letter_or_digit(char) or char is '€' | '%' }
+
+// The ordinal marks of "nº" and "1ª" don't count, though Unicode calls them letters.
+pub fn is_letter_or_digit(char: Char) -> Bool {
+  char.is_digit() or (unicode.is_letter(char) and char is not 'º' | 'ª')
 }
 
 // The letters and digits alone, as in "f20260012" for F2026-0012.
