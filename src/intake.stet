@@ -7,6 +7,7 @@ import ./input { Mistake }
 import ./ledger { is_distinct }
 import ./money { Euros }
 import ./months
+import ./overlaps
 import ./payers { Payers }
 import ./plans { Payment }
 import ./references
@@ -15,55 +16,20 @@ import ./statements { Entry }
 // An entry, with its account and its place, such as "january.sta:12".
 pub data Posting { file: Text, source: Text, account: Text, entry: Entry }
 
-pub type Intake { pub readonly postings: List<Posting>, sources: Map<Text, Text> }
+pub type Intake { pub readonly postings: List<Posting>, seen: overlaps.Seen }
 
-pub fn Intake.new() -> Intake { Intake { postings: [], sources: Map() } }
+pub fn Intake.new() -> Intake { Intake { postings: [], seen: overlaps.Seen() } }
 
-// A payment, with a balance that tells it apart from another real one that looks the same.
-data Sighting { key: Text, line: Int, source: Text }
-
-// Refuses a payment that an earlier statement already had, as when two downloads overlap. They then
-// have the same balance before it or, if their entries are in another order, the same opening one.
+// Refuses a file that isn't a whole statement, or that overlaps an earlier one.
 pub fn Intake.add(edit self, file: Str, text: Str) {
-  for pages in statements.parse(text).chunks_by(page => page.openings.first()?.line) {
-    var by_opening = List<Sighting>()
-    for page in pages {
-      postings = page.entries.map(entry => {
-        Posting { file, source: "{file}:{entry.line}", account: page.account, entry }
-      })
-
-      payments = postings.filter(posting => posting.is_payment())
-      @add_unseen(payments.map(payment => payment.sighting("{payment.entry.balance_before}")))
-      for opening in page.openings {
-        balance = "{opening.amount} on {opening.date}"
-        by_opening.append(payments.map(payment => payment.sighting(balance)))
+  for statement in take statements.parse(text) {
+    @seen.add(file, statement)
+    for page in take statement.pages {
+      for entry in take page.entries {
+        @postings.push(Posting { file, source: entry.source(file), account: page.account, entry })
       }
-
-      @postings.append(postings)
     }
-
-    @add_unseen(by_opening)
   }
-}
-
-// The sightings aren't compared with each other, since one statement may have two equal payments.
-fn Intake.add_unseen(edit self, take sightings: List<Sighting>) {
-  for sighting in sightings {
-    source = @sources.get(sighting.key) else continue
-    fail Mistake { line: sighting.line, message: "this payment was already read at {source}" }
-  }
-
-  for sighting in take sightings { @sources[sighting.key] = sighting.source }
-}
-
-fn Posting.is_payment(self) -> Bool { @entry.kind is :credit and @entry.amount > 0 }
-
-// Where the lines were chopped doesn't tell two payments apart.
-fn Posting.sighting(self, balance: Str) -> Sighting {
-  entry = @entry
-  said = "{entry.reference}|{entry.details}".words().list().join("")
-  key = "{@account}|{balance}|{entry.date}|{entry.amount}|{said}"
-  Sighting { key, line: entry.line, source: @source }
 }
 
 spec fn is_read_from(payment: Payment, entry: Entry) -> Bool {
@@ -94,7 +60,7 @@ pub fn Intake.payments(self, items: OpenItems) -> List<Payment> {
   reversals = @reversals(catalog, payers)
   var payments = List<Payment>()
   for position, posting in @postings {
-    if not posting.is_payment() { continue }
+    if not posting.entry.is_payment() { continue }
     entry = posting.entry
     written = Written.of(entry, catalog)
     payer = payer_of(written, payers)

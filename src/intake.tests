@@ -98,7 +98,7 @@ fn payment_count(files: [Text]) -> Int? {
     intake.add("{at}", text) catch _ { return none }
   }
 
-  intake.postings.count(posting => posting.is_payment())
+  intake.postings.count(posting => posting.entry.is_payment())
 }
 
 test "two downloads of one statement never count a payment twice" (

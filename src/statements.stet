@@ -25,21 +25,33 @@ pub data Entry {
   balance_before: Euros,  // counted from 0 if the statement has no opening balance
 }
 
-pub data Balance { line: Int, date: time.Date, amount: Euros }
+pub fn Entry.is_payment(self) -> Bool { @kind is :credit and @amount > 0 }
 
-// A statement, or one page of it.
-pub data Statement {
-  account: Text = "",            // in upper case and without spaces
-  openings: List<Balance> = [],  // the first page's opening balance, and then a later page's own
+// The entry's place, such as "january.sta:12".
+pub fn Entry.source(self, file: Str) -> Text { "{file}:{@line}" }
+
+pub data Balance { date: time.Date, amount: Euros }
+
+pub data Page {
+  account: Text = "",  // in upper case and without spaces
+  opening: Balance? = none,
   entries: List<Entry> = [],
 }
 
-// Where a statement stood at the end of a page that isn't its last.
-data PageBreak { account: Text, balance: Euros, first_opening: Balance }
+// Each page after the first opens, by a :60M:, with the account and the amount of the :62M: before
+// it. The statement opens where its first page does.
+pub data Statement { opening: Balance?, pages: List<Page> }
 
-// A statement as it's being read. `opened_at` is the line of an opening balance that's still
-// waiting for its closing one.
-type Draft { statement: Statement = Statement {}, balance: Euros = 0, opened_at: Int? = none }
+// Where a statement stood at the end of a page that isn't its last.
+data PageBreak { account: Text, balance: Euros, statement_opening: Balance }
+
+// A page as it's being read.
+type Draft {
+  page: Page = Page {},
+  continues: Balance? = none,  // the opening balance of the statement that it's a later page of
+  balance: Euros = 0,
+  opened_at: Int? = none,  // the line of an opening balance that's waiting for its closing one
+}
 
 pub fn parse(text: Str) -> List<Statement> {
   var statements = List<Statement>(), draft = Draft {}, is_in_entry = false
@@ -47,8 +59,8 @@ pub fn parse(text: Str) -> List<Statement> {
   for field in fields.split(text) {
     check_no_entry_inside(field)
     match field.tag {
-      "20" => statements.push(replace(edit draft, Draft {}).finish())
-      "25" | "25P" => draft.statement.account = parse_account(field)
+      "20" => add_page(edit statements, replace(edit draft, Draft {}))
+      "25" | "25P" => draft.page.account = parse_account(field)
       "34F" => fail Mistake {
         line: field.line,
         message: "this is an interim report, whose payments a statement will repeat",
@@ -58,7 +70,7 @@ pub fn parse(text: Str) -> List<Statement> {
       "86" if is_in_entry => draft.add_details(field)
       "62F" | "62M" => {
         page_break = if field.tag == "62M" { draft.page_break() } else { none }
-        statements.push(draft.close(field))
+        add_page(edit statements, draft.close(field))
       }
       else => {}
     }
@@ -67,8 +79,22 @@ pub fn parse(text: Str) -> List<Statement> {
     is_in_entry = field.tag == "61" or (is_in_entry and field.tag is "86" | "NS")
   }
 
-  statements.push(draft.finish())
-  statements.filter(statement => not statement.entries.is_empty())
+  add_page(edit statements, draft)
+  statements
+}
+
+fn add_page(edit statements: List<Statement>, take draft: Draft) {
+  draft.check_closed()
+  if draft.page.opening is none and draft.page.entries.is_empty() { return }
+
+  // Entries with no balances may come between two pages. They split the statement, and both of its
+  // parts keep its opening balance.
+  if draft.continues is not none and statements.last()?.opening is not none {
+    statements[statements.size - 1].pages.push(draft.page)
+  } else {
+    opening = draft.statement_opening()
+    statements.push(Statement { opening, pages: [draft.page] })
+  }
 }
 
 // Lines that are indented, or that end in some other way, are read as part of the field above.
@@ -85,21 +111,22 @@ fn check_no_entry_inside(field: Field) {
 fn Draft.open(edit self, field: Field, page_break: PageBreak?) {
   @check_closed()
   opening = parse_balance(field)
+  @page.opening = opening
   @balance = opening.amount
   @opened_at = field.line
   if field.tag == "60M"
       and page_break is some(before)
-      and before.account == @statement.account
+      and before.account == @page.account
       and before.balance == opening.amount {
-    @statement.openings.push(before.first_opening)
+    @continues = before.statement_opening
   }
-
-  @statement.openings.push(opening)
 }
 
+fn Draft.statement_opening(self) -> Balance? { @continues else @page.opening }
+
 fn Draft.page_break(self) -> PageBreak? {
-  first_opening = try @statement.openings.first()
-  PageBreak { account: @statement.account, balance: @balance, first_opening }
+  statement_opening = try @statement_opening()
+  PageBreak { account: @page.account, balance: @balance, statement_opening }
 }
 
 fn Draft.add_entry(edit self, field: Field) {
@@ -110,35 +137,31 @@ fn Draft.add_entry(edit self, field: Field) {
 
   @balance = @balance.checked_add(if entry.kind.is_money_in { entry.amount } else { -entry.amount })
     else fail Mistake { line: field.line, message: "the balance is too large" }
-  @statement.entries.push(entry)
+  @page.entries.push(entry)
 }
 
 fn Draft.add_details(edit self, field: Field) {
-  edit details = @statement.entries[@statement.entries.size - 1].details
+  edit details = @page.entries[@page.entries.size - 1].details
   if not details.is_empty() { details.add(seam) }
   details.add(field.value)
 }
 
-// What follows is another statement, even if its :20: was lost where two files were joined.
-fn Draft.close(edit self, field: Field) -> Statement {
+// Returns the finished page. What follows is another, even if its :20: was lost where two files
+// were joined.
+fn Draft.close(edit self, field: Field) -> Draft {
   closing = parse_balance(field).amount
   if @opened_at.take() is not none and closing != @balance {
     message = "the closing balance is {closing}, but the entries lead to {@balance}"
     fail Mistake { line: field.line, message }
   }
 
-  replace(edit self, Draft { statement: Statement { account: @statement.account } }).finish()
+  replace(edit self, Draft { page: Page { account: @page.account } })
 }
 
 fn Draft.check_closed(self) {
   if @opened_at is some(line) {
     fail Mistake { line, message: "this statement has no closing balance, so it may be cut short" }
   }
-}
-
-fn Draft.finish(self) -> Statement {
-  @check_closed()
-  @statement
 }
 
 const longest_reference = 16
@@ -163,7 +186,7 @@ fn parse_balance(field: Field) -> Balance {
     fail Mistake { line: field.line, message }
   }
 
-  Balance { line: field.line, date, amount: if sign == "C" { amount } else { -amount } }
+  Balance { date, amount: if sign == "C" { amount } else { -amount } }
 }
 
 // Reads an entry such as 2701050105CR150,00NTRFREFERENCE//BANK'S REFERENCE. The second date, and

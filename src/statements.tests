@@ -17,13 +17,20 @@ const two_days = """
   :61:270106RD0,01NRTINONREF
   """
 
+fn pages_of(text: Str) -> List<Page> { parse(text).flat_map(statement => statement.pages) }
+
+// Each statement's opening amount, and how many pages it has.
+fn outline(text: Str) -> List<(Euros?, Int)> {
+  parse(text).map(statement => (statement.opening?.amount, Int(statement.pages.size)))
+}
+
 fn refusal(text: Str) -> Text {
   _ = parse(text) catch e { return "{e.line}: {e.message}" }
   "accepted"
 }
 
 test "reads each entry with its chopped details" {
-  [first, second] = parse(two_days) else panic("there are two statements")
+  [first, second] = pages_of(two_days) else panic("there are two statements")
   expect first.account == "ES7921000813610123456789"
   expect (first.entries + second.entries).map(e => "{e.line} {e.date} {e.kind.name} {e.amount}")
     == [
@@ -35,6 +42,19 @@ test "reads each entry with its chopped details" {
 
   expect first.entries.map(entry => entry.details) == ["FRA F2026-00\n12\nGRACIES", ""]
   expect first.entries.map(entry => entry.reference) == ["F-12{divider}FORN GRACIA", ""]
+}
+
+test "a page continues a statement only with its account and balance, right after it" {
+  first = ":20:X\n:25:A\n:60F:C270104EUR1,\n:61:270105C1,NTRF\n:62M:C270105EUR2,\n"
+  second = ":20:X\n:25:A\n:60M:C270105EUR2,\n:61:270105C1,NTRF\n:62F:C270105EUR3,\n"
+  expect outline(first + second) == [(1, 2)]
+
+  other = each(second.replace(":25:A", ":25:B"), second.replace(":60M:", ":60F:"))
+
+  expect outline(first + other) == [(1, 1), (2, 1)]
+  expect outline(first + second.replace("EUR3,", "EUR4,").replace("EUR2,", "EUR3,"))
+    == [(1, 1), (3, 1)]
+  expect outline("{first}:20:X\n:61:270105C9,NTRF\n{second}") == [(1, 1), (none, 1), (1, 1)]
 }
 
 test "a statement that has lost lines is refused" {
@@ -69,15 +89,15 @@ test "a message is read whole wherever it's chopped, whatever time of day it has
   (opening, closing) = each(("", ""), (":60F:C270105EUR0,\n", ":62F:C270105EUR5,\n"))
   for at in 1..message.size {
     chopped = "{message[..at]}\n{message[at..]}"
-    statements = parse(":20:A\n:25:ES79\n{opening}:61:270105C5,NTRF\n:86:{chopped}\n{closing}")
-    expect statements.map(s => (s.account, s.entries[0].details)) == [("ES79", chopped)]
+    pages = pages_of(":20:A\n:25:ES79\n{opening}:61:270105C5,NTRF\n:86:{chopped}\n{closing}")
+    expect pages.map(page => (page.account, page.entries[0].details)) == [("ES79", chopped)]
   }
 }
 
 test "a statement may start right after a message that ends in a number" {
   entry = ":61:270105C5,NTRF\n:86:FRA 12\n"
-  statements = parse(":20:A\n:25:X\n{entry}:20:{each("B", "270106", "2")}\n:25:Y\n{entry}")
-  expect statements.map(s => (s.account, s.entries[0].details))
+  pages = pages_of(":20:A\n:25:X\n{entry}:20:{each("B", "270106", "2")}\n:25:Y\n{entry}")
+  expect pages.map(page => (page.account, page.entries[0].details))
     == [("X", "FRA 12"), ("Y", "FRA 12")]
 }
 
@@ -86,8 +106,8 @@ test "whatever stands between its lines, a statement is read whole or refused" {
   odd = each("\r", "@@", " ", "", "\n ", "\n\t", "\n\u{1}", "\n\u{feff}", "\u{85}")
   at = each(1..lines.size)
   text = each(lines.join(odd), lines[..at].join("\n") + odd + lines[at..].join("\n"))
-  statements = parse(text) catch _ { return }
-  expect statements.flat_map(s => s.entries.map(entry => entry.amount)) == [5, 7]
+  pages = pages_of(text) catch _ { return }
+  expect pages.flat_map(page => page.entries.map(entry => entry.amount)) == [5, 7]
 }
 
 test "a file with an interim report is refused, whatever else it has" {
