@@ -1,4 +1,5 @@
 // What the tests of several modules share.
+import random
 import time
 import ./documents { CustomerId, Document, OpenItems }
 import ./intake { Intake, Posting }
@@ -49,4 +50,15 @@ pub fn choppings(text: Str) -> List<Text> {
   }
 
   chopped
+}
+
+// The account with its letters in either case, and with spaces of several kinds.
+pub fn any_spelling(account: Str, edit rng: random.Rng) -> Text {
+  var spelled = ""
+  for char in account.chars {
+    spelled.push_char(if rng.chance(0.5) { char.lower_ascii() } else { char })
+    spelled.add(["", "", " ", "\t", "\u{a0}"][rng.below(5)])
+  }
+
+  spelled
 }

@@ -3,7 +3,6 @@ import time
 import ./catalog { Catalog }
 import ./cleaning { Written }
 import ./documents { CustomerId, OpenItems }
-import ./input { Mistake }
 import ./ledger { is_distinct }
 import ./money { Euros }
 import ./months
