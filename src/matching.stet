@@ -9,13 +9,11 @@ import ./ledger {
   total,
 }
 import ./money { Euros }
-import ./plans { Books, Doubt, Payment, Plan }
+import ./plans { Books, Doubt, Payment }
 import ./rules {
   fits, has_months, is_choice, is_decided, is_only_choice, is_rest_of, is_shared_among,
   is_matched_by_amount, is_matched_by_reference, mentioned, reserved_by,
 }
-
-const max_suggestions = 3
 
 // The payments, their doubts and the ledger's settlements are in the same order.
 pub type Matching {
@@ -143,7 +141,7 @@ pub fn match_all(items: OpenItems, received: [Payment]) -> Matching {
 
   payments = received.sorted_by(payment => (Int(payment.basis()), payment.date))
   by_customer = group_by_customer(items)
-  by_amount = group_by_amount(items)
+  with_amount = group_by_amount(items)
 
   var ledger = Ledger(items.documents.map(document => document.amount))
   var doubts = List<List<Doubt>>(), reserved = Set<DocumentId>()
@@ -171,16 +169,8 @@ pub fn match_all(items: OpenItems, received: [Payment]) -> Matching {
       continue
     }
 
-    books = Books { documents: items.documents, open: ledger.open, by_customer }
-    plan = if payment.may_be_returned {
-      Plan { doubts: [:may_be_returned] }
-    } else if not payment.references.is_empty() {
-      plans.by_reference(books, payment)
-    } else if payment.payer is some(payer) {
-      plans.by_amount(books, payment, payer, reserved)
-    } else {
-      Plan { doubts: [:unknown_payer(suggestions(by_amount, ledger.open, payment.amount))] }
-    }
+    books = Books { documents: items.documents, open: ledger.open, by_customer, with_amount }
+    plan = plans.choose(books, payment, reserved)
 
     // So money is left unassigned only by a plan that has a doubt.
     prove plan.explains_remainder(payment, open)
@@ -197,12 +187,7 @@ pub fn match_all(items: OpenItems, received: [Payment]) -> Matching {
 
     prove follows_rules(items.documents, payments, earlier, ledger.settlements[at])
 
-    var reasons = plan.doubts
-    if short_serial_doubt(items.documents, by_amount, payment) is some(doubt) {
-      reasons.push(doubt)
-    }
-
-    doubts.push(reasons)
+    doubts.push(plan.doubts)
     if ledger.settlements[at].unassigned > 0 { reserve(edit reserved, payment) }
   }
 
@@ -230,34 +215,4 @@ fn group_by_amount(items: OpenItems) -> Map<Euros, List<DocumentId>> {
   var groups = Map<Euros, List<DocumentId>>()
   for id, document in items.documents { groups.get_or_insert(document.amount, []).push(id) }
   groups
-}
-
-fn suggestions(
-  by_amount: Map<Euros, List<DocumentId>>,
-  open: [Euros],
-  amount: Euros,
-) -> List<DocumentId> {
-  var unpaid = List<DocumentId>()
-  for id in (by_amount.get(amount) else return unpaid) {
-    if open[id] == amount { unpaid.push(id) }
-    if unpaid.size == max_suggestions { break }
-  }
-
-  unpaid
-}
-
-// An unknown payer's "FACTURA 12/2026" may be for December, and the amount doesn't confirm invoice
-// 12 if another customer was billed the same.
-fn short_serial_doubt(
-  documents: [Document],
-  by_amount: Map<Euros, List<DocumentId>>,
-  payment: Payment,
-) -> Doubt? {
-  if payment.payer is not none { return none }
-  [id] = payment.references.documents.filter(id => documents[id].amount >= 0) else return none
-  if not payment.references.short_serials.has(id) { return none }
-
-  same_amount = try by_amount.get(payment.amount)
-  rival = try same_amount.first_where(other => documents[other].customer != documents[id].customer)
-  :short_serial(id, rival)
 }

@@ -21,6 +21,8 @@ import ./rules {
 // Among this many documents, every choice is a few of them or all but a few.
 const max_fully_searched = 2 * combinations.max_size + 1
 
+const max_suggestions = 3
+
 pub data Payment {
   position: Size,  // among the entries of all the statements
   date: time.Date,
@@ -64,7 +66,12 @@ pub type Doubt =
 pub data Plan { documents: List<DocumentId> = [], doubts: List<Doubt> = [] }
 
 // The documents, and what's open on them at the moment.
-pub data Books { documents: [Document], open: [Euros], by_customer: [List<DocumentId>] }
+pub data Books {
+  documents: [Document],
+  open: [Euros],
+  by_customer: [List<DocumentId>],
+  with_amount: read Map<Euros, List<DocumentId>>,  // the documents that are listed for each amount
+}
 
 // Each customer's group has all of that customer's documents, once each, and no others.
 pub spec fn is_grouped(groups: [List<DocumentId>], documents: [Document]) -> Bool {
@@ -86,9 +93,52 @@ pub spec fn Plan.explains_remainder(self, payment: Payment, open: [Euros]) -> Bo
   not @doubts.is_empty() or payment.amount <= total(@documents, open)
 }
 
+// The plan for a payment that the bookkeeper hasn't decided.
+pub fn choose(books: Books, payment: Payment, reserved: Set<DocumentId>) -> Plan {
+  proved require is_distinct(payment.references.documents)
+  proved require is_grouped(books.by_customer, books.documents)
+
+  var plan = if payment.may_be_returned {
+    Plan { doubts: [:may_be_returned] }
+  } else if not payment.references.is_empty() {
+    by_reference(books, payment)
+  } else if payment.payer is some(payer) {
+    by_amount(books, payment, payer, reserved)
+  } else {
+    Plan { doubts: [:unknown_payer(suggestions(books, payment.amount))] }
+  }
+
+  if short_serial_doubt(books, payment) is some(doubt) { plan.doubts.push(doubt) }
+  plan
+}
+
+// The first few invoices for just this amount that are still wholly unpaid.
+fn suggestions(books: Books, amount: Euros) -> List<DocumentId> {
+  var unpaid = List<DocumentId>()
+  for id in (books.with_amount.get(amount) else return unpaid) {
+    if books.open[id] == amount { unpaid.push(id) }
+    if unpaid.size == max_suggestions { break }
+  }
+
+  unpaid
+}
+
+// An unknown payer's "FACTURA 12/2026" may be for December, and the amount doesn't confirm invoice
+// 12 if another customer was billed the same.
+fn short_serial_doubt(books: Books, payment: Payment) -> Doubt? {
+  if payment.payer is not none { return none }
+  documents = books.documents
+  [id] = payment.references.documents.filter(id => documents[id].amount >= 0) else return none
+  if not payment.references.short_serials.has(id) { return none }
+
+  same_amount = try books.with_amount.get(payment.amount)
+  rival = try same_amount.first_where(other => documents[other].customer != documents[id].customer)
+  :short_serial(id, rival)
+}
+
 // The plan for a payment that states numbers. It never falls back on a matching amount, even if
 // none of those numbers is open, since the payer may be paying an old invoice twice.
-pub fn by_reference(books: Books, payment: Payment) -> Plan {
+fn by_reference(books: Books, payment: Payment) -> Plan {
   proved require is_distinct(payment.references.documents)
   claim is_distinct(result.documents)
   claim every id in result.documents { payment.references.documents.has(id) }
@@ -231,12 +281,7 @@ fn without(ids: [DocumentId], omitted: [DocumentId]) -> List<DocumentId> {
 // The plan for a known customer's payment that states no number. The `reserved` documents are
 // stated by payments that are still unassigned. They stay in the search, so that they can't hide a
 // tie.
-pub fn by_amount(
-  books: Books,
-  payment: Payment,
-  payer: CustomerId,
-  reserved: Set<DocumentId>,
-) -> Plan {
+fn by_amount(books: Books, payment: Payment, payer: CustomerId, reserved: Set<DocumentId>) -> Plan {
   proved require is_grouped(books.by_customer, books.documents) and payment.payer == payer
   claim result.explains_remainder(payment, books.open)
   claim every id in result.documents { books.by_customer[payer].has(id) }

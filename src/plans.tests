@@ -16,12 +16,18 @@ const listed: List<Document> = [
 
 const by_customer: List<List<DocumentId>> = [[0, 1, 2, 3, 4, 5], [6]]
 
+// Only an unknown payer's doubts use this, and those are tested on whole runs.
+const with_amount = Map<Euros, List<DocumentId>>()
+
 fn payment_of(amount: Euros, references: References = References {}) -> Payment {
   Payment { position: 0, date: listed[0].date, amount, payer: 0, references }
 }
 
 fn plan_for(amount: Euros, references: References) -> Plan {
-  by_reference(Books { documents: listed, open, by_customer }, payment_of(amount, references))
+  by_reference(
+    Books { documents: listed, open, by_customer, with_amount },
+    payment_of(amount, references),
+  )
 }
 
 fn stating(documents: [DocumentId], amount: Euros) -> Plan {
@@ -29,8 +35,40 @@ fn stating(documents: [DocumentId], amount: Euros) -> Plan {
 }
 
 fn unstated(payment: Payment, reserved: [DocumentId] = []) -> Plan {
-  by_amount(Books { documents: listed, open, by_customer }, payment, 0, Set.of(reserved))
+  by_amount(
+    Books { documents: listed, open, by_customer, with_amount },
+    payment,
+    0,
+    Set.of(reserved),
+  )
 }
+
+fn stating_all(amounts: [Euros], paid: Euros) -> Plan {
+  stated = List.filled_by(amounts.size, id => Size(id))
+  documents = stated.map(id => document("F-{id}", 0))
+  books = Books { documents, open: amounts, by_customer: [stated], with_amount }
+  by_reference(books, payment_of(paid, References { documents: stated }))
+}
+
+// Each fee is a month of 2026 and what's open on it. They're paid in December.
+fn naming(
+  months: [Month],
+  paid: Euros,
+  fees: [(time.Month, Euros)],
+  reserved: [DocumentId] = [],
+) -> Plan {
+  documents = fees.map(((month, _)) => Document {
+    ..document("F", 0),
+    date: time.Date { year: 2026, month, day: 1 },
+  })
+
+  ids = List.filled_by(fees.size, id => Size(id))
+  books = Books { documents, open: fees.map(fee => fee.1), by_customer: [ids], with_amount }
+  by_amount(books, Payment { ..payment_of(paid), months }, 0, Set.of(reserved))
+}
+
+const may = Month { number: 5 }
+const june = Month { number: 6 }
 
 test "stated documents that add up, and a plain installment, raise no doubt" {
   expect stating([0, 2, 3], 125) == Plan { documents: [2, 3, 0] }
@@ -61,21 +99,21 @@ test "a payment for some of the stated documents goes to those, unless there's a
 
 test "a payment may leave out one of many stated invoices" {
   amounts: List<Euros> = [1, 2, 4, 8, 16, 32]
-  books = Books { documents: listed, open: amounts, by_customer }
+  books = Books { documents: listed, open: amounts, by_customer, with_amount }
   plan = by_reference(books, payment_of(59, References { documents: by_customer[0] }))
   expect plan == Plan { documents: [1, 3, 4, 5, 0], doubts: [:left_out([2])] }
 }
 
 test "stated documents that cancel each other don't make a tie" {
   amounts: List<Euros> = [100, 30, each(7, 30), -30]
-  books = Books { documents: listed, open: amounts, by_customer }
+  books = Books { documents: listed, open: amounts, by_customer, with_amount }
   plan = by_reference(books, payment_of(100, References { documents: [0, 1, 2, 3] }))
   expect plan == Plan { documents: [0], doubts: [:left_out([1, 2, 3])] }
 }
 
 test "a few stated invoices tie with all the others" {
   amounts: List<Euros> = [31, 1, 2, 4, 8, 16]
-  books = Books { documents: listed, open: amounts, by_customer }
+  books = Books { documents: listed, open: amounts, by_customer, with_amount }
   plan = by_reference(books, payment_of(31, References { documents: by_customer[0] }))
   expect plan == Plan { doubts: [:tie([0], [1, 2, 3, 4, 5])] }
 }
@@ -84,7 +122,7 @@ test "an invoice ties with many others, even if a stated credit note cancels it"
   amounts: List<Euros> = [3100, -3100, 100, 200, 400, 800, 1600, 7]
   stated = List.filled_by(amounts.size, id => Size(id))
   documents = stated.map(id => document("F-{id}", 0))
-  books = Books { documents, open: amounts, by_customer: [stated] }
+  books = Books { documents, open: amounts, by_customer: [stated], with_amount }
   expect by_reference(books, payment_of(3100, References { documents: stated }))
     == Plan { doubts: [:tie([0], [2, 3, 4, 5, 6])] }
 }
@@ -92,13 +130,6 @@ test "an invoice ties with many others, even if a stated credit note cancels it"
 test "otherwise the oldest come first" {
   expect stating([0, 1], 120) == Plan { documents: [1, 0], doubts: [:different_total(200)] }
   expect stating([2], 56) == Plan { documents: [2], doubts: [:different_total(55)] }
-}
-
-fn stating_all(amounts: [Euros], paid: Euros) -> Plan {
-  stated = List.filled_by(amounts.size, id => Size(id))
-  documents = stated.map(id => document("F-{id}", 0))
-  books = Books { documents, open: amounts, by_customer: [stated] }
-  by_reference(books, payment_of(paid, References { documents: stated }))
 }
 
 test "five of ten are too many to choose among, and five of nine are a tie" {
@@ -141,26 +172,6 @@ test "an amount doesn't take an invoice that an unassigned payment states" {
   expect unstated(payment_of(55), reserved: [2]) == Plan { doubts: [:stated_elsewhere([2])] }
   expect unstated(payment_of(100), reserved: [0]) == Plan { doubts: [:tie([0], [1])] }
 }
-
-// Each fee is a month of 2026 and what's open on it. They're paid in December.
-fn naming(
-  months: [Month],
-  paid: Euros,
-  fees: [(time.Month, Euros)],
-  reserved: [DocumentId] = [],
-) -> Plan {
-  documents = fees.map(((month, _)) => Document {
-    ..document("F", 0),
-    date: time.Date { year: 2026, month, day: 1 },
-  })
-
-  ids = List.filled_by(fees.size, id => Size(id))
-  books = Books { documents, open: fees.map(fee => fee.1), by_customer: [ids] }
-  by_amount(books, Payment { ..payment_of(paid), months }, 0, Set.of(reserved))
-}
-
-const may = Month { number: 5 }
-const june = Month { number: 6 }
 
 test "the months named settle a tie, even if the search for it stopped before them" {
   monthly = List.filled_by(12, at => (time.Month(12 - at), Euros(45)))
