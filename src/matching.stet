@@ -140,9 +140,7 @@ pub fn match_all(items: OpenItems, received: [Payment]) -> Matching {
   claim result.keeps_rules(items.documents)
 
   payments = received.sorted_by(payment => (Int(payment.basis()), payment.date))
-  by_customer = group_by_customer(items)
-  with_amount = group_by_amount(items)
-
+  groups = Groups { by_customer: group_by_customer(items), with_amount: group_by_amount(items) }
   var ledger = Ledger(items.documents.map(document => document.amount))
   var doubts = List<List<Doubt>>(), reserved = Set<DocumentId>()
   for at, payment in payments {
@@ -158,42 +156,67 @@ pub fn match_all(items: OpenItems, received: [Payment]) -> Matching {
       reserved.has(id) == reserved_by(payments, ledger.settlements).has(id)
     }
 
-    spec earlier = ledger.settlements
-    spec open = ledger.open
-    prove open == open_after(items.documents.map(document => document.amount), earlier)
-    if payment.decision is some(allocations) {
-      // allow(slow-guard): It adds up just this decision, which the ledger goes through anyway.
-      ledger.allocate(payment.amount, allocations)
-      doubts.push(if ledger.settlements[at].unassigned > 0 { [:left_by_decision] } else { [] })
-      prove follows_rules(items.documents, payments, earlier, ledger.settlements[at])
-      continue
+    doubts.push(take_turn(edit ledger, items, groups, payments, at, reserved))
+    if payment.decision is none and ledger.settlements[at].unassigned > 0 {
+      reserve(edit reserved, payment)
     }
-
-    books = Books { documents: items.documents, open: ledger.open, by_customer, with_amount }
-    plan = plans.choose(books, payment, reserved)
-
-    // So money is left unassigned only by a plan that has a doubt.
-    prove plan.explains_remainder(payment, open)
-    ledger.settle(payment.amount, plan.documents)
-    prove if not payment.may_be_returned and not states_numbers(payment) {
-      is_matched_by_amount(
-        ledger.settlements[at],
-        payment,
-        items.documents,
-        open,
-        reserved_by(payments, earlier),
-      )
-    }
-
-    prove follows_rules(items.documents, payments, earlier, ledger.settlements[at])
-
-    doubts.push(plan.doubts)
-    if ledger.settlements[at].unassigned > 0 { reserve(edit reserved, payment) }
   }
 
   Matching { payments, doubts, ledger }
 }
 
+// Settles the payment at `at`, by its decision or else by a plan, and returns its doubts.
+fn take_turn(
+  edit ledger: Ledger,
+  items: OpenItems,
+  groups: Groups,
+  payments: [Payment],
+  at: Size,
+  reserved: Set<DocumentId>,
+) -> List<Doubt> {
+  spec earlier = (old ledger).settlements
+
+  proved require ledger.settlements.size == at < payments.size and are_stated_once(payments)
+  proved require ledger.listed == items.documents.map(document => document.amount)
+  proved require plans.is_grouped(groups.by_customer, items.documents)
+  proved require every id: DocumentId {
+    reserved.has(id) == reserved_by(payments, ledger.settlements).has(id)
+  }
+
+  // It adds one settlement, which keeps the rules.
+  claim ledger.listed == old ledger.listed
+  claim ledger.settlements.size == at + 1 and ledger.settlements[..at] == earlier
+  claim ledger.settlements[at].paid == payments[at].amount
+  claim follows_rules(items.documents, payments, earlier, ledger.settlements[at])
+  claim is_decided(payments[at])
+    or (keeps_to_references(payments[at], ledger.settlements[at])
+      and has_one_customer(items, ledger.settlements[at]))
+
+  // Money that's left over has a reason, and a decision has no other doubt.
+  claim if ledger.settlements[at].unassigned > 0 { not result.is_empty() }
+  claim if is_decided(payments[at]) and ledger.settlements[at].unassigned == 0 { result.is_empty() }
+
+  prove ledger.open == open_after(ledger.listed, earlier)
+  payment = payments[at]
+  if payment.decision is some(allocations) {
+    // allow(slow-guard): It adds up just this decision, which the ledger goes through anyway.
+    ledger.allocate(payment.amount, allocations)
+    return if ledger.settlements[at].unassigned > 0 { [:left_by_decision] } else { [] }
+  }
+
+  books = Books {
+    documents: items.documents,
+    open: ledger.open,
+    by_customer: groups.by_customer,
+    with_amount: groups.with_amount,
+  }
+
+  plan = plans.choose(books, payment, reserved)
+  ledger.settle(payment.amount, plan.documents)
+  plan.doubts
+}
+
+// What a payment with money left over states is kept from those that are matched by amount.
 fn reserve(edit reserved: Set<DocumentId>, payment: Payment) {
   claim every id: DocumentId {
     reserved.has(id) == ((old reserved).has(id) or mentioned(payment).has(id))
@@ -202,6 +225,9 @@ fn reserve(edit reserved: Set<DocumentId>, payment: Payment) {
   reserved.extend(payment.references.documents)
   for unresolved in payment.references.unresolved { reserved.extend(unresolved.candidates) }
 }
+
+// The documents' ids, grouped once for the whole run.
+data Groups { by_customer: List<List<DocumentId>>, with_amount: Map<Euros, List<DocumentId>> }
 
 fn group_by_customer(items: OpenItems) -> List<List<DocumentId>> {
   claim plans.is_grouped(result, items.documents)
