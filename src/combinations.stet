@@ -43,8 +43,8 @@ pub spec fn overlaps(ids: [DocumentId], others: [DocumentId]) -> Bool {
   any id in ids { others.has(id) }
 }
 
-// Whether a search wants these documents, if they come to its target.
-pub spec fn is_wanted(ids: [DocumentId], open: [Euros], overlapping: Combination?) -> Bool {
+// Whether a search looks for these documents, if they come to its target.
+pub spec fn is_sought(ids: [DocumentId], open: [Euros], overlapping: Combination?) -> Bool {
   if overlapping is some(others) {
     overlaps(ids, others)
   } else {
@@ -80,7 +80,7 @@ type Search {
   claim @found.all_distinct(ids => ids)
   claim every ids in @found {
     comes_to(ids, @open, @target)
-      and is_wanted(ids, @open, @overlapping)
+      and is_sought(ids, @open, @overlapping)
       and is_drawn_from(ids, @items, @items.size)
   }
 
@@ -96,14 +96,14 @@ pub fn find(
   proved require is_distinct(candidates)
   claim result.all_distinct(ids => ids)
   claim every ids in result {
-    is_among(ids, candidates) and comes_to(ids, open, target) and is_wanted(ids, open, overlapping)
+    is_among(ids, candidates) and comes_to(ids, open, target) and is_sought(ids, open, overlapping)
   }
 
   // None is missed, unless two were found.
   claim every ids: Combination {
     if is_among(ids, candidates)
         and comes_to(ids, open, target)
-        and is_wanted(ids, open, overlapping) {
+        and is_sought(ids, open, overlapping) {
       result.has(ids) or result.size >= 2
     }
   }

@@ -23,21 +23,22 @@ pub fn find(
 ) -> Combination? {
   proved require is_distinct(candidates)
   claim if result is some(chosen) {
-    is_wanted(chosen, candidates, documents, open, target, months) and every rival: Combination {
-      if is_wanted(rival, candidates, documents, open, target, months) { rival == chosen }
-    }
+    is_fit_by_month(chosen, candidates, documents, open, target, months)
+      and every rival: Combination {
+        if is_fit_by_month(rival, candidates, documents, open, target, months) { rival == chosen }
+      }
   }
 
   claim every ids: Combination {
-    if result is none and is_wanted(ids, candidates, documents, open, target, months) {
+    if result is none and is_fit_by_month(ids, candidates, documents, open, target, months) {
       any rival: Combination {
-        rival != ids and is_wanted(rival, candidates, documents, open, target, months)
+        rival != ids and is_fit_by_month(rival, candidates, documents, open, target, months)
       }
     }
   }
 
   prove every ids: Combination {
-    if is_wanted(ids, candidates, documents, open, target, months) { 1 <= months.size <= 4 }
+    if is_fit_by_month(ids, candidates, documents, open, target, months) { 1 <= months.size <= 4 }
   } by {
     combination_is_pick(ids, months, documents, open)
   }

@@ -3,7 +3,7 @@ part proofs/choices
 
 import time
 import ./combinations {
-  Combination, Fit, adds_up, comes_to, is_wanted, is_among, is_ascending, part_totals,
+  Combination, Fit, adds_up, comes_to, is_sought, is_among, is_ascending, part_totals,
 }
 import ./documents { CustomerId, Document }
 import ./fees

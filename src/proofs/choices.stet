@@ -90,12 +90,12 @@ spec fn is_found(
 ) -> Bool {
   found.all_distinct(ids => ids)
     and (every ids in found {
-      is_among(ids, stated) and comes_to(ids, open, target) and is_wanted(ids, open, overlapping)
+      is_among(ids, stated) and comes_to(ids, open, target) and is_sought(ids, open, overlapping)
     })
     and every ids: Combination {
       if is_among(ids, stated)
           and comes_to(ids, open, target)
-          and is_wanted(ids, open, overlapping) {
+          and is_sought(ids, open, overlapping) {
         found.has(ids) or found.size >= 2
       }
     }

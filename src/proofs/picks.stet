@@ -106,7 +106,7 @@ proof fn same_pick(
 }
 
 // Up to four of the candidates that come to the target, and have the months.
-pub spec fn is_wanted(
+pub spec fn is_fit_by_month(
   ids: [DocumentId],
   candidates: [DocumentId],
   documents: [Document],
@@ -144,16 +144,16 @@ proof fn decides(
   }
 
   claim if found.size >= 1 {
-    is_wanted(found[0].sorted(), candidates, documents, open, target, months)
+    is_fit_by_month(found[0].sorted(), candidates, documents, open, target, months)
   }
 
   claim if found.size >= 2 {
-    is_wanted(found[1].sorted(), candidates, documents, open, target, months)
+    is_fit_by_month(found[1].sorted(), candidates, documents, open, target, months)
       and found[0].sorted() != found[1].sorted()
   }
 
   claim every ids: Combination {
-    if found.size < 2 and is_wanted(ids, candidates, documents, open, target, months) {
+    if found.size < 2 and is_fit_by_month(ids, candidates, documents, open, target, months) {
       found.size == 1 and ids == found[0].sorted()
     }
   } by {

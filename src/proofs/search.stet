@@ -51,7 +51,7 @@ spec fn is_pick(picks: [Size], items: [Item], start: Int, count: Int, rest: Euro
 spec fn Search.is_done_with(self, ids: [DocumentId]) -> Bool {
   @found.size >= 2
     or (any other in @found { other == ids })
-    or not is_wanted(ids, @open, @overlapping)
+    or not is_sought(ids, @open, @overlapping)
 }
 
 // The same, for documents that are in any order.
