@@ -40,6 +40,29 @@ const second = "2027-01-05,bank:3,80"
 
 fn outcome(rows: [Text]) -> Text { outcome_of(heading + rows.join("\n")) }
 
+type Pick = Size where it < 4
+type Tens = Int where -4 <= it <= 9
+data Drawn { is_second: Bool, document: Pick, tens: Tens }
+
+fn Drawn.row(self) -> Text {
+  number = ["F2026-0130", "R-7", "1-23", ""][@document]
+  "{if @is_second { second } else { first }},{number},{@tens * 10}"
+}
+
+// README.md's rules on which decisions are refused, in tens of euros.
+fn is_allowed(drawn: [Drawn]) -> Bool {
+  open = [10, -3, 5]
+  rows = drawn.filter(row => row.document < 3)
+  rows.all(row => {
+    own = rows.filter(other => other.is_second == row.is_second)
+    same = rows.filter(other => other.document == row.document)
+    row.tens * open[row.document] > 0
+      and own.count(other => other.document == row.document) == 1
+      and 0 <= own.sum(other => Int(other.tens)) <= (if row.is_second { 8 } else { 6 })
+      and same.sum(other => Int(other.tens)).abs() <= open[row.document].abs()
+  })
+}
+
 test "a payment's rows are one decision wherever they stand, in the list's order" {
   expect outcome(["{first},1-23,50", "{second},12-3,1", "{first},F2026-0130,40", "{first},R-7,-30"])
     == "[F2026-0130=40.00 R-7=-30.00 1-23=50.00] [12-3=1.00]"
@@ -116,29 +139,6 @@ test "decisions take no more than a document has open, or its last row is report
     == "3: the decisions take more from R-7 than the 30.00 that's open"
   expect outcome(["{first},9,0.01"])
     == "2: the decisions take more from 9 than the 0.00 that's open"
-}
-
-type Pick = Size where it < 4
-type Tens = Int where -4 <= it <= 9
-data Drawn { is_second: Bool, document: Pick, tens: Tens }
-
-fn Drawn.row(self) -> Text {
-  number = ["F2026-0130", "R-7", "1-23", ""][@document]
-  "{if @is_second { second } else { first }},{number},{@tens * 10}"
-}
-
-// README.md's rules on which decisions are refused, in tens of euros.
-fn is_allowed(drawn: [Drawn]) -> Bool {
-  open = [10, -3, 5]
-  rows = drawn.filter(row => row.document < 3)
-  rows.all(row => {
-    own = rows.filter(other => other.is_second == row.is_second)
-    same = rows.filter(other => other.document == row.document)
-    row.tens * open[row.document] > 0
-      and own.count(other => other.document == row.document) == 1
-      and 0 <= own.sum(other => Int(other.tens)) <= (if row.is_second { 8 } else { 6 })
-      and same.sum(other => Int(other.tens)).abs() <= open[row.document].abs()
-  })
 }
 
 test "drawn rows are refused just when the rules say, in either order" (all: List<Drawn>) {

@@ -1,6 +1,8 @@
 const numbered = "166?00SEPA?101043?20FRA F2026-00?2112 GRÀCIES?30CAIX?31ES91?32FORN GRA?33CIA"
 const coded = "/TRTP/SEPA/IBAN/ES91/NAME/FORN GRACIA/REMI/FRA 12/13/EREF/99"
 
+const pieces = ["1", "20", "?", "/", "REMI", "\n", " ", "à", "€", "😀"]
+
 test "free text is all message" {
   expect parse("QUE TAL?20 EUR\nF/12") == Details { message: "QUE TAL?20 EUR\nF/12" }
   expect parse("") == Details {}
@@ -33,8 +35,6 @@ test "a message may begin with digits and then a sign or an accent" {
   message = each("50€ QUOTA", "5€ DE MÉS", "12ª FRA", "8\u{fffd},8")
   expect parse(message) == Details { message }
 }
-
-const pieces = ["1", "20", "?", "/", "REMI", "\n", " ", "à", "€", "😀"]
 
 test "no mix of markers and wide characters makes it panic" (choices: List<u8>) {
   _ = parse(choices.map(choice => pieces[Int(choice) % pieces.size]).join(""))

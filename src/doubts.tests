@@ -22,6 +22,46 @@ fn notes(statement: Str) -> Text {
   last.lines()[2..].map(line => line.trim()).join(" ")
 }
 
+table Case   | amount: Int | message: Str | expected: Str {
+  unlisted   | 5           | "F-9"        | "It states F-9, which isn't among the customer's open documents."
+  ambiguous  | 5           | "FRA 3"      | "It states 3, which could be F-3 (Sol) or R-3 (Sol)."
+  settled    | 5           | "F-5"        | "Nothing was left open on F-5."
+  several    | 180         | "F-1 F-4"    | "It states documents of several customers: F-1 (Sol), F-4 (Mar)."
+  other      | 80          | "SOL F-4"    | "What it states was issued to Mar, not to the payer."
+  credit     | 30          | "R-3"        | "It states a credit note, but no open invoice."
+  left_out   | 45          | "F-1, 3"     | "It also states F-1, but adds up only without that."
+  inferred   | 5           | "FRA 1"      | "plainly written in full, and the amount doesn't confirm it."
+  lookalike  | 45          | "F-1"        | "The amount is that of F-3, which it doesn't state."
+  difference | 70          | "F-1"        | "The difference is that of R-3, which it doesn't state."
+  tie        | 70          | "SOL"        | "Both F-2 + R-3 and F-1 + R-3 fit the amount."
+  no_fit     | 5           | "SOL"        | "no small combination of the customer's documents fits."
+  stranger   | 5           | "PUIG"       | "It states no number, and doesn't point to one customer."
+  suggested  | 80          | "PUIG"       | "It states no number. The amount is that of F-4 (Mar)."
+}
+
+// Ways to state one invoice, and how many digits each gives its serial.
+table Spelling   | number: Str  | message: Str              | digits: Int {
+  month          | "F2026-0012" | "FACTURA 12/2026"         | 2
+  one_digit      | "F2026-0007" | "FRA 7"                   | 1
+  one_zero       | "F2026-0007" | "FRA 07"                  | 2
+  two_zeros      | "F2026-0007" | "FRA 007"                 | 3
+  with_series    | "F2026-0012" | "ESCALA F 12"             | 2
+  with_year      | "F2026-0012" | "FRA 2026/12"             | 2
+  unpadded       | "F2026-0012" | "F2026-12"                | 2
+  in_full        | "F2026-0012" | "F2026-0012"              | 4
+  run_together   | "F2026-0012" | "20260012"                | 4
+  short_together | "F2026-12"   | "FRA 202612"              | 2
+  like_its_year  | "F26-0026"   | "F26-0026"                | 4
+  longer         | "F2026-0131" | "FRA 131"                 | 3
+  short_in_full  | "F-12"       | "F-12"                    | 2
+  year_last      | "12/2026"    | "FRA 12/2026"             | 2
+  padded_first   | "012/26"     | "FRA 012/26"              | 3
+  labeled        | "12"         | "FRA N.12"                | 2
+  twice          | "F2026-0012" | "FRA 12 QUOTA FRA 12"     | 2
+  in_full_before | "F2026-0012" | "F2026-0012 FRA 12"       | 4
+  in_full_after  | "F2026-0012" | "FRA 12 QUOTA F2026-0012" | 4
+}
+
 test "a case shows the payment, its rejoined message, what was done and why" {
   expect cases(credit(60, "SOL F-\n3 \u{1b}[0m")) == [
     """
@@ -40,23 +80,6 @@ test "a case shows separate fields apart" {
 
 test "clear payments aren't listed" {
   expect cases(credit(100, "F-1") + credit(10, "F-2") + credit(80, "MAR")).is_empty()
-}
-
-table Case   | amount: Int | message: Str | expected: Str {
-  unlisted   | 5           | "F-9"        | "It states F-9, which isn't among the customer's open documents."
-  ambiguous  | 5           | "FRA 3"      | "It states 3, which could be F-3 (Sol) or R-3 (Sol)."
-  settled    | 5           | "F-5"        | "Nothing was left open on F-5."
-  several    | 180         | "F-1 F-4"    | "It states documents of several customers: F-1 (Sol), F-4 (Mar)."
-  other      | 80          | "SOL F-4"    | "What it states was issued to Mar, not to the payer."
-  credit     | 30          | "R-3"        | "It states a credit note, but no open invoice."
-  left_out   | 45          | "F-1, 3"     | "It also states F-1, but adds up only without that."
-  inferred   | 5           | "FRA 1"      | "plainly written in full, and the amount doesn't confirm it."
-  lookalike  | 45          | "F-1"        | "The amount is that of F-3, which it doesn't state."
-  difference | 70          | "F-1"        | "The difference is that of R-3, which it doesn't state."
-  tie        | 70          | "SOL"        | "Both F-2 + R-3 and F-1 + R-3 fit the amount."
-  no_fit     | 5           | "SOL"        | "no small combination of the customer's documents fits."
-  stranger   | 5           | "PUIG"       | "It states no number, and doesn't point to one customer."
-  suggested  | 80          | "PUIG"       | "It states no number. The amount is that of F-4 (Mar)."
 }
 
 test "each doubt is put in words" {
@@ -88,29 +111,6 @@ test "a returned payment pays nothing, so its invoice is still open for the next
       The bank gave back a debit, which isn't taken for a customer's payment.
 
     """
-}
-
-// Ways to state one invoice, and how many digits each gives its serial.
-table Spelling   | number: Str  | message: Str              | digits: Int {
-  month          | "F2026-0012" | "FACTURA 12/2026"         | 2
-  one_digit      | "F2026-0007" | "FRA 7"                   | 1
-  one_zero       | "F2026-0007" | "FRA 07"                  | 2
-  two_zeros      | "F2026-0007" | "FRA 007"                 | 3
-  with_series    | "F2026-0012" | "ESCALA F 12"             | 2
-  with_year      | "F2026-0012" | "FRA 2026/12"             | 2
-  unpadded       | "F2026-0012" | "F2026-12"                | 2
-  in_full        | "F2026-0012" | "F2026-0012"              | 4
-  run_together   | "F2026-0012" | "20260012"                | 4
-  short_together | "F2026-12"   | "FRA 202612"              | 2
-  like_its_year  | "F26-0026"   | "F26-0026"                | 4
-  longer         | "F2026-0131" | "FRA 131"                 | 3
-  short_in_full  | "F-12"       | "F-12"                    | 2
-  year_last      | "12/2026"    | "FRA 12/2026"             | 2
-  padded_first   | "012/26"     | "FRA 012/26"              | 3
-  labeled        | "12"         | "FRA N.12"                | 2
-  twice          | "F2026-0012" | "FRA 12 QUOTA FRA 12"     | 2
-  in_full_before | "F2026-0012" | "F2026-0012 FRA 12"       | 4
-  in_full_after  | "F2026-0012" | "FRA 12 QUOTA F2026-0012" | 4
 }
 
 test "a short serial is listed just if the payer is unknown and another customer owes the amount" {

@@ -27,6 +27,30 @@ fn outcome(documents: [Document], payments: [Payment]) -> List<Text> {
     })
 }
 
+// Few customers and amounts, so that payments often compete and combinations often tie.
+type Small = Int where -3 <= it <= 8
+type Positive = Int where 1 <= it <= 12
+data Drawn { amount: Positive, day: u8, stated: List<u8>, payer: Bool?, has_unlisted: Bool }
+
+fn expect_plain_result(world: model.World) {
+  matching = match_all(world.items, world.payments)
+  var shares = List.filled(world.payments.size, List.filled(world.items.documents.size, Euros(0)))
+  for at, payment in matching.payments {
+    for allocation in matching.ledger.settlements[at].allocations {
+      shares[payment.position][allocation.document] += allocation.amount
+    }
+  }
+
+  expect shares == world.shares()
+}
+
+fn decided(payment: Payment, shares: [(DocumentId, Euros)]) -> Payment {
+  Payment {
+    ..payment,
+    decision: shares.map(((document, amount)) => Allocation { document, amount }),
+  }
+}
+
 test "a later payment that states a number outranks an earlier one that only matches its amount" {
   expect outcome([document("F-1", 0)], [paying(100, day: 1), paying(100, day: 2, stated: [0])])
     == ["left=100.00", "F-1=100.00 left=0.00"]
@@ -45,7 +69,7 @@ test "installments are taken by date, and the rest of an invoice can match by am
     == ["F-1=70.00 left=0.00", "F-1=30.00 left=0.00"]
 }
 
-test "the invoices of an undecided payment aren't given to another by amount" {
+test "the invoices of an unassigned payment aren't given to another by amount" {
   documents = [document("F-1", 0, 100), document("F-2", 0, 100), document("F-3", 0, 5)]
   expect outcome(documents, [paying(100, day: 1, stated: [0, 1]), paying(200, day: 2)])
     == ["left=100.00", "left=200.00"]
@@ -58,11 +82,6 @@ test "an unknown payer gets suggestions, and no allocation" {
   expect matching.doubts == [[], [:unknown_payer([1, 2, 3])]]
   expect matching.ledger.settlements[1].unassigned == 100
 }
-
-// Few customers and amounts, so that payments often compete and combinations often tie.
-type Small = Int where -3 <= it <= 8
-type Positive = Int where 1 <= it <= 12
-data Drawn { amount: Positive, day: u8, stated: List<u8>, payer: Bool?, has_unlisted: Bool }
 
 test "the rules hold for any payments" (listed: List<(Bool, Small)>, drawn: List<Drawn>) {
   documents = [document("F-0", 0, 4)]
@@ -99,24 +118,12 @@ test "the rules hold for any payments" (listed: List<(Bool, Small)>, drawn: List
   }
 }
 
-fn expect_plain_result(world: model.World) {
-  matching = match_all(world.items, world.payments)
-  var shares = List.filled(world.payments.size, List.filled(world.items.documents.size, Euros(0)))
-  for at, payment in matching.payments {
-    for allocation in matching.ledger.settlements[at].allocations {
-      shares[payment.position][allocation.document] += allocation.amount
-    }
-  }
-
-  expect shares == world.shares()
-}
-
 test "a run gives each document what a plain version does" (seed: u64) {
   var rng = random.new(seed)
   for _ in 0..20 { expect_plain_result(model.draw_world(edit rng)) }
 }
 
-test "so does a run with decisions" (seed: u64) {
+test "a run with decisions gives each document what a plain version does" (seed: u64) {
   var rng = random.new(seed)
   for _ in 0..20 {
     var world = model.draw_world(edit rng)
@@ -125,7 +132,7 @@ test "so does a run with decisions" (seed: u64) {
   }
 }
 
-test "so does a run whose messages name months" (seed: u64) {
+test "a run that names months gives each document what a plain version does" (seed: u64) {
   var rng = random.new(seed)
   for _ in 0..20 {
     var world = model.draw_fees(edit rng)
@@ -134,7 +141,7 @@ test "so does a run whose messages name months" (seed: u64) {
   }
 }
 
-test "the months make a difference in many of those runs" {
+test "the months make a difference in many of the drawn runs that name them" {
   var rng = random.new(1), settled = 0
   for _ in 0..200 {
     world = model.draw_fees(edit rng)
@@ -143,13 +150,6 @@ test "the months make a difference in many of those runs" {
   }
 
   expect settled >= 20
-}
-
-fn decided(payment: Payment, shares: [(DocumentId, Euros)]) -> Payment {
-  Payment {
-    ..payment,
-    decision: shares.map(((document, amount)) => Allocation { document, amount }),
-  }
 }
 
 test "a decided payment goes before an earlier one that states its invoice" {

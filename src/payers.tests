@@ -11,6 +11,8 @@ fn payer(texts: [Str]) -> Text {
   customers[id].name
 }
 
+const everyday = "QUOTA DE LA FLOR DE MAIG I MAR I EL PA, NO 0, N/A, SENSE REBUT, CAN PERE 1332"
+
 test "a name is found however it's written or chopped" {
   text = each("TRANSF FORN GRACIA SCCL", "de forn gràcia.", "FORN GR\nACIA", "DE\nFORN\nGRACIA\nPA")
   expect payer([text]) == "Forn Gràcia, S.C.C.L."
@@ -44,8 +46,6 @@ test "a name at the end of a longer one isn't a second payer" {
   expect Payers(named).recognize(["DE BAR SOL"]) == 0
   expect Payers(named).recognize(["DE SOL"]) == 1
 }
-
-const everyday = "QUOTA DE LA FLOR DE MAIG I MAR I EL PA, NO 0, N/A, SENSE REBUT, CAN PERE 1332"
 
 test "everyday words point to nobody, whatever the list has for a name or an IBAN" {
   name =

@@ -3,6 +3,18 @@ import ./input
 
 fn after(list: Str, open: [Euros]) -> Text { write(list, documents.parse(list), open) }
 
+const first_iban = "ES9121000418450200051332"
+const second_iban = "ES7921000813610123456789"
+
+// Each row is a customer, an IBAN and what's left open. They're numbered from 1.
+fn numbers_after(rows: [(Str, Str, Euros)]) -> List<Text> {
+  var list = "number,customer,date,amount,iban\n"
+  for at, (name, iban, _) in rows { list.add("{at + 1},{name},2026-12-01,9,{iban}\n") }
+  documents.parse(after(list, rows.map(row => row.2))).documents.map(d => "{d.number}={d.amount}")
+}
+
+const odd_cells = ["", "a,b,c,d,e,f,g,h", "a;b;c;d;e;f;g;h", "\"", "=1", "-x", "a\r\nb", "\t|", "é"]
+
 test "keeps the heading, the order and every cell but the amount" {
   list = """
     Note, Amount ,Number,customer,DATE,,
@@ -34,16 +46,6 @@ test "keeps the separator, with a decimal comma and a byte-order mark after semi
     == "number;customer;date;amount\n1;Sol, SL;2026-12-01;1000.00\n".replace(";", separator)
 }
 
-const first_iban = "ES9121000418450200051332"
-const second_iban = "ES7921000813610123456789"
-
-// Each row is a customer, an IBAN and what's left open. They're numbered from 1.
-fn numbers_after(rows: [(Str, Str, Euros)]) -> List<Text> {
-  var list = "number,customer,date,amount,iban\n"
-  for at, (name, iban, _) in rows { list.add("{at + 1},{name},2026-12-01,9,{iban}\n") }
-  documents.parse(after(list, rows.map(row => row.2))).documents.map(d => "{d.number}={d.amount}")
-}
-
 test "the first row of each IBAN that would be lost stays, at zero" {
   expect numbers_after([
     ("Sol", "", 0),
@@ -70,8 +72,6 @@ test "no row is kept for a name's sake" {
   (paid, unpaid) = ("1,Bar Sol,2026-12-01,9.00,7\n", "2,Joan Vila,2026-12-01,9.00,7\n")
   expect after(heading + paid + unpaid, [0, 9]) == heading + unpaid
 }
-
-const odd_cells = ["", "a,b,c,d,e,f,g,h", "a;b;c;d;e;f;g;h", "\"", "=1", "-x", "a\r\nb", "\t|", "é"]
 
 test "a drawn list reads back with what's open, and with the IBANs of those who have any" (
   seed: u64,
