@@ -13,7 +13,7 @@ const credit_words = ["abono", "abonos", "abonament", "abonaments", "credito", "
 const number_signs = ["n", "no", "nos", "nr", "num", "nums", "numero", "numeros"]
 
 // Joined to a number, as in REF.1043, these read as a space. Some are number signs too, but NR.1043
-// is a code, and "factura ref 12" announces nothing.
+// states nothing, and "factura ref 12" announces nothing.
 const labels = ["f", "n", "no", "num", "ref", "pago", "pagament"]
 
 // In Catalan and Spanish, from January on.
