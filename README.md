@@ -1,16 +1,56 @@
 # Statement payment invoice matcher
 
-Matches the incoming payments in MT940 bank statements to open invoices and credit notes. It puts
-each payer's chopped message back together, reads the invoice numbers in it, and tries small
-combinations of the customer's documents when there are none. What it can't settle goes on a short
-list for the bookkeeper.
+This command is for a bookkeeper who has to work out which invoices the money in a bank statement
+pays. It reads MT940 statements and a list of open invoices and credit notes. It puts each payer's
+chopped message back together and reads the invoice numbers in it. When there are none, it tries
+small combinations of that customer's documents. What it can't settle goes on a short list of
+doubtful cases.
+
+## The month's routine
+The commands below run as shown from the project's folder, on the files in example/. Build the
+program once, as tmp/main:
 
     stet build
-    tmp/main example/january.sta --invoices example/open.csv --out tmp/results
+
+**1. Run it** on the month's statements. The program remembers nothing between runs and never changes
+its inputs, so give it the list as it stood before those statements.
+
+    tmp/main example/january.sta --invoices example/open.csv --out tmp/january
 
 This prints `Payments: 6. Fully allocated: 3. Doubtful cases: 4.` and writes three files in
-tmp/results, replacing any from an earlier run. The inputs aren't changed and nothing else is
-remembered, so give it a list that's as it stood before the statements.
+tmp/january. allocations.csv says where the money went, doubts.txt has the cases to look at, and
+remaining.csv has what's still open.
+
+**2. Decide the doubts.** Each is a paragraph of doubts.txt, such as this one:
+
+    2027-01-07  60.50 from Llibreria Pròleg  (example/january.sta:15)
+      "LLIBRERIA PROLEG | PAGAMENT"
+      Left unassigned.
+      Both F2026-0127 and F2026-0128 fit the amount.
+
+When you know where a payment belongs, write that in a file of decisions. You can copy its row from
+allocations.csv and fill in the document. example/decisions.csv decides two of the four cases:
+
+    date,source,payment,document,amount
+    2027-01-07,example/january.sta:15,60.50,F2026-0128,60.50
+    2027-01-08,example/january.sta:19,175.45,F2026-0130,175.45
+
+**3. Run it again** with the same statements and list, and with your decisions. The new results
+replace the old ones.
+
+    tmp/main example/january.sta --invoices example/open.csv \
+      --decisions example/decisions.csv --out tmp/january
+
+This prints `Payments: 6. Fully allocated: 5. Doubtful cases: 2. Decided: 2.` The two cases that are
+left are an installment, which was allocated, and 125.00 for an invoice that isn't open, which you
+have to book by hand. The next run will know nothing of money that's still unassigned.
+
+**4. Carry the list forward.** Add any new invoices to remaining.csv, and it's the next month's list.
+A run never replaces one of its inputs, so give this one another `--out`.
+
+    tmp/main example/february.sta --invoices tmp/january/remaining.csv --out tmp/february
+
+This prints `Payments: 2. Fully allocated: 2. Doubtful cases: 0.`
 
 ## What goes in
 **Statements:** one or more MT940 files in euros. The `:86:` field may be free text, `?20` subfields
@@ -54,10 +94,6 @@ can then pay the other's invoice without being listed as doubtful.
 **Decisions:** with `--decisions FILE`, a CSV file says where some of the payments go. It's read like
 the list, and needs these five columns of allocations.csv, so rows copied from there will do.
 
-    date,source,payment,document,amount
-    2027-01-07,example/january.sta:15,60.50,F2026-0128,60.50
-    2027-01-08,example/january.sta:19,175.45,F2026-0130,175.45
-
 Rows with one `source` are one payment's decision, wherever they stand. Each gives its `amount` to
 its `document`, negative for a credit note. A row with no document allocates nothing, so it can hold
 a payment back. What a decision doesn't allocate stays unassigned, and only then is the payment
@@ -77,12 +113,7 @@ so the `amount` column adds up to what was received. `basis` is `decision`, `ref
 or `unassigned`, `source` is the line of the statement, and `still_open` is what's open after the
 whole run. If the list has semicolons, this file has semicolons and decimal commas.
 
-**doubts.txt** has a paragraph for each case to look at:
-
-    2027-01-07  60.50 from Llibreria Pròleg  (example/january.sta:15)
-      "LLIBRERIA PROLEG | PAGAMENT"
-      Left unassigned.
-      Both F2026-0127 and F2026-0128 fit the amount.
+**doubts.txt** has a paragraph for each case to look at.
 
 **remaining.csv** is the next run's list, once any new invoices are added to it. It has this list's
 heading, separator and rows, with `amount` changed to what's open after the run, and is encoded like

@@ -22,8 +22,7 @@ pub const statement = """
   :61:270107C9,NTRFNONREF
   """
 
-const example_invoices: [u8] = embed "../example/open.csv"
-const example_statement: [u8] = embed "../example/january.sta"
+const examples = embed "../example/"
 
 pub const command = "bank.sta --invoices open.csv --out out"
 pub const deciding = "{command} --decisions decisions.csv"
@@ -128,12 +127,11 @@ pub fn two_pages(first: Booking, second: Booking, opening: Euros) -> Text {
 
 fn with_comma(amount: Euros) -> Text { "{amount}".replace(".", ",") }
 
-test "the example in the README" with scenarios {
+test "the month's routine in README.md runs as shown" with scenarios {
+  january = "example/january.sta --invoices example/open.csv --out out"
   with_tool(() => {
-    write_file("open.csv", example_invoices)
-    write_file("bank.sta", example_statement)
-    expect run_command(command).stdout == "Payments: 6. Fully allocated: 3. Doubtful cases: 4.\n"
-
+    for (name, contents) in examples { write_file("example/{name}", contents) }
+    expect run_command(january) == summary(6, 3, 4)
     expect saved_shares() == [
       "reference F2026-0121 242.00",
       "reference F2026-0123 121.00",
@@ -148,5 +146,8 @@ test "the example in the README" with scenarios {
     ]
 
     expect saved_doubts().contains("Both F2026-0127 and F2026-0128 fit")
+    expect run_command("{january} --decisions example/decisions.csv") == decided_summary(6, 5, 2, 2)
+    expect run_command("example/february.sta --invoices out/remaining.csv --out next")
+      == summary(2, 2, 0)
   })
 }
