@@ -18,7 +18,8 @@ Rules 3 to 5 and 8 to 11 are about the payments that the bookkeeper hasn't decid
    is still a code. So `FRA 1043|7C3F0266A1D8` states 1043, and `PAGAMENT 1043|7C3F0266A1D8` states
    nothing.
 7. Money that's left unassigned is always on the list of doubtful cases.
-8. An amount that several customers owe never turns a plain, unannounced number into a stated invoice.
+8. An amount that several customers owe never turns a plain, unannounced number into a stated
+   invoice.
 9. Shorthand and ranges aside, the order in which a payer lists their own documents, each written in
    full, doesn't change where the money goes.
 10. A payment goes oldest first over several stated invoices, leaving some unpaid, only if no choice
@@ -38,8 +39,9 @@ Reading the statements:
 - A balance in any currency but EUR is refused.
 - A statement is refused if it has an opening balance and its entries don't lead to a closing one.
 - So is one with an entry that doesn't start a line, as when lines end in CR alone.
-- Pages that follow each other in a file, from a `:62M:` to a `:60M:` of the same account and amount,
-  are one statement. A later page overlaps by the first page's opening balance, and by its own.
+- Pages that follow each other in a file, from a `:62M:` to a `:60M:` of the same account and
+  amount, are one statement. A later page overlaps by the first page's opening balance, and by its
+  own.
 - A payment's date is its value date. Debits and entries of 0 are ignored.
 
 Reading the list:
@@ -139,8 +141,8 @@ Allocating:
 What's listed as doubtful, besides money that's left unassigned:
 - A reversal is listed.
 - So is a payment that states another customer's invoice, though it goes to that invoice.
-- So is one that's paid oldest first over several stated documents. An unstated credit note is
-  mentioned if it explains the difference, but isn't used.
+- So is one that leaves out some of the documents that it states, or pays several of them oldest
+  first. An unstated credit note is mentioned if it explains the difference, but isn't used.
 - A partial payment of one invoice is listed only if its number was abbreviated or unclear, or
   another of the customer's documents matches the amount or the difference.
 - An unknown payer's short serial is listed even if credit notes are stated with it, or the other
