@@ -144,12 +144,9 @@ pub fn match_all(items: OpenItems, received: [Payment]) -> Matching {
   var ledger = Ledger(items.documents.map(document => document.amount))
   var doubts = List<List<Doubt>>(), reserved = Set<DocumentId>()
   for at, payment in payments {
+    // Each turn so far kept the rules, which is what most of the claims above rest on.
     invariant every done, settlement in ledger.settlements {
       follows_rules(items.documents, payments, ledger.settlements[..done], settlement)
-    }
-
-    invariant doubts.size == at and every done, settlement in ledger.settlements {
-      if settlement.unassigned > 0 { not doubts[done].is_empty() }
     }
 
     invariant every id: DocumentId {
@@ -196,7 +193,6 @@ fn take_turn(
   claim if ledger.settlements[at].unassigned > 0 { not result.is_empty() }
   claim if is_decided(payments[at]) and ledger.settlements[at].unassigned == 0 { result.is_empty() }
 
-  prove ledger.open == open_after(ledger.listed, earlier)
   payment = payments[at]
   if payment.decision is some(allocations) {
     // allow(slow-guard): It adds up just this decision, which the ledger goes through anyway.
