@@ -10,6 +10,9 @@ import ./words
 const shortest_code = 12
 const fewest_letters_after_digits = 2
 
+// What a number may have besides its letters and digits.
+const inside_number: List<Char> = (seam + separators[..].join("")).char_list()
+
 // The search through one text. `done` is where the last code that was blanked ends.
 type CodeSearch { catalog: read Catalog, chars: List<Char>, done: Size = 0 }
 
@@ -130,15 +133,12 @@ fn CodeSearch.number_end(self, start: Size, code: Span) -> Size? {
     return none
   }
 
+  most = @catalog.longest_written()
   var squeezed = "", longest: Size? = none
   for last in start..@chars.size {
     char = @chars[last]
-    if not is_letter_or_digit(char) {
-      if char == '\n' or separators.has("{char}") { continue }
-      break
-    }
-
-    if squeezed.size >= @catalog.longest_written() { break }
+    if inside_number.has(char) { continue }
+    if not is_letter_or_digit(char) or squeezed.size >= most { break }
     squeezed.push_char(char.lower_ascii())
     if last < code.start { continue }
 
